@@ -1,0 +1,162 @@
+// One incline or tramway, with a queue at each end and perhaps a run under way.
+import ./brakeman { Choice, will_run }
+import ./survey { Route, Spot }
+import ./wagon { Item, Wagon, is_in_order, tally, weight_of }
+
+// The most that a pony draws along a tramway.
+const pony_load = 96
+
+// With nothing to lift, a brakeman saves his weight for this many ticks in case something comes.
+const patience = 120
+
+// Slate may be on its way, so he lets a wagon wait this long before he draws water for it.
+const ballast_delay = 40
+
+// The wagons that are crossing. `down` set out from the head, and `up` from the foot.
+pub data Run { down: List<Wagon>, up: List<Wagon>, water: Size, elapsed: Size = 0 }
+
+pub fn Run.descending(self) -> Int { weight_of(@down) + @water }
+
+pub fn Run.rising(self) -> Int { weight_of(@up) }
+
+pub spec fn water_share(amount: Int, item: Item) -> Int {
+  if item is :water { amount } else { 0 }
+}
+
+pub spec fn in_run(run: Run?, item: Item) -> Int {
+  moving = run else return 0
+  tally(moving.down, item) + tally(moving.up, item) + water_share(moving.water, item)
+}
+
+// `tank` is the ballast water that stands ready at the head, and `runs` counts the runs begun.
+pub type Line {
+  pub readonly route: Route,
+  pub readonly head: List<Wagon> = [],
+  pub readonly foot: List<Wagon> = [],
+  pub readonly run: Run? = none,
+  pub readonly tank: Size = 0,
+  pub readonly is_sluice_open: Bool = false,
+  pub readonly clock: Int = 0,
+  pub readonly runs: Int = 0,
+}
+  // Whatever is moving on an incline beats the rising weight and friction, within the rope's limit.
+  claim if @route.gear is :rope(rig) and @run is some(run) {
+    will_run(rig, weight_of(run.down) + run.water, weight_of(run.up))
+  }
+  // The wagon at the front of the lower queue is the one that has waited longest.
+  claim is_in_order(@foot)
+  claim every wagon in @foot { wagon.since <= @clock }
+
+pub spec fn on_line(line: Line, item: Item) -> Int {
+  tally(line.head, item)
+    + tally(line.foot, item)
+    + in_run(line.run, item)
+    + water_share(line.tank, item)
+}
+
+// Whether an incline stands idle, though what's at its head outweighs a longest-waiting wagon.
+pub spec fn neglects_a_wagon(line: Line) -> Bool {
+  :rope(rig) = line.route.gear else return false
+  line.run is none
+    and line.foot.size > 0
+    and weight_of(line.head) + line.tank > line.foot[0].weight() + rig.friction
+}
+
+pub fn Line.new(route: Route) -> Line {
+  claim every item: Item { on_line(result, item) == 0 }
+
+  Line { route }
+}
+
+// Puts a wagon at the back of the queue at one end.
+pub fn Line.join(edit self, end: Spot, joining: Wagon) {
+  claim every item: Item {
+    on_line(self, item) == on_line(old self, item) + wagon.share(joining, item)
+  }
+
+  stamped = Wagon { ..joining, since: @clock }
+  if end == @route.head { @head.push(stamped) } else { @foot.push(stamped) }
+}
+
+// Lets a tick pass, and hands over the run if that brings it to its end.
+pub fn Line.advance(edit self) -> Run? {
+  claim every item: Item {
+    on_line(self, item) + in_run(result, item) == on_line(old self, item)
+  }
+
+  @clock += 1
+  edit run = @run else return none
+  run.elapsed += 1
+  if run.elapsed < @route.ticks { return none }
+  @run.take()
+}
+
+// Begins a run, if the line is free and there's one to make.
+pub fn Line.start(edit self) {
+  claim every item: Item { on_line(self, item) == on_line(old self, item) }
+  claim not neglects_a_wagon(self)
+
+  // If any wagon was waiting to rise, one that has waited longest is on the rope.
+  claim if @route.gear is :rope(_)
+      and old @run is none
+      and old @foot.size > 0
+      and @run is some(run) {
+    run.up.size > 0
+      and (old @foot).has(run.up[0])
+      and (every other in old @foot { run.up[0].since <= other.since })
+  }
+
+  if @run is not none { return }
+  choice = @next_choice() else return
+  @run = Run { down: choice.down.going, up: choice.up.going, water: choice.water }
+  @head = choice.down.staying
+  @foot = choice.up.staying
+  @tank -= choice.water
+  @runs += 1
+}
+
+fn Line.next_choice(self) -> Choice? {
+  if @head.is_empty() and @foot.is_empty() { return none }
+  match @route.gear {
+    :pony => Choice {
+      down: brakeman.pick(@head, pony_load),
+      up: brakeman.pick(@foot, pony_load),
+      water: 0,
+    }
+    :rope(rig) => {
+      if @foot.is_empty() and @waited(@head) < patience { return none }
+      brakeman.choose(@head, @foot, @tank, rig)
+    }
+  }
+}
+
+// How many ticks the first wagon in one of this line's queues has waited.
+pub fn Line.waited(self, queue: [Wagon]) -> Int { @clock - (queue.first()?.since else @clock) }
+
+// How much more weight an idle incline needs at its head to lift the longest-waiting wagon.
+pub fn Line.shortfall(self) -> Int {
+  :rope(rig) = @route.gear else return 0
+  first = @foot.first() else return 0
+  if @run is not none { return 0 }
+  max(first.weight() + rig.friction + 1 - weight_of(@head) - @tank, 0)
+}
+
+pub fn Line.is_stalled(self) -> Bool { @shortfall() > 0 and @waited(@foot) >= ballast_delay }
+
+pub fn Line.set_sluice(edit self, is_open: Bool) {
+  claim every item: Item { on_line(self, item) == on_line(old self, item) }
+
+  @is_sluice_open = is_open
+}
+
+// Takes a hundredweight from the tarn if the incline is stalled and its sluice is open.
+pub fn Line.draw_water(edit self, edit tarn: Size) {
+  claim every item: Item {
+    on_line(self, item) + water_share(tarn, item)
+      == on_line(old self, item) + water_share(old tarn, item)
+  }
+
+  if tarn == 0 or not @is_sluice_open or not @is_stalled() { return }
+  tarn -= 1
+  @tank += 1
+}

@@ -1,0 +1,74 @@
+const quay = Spot { column: 13, level: 0 }
+const landing = Spot { column: 21, level: 2 }
+const slate = Wagon { id: 9, cargo: :slate }
+
+// Its friction is 4, and a run takes 84 ticks.
+fn incline() -> Line { Line(survey.survey(quay, landing)) }
+
+fn idle_for(edit line: Line, ticks: Int) {
+  for _ in 0..ticks {
+    line.start()
+    expect line.advance() is none
+  }
+}
+
+test "a run swaps the wagons at the two ends" {
+  var line = incline()
+  line.join(landing, slate)
+  line.join(quay, Wagon { id: 1 })
+  idle_for(edit line, 83)
+
+  run = line.advance() else panic("the run hasn't ended")
+  expect run.down[0].id == 9 and run.up[0].id == 1
+  expect run.descending() == 24 and run.rising() == 8
+  expect line.run is none and line.head.is_empty() and line.foot.is_empty()
+}
+
+test "the wagon that came first goes first, though a later one is lighter" {
+  var line = incline()
+  line.join(quay, Wagon { id: 2, cargo: :timber })
+  idle_for(edit line, 5)
+  line.join(quay, Wagon { id: 1 })
+  line.join(landing, slate)
+  line.start()
+  expect line.run?.up.map(wagon => wagon.id) == [2]
+}
+
+test "slate waits a while for something to lift, and then goes down alone" {
+  var line = incline()
+  line.join(landing, slate)
+  idle_for(edit line, 120)
+  expect line.run is none
+  line.start()
+  expect line.run is not none
+}
+
+test "a stalled incline is rescued by water, once its sluice is open" {
+  var line = incline(), tarn: Size = 100
+  line.join(quay, Wagon { id: 1 })
+  expect line.shortfall() == 13 and not line.is_stalled()
+  idle_for(edit line, 40)
+  line.draw_water(edit tarn)
+  expect line.is_stalled() and tarn == 100
+
+  line.set_sluice(true)
+  for _ in 0..50 { line.draw_water(edit tarn) }
+  line.start()
+  expect tarn == 87 and line.run?.water == 13
+}
+
+test "a dry tarn gives nothing" {
+  var line = incline(), tarn: Size = 0
+  line.join(quay, Wagon { id: 1 })
+  line.set_sluice(true)
+  idle_for(edit line, 40)
+  line.draw_water(edit tarn)
+  expect line.tank == 0
+}
+
+test "a tramway needs no counterweight" {
+  var line = Line(survey.survey(landing, Spot { column: 31, level: 2 }))
+  line.join(landing, slate)
+  line.start()
+  expect line.run?.up.size == 1 and not line.is_stalled()
+}

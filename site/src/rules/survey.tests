@@ -1,0 +1,32 @@
+fn at(column: Column, level: Level) -> Spot { Spot { column, level } }
+
+test "spots on one level get a tramway" {
+  route = survey(at(21, 2), at(31, 2))
+  expect route.gear == :pony and route.cost == 20
+}
+
+test "spots on different levels get an incline, whichever is named first" {
+  route = survey(at(13, 0), at(21, 2))
+  expect route.head == at(21, 2)
+  expect route.gear == :rope(Rig { friction: 4, rope_limit: 96 })
+  expect survey(at(21, 2), at(13, 0)) == route
+}
+
+test "a long, gentle incline has more friction and a weaker rope" {
+  expect survey(at(20, 0), at(40, 1)).gear == :rope(Rig { friction: 17, rope_limit: 70 })
+}
+
+expect survey(at(30, 1), at(33, 3)) fails Unbuildable.too_steep
+expect survey(at(30, 1), at(30, 1)) fails Unbuildable.too_short
+expect survey(at(20, 1), at(41, 1)) fails Unbuildable.too_long
+expect survey(at(20, 1), at(20, 3)) fails Unbuildable.off_the_mountain
+
+test "any two spots give a route between them or a reason, and never a panic" {
+  spots = List.filled_by(61 * 9, k => at(k % 61, k / 61)).filter(spot => spot.is_on_mountain())
+  for a in spots {
+    for b in spots {
+      route = survey(a, b) catch _ { continue }
+      expect route.other_end(a) == b and route.other_end(b) == a
+    }
+  }
+}
