@@ -1,0 +1,174 @@
+// The whole railway, and the books that it has to agree with. Other modules can only change it
+// through these methods, so nothing that they do can lose a wagon, a load or a drop of ballast.
+import ./line { Line, in_run, neglects_a_wagon, on_line, water_share }
+import ./station { Loads, Station, at_station, in_loads }
+import ./survey { Route, Spot }
+import ./wagon { Good, Item, Wagon, tally }
+
+pub const tarn_capacity = 300
+
+// `fleet` counts the wagons ever built, which are numbered from 0. `supplied` counts the loads that
+// were quarried or landed, and `used` those that were shipped, eaten or built with.
+pub data Books { fleet: Size = 0, supplied: Loads = Loads {}, used: Loads = Loads {} }
+
+// `rained` is all the water that the tarn has caught, and `spilled` all the ballast that's been let
+// go.
+pub type Railway {
+  pub readonly stations: Map<Spot, Station> = Map(),
+  pub readonly lines: List<Line> = [],
+  pub readonly books: Books = Books {},
+  pub readonly tarn: Size = 0,
+  pub readonly rained: Int = 0,
+  pub readonly spilled: Int = 0,
+}
+  // Each wagon is in exactly one place, and all the cargo and water on the books can be found.
+  claim every item: Item {
+    at_stations(@stations, item) + on_lines(@lines, item) + water_share(@tarn, item)
+      == on_books(@books, @rained - @spilled, item)
+  }
+
+spec fn at_stations(stations: Map<Spot, Station>, item: Item) -> Int {
+  stations.values().sum(station => at_station(station, item))
+}
+
+spec fn on_lines(lines: [Line], item: Item) -> Int { lines.sum(line => on_line(line, item)) }
+
+spec fn on_books(books: Books, water: Int, item: Item) -> Int {
+  match item {
+    :wagon(id) => if 0 <= id < books.fleet { 1 } else { 0 }
+    :load(good) => books.supplied.of(good) - books.used.of(good)
+    :water => water
+  }
+}
+
+pub fn Railway.new() -> Railway { Railway {} }
+
+pub fn Railway.stock(self, spot: Spot, good: Good) -> Size {
+  @stations.get(spot)?.stock.of(good) else 0
+}
+
+// ## What enters and leaves the books
+
+pub fn Railway.add_wagon(edit self, spot: Spot) {
+  claim @books == Books { ..old @books, fleet: old @books.fleet + 1 }
+
+  park(edit @stations, spot, [Wagon { id: @books.fleet }])
+  @books.fleet += 1
+}
+
+// Adds a load that has been quarried or landed.
+pub fn Railway.supply(edit self, spot: Spot, good: Good) {
+  claim @books.fleet == old @books.fleet and @books.used == old @books.used
+  claim @stock(spot, good) == old @stock(spot, good) + 1
+
+  edit station = @stations.get_or_insert(spot, Station {})
+  station.stock.set(good, station.stock.of(good) + 1)
+  @books.supplied.set(good, @books.supplied.of(good) + 1)
+}
+
+// Takes a load to be shipped, eaten or built with, and returns false if there's none.
+pub fn Railway.use(edit self, spot: Spot, good: Good) -> Bool {
+  claim @books.fleet == old @books.fleet and @books.supplied == old @books.supplied
+  claim result == (old @stock(spot, good) > 0)
+  claim @stock(spot, good) == max(old @stock(spot, good) - 1, 0)
+
+  edit station = @stations.get(spot) else return false
+  if station.stock.of(good) == 0 { return false }
+  station.stock.set(good, station.stock.of(good) - 1)
+  @books.used.set(good, @books.used.of(good) + 1)
+  true
+}
+
+// What the tarn has no room for runs off the mountain, and is never counted.
+pub fn Railway.rain(edit self, amount: Size) {
+  claim @books == old @books
+
+  caught = min(amount, max(tarn_capacity - @tarn, 0))
+  @tarn += caught
+  @rained += caught
+}
+
+// ## Work in the yards
+
+pub fn Railway.load(edit self, spot: Spot, id: Int, good: Good) -> Bool {
+  claim @books == old @books
+
+  edit station = @stations.get(spot) else return false
+  station.load(id, good)
+}
+
+pub fn Railway.unload(edit self, spot: Spot, id: Int) {
+  claim @books == old @books
+
+  if edit @stations.get(spot) is some(station) { station.unload(id) }
+}
+
+// Moves a wagon from a yard into the queue of a line that ends there.
+pub fn Railway.send(edit self, spot: Spot, id: Int, line: Size) {
+  require line < @lines.size and @lines[line].route.touches(spot)
+  claim @books == old @books
+
+  edit station = @stations.get(spot) else return
+  at = station.yard.find_where(wagon => wagon.id == id) else return
+  @lines[line].join(spot, station.yard.remove(at))
+}
+
+fn park(edit stations: Map<Spot, Station>, spot: Spot, wagons: [Wagon]) {
+  claim every item: Item {
+    at_stations(stations, item) == at_stations(old stations, item) + tally(wagons, item)
+  }
+
+  stations.get_or_insert(spot, Station {}).yard.extend(wagons)
+}
+
+// ## The lines
+
+pub fn Railway.build(edit self, route: Route) {
+  claim @books == old @books
+
+  @lines.push(Line(route))
+}
+
+// Every wagon goes back to the yard that it set out from, so none gains height without paying.
+pub fn Railway.dismantle(edit self, line: Size) {
+  require line < @lines.size
+  claim @books == old @books
+
+  removed = @lines.remove(line)
+  park(edit @stations, removed.route.head, removed.head)
+  park(edit @stations, removed.route.foot, removed.foot)
+  @spilled += removed.tank
+  run = removed.run else return
+  park(edit @stations, removed.route.head, run.down)
+  park(edit @stations, removed.route.foot, run.up)
+  @spilled += run.water
+}
+
+pub fn Railway.set_sluice(edit self, line: Size, is_open: Bool) {
+  require line < @lines.size
+  claim @books == old @books
+
+  @lines[line].set_sluice(is_open)
+}
+
+// Lets a tick pass. Wagons that finish a run roll into the yard, and their ballast is let go.
+pub fn Railway.advance(edit self) {
+  claim @books == old @books
+
+  for at in 0..@lines.size {
+    route = @lines[at].route
+    if @lines[at].clock % 2 == 0 { @lines[at].draw_water(edit @tarn) }
+    run = @lines[at].advance() else continue
+    park(edit @stations, route.foot, run.down)
+    park(edit @stations, route.head, run.up)
+    @spilled += run.water
+  }
+}
+
+// Every brakeman and pony that can set off does so.
+pub fn Railway.start_runs(edit self) {
+  claim @books == old @books
+  claim every line in @lines { not neglects_a_wagon(line) }
+
+  for at in 0..@lines.size { @lines[at].start() }
+}

@@ -1,0 +1,74 @@
+const quay = Spot { column: 13, level: 0 }
+const ledge = Spot { column: 21, level: 2 }
+
+// Wagon 0 is loaded with slate at the head, and wagon 1 with timber at the foot.
+fn ready_to_run() -> Railway {
+  var railway = Railway()
+  railway.build(survey.survey(quay, ledge))
+  for id, (spot, good) in [(ledge, Good.slate), (quay, Good.timber)] {
+    railway.add_wagon(spot)
+    railway.supply(spot, good)
+    expect railway.load(spot, id, good)
+    railway.send(spot, id, 0)
+  }
+
+  railway
+}
+
+fn run_for(edit railway: Railway, ticks: Int) {
+  for _ in 0..ticks {
+    railway.start_runs()
+    railway.advance()
+  }
+}
+
+fn yard(railway: Railway, spot: Spot) -> List<Int> {
+  railway.stations.get(spot)?.yard.map(wagon => wagon.id) else []
+}
+
+test "slate goes down, and timber comes up" {
+  var railway = ready_to_run()
+  run_for(edit railway, 84)
+  expect yard(railway, quay) == [0] and yard(railway, ledge) == [1]
+
+  railway.unload(quay, 0)
+  railway.unload(ledge, 1)
+  expect railway.stock(quay, :slate) == 1 and railway.stock(ledge, :timber) == 1
+  expect railway.use(quay, :slate) and not railway.use(quay, :slate)
+  expect railway.books.used == Loads { slate: 1 }
+}
+
+test "dismantling a line puts its wagons back where they began" (ticks: u8) {
+  var railway = ready_to_run()
+  run_for(edit railway, ticks % 84)
+  railway.dismantle(0)
+  expect yard(railway, ledge) == [0] and yard(railway, quay) == [1]
+}
+
+test "a wagon takes one load, and only from a stock that has it" {
+  var railway = Railway()
+  railway.add_wagon(quay)
+  expect not railway.load(quay, 0, :bread)
+  for _ in 0..2 { railway.supply(quay, :bread) }
+  expect railway.load(quay, 0, :bread) and not railway.load(quay, 0, :bread)
+  expect railway.stock(quay, :bread) == 1
+}
+
+test "two stalled inclines share the last of the tarn, and neither gets more than there is" {
+  var railway = Railway()
+  railway.rain(20)
+  for id, head in [ledge, Spot { column: 20, level: 2 }] {
+    railway.build(survey.survey(quay, head))
+    railway.set_sluice(id, true)
+    railway.add_wagon(quay)
+    railway.send(quay, id, id)
+  }
+
+  run_for(edit railway, 200)
+  expect railway.tarn == 0 and railway.lines.map(line => line.tank) == [10, 10]
+
+  railway.rain(1000)
+  run_for(edit railway, 100)
+  expect railway.tarn == tarn_capacity - 6 and railway.spilled == 26
+  expect yard(railway, ledge) == [0]
+}
