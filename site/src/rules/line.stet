@@ -7,10 +7,10 @@ import ./wagon { Item, Wagon, is_in_order, tally, weight_of }
 const pony_load = 96
 
 // With nothing to lift, a brakeman saves his weight for this many ticks in case something comes.
-const patience = 120
+const patience = 220
 
 // Slate may be on its way, so he lets a wagon wait this long before he draws water for it.
-const ballast_delay = 40
+const ballast_delay = 120
 
 // The wagons that are crossing. `down` set out from the head, and `up` from the foot.
 pub data Run { down: List<Wagon>, up: List<Wagon>, water: Size, elapsed: Size = 0 }

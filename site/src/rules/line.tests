@@ -37,7 +37,7 @@ test "the wagon that came first goes first, though a later one is lighter" {
 test "slate waits a while for something to lift, and then goes down alone" {
   var line = incline()
   line.join(landing, slate)
-  idle_for(edit line, 120)
+  idle_for(edit line, 220)
   expect line.run is none
   line.start()
   expect line.run is not none
@@ -47,7 +47,7 @@ test "a stalled incline is rescued by water, once its sluice is open" {
   var line = incline(), tarn: Size = 100
   line.join(quay, Wagon { id: 1 })
   expect line.shortfall() == 13 and not line.is_stalled()
-  idle_for(edit line, 40)
+  idle_for(edit line, 120)
   line.draw_water(edit tarn)
   expect line.is_stalled() and tarn == 100
 
@@ -61,7 +61,7 @@ test "a dry tarn gives nothing" {
   var line = incline(), tarn: Size = 0
   line.join(quay, Wagon { id: 1 })
   line.set_sluice(true)
-  idle_for(edit line, 40)
+  idle_for(edit line, 120)
   line.draw_water(edit tarn)
   expect line.tank == 0
 }

@@ -1,0 +1,130 @@
+// Decides where each wagon goes next. It knows nothing of weights, which are the brakemen's affair.
+import ../rules/railway { Railway }
+import ../rules/survey { Spot }
+import ../rules/wagon { Good, Wagon }
+import ./paths { Paths }
+import ./places { Gallery, harbor }
+import ./village { Village }
+
+const loading_ticks = 14
+const shunting_ticks = 4
+
+// However much slate a quarry has, it's never promised more empty wagons than this.
+const most_empties = 5
+
+// `cargo` is what the wagon is taking to `goal`.
+pub data Errand { goal: Spot, cargo: Good? }
+
+// Both maps are by wagon. `pauses` has the ticks of work that are left before a wagon moves on.
+pub type Dispatcher {
+  pub readonly paths: Paths = Paths([]),
+  errands: Map<Int, Errand> = Map(),
+  pauses: Map<Int, Int> = Map(),
+}
+
+pub fn Dispatcher.new() -> Dispatcher { Dispatcher {} }
+
+// Call this whenever a line is built or dismantled.
+pub fn Dispatcher.reroute(edit self, railway: Railway) { @paths = Paths(railway.lines) }
+
+pub fn Dispatcher.step(edit self, edit railway: Railway, villages: [Village]) {
+  var standing = List<(Spot, Wagon)>()
+  for spot, station in railway.stations {
+    for wagon in station.yard { standing.push((spot, wagon)) }
+  }
+
+  for (spot, wagon) in standing {
+    edit pause = @pauses.get_or_insert(wagon.id, 0)
+    if pause > 0 { pause -= 1 } else { @work(edit railway, villages, spot, wagon) }
+  }
+}
+
+fn Dispatcher.work(
+  edit self,
+  edit railway: Railway,
+  villages: [Village],
+  spot: Spot,
+  wagon: Wagon,
+) {
+  if not @has_errand(spot, wagon) {
+    _ = @errands.swap_remove(wagon.id)
+    @errands[wagon.id] = @next_errand(railway, villages, spot, wagon) else return
+  }
+
+  errand = @errands[wagon.id]
+  if errand.cargo is some(good) and wagon.cargo is none {
+    if railway.load(spot, wagon.id, good) { @pauses[wagon.id] = loading_ticks }
+  } else if @paths.first_line(spot, errand.goal) is some(line) {
+    railway.send(spot, wagon.id, line)
+    @pauses[wagon.id] = shunting_ticks
+  } else {
+    @arrive(edit railway, spot, wagon)
+  }
+}
+
+// An empty wagon that's only going back to the harbor is free to take other work on its way.
+fn Dispatcher.has_errand(self, spot: Spot, wagon: Wagon) -> Bool {
+  errand = @errands.get(wagon.id) else return false
+  @paths.joins(spot, errand.goal) and errand != Errand { goal: harbor, cargo: none }
+}
+
+// A loaded wagon is emptied at its goal, and an empty one waits there for slate.
+fn Dispatcher.arrive(edit self, edit railway: Railway, spot: Spot, wagon: Wagon) {
+  if wagon.cargo is not none {
+    railway.unload(spot, wagon.id)
+  } else if spot == harbor or not railway.load(spot, wagon.id, :slate) {
+    return
+  }
+
+  _ = @errands.swap_remove(wagon.id)
+  @pauses[wagon.id] = loading_ticks
+}
+
+// Returns none for a wagon that's cut off from anywhere that could use it.
+fn Dispatcher.next_errand(
+  self,
+  railway: Railway,
+  villages: [Village],
+  spot: Spot,
+  wagon: Wagon,
+) -> Errand? {
+  if wagon.cargo is none {
+    if spot == harbor and @supply_run(railway, villages) is some(errand) { return errand }
+    if @neediest_quarry(railway, spot) is some(goal) { return Errand { goal, cargo: none } }
+  }
+
+  if @paths.joins(spot, harbor) { Errand { goal: harbor, cargo: wagon.cargo } } else { none }
+}
+
+fn Dispatcher.promised(self, errand: Errand) -> Int {
+  @errands.count((_, other) => other == errand)
+}
+
+// Bread comes before timber.
+fn Dispatcher.supply_run(self, railway: Railway, villages: [Village]) -> Errand? {
+  for good in [Good.bread, Good.timber] {
+    if railway.stock(harbor, good) == 0 { continue }
+    for village in villages {
+      errand = Errand { goal: village.hamlet.spot, cargo: good }
+      expected = railway.stock(errand.goal, good) + @promised(errand)
+      if @paths.joins(harbor, errand.goal) and expected < village.wants(good) { return errand }
+    }
+  }
+
+  none
+}
+
+// Empties are shared out evenly. Each quarry is sent two more than it can fill at once, since a
+// wagon that's waiting up there is the weight for a later run.
+fn Dispatcher.neediest_quarry(self, railway: Railway, from: Spot) -> Spot? {
+  sent = Gallery.all.map(
+    gallery => (gallery.spot, @promised(Errand { goal: gallery.spot, cargo: none }))
+  )
+  sent
+    .filter(
+      ((spot, count)) => @paths.joins(from, spot)
+        and count < min(railway.stock(spot, :slate) + 2, most_empties)
+    )
+    .min_by(((spot, count)) => (count, @paths.ticks(from, spot) else 0))
+    .map(((spot, _)) => spot)
+}

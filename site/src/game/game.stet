@@ -1,0 +1,82 @@
+// The quarry company: its railway, its people and its money. One step is a tenth of a second.
+import ../rules/line { neglects_a_wagon }
+import ../rules/railway { Railway }
+import ../rules/survey { Spot }
+import ../rules/wagon { Good }
+import ./dispatcher { Dispatcher }
+import ./places { Gallery, Hamlet, harbor }
+import ./ship { Ship }
+import ./village { Quarry, Village }
+import ./weather
+
+pub const ticks_per_second = 10
+pub const slate_price = 3
+
+// `villages` and `quarries` are in the order of their tables in places.stet.
+pub type Game {
+  pub readonly railway: Railway = Railway(),
+  pub readonly dispatcher: Dispatcher = Dispatcher(),
+  pub readonly villages: List<Village>,
+  pub readonly quarries: List<Quarry>,
+  pub readonly ship: Ship = Ship {},
+  pub readonly funds: Size = 100,
+  pub readonly tick: Int = 0,
+}
+
+// The game opens with a few lines at work, so that there's something to watch and to copy.
+pub fn Game.new() -> Game {
+  var game = Game {
+    villages: Hamlet.all.map(hamlet => Village { hamlet }),
+    quarries: Gallery.all.map(gallery => Quarry { gallery }),
+  }
+
+  lay_first_lines(edit game.railway) catch e { panic("the first lines can't be built: {e.name}") }
+  stock_the_mountain(edit game.railway)
+  game.dispatcher.reroute(game.railway)
+  game
+}
+
+fn lay_first_lines(edit railway: Railway) {
+  landing = Spot { column: 21, level: 2 }
+  railway.build(survey.survey(harbor, landing))
+  railway.build(survey.survey(landing, Gallery.matilda.spot))
+  railway.build(survey.survey(landing, Hamlet.pentre.spot))
+  railway.build(survey.survey(Hamlet.pentre.spot, Gallery.wellington.spot))
+  for line in [0, 1, 3] { railway.set_sluice(line, true) }
+}
+
+fn stock_the_mountain(edit railway: Railway) {
+  railway.rain(180)
+  for _ in 0..8 { railway.add_wagon(harbor) }
+  for _ in 0..4 { railway.add_wagon(Gallery.matilda.spot) }
+  for _ in 0..4 { railway.add_wagon(Gallery.wellington.spot) }
+  for _ in 0..4 {
+    for gallery in Gallery.all { railway.supply(gallery.spot, :slate) }
+    for good in [Good.timber, Good.bread] { railway.supply(harbor, good) }
+  }
+
+  railway.supply(Hamlet.pentre.spot, :bread)
+}
+
+pub fn Game.village(self, hamlet: Hamlet) -> read Village { @villages[Int(hamlet)] }
+
+pub fn Game.is_joined_up(self, spot: Spot) -> Bool { @dispatcher.paths.joins(harbor, spot) }
+
+pub fn Game.shipped(self) -> Int { @railway.books.used.slate }
+
+pub fn Game.step(edit self) {
+  // No step ends with a brakeman standing idle who could have lifted his longest-waiting wagon.
+  claim every line in @railway.lines { not neglects_a_wagon(line) }
+
+  @tick += 1
+  @railway.rain(weather.inflow(@tick))
+  @railway.advance()
+  for edit village in @villages { village.step(edit @railway) }
+  for edit quarry in @quarries {
+    quarry.step(edit @railway, @villages[Int(quarry.gallery.home)])
+  }
+
+  @funds += slate_price * @ship.step(edit @railway)
+  @dispatcher.step(edit @railway, @villages)
+  @railway.start_runs()
+}
