@@ -1,16 +1,21 @@
 // The quarry company: its railway, its people and its money. One step is a tenth of a second.
 import ../rules/line { neglects_a_wagon }
 import ../rules/railway { Railway }
-import ../rules/survey { Spot }
+import ../rules/survey { Route, Spot }
 import ../rules/wagon { Good }
 import ./dispatcher { Dispatcher }
 import ./places { Gallery, Hamlet, harbor }
+import ./planning { Objection }
 import ./ship { Ship }
 import ./village { Quarry, Village }
 import ./weather
 
 pub const ticks_per_second = 10
 pub const slate_price = 3
+pub const wagon_price = 8
+
+// The ledges have no room for more.
+pub const most_wagons = 60
 
 // `villages` and `quarries` are in the order of their tables in places.stet.
 pub type Game {
@@ -79,4 +84,45 @@ pub fn Game.step(edit self) {
   @funds += slate_price * @ship.step(edit @railway)
   @dispatcher.step(edit @railway, @villages)
   @railway.start_runs()
+}
+
+// ## What the player does
+
+pub fn Game.build(edit self, a: Spot, b: Spot) {
+  claim @railway.books == old @railway.books
+  claim if fails { identical(self, old self) }
+
+  route = planning.plan(@railway, a, b)
+  if route.cost > @funds { fail Objection.too_dear }
+  @funds -= route.cost
+  @railway.build(route)
+  @dispatcher.reroute(@railway)
+}
+
+// The rails are sold for what they cost, so no layout is a mistake that can't be undone.
+pub fn Game.dismantle(edit self, route: Route) {
+  claim @railway.books == old @railway.books
+
+  line = @line_number(route) else return
+  @funds += route.cost
+  @railway.dismantle(line)
+  @dispatcher.reroute(@railway)
+}
+
+pub fn Game.set_sluice(edit self, route: Route, is_open: Bool) {
+  if @line_number(route) is some(line) { @railway.set_sluice(line, is_open) }
+}
+
+pub fn Game.line_number(self, route: Route) -> Size? {
+  @railway.lines.find_where(line => line.route == route)
+}
+
+pub fn Game.can_buy_wagon(self) -> Bool {
+  @funds >= wagon_price and @railway.books.fleet < most_wagons
+}
+
+pub fn Game.buy_wagon(edit self) {
+  if not @can_buy_wagon() { return }
+  @funds -= wagon_price
+  @railway.add_wagon(harbor)
 }

@@ -21,3 +21,115 @@ test "nothing reaches a place that has no line" {
   expect not game.village(:fachwen).is_fed() and not game.is_joined_up(Hamlet.fachwen.spot)
   expect game.railway.stock(Gallery.california.spot, :slate) == 6
 }
+
+fn at(column: survey.Column, level: survey.Level) -> Spot { Spot { column, level } }
+
+fn play(edit game: Game, seconds: Int) {
+  for _ in 0..seconds * ticks_per_second { game.step() }
+}
+
+test "a line costs money, which comes back when it's dismantled" {
+  var game = Game()
+  game.build(Gallery.matilda.spot, Gallery.california.spot)
+  expect game.funds == 63 and game.is_joined_up(Gallery.california.spot)
+
+  game.dismantle(game.railway.lines[4].route)
+  expect game.funds == 100 and not game.is_joined_up(Gallery.california.spot)
+}
+
+test "a line that doesn't fit is refused" {
+  var game = Game()
+  expect game.build(at(21, 2), harbor) fails Objection.already_built
+  expect game.build(harbor, at(18, 2)) fails Objection.crowded
+  expect game.build(harbor, at(13, 3)) fails Objection.off_the_mountain
+  game.build(at(32, 2), at(50, 2))
+  expect game.build(at(21, 2), at(40, 2)) fails Objection.blocked
+  expect game.build(at(35, 1), at(41, 2)) fails Objection.blocked
+}
+
+test "the company can't spend what it hasn't got" {
+  var game = Game()
+  for _ in 0..20 { game.buy_wagon() }
+  expect game.funds == 4 and game.railway.books.fleet == 28
+  expect game.build(Gallery.matilda.spot, Gallery.california.spot) fails Objection.too_dear
+}
+
+test "a new quarry has no wagons to lower, so its incline stalls until it's given water" {
+  var game = Game()
+  game.build(Gallery.matilda.spot, Gallery.california.spot)
+  play(edit game, 120)
+  expect game.railway.lines[4].is_stalled() and game.railway.lines[4].runs == 0
+
+  game.set_sluice(game.railway.lines[4].route, true)
+  play(edit game, 120)
+  expect game.railway.lines[4].runs > 3 and game.quarries[Int(Gallery.california)].won > 3
+}
+
+// Joins up every place, with all the sluices open and 45 wagons.
+fn whole_mountain() -> Game {
+  var game = Game { ..Game(), funds: 1000 }
+  game.build(Gallery.matilda.spot, Gallery.california.spot)
+  game.build(Gallery.wellington.spot, Hamlet.fachwen.spot)
+  game.build(Hamlet.fachwen.spot, Gallery.australia.spot)
+  game.build(Gallery.australia.spot, Hamlet.bryn_oer.spot)
+  game.build(harbor, at(31, 0))
+  game.build(at(31, 0), Hamlet.nant_isaf.spot)
+  game.build(Hamlet.nant_isaf.spot, Gallery.abyssinia.spot)
+  for line in 0..game.railway.lines.size { game.railway.set_sluice(line, true) }
+  for _ in 16..45 { game.buy_wagon() }
+  game
+}
+
+test "with the whole mountain joined up, every quarry works and every village grows" {
+  var game = whole_mountain()
+  play(edit game, 900)
+  expect game.quarries.all(quarry => quarry.won > 30)
+  expect game.villages.all(village => village.houses >= 4)
+}
+
+// A move's numbers choose among the ledges or the lines that there are at the time.
+type Move = join(u8, u8) | branch(u8, Spot) | dismantle(u8) | sluice(u8, Bool) | buy | wait(u8)
+
+fn make(edit game: Game, move: Move) {
+  ledges = planning.ledges(game.railway)
+  routes = game.railway.lines.map(line => line.route)
+  match move {
+    :join(a, b) => game.build(ledges[a % ledges.size], ledges[b % ledges.size]) catch _ {}
+    :branch(a, spot) => game.build(ledges[a % ledges.size], spot) catch _ {}
+    :dismantle(k) if routes.size > 0 => game.dismantle(routes[k % routes.size])
+    :sluice(k, is_open) if routes.size > 0 => game.set_sluice(routes[k % routes.size], is_open)
+    :buy => game.buy_wagon()
+    :wait(ticks) => for _ in 0..ticks { game.step() }
+    else => {}
+  }
+}
+
+// The level of each wagon, by its number. One that's on a run counts as being where it set out.
+fn levels(game: Game) -> Map<Int, Int> {
+  var found = Map<Int, Int>()
+  for spot, station in game.railway.stations {
+    for wagon in station.yard { found[wagon.id] = spot.level }
+  }
+
+  for line in game.railway.lines {
+    for wagon in line.head + (line.run?.down else []) { found[wagon.id] = line.route.head.level }
+    for wagon in line.foot + (line.run?.up else []) { found[wagon.id] = line.route.foot.level }
+  }
+
+  found
+}
+
+test "whatever the player does, every wagon is somewhere, and none is moved up or down" (
+  moves: List<Move>,
+) {
+  set_time_limit(120s)
+  var game = Game { ..Game(), funds: 600 }
+  for move in moves {
+    before = levels(game)
+    make(edit game, move)
+    now = levels(game)
+    expect now.size == game.railway.books.fleet
+    expect move is :wait(_) or before.all((id, level) => now[id] == level)
+    game.step()
+  }
+}
