@@ -2,7 +2,7 @@
 
 const cycle_ticks = 1300
 const shower_start = 700
-const shower_ticks = 240
+pub const shower_ticks = 240
 
 // How many ticks ago the latest shower began. It's negative in the dry spell before the next.
 pub fn into_shower(tick: Int) -> Int { tick % cycle_ticks - shower_start }

@@ -1,0 +1,52 @@
+import test_tabs { BrowserTab, TestColor, css, open_blank_tab, open_tab, wait }
+
+with test_tabs
+
+// In a window of this size a pixel is two feet, so the tests can work out for themselves where a
+// thing belongs. The top left corner is at (-40, -850).
+fn open_world() -> BrowserTab {
+  tab = open_blank_tab()
+  tab.add_gpu()
+  tab.resize(820, 500)
+  tab.set_frame_rate(5)
+  tab.visit("/")
+
+  // The ground is only drawn on the first frame.
+  wait(400ms)
+  tab.set_gpu_drawing(false)
+  tab
+}
+
+// Drawing in software is slow, so it's only turned on for the last frame.
+fn look_after(tab: BrowserTab, time: Duration) {
+  wait(time - 200ms)
+  tab.set_gpu_drawing(true)
+  wait(200ms)
+  tab.set_gpu_drawing(false)
+}
+
+fn color(tab: BrowserTab, x: F64, y: F64) -> TestColor {
+  tab.color_at(css("canvas"), (x + 40.0) / 2.0, (y + 850.0) / 2.0)
+}
+
+fn is_blue(seen: TestColor) -> Bool { seen.b > seen.r + 40 and seen.b > seen.g }
+
+fn is_green(seen: TestColor) -> Bool { seen.g > seen.r and seen.g > seen.b + 15 }
+
+fn brightness(seen: TestColor) -> Int { (seen.r + seen.g + seen.b) / 3 }
+
+test "a green mountain stands between the sky and the sea, and night falls on it" {
+  set_time_limit(120s)
+  tab = open_world()
+  look_after(tab, 1s)
+  expect is_blue(color(tab, 600.0, -800.0)) and is_blue(color(tab, 100.0, 140.0))
+  by_day = color(tab, 1450.0, -130.0)
+  expect is_green(by_day)
+
+  look_after(tab, 200s)
+  expect 15 < brightness(color(tab, 1450.0, -130.0)) < brightness(by_day) * 3 / 4
+}
+
+test "a browser that has no GPU is told so" {
+  expect open_tab("/").is_visible("This page needs a browser that has WebGPU.")
+}

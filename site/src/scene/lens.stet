@@ -1,0 +1,51 @@
+// The part of the world that the window shows. The world is measured in feet, with y running down
+// and the sea at y = 0. The window is measured in CSS pixels.
+import shading { Camera2d, Vec2, vec2 }
+import extra/gestures { Motion }
+import extra/zoomable/zoom { Extent, Zoom }
+import ../rules/survey { Spot, column_feet, level_feet }
+
+pub const most_zoom = 6.0
+const quay_feet = 24
+
+// What's in view when it's zoomed all the way out.
+const whole = Camera2d { top_left: vec2(-40, -850), size: vec2(1640, 1000) }
+
+// The middle of a spot's ledge, at the height of the rails.
+pub fn place_of(spot: Spot) -> Vec2 {
+  vec2(F32(spot.column * column_feet), -F32(quay_feet + spot.level * level_feet))
+}
+
+pub data Lens { width: F64 = 1280.0, height: F64 = 800.0, zoom: Zoom = Zoom() }
+
+fn Lens.extents(self) -> (Extent, Extent) {
+  fit = min(@width / whole.size.x, @height / whole.size.y)
+  (Extent(@width, whole.size.x * fit), Extent(@height, whole.size.y * fit))
+}
+
+pub fn Lens.follow(edit self, motion: Motion) {
+  (across, down) = @extents()
+  @zoom.follow(motion, across, down, most_zoom)
+}
+
+pub fn Lens.to_world(self, x: F64, y: F64) -> Vec2 {
+  (across, down) = @extents()
+  share = vec2(
+    F32(zoom.point_at(x, @zoom.x, @zoom.scale, across)),
+    F32(zoom.point_at(y, @zoom.y, @zoom.scale, down)),
+  )
+  whole.top_left + share * whole.size
+}
+
+pub fn Lens.camera(self) -> Camera2d {
+  top_left = @to_world(0.0, 0.0)
+  Camera2d { top_left, size: @to_world(@width, @height) - top_left }
+}
+
+pub fn Lens.feet_per_pixel(self) -> F32 { @camera().size.x / F32(@width) }
+
+pub fn Lens.to_window(self, at: Vec2) -> (F64, F64) {
+  camera = @camera()
+  share = (at - camera.top_left) / camera.size
+  (share.x * @width, share.y * @height)
+}
