@@ -47,6 +47,20 @@ test "a green mountain stands between the sky and the sea, and night falls on it
   expect 15 < brightness(color(tab, 1450.0, -130.0)) < brightness(by_day) * 3 / 4
 }
 
+fn is_gravel(seen: TestColor) -> Bool {
+  seen.r > 150 and (seen.r - seen.g).abs() < 25 and seen.b > 130
+}
+
+test "the first lines and their ledges are where they were surveyed" {
+  set_time_limit(120s)
+  tab = open_world()
+  look_after(tab, 200ms)
+
+  // These are between the two roads of the harbor's incline, the tramway and Nant Isaf's ledge.
+  expect is_gravel(color(tab, 425.0, -100.0)) and is_gravel(color(tab, 660.0, -172.0))
+  expect is_gravel(color(tab, 1150.0, -100.0)) and is_green(color(tab, 560.0, -100.0))
+}
+
 test "a browser that has no GPU is told so" {
   expect open_tab("/").is_visible("This page needs a browser that has WebGPU.")
 }
