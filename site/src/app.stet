@@ -35,7 +35,7 @@ task play {
     last_frame = now
     graphics.resize_to_display(canvas)
     lens = Lens { width: F64(canvas.client_width), height: F64(canvas.client_height) }
-    scene.draw(canvas, session.game, lens, F32(session.time()))
+    scene.draw(canvas, session.game, lens, session.spare_ticks)
   }
 }
 

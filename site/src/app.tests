@@ -61,6 +61,50 @@ test "the first lines and their ledges are where they were surveyed" {
   expect is_gravel(color(tab, 1150.0, -100.0)) and is_green(color(tab, 560.0, -100.0))
 }
 
+// Whether any pixel within four feet of a place is of some kind.
+fn shows(tab: BrowserTab, x: F64, y: F64, is_kind: fn(TestColor) -> Bool) -> Bool {
+  for k in 0..25 {
+    if is_kind(color(tab, x + F64(k % 5 * 2 - 4), y + F64(k / 5 * 2 - 4))) { return true }
+  }
+
+  false
+}
+
+fn is_wagon(seen: TestColor) -> Bool { seen.r > 150 and seen.g < 95 and seen.b < 80 }
+
+fn is_slate(seen: TestColor) -> Bool { seen.b > seen.g + 20 and (seen.r - seen.g).abs() < 12 }
+
+fn is_bread(seen: TestColor) -> Bool { seen.r > 225 and seen.g > 165 and seen.b < 130 }
+
+fn is_timber(seen: TestColor) -> Bool { 160 < seen.r < 205 and 100 < seen.g < 135 and seen.b < 80 }
+
+fn is_pony(seen: TestColor) -> Bool {
+  seen.r < 115 and seen.r > seen.g + 15 and seen.g > seen.b + 10
+}
+
+test "slate goes down an incline as empties go up it, and supplies wait at the foot" {
+  set_time_limit(120s)
+  tab = open_world()
+
+  // The harbor's incline runs from (525, -168) down to (325, -24).
+  look_after(tab, 1600ms)
+  expect shows(tab, 470.0, -143.0, is_slate) and not shows(tab, 362.0, -67.0, is_slate)
+  expect not shows(tab, 470.0, -143.0, is_bread)
+
+  look_after(tab, 3200ms)
+  expect shows(tab, 362.0, -67.0, is_slate) and not shows(tab, 470.0, -143.0, is_slate)
+  expect shows(tab, 440.0, -123.0, is_wagon)
+  expect shows(tab, 305.0, -39.0, is_bread) and shows(tab, 282.0, -38.0, is_timber)
+}
+
+test "a pony draws wagons along the tramway" {
+  set_time_limit(120s)
+  tab = open_world()
+  expect not shows(tab, 690.0, -188.0, is_pony)
+  look_after(tab, 12s)
+  expect List.filled_by(20, k => 580.0 + F64(k) * 8.0).any(x => is_pony(color(tab, x, -187.0)))
+}
+
 test "a browser that has no GPU is told so" {
   expect open_tab("/").is_visible("This page needs a browser that has WebGPU.")
 }

@@ -114,8 +114,8 @@ fn Dispatcher.supply_run(self, railway: Railway, villages: [Village]) -> Errand?
   none
 }
 
-// Empties are shared out evenly. Each quarry is sent two more than it can fill at once, since a
-// wagon that's waiting up there is the weight for a later run.
+// Empties are shared out in pairs, nearest first. Each quarry is sent two more than it can fill at
+// once, since a wagon that's waiting up there is the weight for a later run.
 fn Dispatcher.neediest_quarry(self, railway: Railway, from: Spot) -> Spot? {
   sent = Gallery.all.map(
     gallery => (gallery.spot, @promised(Errand { goal: gallery.spot, cargo: none }))
@@ -125,6 +125,6 @@ fn Dispatcher.neediest_quarry(self, railway: Railway, from: Spot) -> Spot? {
       ((spot, count)) => @paths.joins(from, spot)
         and count < min(railway.stock(spot, :slate) + 2, most_empties)
     )
-    .min_by(((spot, count)) => (count, @paths.ticks(from, spot) else 0))
+    .min_by(((spot, count)) => (count / 2, @paths.ticks(from, spot) else 0))
     .map(((spot, _)) => spot)
 }

@@ -17,6 +17,8 @@ pub const wagon_price = 8
 // The ledges have no room for more.
 pub const most_wagons = 60
 
+const landing = Spot { column: 21, level: 2 }
+
 // `villages` and `quarries` are in the order of their tables in places.stet.
 pub type Game {
   pub readonly railway: Railway = Railway(),
@@ -42,7 +44,6 @@ pub fn Game.new() -> Game {
 }
 
 fn lay_first_lines(edit railway: Railway) {
-  landing = Spot { column: 21, level: 2 }
   railway.build(survey.survey(harbor, landing))
   railway.build(survey.survey(landing, Gallery.matilda.spot))
   railway.build(survey.survey(landing, Hamlet.pentre.spot))
@@ -50,17 +51,30 @@ fn lay_first_lines(edit railway: Railway) {
   for line in [0, 1, 3] { railway.set_sluice(line, true) }
 }
 
+// There are wagons at both ends of each incline, so that they all set off at once.
 fn stock_the_mountain(edit railway: Railway) {
   railway.rain(180)
-  for _ in 0..8 { railway.add_wagon(harbor) }
-  for _ in 0..4 { railway.add_wagon(Gallery.matilda.spot) }
-  for _ in 0..4 { railway.add_wagon(Gallery.wellington.spot) }
+  railway.supply(Hamlet.pentre.spot, :bread)
   for _ in 0..4 {
     for gallery in Gallery.all { railway.supply(gallery.spot, :slate) }
     for good in [Good.timber, Good.bread] { railway.supply(harbor, good) }
   }
 
-  railway.supply(Hamlet.pentre.spot, :bread)
+  for _ in 0..3 {
+    railway.add_wagon(landing)
+    railway.supply(landing, :slate)
+    _ = railway.load(landing, railway.books.fleet - 1, :slate)
+  }
+
+  for (spot, count) in [
+    (Gallery.matilda.spot, 2),
+    (Gallery.wellington.spot, 2),
+    (landing, 2),
+    (Hamlet.pentre.spot, 2),
+    (harbor, 5),
+  ] {
+    for _ in 0..count { railway.add_wagon(spot) }
+  }
 }
 
 pub fn Game.village(self, hamlet: Hamlet) -> read Village { @villages[Int(hamlet)] }

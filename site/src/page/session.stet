@@ -4,10 +4,7 @@ import ../game/game { Game, ticks_per_second }
 pub var game = Game()
 
 // The part of a tick that has passed since the last step.
-var spare_ticks = 0.0
-
-// The game's time in seconds, which moves smoothly between its steps.
-pub fn time() -> F64 { (F64(@game.tick) + @spare_ticks) / F64(ticks_per_second) }
+pub var spare_ticks = 0.0
 
 pub fn let_pass(seconds: F64) {
   @spare_ticks += seconds * F64(ticks_per_second)

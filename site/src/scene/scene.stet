@@ -3,7 +3,7 @@ import browser
 import gpu
 import graphics as g
 import shading { Camera2d, Rgb, Vec2, black, transparent }
-import ../game/game { Game }
+import ../game/game { Game, ticks_per_second }
 import ../game/planning
 import ./lens { Lens, place_of }
 import ./mountain
@@ -11,12 +11,14 @@ import ./sea
 import ./shape { Sketch }
 import ./sky { Sky }
 import ./track { Track }
+import ./traffic { Traffic }
 import ./works
 
 // The ground is slow to draw and never changes, so its picture is kept until the camera moves.
 data Ground { picture: g.Texture, camera: Camera2d }
 
-pub type Scene { ground: Ground? = none }
+// `time` is the game's, in seconds, when it was last drawn.
+pub type Scene { ground: Ground? = none, traffic: Traffic = Traffic(), time: F64 = 0.0 }
 
 pub fn Scene.new() -> Scene { Scene {} }
 
@@ -35,13 +37,17 @@ fn Scene.ground_picture(edit self, frame: g.Frame, camera: Camera2d, sky: Sky) -
   picture
 }
 
-// `time` is the game's, in seconds, and may fall between two of its steps.
-pub fn Scene.draw(edit self, canvas: HTMLCanvasElement, game: Game, lens: Lens, time: F32) {
+// `spare` is the part of a tick that has passed since the game's last step.
+pub fn Scene.draw(edit self, canvas: HTMLCanvasElement, game: Game, lens: Lens, spare: F64) {
+  time = (F64(game.tick) + spare) / F64(ticks_per_second)
+  @traffic.follow(game.railway, F32(spare), F32(time - @time))
+  @time = time
+
   var frame = g.Frame.new(canvas)
   camera = lens.camera()
-  sky = Sky(time, camera.size.y / F32(frame.height))
+  sky = Sky(F32(time), camera.size.y / F32(frame.height))
   ground = @ground_picture(frame, camera, sky)
-  sketch = sketch_of(game)
+  sketch = @sketch(game, F32(spare))
   land = frame.render_to_texture(frame.width, frame.height, transparent, (edit pass) => {
     pass.camera = camera
     pass.fill(pixel => {
@@ -64,16 +70,11 @@ fn with_sea(land: g.Texture, camera: Camera2d, at: Vec2, sky: Sky) -> Rgb {
   if at.y < 0 { color } else { sea.color_at(at, sky, color) }
 }
 
-fn sketch_of(game: Game) -> Sketch {
+fn Scene.sketch(self, game: Game, spare: F32) -> Sketch {
   var sketch = Sketch {}
   for spot in planning.ledges(game.railway) { works.draw_ledge(edit sketch, place_of(spot)) }
   for line in game.railway.lines { works.draw_embankment(edit sketch, Track.of(line.route)) }
-  for line in game.railway.lines {
-    if line.route.gear is :rope(_) {
-      works.draw_drum_house(edit sketch, Track.of(line.route), 0, false)
-    }
-  }
-
+  @traffic.draw(edit sketch, game.railway.lines, spare)
   sketch
 }
 

@@ -1,0 +1,81 @@
+// The rolling stock and its loads. Each is drawn standing on its rails at (0, 0).
+import shading { sin, vec2 }
+import ../rules/wagon { Good }
+import ./paint
+import ./shape { Pose, Shape, Sketch, block, disc, stroke }
+
+const chassis: List<Shape> = [
+  block(0, -3.5, 22, 1.6, paint.iron),
+  block(0, -4.5, 18, 5, paint.rust).tapered(1.12),
+  disc(-5.5, -2.8, 2.8, paint.iron),
+  disc(5.5, -2.8, 2.8, paint.iron),
+  disc(-5.5, -2.8, 1, paint.gravel),
+  disc(5.5, -2.8, 1, paint.gravel),
+]
+
+const slates: List<Shape> = [block(0, 0, 18, 10, paint.slate * 0.45)] + List.filled_by(5, k => {
+  color = if k % 2 == 0 { paint.pale_slate } else { paint.slate }
+  block(F32(k) * 3.4 - 6.8, -0.5, 2.9, 10 + F32(k % 2), color).turned(0.08)
+})
+
+const logs: List<Shape> = [
+  block(0, 0, 24, 4.4, paint.log * 0.6).rounded(2),
+  block(-0.5, -4, 22, 4.4, paint.log).rounded(2),
+  disc(10, -2.2, 2.1, paint.sawn),
+  disc(8.6, -6.2, 2.1, paint.sawn),
+]
+
+const loaves: List<Shape> = [
+  block(-4.4, -3.5, 8.4, 6, paint.crust).rounded(3),
+  block(4.4, -3.5, 8.4, 6, paint.crust).rounded(3),
+  block(0, 0, 16, 4.5, paint.linen).tapered(1.15),
+]
+
+// One load, standing at a pose.
+pub fn draw_load(edit sketch: Sketch, pose: Pose, good: Good) {
+  match good {
+    :slate => sketch.place(pose, slates)
+    :timber => sketch.place(pose, logs)
+    :bread => sketch.place(pose, loaves)
+  }
+}
+
+pub fn draw_wagon(edit sketch: Sketch, pose: Pose, cargo: Good?) {
+  if cargo is some(good) {
+    draw_load(edit sketch, Pose { ..pose, at: pose.at + vec2(0, -9).rotate(pose.axis) }, good)
+  }
+
+  sketch.place(pose, chassis)
+}
+
+// A ballast tank is fixed to each end of an incline's rope, so that their own weights cancel.
+// `fullness` runs from 0 to 1.
+pub fn draw_tank(edit sketch: Sketch, pose: Pose, fullness: F32) {
+  sketch.place(pose, [
+    block(0, -3, 14, 14, paint.iron).rounded(3),
+    block(0, -4.5, 11, 11, paint.stone * 0.6).rounded(2),
+    disc(-4, -2.2, 2.2, paint.iron),
+    disc(4, -2.2, 2.2, paint.iron),
+  ])
+
+  if fullness > 0 {
+    sketch.place(pose, [block(0, -4.5, 11, 11 * fullness, paint.water).finished(:glowing)])
+  }
+}
+
+// `walked` is how far it has come, which swings its legs.
+pub fn draw_pony(edit sketch: Sketch, pose: Pose, walked: F32) {
+  (swing, coat) = (sin(walked / 4) * 2.6, paint.wood * 0.8)
+  sketch.place(pose, [
+    stroke(vec2(-14, -6), vec2(3, -11), 0.8, paint.iron),
+    stroke(vec2(-5, -9), vec2(-5 + swing, 0), 1.7, paint.iron),
+    stroke(vec2(4, -9), vec2(4 - swing, 0), 1.7, paint.iron),
+    stroke(vec2(-5, -9), vec2(-5 - swing, 0), 1.8, coat),
+    stroke(vec2(4, -9), vec2(4 + swing, 0), 1.8, coat),
+    stroke(vec2(-7, -12), vec2(-10, -5), 1.8, paint.linen),
+    block(-0.5, -6.5, 15, 7, coat).rounded(3.4),
+    stroke(vec2(4, -11), vec2(8.5, -17.5), 4.2, coat),
+    stroke(vec2(7.5, -18), vec2(13, -14.5), 3.2, coat).rounded(1.4),
+    stroke(vec2(2.5, -13.5), vec2(7, -19.5), 1.5, paint.linen),
+  ])
+}

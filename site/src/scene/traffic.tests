@@ -1,0 +1,34 @@
+import ../game/game { Game }
+
+test "every wagon is drawn once, on a track or a ledge, and never jumps" {
+  var game = Game(), traffic = Traffic()
+  traffic.follow(game.railway, 0, 0)
+  for _ in 0..1200 {
+    before = copy traffic.shown
+    game.step()
+    traffic.follow(game.railway, 0, 0.1)
+    expect traffic.berths.map(berth => berth.wagon.id).sorted() == List.filled_by(16, id => Int(id))
+    for berth in traffic.berths {
+      expect (berth.pose.at - before[berth.wagon.id]).length() < 20
+      expect is_on_rails(game.railway, berth.pose.at)
+    }
+  }
+}
+
+fn is_on_rails(railway: Railway, at: Vec2) -> Bool {
+  railway.lines.any(line => {
+    track = Track.of(line.route)
+    track.distance_to(at) < 16
+      or [track.head, track.foot].any(
+        end => (at.y - end.y).abs() < 14 and (at.x - end.x).abs() < 175
+      )
+  })
+}
+
+test "as one end of the rope goes down, the other comes up by as much" {
+  track = Track { head: vec2(300, -400), foot: vec2(0, 0) }
+  early = Crossing { track, is_roped: true, progress: 0.3, is_down_far: false }
+  late = Crossing { ..early, progress: 0.7 }
+  fall = late.going_down(0, 2) - early.going_down(0, 2)
+  expect fall > 100 and (early.going_up(0, 3) - late.going_up(0, 3) - fall).abs() < 0.1
+}
