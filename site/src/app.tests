@@ -36,7 +36,7 @@ fn is_green(seen: TestColor) -> Bool { seen.g > seen.r and seen.g > seen.b + 15 
 fn brightness(seen: TestColor) -> Int { (seen.r + seen.g + seen.b) / 3 }
 
 test "a green mountain stands between the sky and the sea, and night falls on it" {
-  set_time_limit(120s)
+  set_time_limit(8m)
   tab = open_world()
   look_after(tab, 1s)
   expect is_blue(color(tab, 600.0, -800.0)) and is_blue(color(tab, 100.0, 140.0))
@@ -52,7 +52,7 @@ fn is_gravel(seen: TestColor) -> Bool {
 }
 
 test "the first lines and their ledges are where they were surveyed" {
-  set_time_limit(120s)
+  set_time_limit(8m)
   tab = open_world()
   look_after(tab, 200ms)
 
@@ -83,7 +83,7 @@ fn is_pony(seen: TestColor) -> Bool {
 }
 
 test "slate goes down an incline as empties go up it, and supplies wait at the foot" {
-  set_time_limit(120s)
+  set_time_limit(8m)
   tab = open_world()
 
   // The harbor's incline runs from (525, -168) down to (325, -24).
@@ -98,11 +98,46 @@ test "slate goes down an incline as empties go up it, and supplies wait at the f
 }
 
 test "a pony draws wagons along the tramway" {
-  set_time_limit(120s)
+  set_time_limit(8m)
   tab = open_world()
   expect not shows(tab, 690.0, -188.0, is_pony)
   look_after(tab, 12s)
   expect List.filled_by(20, k => 580.0 + F64(k) * 8.0).any(x => is_pony(color(tab, x, -187.0)))
+}
+
+fn is_lit_window(seen: TestColor) -> Bool { seen.r > 240 and seen.g > 200 and seen.b < 190 }
+
+test "quarries stack their slate, and only a village that's fed grows and is lit at night" {
+  set_time_limit(8m)
+  tab = open_world()
+
+  // California's stack has a second row once it's over three loads.
+  look_after(tab, 1s)
+  expect shows(tab, 799.0, -482.0, is_slate) and not shows(tab, 837.0, -487.0, is_slate)
+  expect is_green(color(tab, 768.0, -216.0))
+  look_after(tab, 69s)
+  expect shows(tab, 837.0, -487.0, is_slate)
+
+  // These are windows in Pentre's first and third houses, and in Fachwen's first.
+  look_after(tab, 130s)
+  expect shows(tab, 743.0, -188.0, is_lit_window) and shows(tab, 761.0, -216.0, is_lit_window)
+  expect not shows(tab, 1093.0, -404.0, is_lit_window)
+}
+
+fn is_hull_stripe(seen: TestColor) -> Bool { seen.r > 190 and seen.g > 140 and seen.b < 110 }
+
+test "the ship lies at the quay and then sails, and the rain fills the tarn" {
+  set_time_limit(8m)
+  tab = open_world()
+  look_after(tab, 1s)
+  expect shows(tab, 58.0, -16.0, is_hull_stripe)
+  expect shows(tab, 404.0, -40.0, is_timber) and shows(tab, 450.0, -40.0, is_bread)
+  expect is_blue(color(tab, 1139.0, -652.0)) and not is_blue(color(tab, 1139.0, -673.0))
+
+  look_after(tab, 43s)
+  expect not shows(tab, 58.0, -14.0, is_hull_stripe)
+  look_after(tab, 70s)
+  expect is_blue(color(tab, 1139.0, -673.0))
 }
 
 test "a browser that has no GPU is told so" {

@@ -1,4 +1,4 @@
-// The schooner, which brings timber and bread, and takes the slate away.
+// The brig, which brings timber and bread, and takes the slate away.
 import ../rules/railway { Railway }
 import ../rules/wagon { Good }
 import ./places { harbor }

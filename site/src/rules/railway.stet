@@ -43,9 +43,9 @@ spec fn on_books(books: Books, water: Int, item: Item) -> Int {
 
 pub fn Railway.new() -> Railway { Railway {} }
 
-pub fn Railway.stock(self, spot: Spot, good: Good) -> Size {
-  @stations.get(spot)?.stock.of(good) else 0
-}
+pub fn Railway.loads_at(self, spot: Spot) -> Loads { @stations.get(spot)?.stock else Loads {} }
+
+pub fn Railway.stock(self, spot: Spot, good: Good) -> Size { @loads_at(spot).of(good) }
 
 // ## What enters and leaves the books
 

@@ -1,5 +1,6 @@
 // The mountain: its outline, its pasture, bracken and crags, and the stream that runs down it.
 import shading { Rgb, Rgba, Vec2, abs, mix, noise, rgb, sin, smoothstep, srgb, vec2 }
+import ./quarries
 import ./sky { Sky, rough }
 
 const summit = vec2(1030, -795)
@@ -53,7 +54,8 @@ pub fn ground(at: Vec2, sky: Sky) -> Rgba {
   rib = relief(at)
   facing_west = smoothstep(-0.5, 0.5, (relief(at + vec2(5, 2)) - rib) * 13)
   shade = rgb(0.46, 0.53, 0.68).mix(rgb(1, 0.98, 0.92), facing_west) * (1.05 + rib * 0.16)
-  (cover(at, rib) * shade).with_alpha(sky.coverage((skyline(at.x) - at.y) * 0.7))
+  quarries.with_benches(cover(at, rib) * shade, at, sky)
+    .with_alpha(sky.coverage((skyline(at.x) - at.y) * 0.7))
 }
 
 pub fn stream_x(y: F32) -> F32 {

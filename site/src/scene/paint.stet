@@ -3,8 +3,8 @@ import shading { srgb }
 
 pub const iron = srgb(0x25242b)
 pub const rust = srgb(0xb8432c)
-pub const slate = srgb(0x5d6396)
-pub const pale_slate = srgb(0x9097c8)
+pub const slate = srgb(0x6a70b0)
+pub const pale_slate = srgb(0xa9b0e4)
 pub const roof = srgb(0x4a4e68)
 pub const stone = srgb(0x77747c)
 pub const gravel = srgb(0xc4bdb0)

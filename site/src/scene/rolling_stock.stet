@@ -1,5 +1,5 @@
 // The rolling stock and its loads. Each is drawn standing on its rails at (0, 0).
-import shading { sin, vec2 }
+import shading { Vec2, sin, vec2 }
 import ../rules/wagon { Good }
 import ./paint
 import ./shape { Pose, Shape, Sketch, block, disc, stroke }
@@ -32,11 +32,22 @@ const loaves: List<Shape> = [
 ]
 
 // One load, standing at a pose.
-pub fn draw_load(edit sketch: Sketch, pose: Pose, good: Good) {
+fn draw_load(edit sketch: Sketch, pose: Pose, good: Good) {
   match good {
     :slate => sketch.place(pose, slates)
     :timber => sketch.place(pose, logs)
     :bread => sketch.place(pose, loaves)
+  }
+}
+
+// Loads that are stacked in rows, from `corner` toward the right.
+pub fn draw_stack(edit sketch: Sketch, corner: Vec2, good: Good, count: Int, per_row: Int) {
+  for k in 0..count {
+    draw_load(
+      edit sketch,
+      Pose { at: corner + vec2(F32(k % per_row) * 19, F32(k / per_row) * -9) },
+      good,
+    )
   }
 }
 

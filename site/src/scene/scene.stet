@@ -4,14 +4,20 @@ import gpu
 import graphics as g
 import shading { Camera2d, Rgb, Vec2, black, transparent }
 import ../game/game { Game, ticks_per_second }
+import ../game/places
 import ../game/planning
+import ../game/village { most_stacked }
+import ./harbor
 import ./lens { Lens, place_of }
 import ./mountain
+import ./quarries
 import ./sea
 import ./shape { Sketch }
 import ./sky { Sky }
+import ./tarn { Tarn }
 import ./track { Track }
 import ./traffic { Traffic }
+import ./villages
 import ./works
 
 // The ground is slow to draw and never changes, so its picture is kept until the camera moves.
@@ -47,7 +53,7 @@ pub fn Scene.draw(edit self, canvas: HTMLCanvasElement, game: Game, lens: Lens, 
   camera = lens.camera()
   sky = Sky(F32(time), camera.size.y / F32(frame.height))
   ground = @ground_picture(frame, camera, sky)
-  sketch = @sketch(game, F32(spare))
+  sketch = @sketch(game, sky, F32(spare))
   land = frame.render_to_texture(frame.width, frame.height, transparent, (edit pass) => {
     pass.camera = camera
     pass.fill(pixel => {
@@ -55,7 +61,9 @@ pub fn Scene.draw(edit self, canvas: HTMLCanvasElement, game: Game, lens: Lens, 
       if at.y > 4 { black } else { mountain.landscape(at, ground.sample(pixel.uv), sky) }
     })
 
+    draw_tarn(edit pass, Tarn.holding(game.railway.tarn), sky)
     draw_shapes(edit pass, sketch, sky)
+    draw_lamps(edit pass, sketch, sky)
   })
 
   frame.render_to_screen(black, (edit pass) => {
@@ -70,12 +78,54 @@ fn with_sea(land: g.Texture, camera: Camera2d, at: Vec2, sky: Sky) -> Rgb {
   if at.y < 0 { color } else { sea.color_at(at, sky, color) }
 }
 
-fn Scene.sketch(self, game: Game, spare: F32) -> Sketch {
+fn Scene.sketch(self, game: Game, sky: Sky, spare: F32) -> Sketch {
   var sketch = Sketch {}
+  for quarry in game.quarries { quarries.draw_tips(edit sketch, quarry) }
+  draw_places(edit sketch, game, sky)
+  harbor.draw_ship(edit sketch, game.ship, spare, sky.time)
+  harbor.draw_crane(edit sketch, game.ship, sky.time)
   for spot in planning.ledges(game.railway) { works.draw_ledge(edit sketch, place_of(spot)) }
   for line in game.railway.lines { works.draw_embankment(edit sketch, Track.of(line.route)) }
   @traffic.draw(edit sketch, game.railway.lines, spare)
   sketch
+}
+
+fn draw_places(edit sketch: Sketch, game: Game, sky: Sky) {
+  tarn.draw_dam(edit sketch)
+  harbor.draw_quay(edit sketch, game.railway.loads_at(places.harbor), sky)
+  for quarry in game.quarries {
+    stacked = game.railway.stock(quarry.gallery.spot, :slate)
+    quarries.draw(edit sketch, quarry, stacked, stacked < most_stacked, sky.time)
+  }
+
+  for village in game.villages {
+    villages.draw(edit sketch, village, game.railway.loads_at(village.hamlet.spot), sky)
+  }
+}
+
+// A lamp brings out the colors of what's near it, so it makes up for the blue of the night.
+const warmth = shading.rgb(5, 2.6, 0.3)
+
+fn draw_lamps(edit pass: g.RenderPass, sketch: Sketch, sky: Sky) {
+  if sky.night == 0 { return }
+  pass.draw_quads(
+    gpu.Buffer.of(sketch.lamps),
+    :multiply,
+    lamp => shading.Quad.square(lamp.at, lamp.reach),
+    (pixel, lamp) => {
+      nearness = shading.saturate(1 - (pixel.position_2d() - lamp.at).length() / lamp.reach)
+      (shading.white + warmth * (nearness.powi(3) * sky.night)).opaque()
+    },
+  )
+}
+
+fn draw_tarn(edit pass: g.RenderPass, lake: Tarn, sky: Sky) {
+  pass.draw_quads(
+    gpu.Buffer.of([lake]),
+    :alpha,
+    it => it.quad(),
+    (pixel, it) => it.color_at(pixel.position_2d(), sky),
+  )
 }
 
 fn draw_shapes(edit pass: g.RenderPass, sketch: Sketch, sky: Sky) {

@@ -1,10 +1,12 @@
 // Everything that stands on the mountain is put together from one kind of shape: a box, which can
 // be turned, tapered and rounded. The CPU lists them, and one shader cuts them out.
-import shading { Quad, Rgb, Rgba, Vec2, abs, direction, floor, fract, mix, noise, smoothstep, vec2 }
+import shading {
+  Quad, Rgb, Rgba, Vec2, abs, direction, floor, fract, mix, noise, sign, smoothstep, vec2,
+}
 import ./sky { Sky }
 
 // A `soft` shape fades toward its edge, and a `glowing` one takes no notice of the daylight.
-pub type Finish = plain | masonry | leafy | soft | glowing
+pub type Finish = plain | masonry | scree | leafy | soft | glowing
 
 // `half` is half its size, `axis` is the way its right side faces, and `taper` is the width of its
 // top as a share of its bottom's.
@@ -44,6 +46,17 @@ pub fn Shape.turned(self, angle: F32) -> Shape { Shape { ..self, axis: direction
 
 pub fn Shape.finished(self, finish: Finish) -> Shape { Shape { ..self, finish } }
 
+// How it looks when what it's part of swings round, from facing right at 1 to facing left at -1.
+pub fn Shape.foreshortened(self, facing: F32) -> Shape {
+  axis = vec2(@axis.x * abs(facing), @axis.y * sign(facing))
+  Shape {
+    ..self,
+    center: vec2(@center.x * facing, @center.y),
+    half: vec2(max(@half.x * axis.length(), min(@half.x, 1)), @half.y),
+    axis: axis.normalize() else @axis,
+  }
+}
+
 // ## On the GPU
 
 pub fn Shape.quad(self, sky: Sky) -> Quad {
@@ -68,6 +81,13 @@ pub fn Shape.color_at(self, at: Vec2, sky: Sky) -> Rgba {
   match @finish {
     :plain => (lit * (1 - local.y / @half.y * 0.12)).with_alpha(coverage)
     :masonry => (lit * (courses(at, sky) - local.y / @half.y * 0.16)).with_alpha(coverage)
+    :scree => {
+      // It's lit from the west, and peters out toward the bottom.
+      chips = noise(at / vec2(2.6, 1.5))
+      depth = local.y / @half.y + chips * 0.45 + (local.x / @half.x).powi(2) * 0.9
+      sunlit = 0.62 + chips * 0.55 - local.x / (local.y + @half.y + 40) * 0.42
+      (lit * sunlit).with_alpha(sky.coverage(distance + chips * 3) * smoothstep(1.05, 0.9, depth))
+    }
     :leafy => {
       clumps = noise(at / 2.6)
       sunlit = 0.7 - (local.x * 0.25 + local.y * 0.45) / @half.y + clumps * 0.5

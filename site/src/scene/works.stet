@@ -26,7 +26,7 @@ pub fn draw_embankment(edit sketch: Sketch, track: Track) {
   draw_rails(edit sketch, track.head, track.foot)
 }
 
-fn draw_rails(edit sketch: Sketch, from: Vec2, to: Vec2) {
+pub fn draw_rails(edit sketch: Sketch, from: Vec2, to: Vec2) {
   sleepers = ((to - from).length() / 9).to_int_clamped(1, 100)
   for road in [far_road, Vec2.zero()] {
     for k in 0..sleepers {
