@@ -2,8 +2,12 @@
 import browser
 import gpu
 import graphics
+import extra/zoomable/buttons
+import widgets/tooltips
+import ./page/office
+import ./page/pointer
 import ./page/session
-import ./scene/lens { Lens }
+import ./scene/lens { most_zoom }
 import ./scene/scene { Scene }
 
 // A hidden tab gets no frames, and the game doesn't make up for the gap.
@@ -34,20 +38,37 @@ task play {
     session.let_pass(min((now - last_frame) / 1000.0, longest_frame_seconds))
     last_frame = now
     graphics.resize_to_display(canvas)
-    lens = Lens { width: F64(canvas.client_width), height: F64(canvas.client_height) }
-    scene.draw(canvas, session.game, lens, session.spare_ticks)
+    pointer.resize(F64(max(canvas.client_width, 1)), F64(max(canvas.client_height, 1)))
+    scene.draw(canvas, session.game, pointer.lens, session.spare_ticks)
   }
 }
 
 view Page() {
-  <main>
+  <main class="light">
     <canvas
       role="img"
       aria-label="A slate mountain above a harbor, with wagons on its inclines"
+      tabindex="0"
       on.mount={@screen = element}
+      on.pointerdown={pointer.press(event)}
+      on.pointermove={pointer.move(event)}
+      on.pointerup={pointer.lift(event)}
+      on.pointercancel={pointer.cancel(event)}
+      on.wheel={pointer.turn_wheel(event)}
+      on.keydown={pointer.steer(event)}
     ></canvas>
-    if @has_gpu == false {
-      <p role="alert">"This page needs a browser that has WebGPU."</p>
-    }
+    <div class="desk">
+      <office.Ledger/>
+      if @has_gpu == false {
+        <p class="panel" role="alert">"This page needs a browser that has WebGPU."</p>
+      }
+    </div>
+    <office.Toolbar/>
+    <buttons.Buttons
+      can_zoom_in={pointer.lens.zoom.scale < most_zoom}
+      can_zoom_out={pointer.lens.zoom.scale > 1.0}
+      on.zoom={pointer.zoom_by(value)}
+    />
+    <tooltips.Tooltips/>
   </main>
 }

@@ -25,6 +25,13 @@ fn look_after(tab: BrowserTab, time: Duration) {
   tab.set_gpu_drawing(false)
 }
 
+// The same for a long stretch of the game's time, which is run at four times the speed.
+fn skip(tab: BrowserTab, time: Duration) {
+  tab.click("Fast")
+  look_after(tab, time / 4)
+  tab.click("Play")
+}
+
 fn color(tab: BrowserTab, x: F64, y: F64) -> TestColor {
   tab.color_at(css("canvas"), (x + 40.0) / 2.0, (y + 850.0) / 2.0)
 }
@@ -43,7 +50,7 @@ test "a green mountain stands between the sky and the sea, and night falls on it
   by_day = color(tab, 1450.0, -130.0)
   expect is_green(by_day)
 
-  look_after(tab, 200s)
+  skip(tab, 200s)
   expect 15 < brightness(color(tab, 1450.0, -130.0)) < brightness(by_day) * 3 / 4
 }
 
@@ -58,7 +65,7 @@ test "the first lines and their ledges are where they were surveyed" {
 
   // These are between the two roads of the harbor's incline, the tramway and Nant Isaf's ledge.
   expect is_gravel(color(tab, 425.0, -100.0)) and is_gravel(color(tab, 660.0, -172.0))
-  expect is_gravel(color(tab, 1150.0, -100.0)) and is_green(color(tab, 560.0, -100.0))
+  expect is_gravel(color(tab, 1150.0, -100.0)) and is_green(color(tab, 530.0, -125.0))
 }
 
 // Whether any pixel within four feet of a place is of some kind.
@@ -115,11 +122,11 @@ test "quarries stack their slate, and only a village that's fed grows and is lit
   look_after(tab, 1s)
   expect shows(tab, 799.0, -482.0, is_slate) and not shows(tab, 837.0, -487.0, is_slate)
   expect is_green(color(tab, 768.0, -216.0))
-  look_after(tab, 69s)
+  skip(tab, 69s)
   expect shows(tab, 837.0, -487.0, is_slate)
 
   // These are windows in Pentre's first and third houses, and in Fachwen's first.
-  look_after(tab, 130s)
+  skip(tab, 130s)
   expect shows(tab, 743.0, -188.0, is_lit_window) and shows(tab, 761.0, -216.0, is_lit_window)
   expect not shows(tab, 1093.0, -404.0, is_lit_window)
 }
@@ -134,10 +141,74 @@ test "the ship lies at the quay and then sails, and the rain fills the tarn" {
   expect shows(tab, 404.0, -40.0, is_timber) and shows(tab, 450.0, -40.0, is_bread)
   expect is_blue(color(tab, 1139.0, -652.0)) and not is_blue(color(tab, 1139.0, -673.0))
 
-  look_after(tab, 43s)
+  skip(tab, 44s)
   expect not shows(tab, 58.0, -14.0, is_hull_stripe)
-  look_after(tab, 70s)
+  skip(tab, 70s)
   expect is_blue(color(tab, 1139.0, -673.0))
+}
+
+fn is_fleece(seen: TestColor) -> Bool { seen.r > 215 and seen.g > 205 and seen.b > 180 }
+
+fn is_fir(seen: TestColor) -> Bool { seen.r < 80 and seen.g > seen.r + 15 and seen.b > seen.r }
+
+// How many pixels of some kind there are along a level stretch of 120 feet.
+fn count_along(tab: BrowserTab, x: F64, y: F64, is_kind: fn(TestColor) -> Bool) -> Int {
+  List.filled_by(60, k => x + F64(k) * 2.0).count(along => is_kind(color(tab, along, y)))
+}
+
+test "there are sheep and firs on the hillside, and a shower turns the sky gray" {
+  set_time_limit(8m)
+  tab = open_world()
+  look_after(tab, 1s)
+  expect shows(tab, 924.0, -123.0, is_fleece) and not shows(tab, 950.0, -123.0, is_fleece)
+  expect count_along(tab, 460.0, -222.0, is_fir) >= 6
+  expect count_along(tab, 300.0, -820.0, seen => seen.b > seen.r + 70) > 50
+
+  skip(tab, 80s)
+  expect count_along(tab, 300.0, -820.0, seen => seen.b > seen.r + 70) == 0
+}
+
+test "the ledger follows the game, which can be paused" {
+  set_time_limit(8m)
+  tab = open_world()
+  tab.click("Pause")
+  tab.click("Buy a wagon, £8")
+  wait(20s)
+  expect tab.texts(css(".ledger dl div")) == ["Funds £92", "Shipped 0", "Wagons 17", "Tarn 60%"]
+
+  // The three wagons that start at the landing are the first to reach the ship. By then the
+  // timber at the harbor has waited long enough for its brakeman to start drawing water.
+  tab.click("Play")
+  wait(15s)
+  expect tab.texts(css(".ledger dd")) == ["£101", "3", "17", "59%"]
+}
+
+test "zooming in doubles the picture about its middle, and a drag then pans it" {
+  set_time_limit(8m)
+  tab = open_world()
+  tab.click("Pause")
+  tab.set_gpu_drawing(true)
+  tab.click("Zoom in")
+  wait(200ms)
+
+  // The tramway's bed at (660, -172) was at pixel (350, 339), and the middle is (410, 250).
+  expect is_gravel(tab.color_at(css("canvas"), 290.0, 428.0))
+  drag(tab, 700.0, 100.0, 760.0, 40.0)
+  wait(200ms)
+  expect is_gravel(tab.color_at(css("canvas"), 350.0, 368.0))
+  expect not is_gravel(tab.color_at(css("canvas"), 290.0, 428.0))
+
+  // The ground has moved too. The first was hillside before the drag, and the second sky before the
+  // zoom.
+  expect tab.color_at(css("canvas"), 100.0, 210.0).b > 180
+  expect tab.color_at(css("canvas"), 330.0, 60.0).b < 160
+}
+
+fn drag(tab: BrowserTab, x: F64, y: F64, to_x: F64, to_y: F64) {
+  tab.point_at(css("canvas"), x, y)
+  tab.pointer_down()
+  tab.point_at(css("canvas"), to_x, to_y)
+  tab.pointer_up()
 }
 
 test "a browser that has no GPU is told so" {

@@ -20,7 +20,7 @@ const canvas = srgb(0xf3e4c4)
 pub fn draw_quay(edit sketch: Sketch, stock: Loads, sky: Sky) {
   sketch.add(block(362, 3, 470, 26, paint.stone).finished(:masonry))
   sketch.add(block(362, -21, 474, 15, paint.gravel).rounded(2))
-  works.draw_rails(edit sketch, vec2(150, -24), vec2(250, -24))
+  works.draw_rails(edit sketch, vec2(150, -24), vec2(400, -24))
   for x in [F32(135), 175, 215] { sketch.add(block(x, 3, 3, 26, paint.wood)) }
   for k, x in [F32(496), 524, 552, 582] {
     villages.draw_house(edit sketch, vec2(x, -33), villages.limewashes[k], true, sky)

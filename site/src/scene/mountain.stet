@@ -72,7 +72,7 @@ fn with_stream(bank: Rgb, at: Vec2, sky: Sky) -> Rgb {
 
 // The color of the land or the sky at a place above the sea, given the ground that's there.
 pub fn landscape(at: Vec2, land: Rgba, sky: Sky) -> Rgb {
-  haze = 0.035 + sky.rain * 0.1 + smoothstep(-300, -850, at.y) * 0.05
+  haze = 0.035 + sky.rain * 0.03 + smoothstep(-300, -850, at.y) * 0.05
   lit = (with_stream(land.rgb(), at, sky) * sky.light_at(at)).mix(sky.horizon, haze)
   if land.a > 0.999 { lit } else { sky.backdrop(at).mix(lit, land.a) }
 }

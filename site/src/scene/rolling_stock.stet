@@ -63,14 +63,15 @@ pub fn draw_wagon(edit sketch: Sketch, pose: Pose, cargo: Good?) {
 // `fullness` runs from 0 to 1.
 pub fn draw_tank(edit sketch: Sketch, pose: Pose, fullness: F32) {
   sketch.place(pose, [
-    block(0, -3, 14, 14, paint.iron).rounded(3),
-    block(0, -4.5, 11, 11, paint.stone * 0.6).rounded(2),
+    block(0, -3, 14, 13, paint.linen).rounded(4),
+    block(0, -4.5, 11, 10, paint.water * 0.1).rounded(3),
+    block(0, -15.5, 4, 2.5, paint.linen),
     disc(-4, -2.2, 2.2, paint.iron),
     disc(4, -2.2, 2.2, paint.iron),
   ])
 
   if fullness > 0 {
-    sketch.place(pose, [block(0, -4.5, 11, 11 * fullness, paint.water).finished(:glowing)])
+    sketch.place(pose, [block(0, -4.5, 11, 10 * fullness, paint.water).rounded(1).finished(:glowing)])
   }
 }
 

@@ -7,6 +7,7 @@ import ../game/game { Game, ticks_per_second }
 import ../game/places
 import ../game/planning
 import ../game/village { most_stacked }
+import ./countryside
 import ./harbor
 import ./lens { Lens, place_of }
 import ./mountain
@@ -24,7 +25,12 @@ import ./works
 data Ground { picture: g.Texture, camera: Camera2d }
 
 // `time` is the game's, in seconds, when it was last drawn.
-pub type Scene { ground: Ground? = none, traffic: Traffic = Traffic(), time: F64 = 0.0 }
+pub type Scene {
+  ground: Ground? = none,
+  woods: Sketch = countryside.woods(),
+  traffic: Traffic = Traffic(),
+  time: F64 = 0.0,
+}
 
 pub fn Scene.new() -> Scene { Scene {} }
 
@@ -37,6 +43,9 @@ fn Scene.ground_picture(edit self, frame: g.Frame, camera: Camera2d, sky: Sky) -
   picture.redraw(transparent, (edit pass) => {
     pass.camera = camera
     pass.fill_with_alpha(:replace, pixel => mountain.ground(pixel.position_2d(), sky))
+
+    // The daylight is added later, to the whole picture.
+    draw_shapes(edit pass, @woods, Sky { ..sky, light: shading.white })
   })
 
   @ground = Ground { picture, camera }
@@ -68,7 +77,10 @@ pub fn Scene.draw(edit self, canvas: HTMLCanvasElement, game: Game, lens: Lens, 
 
   frame.render_to_screen(black, (edit pass) => {
     pass.camera = camera
-    pass.fill(pixel => with_sea(land, camera, pixel.position_2d(), sky))
+    pass.fill(pixel => {
+      at = pixel.position_2d()
+      sky.with_rain(with_sea(land, camera, at, sky), at)
+    })
   })
 }
 
@@ -80,13 +92,18 @@ fn with_sea(land: g.Texture, camera: Camera2d, at: Vec2, sky: Sky) -> Rgb {
 
 fn Scene.sketch(self, game: Game, sky: Sky, spare: F32) -> Sketch {
   var sketch = Sketch {}
+  countryside.draw_sheep(edit sketch, sky.time)
   for quarry in game.quarries { quarries.draw_tips(edit sketch, quarry) }
   draw_places(edit sketch, game, sky)
   harbor.draw_ship(edit sketch, game.ship, spare, sky.time)
   harbor.draw_crane(edit sketch, game.ship, sky.time)
-  for spot in planning.ledges(game.railway) { works.draw_ledge(edit sketch, place_of(spot)) }
+  for spot in planning.ledges(game.railway) {
+    if spot != places.harbor { works.draw_ledge(edit sketch, place_of(spot)) }
+  }
+
   for line in game.railway.lines { works.draw_embankment(edit sketch, Track.of(line.route)) }
   @traffic.draw(edit sketch, game.railway.lines, spare)
+  countryside.draw_gulls(edit sketch, sky.time, sky.night)
   sketch
 }
 

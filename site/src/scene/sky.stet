@@ -116,3 +116,13 @@ fn Sky.with_ranges(self, behind: Rgb, at: Vec2) -> Rgb {
 
   color
 }
+
+// Lays slanting streaks of rain over a color.
+pub fn Sky.with_rain(self, color: Rgb, at: Vec2) -> Rgb {
+  if @rain == 0 { return color }
+  across = (at.x - at.y * 0.22) / 7
+  offset = noise(vec2(floor(across) * 3, 0))
+  along = fract((at.y - @time * (380 + offset * 200)) / 170 + offset * 23)
+  streak = @coverage(abs(fract(across) - 0.5) * 7 - 0.2) * smoothstep(0.82, 1, along)
+  color.mix(@horizon * 1.3, streak * @rain * 0.6)
+}

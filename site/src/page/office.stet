@@ -1,0 +1,47 @@
+// The company's figures, and the buttons that are always to hand.
+import icons { Icon }
+import ../game/game { wagon_price }
+import ../rules/railway { tarn_capacity }
+import ./session { Speed }
+
+pub view Ledger() {
+  <section class="panel ledger" aria-label="The company">
+    <h1>"Downhill Pays for Uphill"</h1>
+    <dl>
+      <div><dt>"Funds"</dt><dd>"£{session.game.funds.with_commas()}"</dd></div>
+      <div><dt>"Shipped"</dt><dd>{session.game.shipped().with_commas()}</dd></div>
+      <div><dt>"Wagons"</dt><dd>"{session.game.railway.books.fleet}"</dd></div>
+      <div>
+        <dt>"Tarn"</dt><dd>"{(session.game.railway.tarn * 100).ceil_div(tarn_capacity)}%"</dd>
+      </div>
+    </dl>
+  </section>
+}
+
+fn icon_for(speed: Speed) -> icons.Drawing {
+  match speed {
+    :paused => icons.pause
+    :normal => icons.play
+    :fast => icons.fast_forward
+  }
+}
+
+pub view Toolbar() {
+  <div class="panel toolbar">
+    <div class="segmented" role="group" aria-label="Speed">
+      for speed in Speed.all {
+        <button
+          aria-label={speed.label}
+          data-tip={speed.label}
+          aria-pressed={session.speed == speed}
+          on.click={session.set_speed(speed)}
+        >
+          <Icon name={icon_for(speed)}/>
+        </button>
+      }
+    </div>
+    <button disabled={not session.game.can_buy_wagon()} on.click={session.buy_wagon()}>
+      "Buy a wagon, £{wagon_price}"
+    </button>
+  </div>
+}
