@@ -26,3 +26,41 @@ canvas { position: absolute; inset: 0; width: 100%; height: 100%; touch-action: 
 .ledger dd { margin: 0; font-size: 18px; font-weight: 600; font-variant-numeric: tabular-nums; }
 
 .toolbar { position: absolute; bottom: 14px; left: 14px; display: flex; gap: 8px; padding: 6px; }
+
+.over-ledge { cursor: crosshair; }
+.toasts { --toasts-inset: auto 14px 64px auto; }
+
+/* Labels let the pointer through, so that a line can be drawn from under one. */
+.labels { position: absolute; inset: 0; pointer-events: none; user-select: none; font-size: 13px; }
+.labels.distant { font-size: 10px; }
+.pin { position: absolute; translate: -50% -50%; white-space: nowrap; }
+.name, .verdict { padding: 1px 7px; border-radius: 4px; background: var(--paper); color: var(--ink); box-shadow: 0 1px 4px #10182860; }
+.name { display: flex; align-items: center; gap: 4px; font: 600 1em/1.35 var(--font-heading); }
+.name .hungry { width: 0.9em; height: 0.9em; color: #e08a2c; }
+.name.cut-off { background: #2b2a33c0; color: var(--paper); }
+.verdict { padding: 4px 9px; font-weight: 600; }
+.verdict.refused { background: var(--primary); color: white; }
+.weights { padding: 1px 5px; border-radius: 8px; background: #1d2030b8; color: white; font-size: 0.85em; font-variant-numeric: tabular-nums; }
+.filling { background: #166fa3; }
+.stalled { pointer-events: auto; box-shadow: 0 0 0 2px white; }
+
+.inspector { display: flex; flex-direction: column; gap: 8px; min-height: 0; overflow-y: auto; }
+.inspector > * { flex: none; }
+.inspector header { display: flex; justify-content: space-between; align-items: center; }
+.inspector h2 { margin: 0; font-size: 16px; }
+.inspector p { margin: 0; }
+.inspector > button { align-self: start; }
+
+/* There's room for the longest report, so that the buttons under it hold still. */
+.report { min-height: 4.2em; line-height: 1.4; }
+.choices { display: grid; gap: 4px; }
+.choices button { justify-content: start; }
+
+.scales { position: relative; display: grid; gap: 3px; font-size: 13px; font-variant-numeric: tabular-nums; }
+.scales .limit { position: absolute; top: 0; right: 0; }
+.bar { display: flex; height: 12px; overflow: hidden; border-right: 2px solid var(--ink); background: #2b2a3314; }
+.bar span { flex: none; transition: width 0.3s; }
+.bar .stone { background: #6a70b0; }
+.bar .water { background: #3cb9f2; }
+.bar .rising { background: #b87a3c; }
+.bar .friction { background: var(--ink); }

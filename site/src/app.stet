@@ -3,7 +3,10 @@ import browser
 import gpu
 import graphics
 import extra/zoomable/buttons
+import widgets/toasts
 import widgets/tooltips
+import ./page/inspector
+import ./page/labels
 import ./page/office
 import ./page/pointer
 import ./page/session
@@ -39,7 +42,7 @@ task play {
     last_frame = now
     graphics.resize_to_display(canvas)
     pointer.resize(F64(max(canvas.client_width, 1)), F64(max(canvas.client_height, 1)))
-    scene.draw(canvas, session.game, pointer.lens, session.spare_ticks)
+    scene.draw(canvas, session.game, pointer.lens, session.spare_ticks, pointer.marks())
   }
 }
 
@@ -49,16 +52,20 @@ view Page() {
       role="img"
       aria-label="A slate mountain above a harbor, with wagons on its inclines"
       tabindex="0"
+      class.over-ledge={pointer.hovered is not none}
       on.mount={@screen = element}
       on.pointerdown={pointer.press(event)}
       on.pointermove={pointer.move(event)}
       on.pointerup={pointer.lift(event)}
       on.pointercancel={pointer.cancel(event)}
+      on.pointerleave={pointer.leave()}
       on.wheel={pointer.turn_wheel(event)}
       on.keydown={pointer.steer(event)}
     ></canvas>
+    if @has_gpu == true { <labels.Labels/> }
     <div class="desk">
       <office.Ledger/>
+      <inspector.Inspector/>
       if @has_gpu == false {
         <p class="panel" role="alert">"This page needs a browser that has WebGPU."</p>
       }
@@ -69,6 +76,7 @@ view Page() {
       can_zoom_out={pointer.lens.zoom.scale > 1.0}
       on.zoom={pointer.zoom_by(value)}
     />
+    <toasts.ToastList/>
     <tooltips.Tooltips/>
   </main>
 }

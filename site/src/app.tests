@@ -1,4 +1,4 @@
-import test_tabs { BrowserTab, TestColor, css, open_blank_tab, open_tab, wait }
+import test_tabs { BrowserTab, TestColor, becomes_true, css, open_blank_tab, open_tab, wait }
 
 with test_tabs
 
@@ -108,8 +108,10 @@ test "a pony draws wagons along the tramway" {
   set_time_limit(8m)
   tab = open_world()
   expect not shows(tab, 690.0, -188.0, is_pony)
-  look_after(tab, 12s)
-  expect List.filled_by(20, k => 580.0 + F64(k) * 8.0).any(x => is_pony(color(tab, x, -187.0)))
+
+  // Halfway through its nine seconds, it's a wagon's length past the middle.
+  look_after(tab, 4400ms)
+  expect shows(tab, 690.0, -188.0, is_pony) and shows(tab, 667.0, -184.0, is_wagon)
 }
 
 fn is_lit_window(seen: TestColor) -> Bool { seen.r > 240 and seen.g > 200 and seen.b < 190 }
@@ -176,11 +178,10 @@ test "the ledger follows the game, which can be paused" {
   wait(20s)
   expect tab.texts(css(".ledger dl div")) == ["Funds £92", "Shipped 0", "Wagons 17", "Tarn 60%"]
 
-  // The three wagons that start at the landing are the first to reach the ship. By then the
-  // timber at the harbor has waited long enough for its brakeman to start drawing water.
+  // The three wagons that start at the landing are the first to reach the ship.
   tab.click("Play")
   wait(15s)
-  expect tab.texts(css(".ledger dd")) == ["£101", "3", "17", "59%"]
+  expect tab.texts(css(".ledger dd")) == ["£101", "3", "17", "63%"]
 }
 
 test "zooming in doubles the picture about its middle, and a drag then pans it" {
@@ -209,6 +210,94 @@ fn drag(tab: BrowserTab, x: F64, y: F64, to_x: F64, to_y: F64) {
   tab.pointer_down()
   tab.point_at(css("canvas"), to_x, to_y)
   tab.pointer_up()
+}
+
+// Moves the pointer to a place in the world.
+fn point(tab: BrowserTab, x: F64, y: F64) {
+  tab.point_at(css("canvas"), (x + 40.0) / 2.0, (y + 850.0) / 2.0)
+}
+
+fn draw_line(tab: BrowserTab, x: F64, y: F64, to_x: F64, to_y: F64) {
+  point(tab, x, y)
+  tab.pointer_down()
+  point(tab, to_x, to_y)
+  tab.pointer_up()
+}
+
+test "dragging from one ledge to another shows the price, and letting go builds an incline" {
+  set_time_limit(8m)
+  tab = open_world()
+  expect tab.texts(css(".name.cut-off")).has("California")
+  point(tab, 700.0, -312.0)
+  tab.pointer_down()
+  point(tab, 890.0, -450.0)
+  look_after(tab, 200ms)
+  expect tab.texts(css(".verdict")) == ["Incline, £37 · friction 4 · rope 98 cwt"]
+  expect shows(tab, 787.0, -389.0, seen => seen.g > 230 and seen.r < 160)
+
+  tab.pointer_up()
+  look_after(tab, 200ms)
+  expect tab.texts(css(".ledger dd"))[0] == "£63" and shows(tab, 787.0, -389.0, is_gravel)
+  expect tab.texts(css(".name:not(.cut-off)"))
+    == ["Harbor", "Pentre", "Matilda", "Wellington", "California"]
+}
+
+test "a line to open ground ends at a new landing, and one that's too steep is refused" {
+  set_time_limit(8m)
+  tab = open_world()
+  draw_line(tab, 1025.0, -240.0, 1325.0, -240.0)
+  draw_line(tab, 1325.0, -240.0, 1350.0, -24.0)
+  look_after(tab, 200ms)
+  expect shows(tab, 1180.0, -244.0, is_gravel) and shows(tab, 1390.0, -244.0, is_gravel)
+  expect tab.has_text(css(".toasts"), "Too steep") and tab.texts(css(".ledger dd"))[0] == "£75"
+}
+
+fn tap_at(tab: BrowserTab, x: F64, y: F64) {
+  point(tab, x, y)
+  tab.pointer_down()
+  tab.pointer_up()
+}
+
+test "a tap on an incline shows its balance, and it can be dismantled" {
+  set_time_limit(8m)
+  tab = open_world()
+  wait(3s)
+  tab.click("Pause")
+  expect tab.texts(css(".weights")) == ["▼72 ▲24", "▼48 ▲8", "▼48 ▲16"]
+  tap_at(tab, 912.0, -204.0)
+  expect tab.texts(css(".inspector h2")) == ["Wellington to Pentre"]
+  expect tab.texts(css(".scales p")) == ["Down: 48", "Up: 16 + 8 friction", "Rope: 97 cwt"]
+  expect tab.is_checked("Draw water when stalled")
+  tab.click("Draw water when stalled")
+  expect not tab.is_checked("Draw water when stalled")
+
+  tab.click("Dismantle, for £38 back")
+  look_after(tab, 200ms)
+  expect tab.texts(css(".ledger dd")) == ["£138", "0", "16", "61%"]
+  expect tab.count(css(".inspector")) == 0 and not shows(tab, 900.0, -204.0, is_gravel)
+}
+
+fn is_ballast(seen: TestColor) -> Bool { seen.b > 220 and seen.r < 100 }
+
+test "an incline built from the keyboard stalls, and water gets it going" {
+  set_time_limit(8m)
+  tab = open_world()
+  tab.press_in("California", "enter")
+  tab.press_in("Build to Matilda, £37", "enter")
+  tab.click("Fast")
+  expect becomes_true(40s, () => tab.is_visible("Send water"))
+  tab.click("Play")
+  expect tab.has_text(css(".report"), "needs 13 cwt more at the head. Water would do it.")
+
+  // The tank stands just below the drum house, at (875, -456).
+  look_after(tab, 200ms)
+  expect not shows(tab, 859.0, -453.0, is_ballast)
+  tab.click("Send water")
+  look_after(tab, 2s)
+  expect shows(tab, 859.0, -453.0, is_ballast) and tab.is_visible("Filling")
+  wait(2s)
+  expect tab.texts(css(".report")) == ["Lowering water, lifting 1 empty."]
+  expect tab.texts(css(".scales p"))[0] == "Down: 0 + 13 water"
 }
 
 test "a browser that has no GPU is told so" {

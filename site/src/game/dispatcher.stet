@@ -12,6 +12,9 @@ const shunting_ticks = 4
 // However much slate a quarry has, it's never promised more empty wagons than this.
 const most_empties = 5
 
+// Each wagon that a quarry has been promised makes it count as this much further away.
+const ticks_per_promise = 100
+
 // `cargo` is what the wagon is taking to `goal`.
 pub data Errand { goal: Spot, cargo: Good? }
 
@@ -114,17 +117,18 @@ fn Dispatcher.supply_run(self, railway: Railway, villages: [Village]) -> Errand?
   none
 }
 
-// Empties are shared out in pairs, nearest first. Each quarry is sent two more than it can fill at
-// once, since a wagon that's waiting up there is the weight for a later run.
+// The nearest quarry is preferred, but less so for each wagon that it has been promised. It's sent
+// two more than it can fill at once, since a wagon that's waiting up there is weight for later.
 fn Dispatcher.neediest_quarry(self, railway: Railway, from: Spot) -> Spot? {
-  sent = Gallery.all.map(
-    gallery => (gallery.spot, @promised(Errand { goal: gallery.spot, cargo: none }))
-  )
-  sent
-    .filter(
-      ((spot, count)) => @paths.joins(from, spot)
-        and count < min(railway.stock(spot, :slate) + 2, most_empties)
-    )
-    .min_by(((spot, count)) => (count / 2, @paths.ticks(from, spot) else 0))
-    .map(((spot, _)) => spot)
+  var bids = List<(Spot, Int)>()
+  for gallery in Gallery.all {
+    ticks = @paths.ticks(from, gallery.spot) else continue
+    promised = @promised(Errand { goal: gallery.spot, cargo: none })
+    wanted = min(railway.stock(gallery.spot, :slate) + 2, most_empties)
+    if promised < wanted {
+      bids.push((gallery.spot, ticks + promised * ticks_per_promise))
+    }
+  }
+
+  bids.min_by(bid => bid.1).map(bid => bid.0)
 }

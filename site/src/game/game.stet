@@ -102,12 +102,18 @@ pub fn Game.step(edit self) {
 
 // ## What the player does
 
+// The line that would be built between two spots. It fails with the Objection if there's one.
+pub fn Game.quote(self, a: Spot, b: Spot) -> Route {
+  route = planning.plan(@railway, a, b)
+  if route.cost > @funds { fail Objection.too_dear }
+  route
+}
+
 pub fn Game.build(edit self, a: Spot, b: Spot) {
   claim @railway.books == old @railway.books
   claim if fails { identical(self, old self) }
 
-  route = planning.plan(@railway, a, b)
-  if route.cost > @funds { fail Objection.too_dear }
+  route = @quote(a, b)
   @funds -= route.cost
   @railway.build(route)
   @dispatcher.reroute(@railway)

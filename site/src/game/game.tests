@@ -4,6 +4,12 @@ fn after(minutes: Int) -> Game {
   game
 }
 
+test "every line sets off as soon as the game opens" {
+  var game = Game()
+  play(edit game, 3)
+  expect game.railway.lines.all(line => line.run is not none)
+}
+
 test "left alone, the first lines go on shipping slate and feeding Pentre" {
   (earlier, later) = (after(10), after(12))
   expect later.shipped() - earlier.shipped() >= 20

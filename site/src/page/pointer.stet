@@ -1,8 +1,18 @@
-// What the pointer does on the mountain. A drag pans the view, and a pinch or the wheel zooms it.
+// What the pointer does on the mountain. A drag from a ledge draws a line, any other drag pans the
+// view, and a pinch or the wheel zooms it. A tap picks out a line or a ledge.
+import shading { Vec2 }
 import extra/gestures { Motion, Pointers }
-import ../scene/lens { Lens }
+import ../rules/survey { Spot }
+import ../scene/highlights
+import ../scene/lens { Lens, place_of }
+import ../scene/shape { Sketch }
+import ../scene/track { Track }
+import ./drafting { Draft }
+import ./session { Pick }
 
 pub var lens = Lens {}
+pub var draft: Draft? = none
+pub var hovered: Spot? = none
 
 var pointers = Pointers()
 
@@ -10,17 +20,81 @@ pub fn resize(width: F64, height: F64) {
   if (width, height) != (@lens.width, @lens.height) { @lens = Lens { ..@lens, width, height } }
 }
 
+fn place_under(event: PointerEvent) -> Vec2 { @lens.to_world(event.x, event.y) }
+
+// A second finger turns the drag into a pinch, and drops the line that was being drawn.
 pub fn press(event: PointerEvent) {
-  if event.button == 0 { @pointers.press(event) }
+  if event.button != 0 { return }
+  @pointers.press(event)
+  ledge = if @pointers.count() == 1 {
+    drafting.ledge_near(session.game.railway, place_under(event))
+  } else {
+    none
+  }
+
+  @draft = ledge.map(from => Draft(session.game, from))
 }
 
 pub fn move(event: PointerEvent) {
-  if @pointers.move(event) is some(motion) { @lens.follow(motion) }
+  @hovered = if event.touch {
+    none
+  } else {
+    drafting.ledge_near(session.game.railway, place_under(event))
+  }
+
+  motion = @pointers.move(event) else return
+  at = place_under(event)
+  if edit @draft is some(drawn) {
+    drawn.aim(session.game.railway, at)
+  } else {
+    @lens.follow(motion)
+  }
 }
 
-pub fn lift(event: PointerEvent) { @pointers.lift(event) }
+pub fn lift(event: PointerEvent) {
+  if @pointers.lift(event) { session.pick(pick_at(place_under(event))) }
+  if @draft.take() is some(drawn) and drawn.is_begun() { session.build(drawn.from, drawn.to) }
+}
 
-pub fn cancel(event: PointerEvent) { @pointers.cancel(event) }
+// A line is picked in preference to a ledge, except where it meets the ledge's middle.
+fn pick_at(at: Vec2) -> Pick? {
+  ledge = drafting.ledge_near(session.game.railway, at)
+  is_at_junction = ledge is some(spot) and (at - place_of(spot)).length() < 45
+  nearest = session.game.railway.lines
+    .map(line => line.route)
+    .min_by(route => Track.of(route).distance_to(at))
+  reach = 12 + 6 * @lens.feet_per_pixel()
+  if not is_at_junction and nearest is some(route) and Track.of(route).distance_to(at) < reach {
+    return :line(route)
+  }
+
+  ledge.map(spot => Pick.ledge(spot))
+}
+
+pub fn cancel(event: PointerEvent) {
+  @pointers.cancel(event)
+  @draft = none
+}
+
+pub fn leave() { @hovered = none }
+
+// What to draw over the mountain, to show what's picked and what the pointer is doing.
+pub fn marks() -> Sketch {
+  var sketch = Sketch {}
+  match session.picked {
+    some(:ledge(spot)) => highlights.ledge(edit sketch, spot, highlights.chalk)
+    some(:line(route)) => highlights.outline(edit sketch, route)
+    none => {}
+  }
+
+  if @draft is some(drawn) and drawn.is_begun() {
+    drawn.mark(edit sketch, session.game)
+  } else if @hovered is some(spot) {
+    highlights.ledge(edit sketch, spot, highlights.chalk)
+  }
+
+  sketch
+}
 
 pub fn turn_wheel(event: PointerEvent) {
   event.prevent_default()

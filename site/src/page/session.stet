@@ -1,5 +1,7 @@
-// The game that's being played, and how fast it runs.
+// The game that's being played, how fast it runs, and what the player has picked out in it.
+import widgets/toasts
 import ../game/game { Game, ticks_per_second }
+import ../rules/survey { Route, Spot }
 
 pub table Speed | label: Str | rate: F64 {
   paused        | "Pause"    | 0.0
@@ -7,6 +9,9 @@ pub table Speed | label: Str | rate: F64 {
   fast          | "Fast"     | 4.0
 }
 
+pub type Pick = ledge(Spot) | line(Route)
+
+pub var picked: Pick? = none
 pub var game = Game()
 pub var speed = Speed.normal
 
@@ -24,3 +29,22 @@ pub fn let_pass(seconds: F64) {
 }
 
 pub fn buy_wagon() { @game.buy_wagon() }
+
+pub fn pick(chosen: Pick?) { @picked = chosen }
+
+// The new line is picked, so that its brakeman can be watched.
+pub fn build(from: Spot, to: Spot) {
+  @game.build(from, to) catch objection {
+    toasts.show("{objection.reason}.")
+    return
+  }
+
+  @picked = @game.railway.lines.last().map(line => Pick.line(line.route))
+}
+
+pub fn dismantle(route: Route) {
+  @game.dismantle(route)
+  @picked = none
+}
+
+pub fn set_sluice(route: Route, is_open: Bool) { @game.set_sluice(route, is_open) }

@@ -16,6 +16,12 @@ pub data Spot { column: Column, level: Level }
 // The face has no hollows in its outline, so a straight line between two spots stays on it.
 pub fn Spot.is_on_mountain(self) -> Bool { 12 + 3 * @level <= @column <= 80 - 4 * @level }
 
+pub fn all_spots() -> List<Spot> {
+  List
+    .filled_by(61 * 9, k => Spot { column: k % 61, level: k / 61 })
+    .filter(spot => spot.is_on_mountain())
+}
+
 // A pony works a level tramway. On an incline there's only the rope.
 pub type Gear = pony | rope(Rig)
 

@@ -22,7 +22,7 @@ expect survey(at(20, 1), at(41, 1)) fails Unbuildable.too_long
 expect survey(at(20, 1), at(20, 3)) fails Unbuildable.off_the_mountain
 
 test "any two spots give a route between them or a reason, and never a panic" {
-  spots = List.filled_by(61 * 9, k => at(k % 61, k / 61)).filter(spot => spot.is_on_mountain())
+  spots = all_spots()
   for a in spots {
     for b in spots {
       route = survey(a, b) catch _ { continue }

@@ -16,6 +16,14 @@ pub fn place_of(spot: Spot) -> Vec2 {
   vec2(F32(spot.column * column_feet), -F32(quay_feet + spot.level * level_feet))
 }
 
+// The spot on the grid that's nearest to a place, though it may be off the mountain.
+pub fn spot_near(at: Vec2) -> Spot {
+  Spot {
+    column: (at.x / F32(column_feet)).round().to_int_clamped(0, 60),
+    level: ((-at.y - F32(quay_feet)) / F32(level_feet)).round().to_int_clamped(0, 8),
+  }
+}
+
 pub data Lens { width: F64 = 1280.0, height: F64 = 800.0, zoom: Zoom = Zoom() }
 
 fn Lens.extents(self) -> (Extent, Extent) {

@@ -39,6 +39,9 @@ pub fn Crossing.falling_tank(self) -> F32 { tank_margin + @paid_out() }
 
 pub fn Crossing.rising_tank(self) -> F32 { @track.length() - @falling_tank() }
 
+// The ballast is let go at the foot, while the wagons are unhitched.
+pub fn Crossing.drained(self) -> F32 { smoothstep(1 - hitching, 1, @progress) }
+
 // A long rake is drawn closed up, so that it fits on a ledge.
 fn spacing(count: Int) -> F32 { min(wagon_length, 100 / F32(count)) }
 

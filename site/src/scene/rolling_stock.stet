@@ -71,7 +71,19 @@ pub fn draw_tank(edit sketch: Sketch, pose: Pose, fullness: F32) {
   ])
 
   if fullness > 0 {
-    sketch.place(pose, [block(0, -4.5, 11, 10 * fullness, paint.water).rounded(1).finished(:glowing)])
+    sketch.place(pose, [
+      block(0, -4.5, 11, 10 * fullness, paint.water).rounded(1).finished(:glowing),
+    ])
+  }
+}
+
+// Ballast gushing out, as `age` goes from 0 to 1.
+pub fn draw_splash(edit sketch: Sketch, at: Vec2, age: F32) {
+  if age == 0 { return }
+  for k in 0..12 {
+    flight = age * (0.6 + shading.random(k) * 0.6)
+    drop = at + vec2((F32(k) - 5.5) * 5 * flight, flight * (flight * 60 - 25))
+    sketch.add(disc(drop.x, drop.y, 2.4, paint.water).faded(1 - age * age).finished(:glowing))
   }
 }
 

@@ -52,8 +52,16 @@ fn Scene.ground_picture(edit self, frame: g.Frame, camera: Camera2d, sky: Sky) -
   picture
 }
 
-// `spare` is the part of a tick that has passed since the game's last step.
-pub fn Scene.draw(edit self, canvas: HTMLCanvasElement, game: Game, lens: Lens, spare: F64) {
+// `spare` is the part of a tick that has passed since the game's last step. `marks` are drawn over
+// everything else.
+pub fn Scene.draw(
+  edit self,
+  canvas: HTMLCanvasElement,
+  game: Game,
+  lens: Lens,
+  spare: F64,
+  marks: Sketch,
+) {
   time = (F64(game.tick) + spare) / F64(ticks_per_second)
   @traffic.follow(game.railway, F32(spare), F32(time - @time))
   @time = time
@@ -81,6 +89,8 @@ pub fn Scene.draw(edit self, canvas: HTMLCanvasElement, game: Game, lens: Lens, 
       at = pixel.position_2d()
       sky.with_rain(with_sea(land, camera, at, sky), at)
     })
+
+    draw_shapes(edit pass, marks, sky)
   })
 }
 

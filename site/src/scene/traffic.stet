@@ -122,7 +122,17 @@ fn draw_haulage(edit sketch: Sketch, line: Line, crossing: Crossing, is_far: Boo
   if crossing.is_roped {
     water = if is_down { line.run?.water else line.tank } else { 0 }
     distance = if is_down { crossing.falling_tank() } else { crossing.rising_tank() }
-    draw_rope_end(edit sketch, crossing.track, distance, is_far, water)
+    draw_rope_end(
+      edit sketch,
+      crossing.track,
+      distance,
+      is_far,
+      F32(water) * (1 - crossing.drained()),
+    )
+    if water > 0 {
+      rolling_stock.draw_splash(edit sketch, crossing.track.point(distance), crossing.drained())
+    }
+
     return
   }
 
@@ -138,11 +148,11 @@ fn draw_haulage(edit sketch: Sketch, line: Line, crossing: Crossing, is_far: Boo
   )
 }
 
-fn draw_rope_end(edit sketch: Sketch, track: Track, distance: F32, is_far: Bool, water: Int) {
+fn draw_rope_end(edit sketch: Sketch, track: Track, distance: F32, is_far: Bool, water: F32) {
   (tank, roller) = (track.pose(distance, is_far), track.pose(12, is_far))
   lift = vec2(0, -4.5).rotate(tank.axis)
   sketch.add(stroke(works.drum_of(track), roller.at + lift, 1.2, paint.sawn))
   sketch.add(stroke(roller.at + lift, tank.at + lift, 1.2, paint.log))
-  rolling_stock.draw_tank(edit sketch, tank, saturate(F32(water) / F32(heaviest)).sqrt())
+  rolling_stock.draw_tank(edit sketch, tank, saturate(water / F32(heaviest)).sqrt())
   sketch.lamps.push(Lamp { at: tank.at + lift * 3, reach: 60 })
 }

@@ -1,0 +1,103 @@
+// The panel about the line or the place that has been picked.
+import icons { Icon }
+import ../game/places { name_of }
+import ../game/planning
+import ../rules/brakeman { Rig }
+import ../rules/line { Line }
+import ../rules/survey { Spot }
+import ./reports { Balance }
+import ./session
+
+pub view Inspector() {
+  picked = session.picked else return
+
+  match picked {
+    :ledge(spot) => <Card title={name_of(spot)}><AboutPlace spot={spot}/></Card>
+    :line(route) => {
+      at = session.game.line_number(route) else return
+      <Card title={reports.title_of(route)}>
+        <AboutLine line={session.game.railway.lines[at]}/>
+      </Card>
+    }
+  }
+}
+
+view Card(title: Str, children: view()) {
+  <section class="panel inspector" aria-label={title}>
+    <header>
+      <h2>{title}</h2>
+      <button class="ghost icon small" aria-label="Close" on.click={session.pick(none)}>
+        <Icon name={icons.x}/>
+      </button>
+    </header>
+    children()
+  </section>
+}
+
+view AboutLine(line: Line) {
+  <p class="report">{reports.about_line(line, session.game.railway.tarn)}</p>
+  if line.route.gear is :rope(rig) {
+    <Scales balance={reports.balance_of(line)} rig={rig}/>
+    <p class="muted queues">
+      "Waiting: {line.head.size} at the head, {line.foot.size} at the foot"
+    </p>
+    <label>
+      <input
+        type="checkbox"
+        role="switch"
+        checked={line.is_sluice_open}
+        on.change={session.set_sluice(line.route, checked)}
+      />
+      "Draw water when stalled"
+    </label>
+  }
+  <button class="small" on.click={session.dismantle(line.route)}>
+    "Dismantle, for £{line.route.cost} back"
+  </button>
+}
+
+// The full width of each bar is the rope's limit.
+view Scales(balance: Balance, rig: Rig) {
+  fn width(weight: Int) -> Int { weight * 100 / rig.rope_limit }
+
+  <div class="scales">
+    <p>
+      "Down: {balance.wagons}" if balance.water > 0 { " + {balance.water} water" }
+    </p>
+    <div class="bar">
+      <span class="stone" style.width="{width(balance.wagons)}%"></span>
+      <span class="water" style.width="{width(balance.water)}%"></span>
+    </div>
+    <div class="bar">
+      <span class="rising" style.width="{width(balance.rising)}%"></span>
+      <span class="friction" style.width="{width(rig.friction)}%"></span>
+    </div>
+    <p>"Up: {balance.rising} + {rig.friction} friction"</p>
+    <p class="muted limit">"Rope: {rig.rope_limit} cwt"</p>
+  </div>
+}
+
+// The buttons do all that the pointer can between ledges, for anyone who's using the keyboard.
+view AboutPlace(spot: Spot) {
+  live railway = session.game.railway
+
+  <p class="report">{reports.about_place(session.game, spot)}</p>
+  <div class="choices">
+    for line in @railway.lines.filter(line => line.route.touches(spot))
+        key reports.title_of(line.route) {
+      <button class="small" on.click={session.pick(:line(line.route))}>
+        "See the line to {name_of(line.route.other_end(spot))}"
+      </button>
+    }
+    for other in planning.ledges(@railway) key name_of(other) {
+      route = planning.plan(@railway, spot, other) catch _ { continue }
+      <button
+        class="small ghost"
+        disabled={route.cost > session.game.funds}
+        on.click={session.build(spot, other)}
+      >
+        <Icon name={icons.plus}/>"Build to {name_of(other)}, £{route.cost}"
+      </button>
+    }
+  </div>
+}

@@ -1,0 +1,73 @@
+// The words that are pinned to the mountain.
+import icons { Icon }
+import shading { Vec2, vec2 }
+import ../game/places { name_of }
+import ../rules/line { Line }
+import ../rules/survey { Spot }
+import ../scene/lens { place_of }
+import ../scene/track { Track }
+import ./pointer
+import ./reports
+import ./session
+
+pub view Labels() {
+  <div class="labels" class.distant={pointer.lens.feet_per_pixel() > 2.2}>
+    for spot in places.named key name_of(spot) { <Name spot={spot}/> }
+    for line in session.game.railway.lines key reports.title_of(line.route) {
+      if line.route.gear is :rope(_) { <Tag line={line}/> }
+    }
+    if pointer.draft is some(draft) and draft.is_begun() {
+      verdict = draft.verdict(session.game)
+      <Pin at={place_of(draft.to) + vec2(0, -48)}>
+        <span class="verdict" class.refused={not verdict.is_allowed} role="status">
+          {verdict.words}
+        </span>
+      </Pin>
+    }
+  </div>
+}
+
+// It's a button for the keyboard's sake. The pointer goes through it to the canvas.
+view Name(spot: Spot) {
+  live is_hungry =
+    places.hamlet_at(spot) is some(hamlet) and not session.game.village(hamlet).is_fed()
+
+  <Pin at={place_of(spot) + vec2(0, 30)}>
+    <button
+      class="plain name"
+      class.cut-off={not session.game.is_joined_up(spot)}
+      on.click={session.pick(:ledge(spot))}
+    >
+      {name_of(spot)}
+      if @is_hungry {
+        <Icon name={icons.wheat_off} class="hungry" aria-label="No bread"/>
+      }
+    </button>
+  </Pin>
+}
+
+// An incline shows its weights while it runs, and calls for water when it's stalled.
+view Tag(line: Line) {
+  live track = Track.of(line.route)
+
+  <Pin at={@track.head.mix(@track.foot, 0.55) + vec2(@track.heading() * -34, 16)}>
+    if line.run is some(run) {
+      <span class="weights">"▼{run.descending()} ▲{run.rising()}"</span>
+    } else if line.is_stalled() and line.is_sluice_open {
+      <span class="weights filling">
+        if session.game.railway.tarn == 0 { "Tarn dry" } else { "Filling" }
+      </span>
+    } else if line.is_stalled() {
+      <button class="primary small stalled" on.click={session.set_sluice(line.route, true)}>
+        <Icon name={icons.droplet}/>"Send water"
+      </button>
+    }
+  </Pin>
+}
+
+// Centers what's in it on a place in the world.
+view Pin(at: Vec2, children: view()) {
+  live point = pointer.lens.to_window(at)
+
+  <div class="pin" style.left="{@point.0}px" style.top="{@point.1}px">children()</div>
+}

@@ -1,0 +1,40 @@
+fn after(ticks: Int) -> Game {
+  var game = Game()
+  for _ in 0..ticks { game.step() }
+  game
+}
+
+test "a running incline tells what's on each end of its rope" {
+  line = after(20).railway.lines[0]
+  expect about_line(line, 100) == "Lowering 3 slate, lifting 3 empty."
+  expect balance_of(line) == Balance { wagons: 72, water: 0, rising: 24 }
+}
+
+test "a stalled incline tells what it lacks, and what would help" {
+  var line = Line(Game().railway.lines[0].route)
+  line.join(line.route.head, Wagon { id: 0 })
+  line.join(harbor, Wagon { id: 1, cargo: :timber })
+  line.join(harbor, Wagon { id: 2 })
+  for _ in 0..150 { _ = line.advance() }
+  expect balance_of(line) == Balance { wagons: 8, water: 0, rising: 18 }
+  expect about_line(line, 9)
+    == "The first wagon has waited 15 s, and needs 15 cwt more at the head. Water would do it."
+
+  line.set_sluice(true)
+  expect about_line(line, 9).ends_with("The tank is filling.")
+    and about_line(line, 0).ends_with("The tarn is dry.")
+}
+
+expect listed([Wagon { id: 0, cargo: :slate }, Wagon { id: 1 }, Wagon { id: 2 }], 5)
+  == "1 slate, 2 empty and water"
+
+test "each kind of place tells how it's doing" {
+  game = after(20)
+  expect about_place(game, harbor) == "The ship has 0 of her 24 loads aboard. Slate on the quay: 0."
+  expect about_place(game, Hamlet.fachwen.spot)
+    == "2 houses, whose men work at California. They have no bread, so they work slowly."
+  expect about_place(game, Gallery.matilda.spot)
+    == "Men from Pentre cut a load every 12 s. Stacked: 2."
+  expect about_place(after(700), Gallery.australia.spot)
+    == "Hungry men from Bryn Oer are waiting for wagons, with 6 loads stacked."
+}
