@@ -25,6 +25,10 @@ canvas { position: absolute; inset: 0; width: 100%; height: 100%; touch-action: 
 .ledger dt { font-size: 11px; letter-spacing: 0.06em; text-transform: uppercase; color: var(--muted-foreground); }
 .ledger dd { margin: 0; font-size: 18px; font-weight: 600; font-variant-numeric: tabular-nums; }
 
+.goal { margin-top: 8px; padding-top: 8px; border-top: 1px solid #2b2a3326; }
+.goal h2 { margin: 0; font-size: 14px; color: var(--primary-text); }
+.goal p { margin: 2px 0 0; font-size: 13px; line-height: 1.35; }
+
 .toolbar { position: absolute; bottom: 14px; left: 14px; display: flex; gap: 8px; padding: 6px; }
 
 .over-ledge { cursor: crosshair; }
@@ -33,6 +37,7 @@ canvas { position: absolute; inset: 0; width: 100%; height: 100%; touch-action: 
 /* Labels let the pointer through, so that a line can be drawn from under one. */
 .labels { position: absolute; inset: 0; pointer-events: none; user-select: none; font-size: 13px; }
 .labels.distant { font-size: 10px; }
+.labels.distant .weights:not(.filling) { display: none; }
 .pin { position: absolute; translate: -50% -50%; white-space: nowrap; }
 .name, .verdict { padding: 1px 7px; border-radius: 4px; background: var(--paper); color: var(--ink); box-shadow: 0 1px 4px #10182860; }
 .name { display: flex; align-items: center; gap: 4px; font: 600 1em/1.35 var(--font-heading); }
@@ -64,3 +69,20 @@ canvas { position: absolute; inset: 0; width: 100%; height: 100%; touch-action: 
 .bar .water { background: #3cb9f2; }
 .bar .rising { background: #b87a3c; }
 .bar .friction { background: var(--ink); }
+
+.help { width: 34rem; background: var(--paper); }
+.help p { margin: 0.6em 0; }
+
+/* On an upright phone the sky is above the mountain and the sea is below, so the panels go there. */
+@media (max-width: 700px) and (orientation: portrait) {
+  .desk { inset: 8px 8px 62px; width: auto; justify-content: space-between; }
+  .inspector { max-height: 30dvh; }
+  .toolbar { bottom: 8px; left: 8px; }
+  .zoomable-buttons { display: none; }
+}
+
+/* In a low window, the inspector takes the goal's place. */
+@media (max-height: 620px) and (orientation: landscape) {
+  .desk { width: 270px; }
+  .ledger h1, .desk:has(.inspector) .goal { display: none; }
+}

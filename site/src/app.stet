@@ -5,6 +5,7 @@ import graphics
 import extra/zoomable/buttons
 import widgets/toasts
 import widgets/tooltips
+import ./page/help
 import ./page/inspector
 import ./page/labels
 import ./page/office
@@ -47,7 +48,7 @@ task play {
 }
 
 view Page() {
-  <main class="light">
+  <main class="light" on.keydown={help.press(event)}>
     <canvas
       role="img"
       aria-label="A slate mountain above a harbor, with wagons on its inclines"
@@ -70,12 +71,13 @@ view Page() {
         <p class="panel" role="alert">"This page needs a browser that has WebGPU."</p>
       }
     </div>
-    <office.Toolbar/>
+    <office.Toolbar on.help={help.open()}/>
     <buttons.Buttons
       can_zoom_in={pointer.lens.zoom.scale < most_zoom}
       can_zoom_out={pointer.lens.zoom.scale > 1.0}
       on.zoom={pointer.zoom_by(value)}
     />
+    <help.Help/>
     <toasts.ToastList/>
     <tooltips.Tooltips/>
   </main>

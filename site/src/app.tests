@@ -228,6 +228,7 @@ test "dragging from one ledge to another shows the price, and letting go builds 
   set_time_limit(8m)
   tab = open_world()
   expect tab.texts(css(".name.cut-off")).has("California")
+  expect tab.texts(css(".goal h2")) == ["Open California"]
   point(tab, 700.0, -312.0)
   tab.pointer_down()
   point(tab, 890.0, -450.0)
@@ -237,7 +238,10 @@ test "dragging from one ledge to another shows the price, and letting go builds 
 
   tab.pointer_up()
   look_after(tab, 200ms)
-  expect tab.texts(css(".ledger dd"))[0] == "£63" and shows(tab, 787.0, -389.0, is_gravel)
+  expect tab.has_text(css(".toasts"), "Open California: done. The directors send £20.")
+  tab.click("Close")
+  expect tab.texts(css(".goal h2")) == ["Lift a wagon to California"]
+  expect tab.texts(css(".ledger dd"))[0] == "£83" and shows(tab, 787.0, -389.0, is_gravel)
   expect tab.texts(css(".name:not(.cut-off)"))
     == ["Harbor", "Pentre", "Matilda", "Wellington", "California"]
 }
@@ -298,6 +302,48 @@ test "an incline built from the keyboard stalls, and water gets it going" {
   wait(2s)
   expect tab.texts(css(".report")) == ["Lowering water, lifting 1 empty."]
   expect tab.texts(css(".scales p"))[0] == "Down: 0 + 13 water"
+}
+
+test "the keys pause the game, buy a wagon and open the help" {
+  tab = open_tab("/")
+  tab.press("p")
+  expect tab.attribute("Pause", "aria-pressed") == "true"
+  tab.press("w")
+  expect tab.texts(css(".ledger dd")) == ["£92", "0", "17", "60%"]
+  tab.press("?")
+  expect tab.has_text(
+    css(".help"),
+    "An empty wagon weighs 8 hundredweight (cwt), and 12 with bread, 18 with timber or 24 with slate.",
+  )
+}
+
+test "on a phone, the first goal's quarries are in view, and a finger can join them" {
+  set_time_limit(8m)
+  tab = open_blank_tab()
+  tab.add_gpu()
+  tab.add_touch_screen()
+  tab.resize(390, 800)
+  tab.set_frame_rate(5)
+  tab.visit("/")
+  tab.set_gpu_drawing(false)
+  wait(400ms)
+  (from, to) = (tab.bounding_box("Matilda"), tab.bounding_box("California"))
+  expect from.x > 0.0 and to.x + to.width < 390.0
+
+  tab.finger_down(css("canvas"), from.x + from.width / 2.0, from.y - 6.0)
+  tab.finger_move(css("canvas"), to.x + to.width / 2.0, to.y - 6.0)
+  tab.finger_up()
+  expect tab.texts(css(".inspector h2")) == ["California to Matilda"]
+}
+
+test "the game carries on when the GPU is lost and comes back" {
+  set_time_limit(8m)
+  tab = open_world()
+  tab.click("Buy a wagon, £8")
+  tab.lose_gpu(missing_for: 1s)
+  tab.set_gpu_drawing(true)
+  wait(2600ms)
+  expect tab.texts(css(".ledger dd"))[2] == "17" and is_green(color(tab, 1450.0, -130.0))
 }
 
 test "a browser that has no GPU is told so" {

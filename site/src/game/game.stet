@@ -4,6 +4,7 @@ import ../rules/railway { Railway }
 import ../rules/survey { Route, Spot }
 import ../rules/wagon { Good }
 import ./dispatcher { Dispatcher }
+import ./goals { Goal }
 import ./places { Gallery, Hamlet, harbor }
 import ./planning { Objection }
 import ./ship { Ship }
@@ -28,6 +29,7 @@ pub type Game {
   pub readonly ship: Ship = Ship {},
   pub readonly funds: Size = 100,
   pub readonly tick: Int = 0,
+  pub readonly goals_met: List<Goal> = [],
 }
 
 // The game opens with a few lines at work, so that there's something to watch and to copy.
@@ -96,9 +98,20 @@ pub fn Game.step(edit self) {
   }
 
   @funds += slate_price * @ship.step(edit @railway)
+  @pay_rewards()
   @dispatcher.step(edit @railway, @villages)
   @railway.start_runs()
 }
+
+fn Game.pay_rewards(edit self) {
+  for goal in Goal.all {
+    if @goals_met.has(goal) or not goal.is_met_in(self) { continue }
+    @goals_met.push(goal)
+    @funds += goal.reward
+  }
+}
+
+pub fn Game.next_goal(self) -> Goal? { Goal.all.first_where(goal => not @goals_met.has(goal)) }
 
 // ## What the player does
 

@@ -93,6 +93,23 @@ test "with the whole mountain joined up, every quarry works and every village gr
   expect game.villages.all(village => village.houses >= 4)
 }
 
+test "every goal can be met within half an hour" {
+  var game = whole_mountain()
+  play(edit game, 1800)
+  expect game.next_goal() is none and game.goals_met.size == Goal.all.size
+}
+
+test "a goal pays once, even if it's undone and met again" {
+  var game = Game()
+  for _ in 0..2 {
+    game.build(Gallery.matilda.spot, Gallery.california.spot)
+    game.step()
+    game.dismantle(game.railway.lines[4].route)
+  }
+
+  expect game.funds == 120 and game.next_goal() == :first_lift
+}
+
 // A move's numbers choose among the ledges or the lines that there are at the time.
 type Move = join(u8, u8) | branch(u8, Spot) | dismantle(u8) | sluice(u8, Bool) | buy | wait(u8)
 

@@ -15,6 +15,15 @@ pub view Ledger() {
         <dt>"Tarn"</dt><dd>"{(session.game.railway.tarn * 100).ceil_div(tarn_capacity)}%"</dd>
       </div>
     </dl>
+    <div class="goal">
+      if session.game.next_goal() is some(goal) {
+        <h2>{goal.title}</h2>
+        <p>{goal.hint}</p>
+      } else {
+        <h2>"The whole mountain is at work"</h2>
+        <p>"Now see how few of the sluices you can leave open."</p>
+      }
+    </div>
   </section>
 }
 
@@ -26,7 +35,7 @@ fn icon_for(speed: Speed) -> icons.Drawing {
   }
 }
 
-pub view Toolbar() {
+pub view Toolbar(on.help) {
   <div class="panel toolbar">
     <div class="segmented" role="group" aria-label="Speed">
       for speed in Speed.all {
@@ -42,6 +51,14 @@ pub view Toolbar() {
     </div>
     <button disabled={not session.game.can_buy_wagon()} on.click={session.buy_wagon()}>
       "Buy a wagon, £{wagon_price}"
+    </button>
+    <button
+      class="ghost icon"
+      aria-label="How it works"
+      data-tip="How it works"
+      on.click={on.help()}
+    >
+      <Icon name={icons.circle_question_mark}/>
     </button>
   </div>
 }

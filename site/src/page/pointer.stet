@@ -10,7 +10,7 @@ import ../scene/track { Track }
 import ./drafting { Draft }
 import ./session { Pick }
 
-pub var lens = Lens {}
+pub var lens = Lens.opening(Window.size())
 pub var draft: Draft? = none
 pub var hovered: Spot? = none
 
@@ -75,6 +75,8 @@ pub fn cancel(event: PointerEvent) {
   @pointers.cancel(event)
   @draft = none
 }
+
+pub fn drop_draft() { @draft = none }
 
 pub fn leave() { @hovered = none }
 

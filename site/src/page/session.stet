@@ -22,9 +22,14 @@ pub fn set_speed(chosen: Speed) { @speed = chosen }
 
 pub fn let_pass(seconds: F64) {
   @spare_ticks += seconds * @speed.rate * F64(ticks_per_second)
+  goals_before = @game.goals_met.size
   while @spare_ticks >= 1.0 {
     @game.step()
     @spare_ticks -= 1.0
+  }
+
+  for goal in @game.goals_met[goals_before..] {
+    toasts.show("{goal.title}: done. The directors send £{goal.reward}.", kind: :success)
   }
 }
 

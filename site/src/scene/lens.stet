@@ -24,7 +24,13 @@ pub fn spot_near(at: Vec2) -> Spot {
   }
 }
 
-pub data Lens { width: F64 = 1280.0, height: F64 = 800.0, zoom: Zoom = Zoom() }
+pub data Lens { width: F64, height: F64, zoom: Zoom }
+
+// The whole mountain would be tiny on an upright phone, so that starts close to the first lines.
+pub fn Lens.opening(size: (Int, Int)) -> Lens {
+  (width, height) = (F64(max(size.0, 1)), F64(max(size.1, 1)))
+  Lens { width, height, zoom: if width < height * 0.7 { Zoom(2.1, 0.41, 0.5) } else { Zoom() } }
+}
 
 fn Lens.extents(self) -> (Extent, Extent) {
   fit = min(@width / whole.size.x, @height / whole.size.y)

@@ -1,0 +1,62 @@
+// The keyboard's shortcuts, and the page of help that lists them.
+import widgets/dialog
+import widgets/shortcuts { Command }
+import ../rules/wagon { Good, tare }
+import ./pointer
+import ./session
+
+type Order = pause | hurry | buy_wagon | let_go | show_help
+
+const commands: List<Command<Order>> = [
+  Command { id: :pause, label: "Pause or play", keys: "p" },
+  Command { id: :hurry, label: "Run fast, or at the usual speed", keys: "f" },
+  Command { id: :buy_wagon, label: "Buy a wagon", keys: "w" },
+  Command { id: :let_go, label: "Drop the line being drawn, and close the panel", keys: "escape" },
+  Command { id: :show_help, label: "Show this help", keys: "?" },
+]
+
+var listener = shortcuts.Listener()
+var is_open = false
+
+pub fn open() { @is_open = true }
+
+pub fn press(event: KeyEvent) {
+  order = @listener.press(event, commands) else return
+  match order {
+    :pause => session.set_speed(if session.speed is :paused { :normal } else { :paused })
+    :hurry => session.set_speed(if session.speed is :fast { :normal } else { :fast })
+    :buy_wagon => session.buy_wagon()
+    :let_go => {
+      pointer.drop_draft()
+      session.pick(none)
+    }
+    :show_help => open()
+  }
+}
+
+fn laden(good: Good) -> Int { tare + Int(good.weight) }
+
+pub view Help() {
+  if not @is_open { return }
+  <dialog.Dialog class="help" aria-label="How it works" on.close={@is_open = false}>
+    <h2>"How it works"</h2>
+    <p>
+      "There are no engines on this mountain. Each incline has one rope, and the wagons going down "
+      "pull the others up, if they're heavier by more than its friction and the rope can bear them."
+    </p>
+    <p>
+      "An empty wagon weighs {tare} hundredweight (cwt), and {laden(:bread)} with bread, "
+      "{laden(:timber)} with timber or {laden(:slate)} with slate. "
+      "The brakeman always lifts the one that has waited longest. If he can't, water from the tarn "
+      "will make up the weight, but only the rain puts it back."
+    </p>
+    <p>
+      "Drag from any ledge to lay a line. One that stays level is a tramway, which ponies work. "
+      "Tap a line or a place to hear how it's doing. Drag elsewhere to pan, and scroll or pinch to zoom."
+    </p>
+    <shortcuts.Sheet commands={commands}/>
+    <footer>
+      <button class="primary" on.click={@is_open = false}>"Back to the quarry"</button>
+    </footer>
+  </dialog.Dialog>
+}
