@@ -88,6 +88,7 @@ pub fn Game.shipped(self) -> Int { @railway.books.used.slate }
 pub fn Game.step(edit self) {
   // No step ends with a brakeman standing idle who could have lifted his longest-waiting wagon.
   claim every line in @railway.lines { not neglects_a_wagon(line) }
+  claim @railway.books.fleet == old @railway.books.fleet
 
   @tick += 1
   @railway.rain(weather.inflow(@tick))

@@ -3,6 +3,7 @@ import ../game/game { Game }
 import ../game/places { Gallery, Hamlet, harbor, name_of }
 import ../game/ship { hold_loads }
 import ../game/village { most_stacked }
+import ../rules/brakeman { first_weight }
 import ../rules/line { Line }
 import ../rules/survey { Route, Spot }
 import ../rules/wagon { Wagon, weight_of }
@@ -18,11 +19,7 @@ pub fn balance_of(line: Line) -> Balance {
     return Balance { wagons: weight_of(run.down), water: run.water, rising: run.rising() }
   }
 
-  Balance {
-    wagons: weight_of(line.head),
-    water: line.tank,
-    rising: line.foot.first().map(wagon => Int(wagon.weight())) else 0,
-  }
+  Balance { wagons: weight_of(line.head), water: line.tank, rising: first_weight(line.foot) }
 }
 
 pub fn about_line(line: Line, tarn: Int) -> Text {
@@ -40,11 +37,9 @@ pub fn about_line(line: Line, tarn: Int) -> Text {
     return "The first wagon has waited {waited} s, and needs {line.shortfall()} cwt more at the head.{remedy(line, tarn)}"
   }
 
-  if line.head.is_empty() {
-    "No wagons are waiting."
-  } else {
-    "Saving the weight for something to lift."
-  }
+  if line.head.is_empty() { return "No wagons are waiting." }
+  if line.shortfall() == 0 { return "Saving the weight for something to lift." }
+  "What's at the head is {line.shortfall()} cwt too light to roll.{remedy(line, tarn)}"
 }
 
 fn remedy(line: Line, tarn: Int) -> Str {

@@ -74,23 +74,25 @@ pub fn choose(head: [Wagon], foot: [Wagon], tank: Size, rig: Rig) -> Choice? {
 
   claim if foot.size > 0 and result is some(choice) { choice.up.going.first() == foot[0] }
 
-  // With nothing to lift, he lowers whatever will roll.
-  claim if foot.size == 0 { (result is not none) == (weight_of(head) > rig.friction) }
-
-  // He takes only the water that the first wagon can't be lifted without.
-  claim if result is some(choice) and choice.water > 0 {
-    foot.size > 0 and weight_of(head) + choice.water == foot[0].weight() + rig.friction + 1
+  // With nothing to lift, he lowers whatever will roll, and never sends water down by itself.
+  claim if foot.size == 0 {
+    (result is not none) == (head.size > 0 and weight_of(head) + tank > rig.friction)
   }
 
+  // He takes only the water that there could be no run without.
+  claim if result is some(choice) and choice.water > 0 {
+    weight_of(head) + choice.water == first_weight(foot) + rig.friction + 1
+  }
+
+  if head.is_empty() and foot.is_empty() { return none }
   down = pick(head, rig.rope_limit)
   pull = weight_of(down.going) - rig.friction - 1
-  (first, spare_water) = if foot.first() is some(wagon) {
-    (Int(wagon.weight()), tank)
-  } else {
-    (0, 0)
-  }
-
-  water = max(first - pull, 0)
-  if water > spare_water { return none }
+  water = max(first_weight(foot) - pull, 0)
+  if water > tank { return none }
   Choice { down, up: pick(foot, pull + water), water }
+}
+
+pub fn first_weight(queue: [Wagon]) -> Int {
+  first = queue.first() else return 0
+  first.weight()
 }

@@ -74,6 +74,8 @@ pub fn Line.join(edit self, end: Spot, joining: Wagon) {
     on_line(self, item) == on_line(old self, item) + wagon.share(joining, item)
   }
 
+  claim if end != @route.head { @foot == old @foot + [Wagon { ..joining, since: @clock }] }
+
   stamped = Wagon { ..joining, since: @clock }
   if end == @route.head { @head.push(stamped) } else { @foot.push(stamped) }
 }
@@ -83,6 +85,8 @@ pub fn Line.advance(edit self) -> Run? {
   claim every item: Item {
     on_line(self, item) + in_run(result, item) == on_line(old self, item)
   }
+
+  claim @clock == old @clock + 1 and @head == old @head and @foot == old @foot
 
   @clock += 1
   edit run = @run else return none
@@ -133,15 +137,23 @@ fn Line.next_choice(self) -> Choice? {
 // How many ticks the first wagon in one of this line's queues has waited.
 pub fn Line.waited(self, queue: [Wagon]) -> Int { @clock - (queue.first()?.since else @clock) }
 
-// How much more weight an idle incline needs at its head to lift the longest-waiting wagon.
+// How much more weight an idle incline needs at its head, to move the wagon that's next to go.
 pub fn Line.shortfall(self) -> Int {
   :rope(rig) = @route.gear else return 0
-  first = @foot.first() else return 0
-  if @run is not none { return 0 }
-  max(first.weight() + rig.friction + 1 - weight_of(@head) - @tank, 0)
+  if @run is not none or (@head.is_empty() and @foot.is_empty()) { return 0 }
+  max(brakeman.first_weight(@foot) + rig.friction + 1 - weight_of(@head) - @tank, 0)
 }
 
-pub fn Line.is_stalled(self) -> Bool { @shortfall() > 0 and @waited(@foot) >= ballast_delay }
+// On a gentle incline, a light wagon can be stuck at the head too, with only friction against it.
+pub fn Line.is_stalled(self) -> Bool {
+  is_overdue = if @foot.is_empty() {
+    @waited(@head) >= 2 * patience
+  } else {
+    @waited(@foot) >= ballast_delay
+  }
+
+  is_overdue and @shortfall() > 0
+}
 
 pub fn Line.set_sluice(edit self, is_open: Bool) {
   claim every item: Item { on_line(self, item) == on_line(old self, item) }

@@ -57,6 +57,19 @@ test "a stalled incline is rescued by water, once its sluice is open" {
   expect tarn == 87 and line.run?.water == 13
 }
 
+test "water also lowers bread that's too light to roll down a gentle incline" {
+  (head, foot) = (Spot { column: 40, level: 1 }, Spot { column: 20, level: 0 })
+  var line = Line(survey.survey(head, foot)), tarn: Size = 100
+  line.join(head, Wagon { id: 1, cargo: :bread })
+  line.set_sluice(true)
+  idle_for(edit line, 440)
+  expect line.is_stalled() and line.shortfall() == 6
+
+  for _ in 0..50 { line.draw_water(edit tarn) }
+  line.start()
+  expect line.run?.descending() == 18
+}
+
 test "a dry tarn gives nothing" {
   var line = incline(), tarn: Size = 0
   line.join(quay, Wagon { id: 1 })
