@@ -131,6 +131,10 @@ test "quarries stack their slate, and only a village that's fed grows and is lit
   skip(tab, 130s)
   expect shows(tab, 743.0, -188.0, is_lit_window) and shows(tab, 761.0, -216.0, is_lit_window)
   expect not shows(tab, 1093.0, -404.0, is_lit_window)
+
+  // A lamp warms the wall of Matilda's drum house, while Fachwen's is blue with the night.
+  (lit, unlit) = (color(tab, 691.0, -335.0), color(tab, 1150.0, -410.0))
+  expect lit.r > lit.b and unlit.r < unlit.b - 15
 }
 
 fn is_hull_stripe(seen: TestColor) -> Bool { seen.r > 190 and seen.g > 140 and seen.b < 110 }
@@ -168,6 +172,42 @@ test "there are sheep and firs on the hillside, and a shower turns the sky gray"
 
   skip(tab, 80s)
   expect count_along(tab, 300.0, -820.0, seen => seen.b > seen.r + 70) == 0
+}
+
+fn is_rock(seen: TestColor) -> Bool {
+  seen.r < 150 and (seen.r - seen.g).abs() < 8 and seen.b >= seen.g
+}
+
+test "the quarries are cut in rock above their tips, and the sea mirrors the land" {
+  set_time_limit(8m)
+  tab = open_world()
+  look_after(tab, 200ms)
+  expect count_along(tab, 1340.0, -380.0, is_rock) > 50
+    and count_along(tab, 1340.0, -282.0, is_rock) > 50
+  expect count_along(tab, 1340.0, -220.0, is_rock) == 0
+
+  // The stream passes here.
+  expect shows(tab, 1275.0, -200.0, seen => seen.b > 170)
+  greenish = count_along(tab, 1400.0, 40.0, seen => seen.g >= seen.b - 3)
+  expect greenish > count_along(tab, -30.0, 130.0, seen => seen.g >= seen.b - 3) + 30
+}
+
+// At four times the size a pixel is half a foot, and the top left corner is at (575, -475).
+fn close_up(tab: BrowserTab, x: F64, y: F64) -> TestColor {
+  tab.color_at(css("canvas"), (x - 575.0) * 2.0, (y + 475.0) * 2.0)
+}
+
+test "close up, a rope runs down from Matilda's drum, and a rockman works above it" {
+  set_time_limit(8m)
+  tab = open_world()
+  wait(4600ms)
+  tab.set_gpu_drawing(true)
+  tab.click("Zoom in")
+  tab.click("Zoom in")
+  wait(200ms)
+  expect List.filled_by(8, k => -287.0 + F64(k) * 0.5).any(y => is_timber(close_up(tab, 660.0, y)))
+  expect close_up(tab, 704.0, -344.2).r > 220 and brightness(close_up(tab, 704.0, -347.0)) < 60
+  expect is_fleece(close_up(tab, 752.0, -352.0))
 }
 
 test "the ledger follows the game, which can be paused" {
