@@ -162,15 +162,20 @@ fn count_along(tab: BrowserTab, x: F64, y: F64, is_kind: fn(TestColor) -> Bool) 
   List.filled_by(60, k => x + F64(k) * 2.0).count(along => is_kind(color(tab, along, y)))
 }
 
-test "there are sheep and firs on the hillside, and a shower turns the sky gray" {
+fn rows(top: F64) -> List<F64> { List.filled_by(16, k => top + F64(k) * 2.0) }
+
+test "there are sheep, firs and gulls, and a shower turns the sky gray and streaks the hill" {
   set_time_limit(8m)
   tab = open_world()
   look_after(tab, 1s)
   expect shows(tab, 924.0, -123.0, is_fleece) and not shows(tab, 950.0, -123.0, is_fleece)
   expect count_along(tab, 460.0, -222.0, is_fir) >= 6
   expect count_along(tab, 300.0, -820.0, seen => seen.b > seen.r + 70) > 50
+  expect rows(-200.0).sum(y => count_along(tab, 30.0, y, seen => brightness(seen) < 185)) > 0
+  expect rows(-140.0).sum(y => count_along(tab, 1480.0, y, seen => seen.b > 125)) == 0
 
   skip(tab, 80s)
+  expect rows(-140.0).sum(y => count_along(tab, 1480.0, y, seen => seen.b > 125)) > 0
   expect count_along(tab, 300.0, -820.0, seen => seen.b > seen.r + 70) == 0
 }
 
@@ -342,6 +347,10 @@ test "an incline built from the keyboard stalls, and water gets it going" {
   wait(2s)
   expect tab.texts(css(".report")) == ["Lowering water, lifting 1 empty."]
   expect tab.texts(css(".scales p"))[0] == "Down: 0 + 13 water"
+
+  // Halfway through the run, the water is halfway down.
+  look_after(tab, 2600ms)
+  expect shows(tab, 783.0, -390.0, is_ballast) and not shows(tab, 859.0, -453.0, is_ballast)
 }
 
 test "the keys pause the game, buy a wagon and open the help" {

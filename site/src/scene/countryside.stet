@@ -77,8 +77,8 @@ pub fn draw_gulls(edit sketch: Sketch, time: F32, night: F32) {
     lift = sin(time * 5 + F32(k)) * 2.4 - 1.5
     for side in [F32(-1), 1] {
       elbow = at + vec2(side * 3.5, lift * 0.7 - 1)
-      sketch.add(stroke(at, elbow, 1.5, paint.linen).faded(1 - night))
-      sketch.add(stroke(elbow, at + vec2(side * 8, lift), 1.1, paint.stone).faded(1 - night))
+      sketch.add(stroke(at, elbow, 2, paint.linen).faded(1 - night))
+      sketch.add(stroke(elbow, at + vec2(side * 8, lift), 1.5, paint.roof).faded(1 - night))
     }
   }
 }
