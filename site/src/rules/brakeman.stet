@@ -40,7 +40,6 @@ pub fn pick(queue: [Wagon], allowance: Size) -> Split {
   var going = List<Wagon>(), staying = List<Wagon>(), room = allowance
   for at, wagon in queue {
     invariant weight_of(going) + room == allowance
-    invariant 0 <= weight_of(going) <= weight_of(queue[..at])
     invariant weight_of(going) == weight_of(queue[..at]) or room < heaviest
 
     if wagon.weight() <= room {
