@@ -16,14 +16,14 @@ These are **proved**, of the code in site/src/rules and of the game's step:
 - Whatever is moving on an incline, the descending weight, with its water, exceeds the rising weight plus friction, and is within the rope's limit. Ponies only work lines that are level.
 - Every wagon ever built is in exactly one yard, queue or run. Every load that was quarried or landed is on a wagon or in a stack, or has been booked as shipped or used. All the water that the tarn has caught is still there, in a tank, on a run, or booked as let go.
 - No step of the game ends with an incline idle if the wagons and the water at its head could lift the wagon that has waited longest at its foot. When a run starts while wagons are waiting there, one that has waited longest is on it.
-- A brakeman puts only as much water on the rope as the run couldn't be made without.
+- A brakeman chooses only as much water as the run couldn't be made without. Carrying out that choice is only tested.
 
 These are **only tested**:
 
 - What each wagon weighs, and the friction, rope, time and price of a line.
 - That wagons come out at the right end of a run, and that nothing the player does moves one up or down. The brakeman is also compared with a search through every set of wagons.
 - When a sluice draws water, where the wagons are sent, and all of the villages, the ship, the money and the goals. The first lines keep working if they're left alone, and one layout meets every goal within half an hour. Other layouts can starve or stall, which is the game.
-- The picture and the page. Tests open it with a GPU, work its controls, read its figures, and look for the wagons, loads, ropes, ballast, buildings and scenery where they belong. Nothing checks the smoke, the blasting, the crane or the splash of ballast, and it hasn't been run on a real GPU.
+- The picture and the page. Tests open it with a GPU, work its controls, read its figures, and look for the wagons, loads, ropes, ballast, buildings and scenery where they belong. Nothing checks the smoke, the blasting, the crane, the splash of ballast or the marks round what's picked, and it hasn't been run on a real GPU.
 
 ## Where the brief was silent
 - The rope's limit applies to the descending side, which is the heavier. Even the weakest rope can bear enough to lift any one wagon, so the limit shortens a run and never strands a wagon.
