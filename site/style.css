@@ -11,7 +11,7 @@
 }
 
 html, body { margin: 0; height: 100%; overflow: hidden; background: #1b3a4c; }
-main { position: fixed; inset: 0; overflow: hidden; color: var(--ink); }
+main { position: fixed; inset: 0; overflow: clip; color: var(--ink); }
 canvas { position: absolute; inset: 0; width: 100%; height: 100%; touch-action: none; outline-offset: -3px; }
 
 .panel { padding: 12px 14px; border-radius: 8px; background: var(--paper); box-shadow: 0 2px 10px #10182850; }
@@ -38,7 +38,7 @@ canvas { position: absolute; inset: 0; width: 100%; height: 100%; touch-action: 
 .labels { position: absolute; inset: 0; pointer-events: none; user-select: none; font-size: 13px; }
 .labels.distant { font-size: 10px; }
 .labels.distant .weights:not(.filling) { display: none; }
-.pin { position: absolute; translate: -50% -50%; white-space: nowrap; }
+.pin { position: absolute; width: max-content; translate: -50% -50%; }
 .name, .verdict { padding: 1px 7px; border-radius: 4px; background: var(--paper); color: var(--ink); box-shadow: 0 1px 4px #10182860; }
 .name { display: flex; align-items: center; gap: 4px; font: 600 1em/1.35 var(--font-heading); }
 .name .hungry { width: 0.9em; height: 0.9em; color: #e08a2c; }
