@@ -1,5 +1,5 @@
 // Decides where each wagon goes next. It knows nothing of weights, which are the brakemen's affair.
-import ../rules/railway { Railway }
+import ../rules/railway { Railway, all_keep_turns }
 import ../rules/survey { Spot }
 import ../rules/wagon { Good, Wagon }
 import ./paths { Paths }
@@ -31,6 +31,8 @@ pub fn Dispatcher.new() -> Dispatcher { Dispatcher {} }
 pub fn Dispatcher.reroute(edit self, railway: Railway) { @paths = Paths(railway.lines) }
 
 pub fn Dispatcher.step(edit self, edit railway: Railway, villages: [Village]) {
+  claim all_keep_turns(old railway.lines, railway.lines)
+
   var standing = List<(Spot, Wagon)>()
   for spot, station in railway.stations {
     for wagon in station.yard { standing.push((spot, wagon)) }

@@ -1,6 +1,6 @@
 // The quarry company: its railway, its people and its money. One step is a tenth of a second.
-import ../rules/line { neglects_a_wagon }
-import ../rules/railway { Railway }
+import ../rules/line { Line, has_served_in_turn, neglects_a_wagon }
+import ../rules/railway { Railway, all_keep_turns }
 import ../rules/survey { Route, Spot }
 import ../rules/wagon { Good }
 import ./dispatcher { Dispatcher }
@@ -31,6 +31,10 @@ pub type Game {
   pub readonly tick: Int = 0,
   pub readonly goals_met: List<Goal> = [],
 }
+  // Nothing that the player does costs a wagon its turn, unless its own line is dismantled.
+  claim every method except [step, build, dismantle] {
+    all_keep_turns(old @railway.lines, @railway.lines)
+  }
 
 // The game opens with a few lines at work, so that there's something to watch and to copy.
 pub fn Game.new() -> Game {
@@ -88,6 +92,8 @@ pub fn Game.shipped(self) -> Int { @railway.books.used.slate }
 pub fn Game.step(edit self) {
   // No step ends with a brakeman standing idle who could have lifted his longest-waiting wagon.
   claim every line in @railway.lines { not neglects_a_wagon(line) }
+  claim @railway.lines.size == old @railway.lines.size
+  claim every at, was in old @railway.lines { has_served_in_turn(was, @railway.lines[at]) }
   claim @railway.books.fleet == old @railway.books.fleet
 
   @tick += 1
@@ -126,6 +132,9 @@ pub fn Game.quote(self, a: Spot, b: Spot) -> Route {
 pub fn Game.build(edit self, a: Spot, b: Spot) {
   claim @railway.books == old @railway.books
   claim if fails { identical(self, old self) }
+  claim if succeeds {
+    @railway.lines == old @railway.lines + [Line(survey.survey(a, b))]
+  }
 
   route = @quote(a, b)
   @funds -= route.cost
@@ -136,6 +145,11 @@ pub fn Game.build(edit self, a: Spot, b: Spot) {
 // The rails are sold for what they cost, so no layout is a mistake that can't be undone.
 pub fn Game.dismantle(edit self, route: Route) {
   claim @railway.books == old @railway.books
+  claim if (old self).line_number(route) is some(at) {
+    @railway.lines == (old @railway.lines)[..at] + (old @railway.lines)[at + 1..]
+  } else {
+    identical(self, old self)
+  }
 
   line = @line_number(route) else return
   @funds += route.cost

@@ -26,6 +26,7 @@ pub spec fn is_split_of(split: Split, queue: [Wagon]) -> Bool {
     tally(split.going, item) + tally(split.staying, item) == tally(queue, item)
   })
     and (every wagon in split.staying { queue.has(wagon) })
+    and (every wagon in queue { split.going.has(wagon) or split.staying.has(wagon) })
     and (not is_in_order(queue) or is_in_order(split.staying))
 }
 

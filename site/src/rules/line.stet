@@ -1,5 +1,5 @@
 // One incline or tramway, with a queue at each end and perhaps a run under way.
-import ./brakeman { Choice, will_run }
+import ./brakeman { Choice, Split, is_split_of, will_run }
 import ./survey { Route, Spot }
 import ./wagon { Item, Wagon, is_in_order, tally, weight_of }
 
@@ -43,9 +43,16 @@ pub type Line {
   claim if @route.gear is :rope(rig) and @run is some(run) {
     will_run(rig, weight_of(run.down) + run.water, weight_of(run.up))
   }
-  // The wagon at the front of the lower queue is the one that has waited longest.
-  claim is_in_order(@foot)
+  // The wagon at the front of a queue is the one that has waited longest.
+  claim is_in_order(@head) and is_in_order(@foot)
+  claim every wagon in @head { wagon.since <= @clock }
   claim every wagon in @foot { wagon.since <= @clock }
+  // Those times can be trusted, since only the methods that are named here touch the queues, the
+  // clock or the run, and each of them says what it does.
+  claim every method { @route == old @route }
+  claim every method except [join, start] { @head == old @head and @foot == old @foot }
+  claim every method except [advance] { @clock == old @clock }
+  claim every method except [start, advance] { @run == old @run }
 
 pub spec fn on_line(line: Line, item: Item) -> Int {
   tally(line.head, item)
@@ -62,6 +69,55 @@ pub spec fn neglects_a_wagon(line: Line) -> Bool {
     and weight_of(line.head) + line.tank > line.foot[0].weight() + rig.friction
 }
 
+// Whether the wagons that were in a queue are still at its front, and any others have just come.
+pub spec fn has_only_grown(was: [Wagon], now: [Wagon], clock: Int) -> Bool {
+  was.size <= now.size and every at in 0..now.size {
+    if at < was.size { now[at] == was[at] } else { now[at].since == clock }
+  }
+}
+
+// Whether nothing has happened to a line's wagons, except that some may have joined its queues.
+pub spec fn keeps_turns(was: Line, now: Line) -> Bool {
+  now.route == was.route
+    and now.clock == was.clock
+    and now.run == was.run
+    and has_only_grown(was.head, now.head, now.clock)
+    and has_only_grown(was.foot, now.foot, now.clock)
+}
+
+// Whether a run has just set off from these queues, and left the rest with their times unchanged.
+// Whichever wagon was first at the foot leads the way up.
+pub spec fn has_set_off(was: Line, now: Line) -> Bool {
+  run = now.run else return false
+  was.run is none
+    and run.elapsed == 0
+    and is_split_of(Split { going: run.down, staying: now.head }, was.head)
+    and is_split_of(Split { going: run.up, staying: now.foot }, was.foot)
+    and run.up.first() == was.foot.first()
+}
+
+// Whether a tick has passed, in which no wagon has joined or left a queue.
+pub spec fn has_ticked(was: Line, now: Line) -> Bool {
+  now.route == was.route
+    and now.clock == was.clock + 1
+    and now.head == was.head
+    and now.foot == was.foot
+    and now.run?.elapsed != 0
+}
+
+// Whether the wagons at the foot were treated fairly in a whole step of the game.
+pub spec fn has_served_in_turn(was: Line, now: Line) -> Bool {
+  now.route == was.route
+    and now.clock == was.clock + 1
+    // None has left the queue except on the rope, and no time of waiting has been rewritten.
+    and (every wagon in was.foot { now.foot.has(wagon) or now.run?.up.has(wagon) == true })
+    and (every wagon in now.foot { was.foot.has(wagon) or wagon.since == now.clock })
+    // If a run has just begun, the wagon that had waited longest leads it.
+    and if now.run is some(run) and run.elapsed == 0 and was.foot.size > 0 {
+      run.up.first() == was.foot[0]
+    }
+}
+
 pub fn Line.new(route: Route) -> Line {
   claim every item: Item { on_line(result, item) == 0 }
 
@@ -74,7 +130,12 @@ pub fn Line.join(edit self, end: Spot, joining: Wagon) {
     on_line(self, item) == on_line(old self, item) + wagon.share(joining, item)
   }
 
-  claim if end != @route.head { @foot == old @foot + [Wagon { ..joining, since: @clock }] }
+  spec newcomer = Wagon { ..joining, since: old @clock }
+  claim if end == @route.head {
+    @head == old @head + [newcomer] and @foot == old @foot
+  } else {
+    @foot == old @foot + [newcomer] and @head == old @head
+  }
 
   stamped = Wagon { ..joining, since: @clock }
   if end == @route.head { @head.push(stamped) } else { @foot.push(stamped) }
@@ -86,7 +147,8 @@ pub fn Line.advance(edit self) -> Run? {
     on_line(self, item) + in_run(result, item) == on_line(old self, item)
   }
 
-  claim @clock == old @clock + 1 and @head == old @head and @foot == old @foot
+  claim @clock == old @clock + 1
+  claim if @run is some(run) { run.elapsed > 0 }
 
   @clock += 1
   edit run = @run else return none
@@ -99,6 +161,7 @@ pub fn Line.advance(edit self) -> Run? {
 pub fn Line.start(edit self) {
   claim every item: Item { on_line(self, item) == on_line(old self, item) }
   claim not neglects_a_wagon(self)
+  claim identical(self, old self) or has_set_off(old self, self)
 
   // If any wagon was waiting to rise, one that has waited longest is on the rope.
   claim if @route.gear is :rope(_)

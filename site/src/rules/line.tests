@@ -34,6 +34,19 @@ test "the wagon that came first goes first, though a later one is lighter" {
   expect line.run?.up.map(wagon => wagon.id) == [2]
 }
 
+test "working the sluice costs no wagon its turn" (settings: List<Bool>) {
+  var line = incline()
+  line.join(quay, Wagon { id: 2, cargo: :timber })
+  idle_for(edit line, 5)
+  line.join(quay, Wagon { id: 1 })
+  for is_open in settings { line.set_sluice(is_open) }
+  expect line.waited(line.foot) == 5
+
+  line.join(landing, slate)
+  line.start()
+  expect line.run?.up.map(wagon => wagon.id) == [2]
+}
+
 test "slate waits a while for something to lift, and then goes down alone" {
   var line = incline()
   line.join(landing, slate)

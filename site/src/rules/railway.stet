@@ -1,6 +1,8 @@
 // The whole railway, and the books that it has to agree with. Other modules can only change it
 // through these methods, so nothing that they do can lose a wagon, a load or a drop of ballast.
-import ./line { Line, in_run, neglects_a_wagon, on_line, water_share }
+import ./line {
+  Line, has_set_off, has_ticked, in_run, keeps_turns, neglects_a_wagon, on_line, water_share,
+}
 import ./station { Loads, Station, at_station, in_loads }
 import ./survey { Route, Spot }
 import ./wagon { Good, Item, Wagon, tally }
@@ -26,6 +28,14 @@ pub type Railway {
     at_stations(@stations, item) + on_lines(@lines, item) + water_share(@tarn, item)
       == on_books(@books, @rained - @spilled, item)
   }
+  // No wagon loses its place in a queue. The methods that are left out say what they do instead.
+  claim every method except [build, dismantle, advance, start_runs] {
+    all_keep_turns(old @lines, @lines)
+  }
+
+pub spec fn all_keep_turns(was: [Line], now: [Line]) -> Bool {
+  now.size == was.size and every at in 0..was.size { keeps_turns(was[at], now[at]) }
+}
 
 spec fn at_stations(stations: Map<Spot, Station>, item: Item) -> Int {
   stations.values().sum(station => at_station(station, item))
@@ -125,6 +135,7 @@ fn park(edit stations: Map<Spot, Station>, spot: Spot, wagons: [Wagon]) {
 
 pub fn Railway.build(edit self, route: Route) {
   claim @books == old @books
+  claim @lines == old @lines + [Line(route)]
 
   @lines.push(Line(route))
 }
@@ -133,6 +144,7 @@ pub fn Railway.build(edit self, route: Route) {
 pub fn Railway.dismantle(edit self, line: Size) {
   require line < @lines.size
   claim @books == old @books
+  claim @lines == (old @lines)[..line] + (old @lines)[line + 1..]
 
   removed = @lines.remove(line)
   park(edit @stations, removed.route.head, removed.head)
@@ -154,6 +166,8 @@ pub fn Railway.set_sluice(edit self, line: Size, is_open: Bool) {
 // Lets a tick pass. Wagons that finish a run roll into the yard, and their ballast is let go.
 pub fn Railway.advance(edit self) {
   claim @books == old @books
+  claim @lines.size == old @lines.size
+  claim every at, line in @lines { has_ticked((old @lines)[at], line) }
 
   for at in 0..@lines.size {
     route = @lines[at].route
@@ -169,6 +183,8 @@ pub fn Railway.advance(edit self) {
 pub fn Railway.start_runs(edit self) {
   claim @books == old @books
   claim every line in @lines { not neglects_a_wagon(line) }
+  claim @lines.size == old @lines.size
+  claim every at, was in old @lines { identical(@lines[at], was) or has_set_off(was, @lines[at]) }
 
   for at in 0..@lines.size { @lines[at].start() }
 }
