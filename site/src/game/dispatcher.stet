@@ -31,6 +31,8 @@ pub fn Dispatcher.new() -> Dispatcher { Dispatcher {} }
 pub fn Dispatcher.reroute(edit self, railway: Railway) { @paths = Paths(railway.lines) }
 
 pub fn Dispatcher.step(edit self, edit railway: Railway, villages: [Village]) {
+  // It only moves things about. Whatever becomes of an errand, no load is written off or made up.
+  claim railway.books == old railway.books
   claim all_keep_turns(old railway.lines, railway.lines)
 
   var standing = List<(Spot, Wagon)>()

@@ -31,6 +31,11 @@ pub type Game {
   pub readonly tick: Int = 0,
   pub readonly goals_met: List<Goal> = [],
 }
+  // Nothing that the player does makes or uses up a load.
+  claim every method except [step] {
+    @railway.books.supplied == old @railway.books.supplied
+      and @railway.books.used == old @railway.books.used
+  }
   // Nothing that the player does costs a wagon its turn, unless its own line is dismantled.
   claim every method except [step, build, dismantle] {
     all_keep_turns(old @railway.lines, @railway.lines)
@@ -95,6 +100,13 @@ pub fn Game.step(edit self) {
   claim @railway.lines.size == old @railway.lines.size
   claim every at, was in old @railway.lines { has_served_in_turn(was, @railway.lines[at]) }
   claim @railway.books.fleet == old @railway.books.fleet
+
+  // Slate leaves only by the ship, and bread and timber only in a village.
+  claim before Railway.use(_, spot, good) { places.is_destination(spot, good) }
+  claim before Railway.supply(_, spot, good) { places.is_source(spot, good) }
+  claim never uses Railway.use except [Ship.step, Village.step]
+  claim @shipped() == old @shipped()
+    or (old @ship.leg is :moored and @shipped() - old @shipped() == @ship.slate - old @ship.slate)
 
   @tick += 1
   @railway.rain(weather.inflow(@tick))

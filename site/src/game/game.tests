@@ -71,6 +71,35 @@ test "a new quarry has no wagons to lower, so its incline stalls until it's give
   expect game.railway.lines[4].runs > 3 and game.quarries[Int(Gallery.california)].won > 3
 }
 
+fn cargoes_at(game: Game, spot: Spot) -> List<Good> {
+  game.railway.stations.get(spot)?.yard.filter_map(wagon => wagon.cargo) else []
+}
+
+test "slate that's cut off from the harbor stays on its wagons, and is shipped once there's a way" {
+  var game = Game()
+  for line in copy game.railway.lines { game.dismantle(line.route) }
+  play(edit game, 60)
+  expect cargoes_at(game, landing) == [:slate, :slate, :slate] and game.shipped() == 0
+
+  game.build(harbor, landing)
+  play(edit game, 60)
+  expect not cargoes_at(game, landing).has(:slate) and game.shipped() == 3
+}
+
+test "supplies for a village that has been cut off go back on the quay" {
+  var game = Game()
+  play(edit game, 4)
+  expect game.railway.lines[0].foot.filter_map(wagon => wagon.cargo) == [:bread, :timber]
+  before = game.railway.books
+  for line in copy game.railway.lines { game.dismantle(line.route) }
+  play(edit game, 5)
+  expect cargoes_at(game, harbor) == [] and game.railway.books.used == before.used
+
+  // The one load of bread that isn't there began in Pentre.
+  expect game.railway.stock(harbor, :bread) == game.railway.books.supplied.bread - 1
+  expect game.railway.stock(harbor, :timber) == game.railway.books.supplied.timber
+}
+
 // Joins up every place, with all the sluices open and 45 wagons.
 fn whole_mountain() -> Game {
   var game = Game { ..Game(), funds: 1000 }

@@ -1,5 +1,6 @@
 // The brig, which brings timber and bread, and takes the slate away.
 import ../rules/railway { Railway }
+import ../rules/station { Loads }
 import ../rules/wagon { Good }
 import ./places { harbor }
 
@@ -18,6 +19,13 @@ pub data Ship { leg: Leg = :moored, ticks: Int = 0, slate: Int = 0 }
 
 // Returns how many loads of slate went aboard.
 pub fn Ship.step(edit self, edit railway: Railway) -> Size {
+  // What's booked as shipped has come off the quay and gone into the hold of a ship that's moored.
+  claim railway.books.used == Loads { ..old railway.books.used, slate: railway.books.used.slate }
+  claim railway.books.used.slate == old railway.books.used.slate + result
+  claim railway.stock(harbor, :slate) == old railway.stock(harbor, :slate) - result
+  claim if result > 0 { old @leg is :moored and @slate == old @slate + result }
+  claim railway.books.supplied.slate == old railway.books.supplied.slate
+
   @ticks += 1
   match @leg {
     :arriving => if @ticks == sailing_ticks { @begin(:moored) }

@@ -18,7 +18,7 @@ pub data Village {
   houses: Houses = 2,
   larder: Size = 0,
   beams: Int = 0,
-  sawing: Int = 0,
+  sawing: Size = 0,
 }
 
 pub fn Village.is_fed(self) -> Bool { @larder > 0 }
@@ -33,6 +33,13 @@ pub fn Village.wants(self, good: Good) -> Int {
 }
 
 pub fn Village.step(edit self, edit railway: Railway) {
+  // A load of bread is only taken to fill an empty larder, and one of timber to be sawn up.
+  spec was = old railway.books.used
+  claim railway.books.used.slate == was.slate
+  claim railway.books.used.bread == was.bread + if @larder > old @larder { 1 } else { 0 }
+  claim railway.books.used.timber == was.timber + if @sawing > old @sawing { 1 } else { 0 }
+  claim railway.books.supplied == old railway.books.supplied
+
   @larder = max(@larder - @houses, 0)
   if not @is_fed() and railway.use(@hamlet.spot, :bread) { @larder = bread_ticks }
   if not @is_fed() { return }

@@ -3,7 +3,7 @@
 import ./line {
   Line, has_set_off, has_ticked, in_run, keeps_turns, neglects_a_wagon, on_line, water_share,
 }
-import ./station { Loads, Station, at_station, in_loads }
+import ./station { Loads, Station, at_station, in_loads, is_one_more }
 import ./survey { Route, Spot }
 import ./wagon { Good, Item, Wagon, tally }
 
@@ -28,6 +28,10 @@ pub type Railway {
     at_stations(@stations, item) + on_lines(@lines, item) + water_share(@tarn, item)
       == on_books(@books, @rained - @spilled, item)
   }
+  // There's one way for each thing to enter or leave the books.
+  claim every method except [add_wagon] { @books.fleet == old @books.fleet }
+  claim every method except [supply] { @books.supplied == old @books.supplied }
+  claim every method except [use] { @books.used == old @books.used }
   // No wagon loses its place in a queue. The methods that are left out say what they do instead.
   claim every method except [build, dismantle, advance, start_runs] {
     all_keep_turns(old @lines, @lines)
@@ -60,7 +64,7 @@ pub fn Railway.stock(self, spot: Spot, good: Good) -> Size { @loads_at(spot).of(
 // ## What enters and leaves the books
 
 pub fn Railway.add_wagon(edit self, spot: Spot) {
-  claim @books == Books { ..old @books, fleet: old @books.fleet + 1 }
+  claim @books.fleet == old @books.fleet + 1
 
   park(edit @stations, spot, [Wagon { id: @books.fleet }])
   @books.fleet += 1
@@ -68,7 +72,7 @@ pub fn Railway.add_wagon(edit self, spot: Spot) {
 
 // Adds a load that has been quarried or landed.
 pub fn Railway.supply(edit self, spot: Spot, good: Good) {
-  claim @books.fleet == old @books.fleet and @books.used == old @books.used
+  claim is_one_more(old @books.supplied, @books.supplied, good)
   claim @stock(spot, good) == old @stock(spot, good) + 1
 
   edit station = @stations.get_or_insert(spot, Station {})
@@ -78,8 +82,13 @@ pub fn Railway.supply(edit self, spot: Spot, good: Good) {
 
 // Takes a load to be shipped, eaten or built with, and returns false if there's none.
 pub fn Railway.use(edit self, spot: Spot, good: Good) -> Bool {
-  claim @books.fleet == old @books.fleet and @books.supplied == old @books.supplied
   claim result == (old @stock(spot, good) > 0)
+  claim if result {
+    is_one_more(old @books.used, @books.used, good)
+  } else {
+    @books.used == old @books.used
+  }
+
   claim @stock(spot, good) == max(old @stock(spot, good) - 1, 0)
 
   edit station = @stations.get(spot) else return false
@@ -91,8 +100,6 @@ pub fn Railway.use(edit self, spot: Spot, good: Good) -> Bool {
 
 // What the tarn has no room for runs off the mountain, and is never counted.
 pub fn Railway.rain(edit self, amount: Size) {
-  claim @books == old @books
-
   caught = min(amount, max(tarn_capacity - @tarn, 0))
   @tarn += caught
   @rained += caught
@@ -101,22 +108,17 @@ pub fn Railway.rain(edit self, amount: Size) {
 // ## Work in the yards
 
 pub fn Railway.load(edit self, spot: Spot, id: Int, good: Good) -> Bool {
-  claim @books == old @books
-
   edit station = @stations.get(spot) else return false
   station.load(id, good)
 }
 
 pub fn Railway.unload(edit self, spot: Spot, id: Int) {
-  claim @books == old @books
-
   if edit @stations.get(spot) is some(station) { station.unload(id) }
 }
 
 // Moves a wagon from a yard into the queue of a line that ends there.
 pub fn Railway.send(edit self, spot: Spot, id: Int, line: Size) {
   require line < @lines.size and @lines[line].route.touches(spot)
-  claim @books == old @books
 
   edit station = @stations.get(spot) else return
   at = station.yard.find_where(wagon => wagon.id == id) else return
@@ -134,7 +136,6 @@ fn park(edit stations: Map<Spot, Station>, spot: Spot, wagons: [Wagon]) {
 // ## The lines
 
 pub fn Railway.build(edit self, route: Route) {
-  claim @books == old @books
   claim @lines == old @lines + [Line(route)]
 
   @lines.push(Line(route))
@@ -143,7 +144,6 @@ pub fn Railway.build(edit self, route: Route) {
 // Every wagon goes back to the yard that it set out from, so none gains height without paying.
 pub fn Railway.dismantle(edit self, line: Size) {
   require line < @lines.size
-  claim @books == old @books
   claim @lines == (old @lines)[..line] + (old @lines)[line + 1..]
 
   removed = @lines.remove(line)
@@ -158,14 +158,12 @@ pub fn Railway.dismantle(edit self, line: Size) {
 
 pub fn Railway.set_sluice(edit self, line: Size, is_open: Bool) {
   require line < @lines.size
-  claim @books == old @books
 
   @lines[line].set_sluice(is_open)
 }
 
 // Lets a tick pass. Wagons that finish a run roll into the yard, and their ballast is let go.
 pub fn Railway.advance(edit self) {
-  claim @books == old @books
   claim @lines.size == old @lines.size
   claim every at, line in @lines { has_ticked((old @lines)[at], line) }
 
@@ -181,7 +179,6 @@ pub fn Railway.advance(edit self) {
 
 // Every brakeman and pony that can set off does so.
 pub fn Railway.start_runs(edit self) {
-  claim @books == old @books
   claim every line in @lines { not neglects_a_wagon(line) }
   claim @lines.size == old @lines.size
   claim every at, was in old @lines { identical(@lines[at], was) or has_set_off(was, @lines[at]) }

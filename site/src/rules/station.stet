@@ -24,6 +24,12 @@ pub spec fn in_loads(loads: Loads, item: Item) -> Int {
   if item is :load(good) { loads.of(good) } else { 0 }
 }
 
+pub spec fn is_one_more(was: Loads, now: Loads, good: Good) -> Bool {
+  every kind: Good {
+    now.of(kind) == was.of(kind) + if kind == good { 1 } else { 0 }
+  }
+}
+
 // `yard` has the wagons that aren't in any line's queue.
 pub data Station { yard: List<Wagon> = [], stock: Loads = Loads {} }
 
