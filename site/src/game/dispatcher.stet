@@ -2,6 +2,7 @@
 import ../rules/railway { Railway, all_keep_turns }
 import ../rules/survey { Spot }
 import ../rules/wagon { Good, Wagon }
+import ../rules/whereabouts { has_moved_nothing }
 import ./paths { Paths }
 import ./places { Gallery, harbor }
 import ./village { Village }
@@ -33,6 +34,7 @@ pub fn Dispatcher.reroute(edit self, railway: Railway) { @paths = Paths(railway.
 pub fn Dispatcher.step(edit self, edit railway: Railway, villages: [Village]) {
   // It only moves things about. Whatever becomes of an errand, no load is written off or made up.
   claim railway.books == old railway.books
+  claim has_moved_nothing(old railway, railway)
   claim all_keep_turns(old railway.lines, railway.lines)
 
   var standing = List<(Spot, Wagon)>()

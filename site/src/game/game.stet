@@ -3,11 +3,13 @@ import ../rules/line { Line, has_served_in_turn, neglects_a_wagon }
 import ../rules/railway { Railway, all_keep_turns }
 import ../rules/survey { Route, Spot }
 import ../rules/wagon { Good }
+import ../rules/whereabouts { Area, has_gained, has_moved_nothing, unexplained }
 import ./dispatcher { Dispatcher }
 import ./goals { Goal }
 import ./places { Gallery, Hamlet, harbor }
 import ./planning { Objection }
 import ./ship { Ship }
+import ./trade { has_only_traded, is_destination, is_source, may_gain }
 import ./village { Quarry, Village }
 import ./weather
 
@@ -36,6 +38,8 @@ pub type Game {
     @railway.books.supplied == old @railway.books.supplied
       and @railway.books.used == old @railway.books.used
   }
+  // Nothing that the player does moves a wagon or a load, and a new wagon starts at the bottom.
+  claim every method except [step, buy_wagon] { has_moved_nothing(old @railway, @railway) }
   // Nothing that the player does costs a wagon its turn, unless its own line is dismantled.
   claim every method except [step, build, dismantle] {
     all_keep_turns(old @railway.lines, @railway.lines)
@@ -101,9 +105,21 @@ pub fn Game.step(edit self) {
   claim every at, was in old @railway.lines { has_served_in_turn(was, @railway.lines[at]) }
   claim @railway.books.fleet == old @railway.books.fleet
 
+  // Wagons get from one ledge to another only on a run, and come out at its far end.
+  claim every area: Area {
+    every id: Int { unexplained(old @railway, @railway, area, :wagon(id)) == 0 }
+  }
+
+  // So do loads, apart from those that come onto the mountain or leave it.
+  claim every spot: Spot {
+    every good: Good {
+      may_gain(spot, good, unexplained(old @railway, @railway, :at(spot), :load(good)))
+    }
+  }
+
   // Slate leaves only by the ship, and bread and timber only in a village.
-  claim before Railway.use(_, spot, good) { places.is_destination(spot, good) }
-  claim before Railway.supply(_, spot, good) { places.is_source(spot, good) }
+  claim before Railway.use(_, spot, good) { is_destination(spot, good) }
+  claim before Railway.supply(_, spot, good) { is_source(spot, good) }
   claim never uses Railway.use except [Ship.step, Village.step]
   claim @shipped() == old @shipped()
     or (old @ship.leg is :moored and @shipped() - old @shipped() == @ship.slate - old @ship.slate)
@@ -111,8 +127,16 @@ pub fn Game.step(edit self) {
   @tick += 1
   @railway.rain(weather.inflow(@tick))
   @railway.advance()
-  for edit village in @villages { village.step(edit @railway) }
+  spec arrived = @railway
+  for edit village in @villages {
+    invariant has_only_traded(arrived, @railway)
+
+    village.step(edit @railway)
+  }
+
   for edit quarry in @quarries {
+    invariant has_only_traded(arrived, @railway)
+
     quarry.step(edit @railway, @villages[Int(quarry.gallery.home)])
   }
 
@@ -120,6 +144,7 @@ pub fn Game.step(edit self) {
   @pay_rewards()
   @dispatcher.step(edit @railway, @villages)
   @railway.start_runs()
+  prove has_only_traded(arrived, @railway)
 }
 
 fn Game.pay_rewards(edit self) {
@@ -182,6 +207,12 @@ pub fn Game.can_buy_wagon(self) -> Bool {
 }
 
 pub fn Game.buy_wagon(edit self) {
+  claim if (old self).can_buy_wagon() {
+    has_gained(old @railway, @railway, harbor, :wagon(old @railway.books.fleet))
+  } else {
+    identical(self, old self)
+  }
+
   if not @can_buy_wagon() { return }
   @funds -= wagon_price
   @railway.add_wagon(harbor)

@@ -1,6 +1,5 @@
 // The places on the mountain that have names. The quarries' are borrowed from Dinorwig's galleries.
 import ../rules/survey { Spot }
-import ../rules/wagon { Good }
 
 pub const harbor = Spot { column: 13, level: 0 }
 
@@ -24,24 +23,6 @@ pub fn hamlet_at(spot: Spot) -> Hamlet? { Hamlet.all.first_where(hamlet => hamle
 
 pub fn gallery_at(spot: Spot) -> Gallery? {
   Gallery.all.first_where(gallery => gallery.spot == spot)
-}
-
-// Where a load may come onto the mountain.
-pub spec fn is_source(spot: Spot, good: Good) -> Bool {
-  if good is :slate {
-    any gallery: Gallery { gallery.spot == spot }
-  } else {
-    spot == harbor
-  }
-}
-
-// Where a load may leave it.
-pub spec fn is_destination(spot: Spot, good: Good) -> Bool {
-  if good is :slate {
-    spot == harbor
-  } else {
-    any hamlet: Hamlet { hamlet.spot == spot }
-  }
 }
 
 pub const named: List<Spot> =

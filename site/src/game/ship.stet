@@ -3,6 +3,7 @@ import ../rules/railway { Railway }
 import ../rules/station { Loads }
 import ../rules/wagon { Good }
 import ./places { harbor }
+import ./trade { has_only_traded }
 
 pub const hold_loads = 24
 pub const sailing_ticks = 90
@@ -19,6 +20,8 @@ pub data Ship { leg: Leg = :moored, ticks: Int = 0, slate: Int = 0 }
 
 // Returns how many loads of slate went aboard.
 pub fn Ship.step(edit self, edit railway: Railway) -> Size {
+  claim has_only_traded(old railway, railway)
+
   // What's booked as shipped has come off the quay and gone into the hold of a ship that's moored.
   claim railway.books.used == Loads { ..old railway.books.used, slate: railway.books.used.slate }
   claim railway.books.used.slate == old railway.books.used.slate + result

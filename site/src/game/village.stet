@@ -2,6 +2,7 @@
 import ../rules/railway { Railway }
 import ../rules/wagon { Good }
 import ./places { Gallery, Hamlet }
+import ./trade { has_only_traded }
 
 pub const most_houses = 8
 const timber_per_house = 2
@@ -33,6 +34,8 @@ pub fn Village.wants(self, good: Good) -> Int {
 }
 
 pub fn Village.step(edit self, edit railway: Railway) {
+  claim has_only_traded(old railway, railway)
+
   // A load of bread is only taken to fill an empty larder, and one of timber to be sawn up.
   spec was = old railway.books.used
   claim railway.books.used.slate == was.slate
@@ -74,6 +77,8 @@ pub fn Village.effort(self) -> Int {
 pub fn Village.seconds_per_load(self) -> Int { work_per_load.ceil_div(@effort() * 10) }
 
 pub fn Quarry.step(edit self, edit railway: Railway, home: Village) {
+  claim has_only_traded(old railway, railway)
+
   if railway.stock(@gallery.spot, :slate) >= most_stacked { return }
   @work += home.effort()
   if @work < work_per_load { return }

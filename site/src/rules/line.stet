@@ -148,7 +148,16 @@ pub fn Line.advance(edit self) -> Run? {
   }
 
   claim @clock == old @clock + 1
-  claim if @run is some(run) { run.elapsed > 0 }
+  claim if old @run is some(was) {
+    spec run = Run { ..was, elapsed: was.elapsed + 1 }
+    if run.elapsed < @route.ticks {
+      @run == run and result is none
+    } else {
+      @run is none and result == run
+    }
+  } else {
+    @run is none and result is none
+  }
 
   @clock += 1
   edit run = @run else return none

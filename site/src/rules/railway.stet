@@ -6,6 +6,9 @@ import ./line {
 import ./station { Loads, Station, at_station, in_loads, is_one_more }
 import ./survey { Route, Spot }
 import ./wagon { Good, Item, Wagon, tally }
+import ./whereabouts {
+  Area, deliveries, found, has_gained, has_moved_nothing, in_yards, unexplained, within,
+}
 
 pub const tarn_capacity = 300
 
@@ -32,6 +35,8 @@ pub type Railway {
   claim every method except [add_wagon] { @books.fleet == old @books.fleet }
   claim every method except [supply] { @books.supplied == old @books.supplied }
   claim every method except [use] { @books.used == old @books.used }
+  // Only the end of a run takes a wagon or a load from one ledge to another.
+  claim every method except [advance, add_wagon, supply, use] { has_moved_nothing(old self, self) }
   // No wagon loses its place in a queue. The methods that are left out say what they do instead.
   claim every method except [build, dismantle, advance, start_runs] {
     all_keep_turns(old @lines, @lines)
@@ -65,6 +70,7 @@ pub fn Railway.stock(self, spot: Spot, good: Good) -> Size { @loads_at(spot).of(
 
 pub fn Railway.add_wagon(edit self, spot: Spot) {
   claim @books.fleet == old @books.fleet + 1
+  claim has_gained(old self, self, spot, :wagon(old @books.fleet))
 
   park(edit @stations, spot, [Wagon { id: @books.fleet }])
   @books.fleet += 1
@@ -74,6 +80,7 @@ pub fn Railway.add_wagon(edit self, spot: Spot) {
 pub fn Railway.supply(edit self, spot: Spot, good: Good) {
   claim is_one_more(old @books.supplied, @books.supplied, good)
   claim @stock(spot, good) == old @stock(spot, good) + 1
+  claim has_gained(old self, self, spot, :load(good))
 
   edit station = @stations.get_or_insert(spot, Station {})
   station.stock.set(good, station.stock.of(good) + 1)
@@ -90,6 +97,11 @@ pub fn Railway.use(edit self, spot: Spot, good: Good) -> Bool {
   }
 
   claim @stock(spot, good) == max(old @stock(spot, good) - 1, 0)
+  claim if result {
+    has_gained(self, old self, spot, :load(good))
+  } else {
+    has_moved_nothing(old self, self)
+  }
 
   edit station = @stations.get(spot) else return false
   if station.stock.of(good) == 0 { return false }
@@ -130,6 +142,13 @@ fn park(edit stations: Map<Spot, Station>, spot: Spot, wagons: [Wagon]) {
     at_stations(stations, item) == at_stations(old stations, item) + tally(wagons, item)
   }
 
+  claim every area: Area {
+    every item: Item {
+      in_yards(stations, area, item)
+        == in_yards(old stations, area, item) + within(area, spot, tally(wagons, item))
+    }
+  }
+
   stations.get_or_insert(spot, Station {}).yard.extend(wagons)
 }
 
@@ -166,8 +185,20 @@ pub fn Railway.set_sluice(edit self, line: Size, is_open: Bool) {
 pub fn Railway.advance(edit self) {
   claim @lines.size == old @lines.size
   claim every at, line in @lines { has_ticked((old @lines)[at], line) }
+  claim every area: Area {
+    every item: Item { unexplained(old self, self, area, item) == 0 }
+  }
 
   for at in 0..@lines.size {
+    invariant @lines.size == old @lines.size
+    invariant every later in at..@lines.size { @lines[later] == (old @lines)[later] }
+    invariant every area: Area {
+      every item: Item {
+        found(self, area, item)
+          == found(old self, area, item) + deliveries((old @lines)[..at], area, item)
+      }
+    }
+
     route = @lines[at].route
     if @lines[at].clock % 2 == 0 { @lines[at].draw_water(edit @tarn) }
     run = @lines[at].advance() else continue

@@ -1,0 +1,43 @@
+// Where loads may come onto the mountain and leave it, for the claims. None of this is ever run.
+import ../rules/railway { Railway }
+import ../rules/survey { Spot }
+import ../rules/wagon { Good }
+import ../rules/whereabouts { Area, found }
+import ./places { Gallery, Hamlet, harbor }
+
+pub spec fn is_source(spot: Spot, good: Good) -> Bool {
+  if good is :slate {
+    any gallery: Gallery { gallery.spot == spot }
+  } else {
+    spot == harbor
+  }
+}
+
+pub spec fn is_destination(spot: Spot, good: Good) -> Bool {
+  if good is :slate {
+    spot == harbor
+  } else {
+    any hamlet: Hamlet { hamlet.spot == spot }
+  }
+}
+
+// Whether a ledge may gain this many loads, or lose them, without their coming or going by rail.
+pub spec fn may_gain(spot: Spot, good: Good, gain: Int) -> Bool {
+  (gain <= 0 or is_source(spot, good)) and (gain >= 0 or is_destination(spot, good))
+}
+
+// Whether no wagon has moved, and loads have only come and gone where they may.
+pub spec fn has_only_traded(was: Railway, now: Railway) -> Bool {
+  (every area: Area {
+    every id: Int { found(now, area, :wagon(id)) == found(was, area, :wagon(id)) }
+  })
+    and (every spot: Spot {
+      every good: Good {
+        may_gain(
+          spot,
+          good,
+          found(now, :at(spot), :load(good)) - found(was, :at(spot), :load(good)),
+        )
+      }
+    })
+}
