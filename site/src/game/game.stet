@@ -1,15 +1,15 @@
 // The quarry company: its railway, its people and its money. One step is a tenth of a second.
 import ../rules/line { Line, has_served_in_turn, neglects_a_wagon }
 import ../rules/railway { Railway, all_keep_turns }
-import ../rules/survey { Route, Spot }
+import ../rules/survey { Level, Route, Spot }
 import ../rules/wagon { Good }
-import ../rules/whereabouts { Area, has_gained, has_moved_nothing, unexplained }
+import ../rules/whereabouts { Area, has_gained, has_moved_nothing, lifted_past, unexplained }
 import ./dispatcher { Dispatcher }
 import ./goals { Goal }
 import ./places { Gallery, Hamlet, harbor }
 import ./planning { Objection }
 import ./ship { Ship }
-import ./trade { has_only_traded, is_destination, is_source, may_gain }
+import ./trade { has_only_traded, is_destination, is_source, may_gain, quarried }
 import ./village { Quarry, Village }
 import ./weather
 
@@ -33,6 +33,14 @@ pub type Game {
   pub readonly tick: Int = 0,
   pub readonly goals_met: List<Goal> = [],
 }
+  // Downhill pays for uphill. The weight above a level only grows by the slate that's cut, and the
+  // water that's let go.
+  claim every method {
+    every level: Level {
+      lifted_past(old @railway, @railway, level)
+        <= quarried(old @railway, @railway) + @railway.spilled - old @railway.spilled
+    }
+  }
   // Nothing that the player does makes or uses up a load.
   claim every method except [step] {
     @railway.books.supplied == old @railway.books.supplied

@@ -4,10 +4,11 @@ import ./line {
   Line, has_set_off, has_ticked, in_run, keeps_turns, neglects_a_wagon, on_line, water_share,
 }
 import ./station { Loads, Station, at_station, in_loads, is_one_more }
-import ./survey { Route, Spot }
-import ./wagon { Good, Item, Wagon, tally }
+import ./survey { Level, Route, Spot }
+import ./wagon { Good, Item, Wagon, own_weight, tally }
 import ./whereabouts {
-  Area, deliveries, found, has_gained, has_moved_nothing, in_yards, unexplained, within,
+  Area, deliveries, found, has_gained, has_moved_nothing, in_yards, lifted_past, unexplained,
+  within,
 }
 
 pub const tarn_capacity = 300
@@ -37,6 +38,13 @@ pub type Railway {
   claim every method except [use] { @books.used == old @books.used }
   // Only the end of a run takes a wagon or a load from one ledge to another.
   claim every method except [advance, add_wagon, supply, use] { has_moved_nothing(old self, self) }
+  // Downhill pays for uphill. More weight never rises past a level than the stone and the water
+  // that come down, so no stone pays twice.
+  claim every method except [add_wagon, supply] {
+    every level: Level {
+      lifted_past(old self, self, level) <= @spilled - old @spilled
+    }
+  }
   // No wagon loses its place in a queue. The methods that are left out say what they do instead.
   claim every method except [build, dismantle, advance, start_runs] {
     all_keep_turns(old @lines, @lines)
@@ -57,6 +65,9 @@ spec fn on_books(books: Books, water: Int, item: Item) -> Int {
     :wagon(id) => if 0 <= id < books.fleet { 1 } else { 0 }
     :load(good) => books.supplied.of(good) - books.used.of(good)
     :water => water
+    :weight => books.fleet * own_weight(:wagon(0))
+      + in_loads(books.supplied, item)
+      - in_loads(books.used, item)
   }
 }
 

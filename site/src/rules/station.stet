@@ -1,5 +1,5 @@
 // A ledge where wagons stand and goods are stacked.
-import ./wagon { Good, Item, Wagon, tally }
+import ./wagon { Good, Item, Wagon, own_weight, tally }
 
 // A number of loads of each good.
 pub data Loads { slate: Size = 0, timber: Size = 0, bread: Size = 0 }
@@ -21,7 +21,13 @@ pub fn Loads.set(edit self, good: Good, count: Size) {
 }
 
 pub spec fn in_loads(loads: Loads, item: Item) -> Int {
-  if item is :load(good) { loads.of(good) } else { 0 }
+  match item {
+    :load(good) => loads.of(good)
+    :weight => loads.slate * own_weight(:load(:slate))
+      + loads.timber * own_weight(:load(:timber))
+      + loads.bread * own_weight(:load(:bread))
+    :wagon(_) | :water => 0
+  }
 }
 
 pub spec fn is_one_more(was: Loads, now: Loads, good: Good) -> Bool {

@@ -16,20 +16,41 @@ pub table Good | weight: u8 {
 pub data Wagon { id: Int, cargo: Good? = none, since: Int = 0 }
 
 pub fn Wagon.weight(self) -> Weight {
+  claim result == share(self, :weight)
+
   good = @cargo else return tare
   tare + Int(good.weight)
 }
 
-pub fn weight_of(wagons: [Wagon]) -> Int { wagons.sum(wagon => wagon.weight()) }
+pub fn weight_of(wagons: [Wagon]) -> Int {
+  claim result == tally(wagons, :weight)
+
+  wagons.sum(wagon => wagon.weight())
+}
 
 // Anything that must never go missing. One rule about Items covers wagons, cargo and ballast.
-pub type Item = wagon(id: Int) | load(Good) | water
+// `weight` is that of the wagons and their cargo.
+pub type Item = wagon(id: Int) | load(Good) | water | weight
+
+// What one wagon or load weighs by itself. The claims have their own copy of README.md's figures,
+// so that a slip in the code's can't change them too.
+pub spec fn own_weight(item: Item) -> Int {
+  match item {
+    :wagon(_) => 8
+    :load(:slate) => 16
+    :load(:timber) => 10
+    :load(:bread) => 4
+    :water | :weight => 0
+  }
+}
 
 pub spec fn share(wagon: Wagon, item: Item) -> Int {
   match item {
     :wagon(id) => if wagon.id == id { 1 } else { 0 }
     :load(good) => if wagon.cargo == good { 1 } else { 0 }
     :water => 0
+    :weight => own_weight(:wagon(wagon.id))
+      + if wagon.cargo is some(good) { own_weight(:load(good)) } else { 0 }
   }
 }
 

@@ -4,7 +4,7 @@ import ./line { Line }
 import ./railway { Railway }
 import ./station { Station, at_station }
 import ./survey { Level, Spot }
-import ./wagon { Item, tally }
+import ./wagon { Item, own_weight, tally }
 
 // One ledge, or everything that's higher than a level.
 pub type Area = at(Spot) | above(Level)
@@ -53,8 +53,15 @@ pub spec fn has_moved_nothing(was: Railway, now: Railway) -> Bool {
 pub spec fn has_gained(was: Railway, now: Railway, spot: Spot, gained: Item) -> Bool {
   every area: Area {
     every item: Item {
-      found(now, area, item)
-        == found(was, area, item) + within(area, spot, if item == gained { 1 } else { 0 })
+      spec amount = if item is :weight {
+        own_weight(gained)
+      } else if item == gained {
+        1
+      } else {
+        0
+      }
+
+      found(now, area, item) == found(was, area, item) + within(area, spot, amount)
     }
   }
 }
@@ -75,4 +82,9 @@ pub spec fn deliveries(lines: [Line], area: Area, item: Item) -> Int {
 // What an area has gained in a tick, beyond what was on the runs that were about to end.
 pub spec fn unexplained(was: Railway, now: Railway, area: Area, item: Item) -> Int {
   found(now, area, item) - found(was, area, item) - deliveries(was.lines, area, item)
+}
+
+// How much more the wagons and loads that are above a level weigh than they did.
+pub spec fn lifted_past(was: Railway, now: Railway, level: Level) -> Int {
+  found(now, :above(level), :weight) - found(was, :above(level), :weight)
 }
