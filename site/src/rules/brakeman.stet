@@ -36,6 +36,7 @@ pub fn pick(queue: [Wagon], allowance: Size) -> Split {
   claim 0 <= weight_of(result.going) <= min(allowance, weight_of(queue))
   claim weight_of(result.going) == weight_of(queue)
     or weight_of(result.going) > allowance - heaviest
+  claim every wagon in result.staying { weight_of(result.going) + wagon.weight() > allowance }
   claim if queue.size > 0 and queue[0].weight() <= allowance { result.going.first() == queue[0] }
 
   var going = List<Wagon>(), staying = List<Wagon>(), room = allowance
@@ -74,6 +75,17 @@ pub fn choose(head: [Wagon], foot: [Wagon], tank: Size, rig: Rig) -> Choice? {
 
   claim if foot.size > 0 and result is some(choice) { choice.up.going.first() == foot[0] }
 
+  // He leaves behind no wagon that the same weight would have lifted as well.
+  claim if result is some(choice) {
+    every wagon in choice.up.staying {
+      not will_run(
+        rig,
+        weight_of(choice.down.going) + choice.water,
+        weight_of(choice.up.going) + wagon.weight(),
+      )
+    }
+  }
+
   // With nothing to lift, he lowers whatever will roll, and never sends water down by itself.
   claim if foot.size == 0 {
     (result is not none) == (head.size > 0 and weight_of(head) + tank > rig.friction)
@@ -93,6 +105,8 @@ pub fn choose(head: [Wagon], foot: [Wagon], tank: Size, rig: Rig) -> Choice? {
 }
 
 pub fn first_weight(queue: [Wagon]) -> Int {
+  claim result == if queue.size == 0 { 0 } else { queue[0].weight() }
+
   first = queue.first() else return 0
   first.weight()
 }

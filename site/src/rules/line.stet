@@ -1,5 +1,5 @@
 // One incline or tramway, with a queue at each end and perhaps a run under way.
-import ./brakeman { Choice, Split, is_split_of, will_run }
+import ./brakeman { Choice, Split, first_weight, is_split_of, will_run }
 import ./survey { Route, Spot }
 import ./wagon { Item, Wagon, is_in_order, tally, weight_of }
 
@@ -43,6 +43,11 @@ pub type Line {
   claim if @route.gear is :rope(rig) and @run is some(run) {
     will_run(rig, weight_of(run.down) + run.water, weight_of(run.up))
   }
+  // The claims in this file have README.md's figures written out, so that they don't follow a
+  // constant that's changed. A pony draws no more than 96 cwt, and never any ballast.
+  claim if @route.gear is :pony and @run is some(run) {
+    weight_of(run.down) <= 96 and weight_of(run.up) <= 96 and run.water == 0
+  }
   // The wagon at the front of a queue is the one that has waited longest.
   claim is_in_order(@head) and is_in_order(@foot)
   claim every wagon in @head { wagon.since <= @clock }
@@ -53,6 +58,8 @@ pub type Line {
   claim every method except [join, start] { @head == old @head and @foot == old @foot }
   claim every method except [advance] { @clock == old @clock }
   claim every method except [start, advance] { @run == old @run }
+  claim every method except [start, draw_water] { @tank == old @tank }
+  claim every method except [set_sluice] { @is_sluice_open == old @is_sluice_open }
 
 pub spec fn on_line(line: Line, item: Item) -> Int {
   tally(line.head, item)
@@ -67,6 +74,20 @@ pub spec fn neglects_a_wagon(line: Line) -> Bool {
   line.run is none
     and line.foot.size > 0
     and weight_of(line.head) + line.tank > line.foot[0].weight() + rig.friction
+}
+
+pub spec fn has_waited(queue: [Wagon], clock: Int, ticks: Int) -> Bool {
+  queue.size > 0 and clock - queue[0].since >= ticks
+}
+
+// Whether an idle incline lacks the weight to move a wagon that has waited 12 seconds at its foot,
+// or 44 at its head with nothing to lift.
+pub spec fn needs_water(line: Line) -> Bool {
+  :rope(rig) = line.route.gear else return false
+  line.run is none
+    and (has_waited(line.foot, line.clock, 120)
+      or (line.foot.size == 0 and has_waited(line.head, line.clock, 440)))
+    and weight_of(line.head) + line.tank <= first_weight(line.foot) + rig.friction
 }
 
 // Whether the wagons that were in a queue are still at its front, and any others have just come.
@@ -182,6 +203,32 @@ pub fn Line.start(edit self) {
       and (every other in old @foot { run.up[0].since <= other.since })
   }
 
+  // With nothing to lift, a brakeman holds his wagons for 22 seconds, and then lets them roll.
+  claim if @route.gear is :rope(rig) and old @run is none and old @foot.size == 0 {
+    (@run is not none)
+      == (has_waited(old @head, @clock, 220) and weight_of(old @head) + old @tank > rig.friction)
+  }
+
+  // He takes only the water that there could be no run without, and lifts every wagon that fits.
+  claim if @route.gear is :rope(rig) and old @run is none and @run is some(run) {
+    spec descending = weight_of(run.down) + run.water
+    (run.water == 0
+        or weight_of(old @head) + run.water == first_weight(old @foot) + rig.friction + 1)
+      and every wagon in @foot {
+        not will_run(rig, descending, weight_of(run.up) + wagon.weight())
+      }
+  }
+
+  // Ponies set off as soon as there's a wagon, and leave behind none that they could draw.
+  claim if @route.gear is :pony and old @run is none {
+    (every wagon in @head {
+      @run is some(run) and weight_of(run.down) + wagon.weight() > 96
+    })
+      and (every wagon in @foot {
+        @run is some(run) and weight_of(run.up) + wagon.weight() > 96
+      })
+  }
+
   if @run is not none { return }
   choice = @next_choice() else return
   @run = Run { down: choice.down.going, up: choice.up.going, water: choice.water }
@@ -213,11 +260,13 @@ pub fn Line.waited(self, queue: [Wagon]) -> Int { @clock - (queue.first()?.since
 pub fn Line.shortfall(self) -> Int {
   :rope(rig) = @route.gear else return 0
   if @run is not none or (@head.is_empty() and @foot.is_empty()) { return 0 }
-  max(brakeman.first_weight(@foot) + rig.friction + 1 - weight_of(@head) - @tank, 0)
+  max(first_weight(@foot) + rig.friction + 1 - weight_of(@head) - @tank, 0)
 }
 
 // On a gentle incline, a light wagon can be stuck at the head too, with only friction against it.
 pub fn Line.is_stalled(self) -> Bool {
+  claim result == needs_water(self)
+
   is_overdue = if @foot.is_empty() {
     @waited(@head) >= 2 * patience
   } else {
@@ -229,6 +278,7 @@ pub fn Line.is_stalled(self) -> Bool {
 
 pub fn Line.set_sluice(edit self, is_open: Bool) {
   claim every item: Item { on_line(self, item) == on_line(old self, item) }
+  claim @is_sluice_open == is_open
 
   @is_sluice_open = is_open
 }
@@ -239,6 +289,9 @@ pub fn Line.draw_water(edit self, edit tarn: Size) {
     on_line(self, item) + water_share(tarn, item)
       == on_line(old self, item) + water_share(old tarn, item)
   }
+
+  claim @tank
+    == old @tank + if old tarn > 0 and @is_sluice_open and needs_water(old self) { 1 } else { 0 }
 
   if tarn == 0 or not @is_sluice_open or not @is_stalled() { return }
   tarn -= 1

@@ -98,3 +98,38 @@ test "a tramway needs no counterweight" {
   line.start()
   expect line.run?.up.size == 1 and not line.is_stalled()
 }
+
+test "a pony draws four slate wagons each way, and leaves a fifth wagon however light" {
+  far_end = Spot { column: 31, level: 2 }
+  var line = Line(survey.survey(landing, far_end))
+  for id in 0..10 {
+    line.join(if id % 2 == 0 { landing } else { far_end }, Wagon {
+      id,
+      cargo: if id < 8 { :slate } else { none },
+    })
+  }
+
+  line.start()
+  expect line.run?.rising() == 96 and line.run?.descending() == 96
+  expect line.foot.map(wagon => wagon.id) == [8] and line.head.map(wagon => wagon.id) == [9]
+}
+
+// How many ticks an empty wagon waits at one end of a gentle incline before water is drawn for it.
+fn ticks_until_water(at_head: Bool) -> Int {
+  (head, foot) = (Spot { column: 40, level: 1 }, Spot { column: 20, level: 0 })
+  var line = Line(survey.survey(head, foot)), tarn: Size = 100, ticks = 0
+  idle_for(edit line, 1000)
+  line.set_sluice(true)
+  line.join(if at_head { head } else { foot }, Wagon { id: 1 })
+  while line.tank == 0 and ticks < 1000 {
+    idle_for(edit line, 1)
+    line.draw_water(edit tarn)
+    ticks += 1
+  }
+
+  ticks
+}
+
+test "water is drawn after 12 seconds at the foot, or 44 at the head" {
+  expect ticks_until_water(false) == 120 and ticks_until_water(true) == 440
+}
