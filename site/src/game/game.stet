@@ -33,6 +33,10 @@ pub type Game {
   pub readonly tick: Int = 0,
   pub readonly goals_met: List<Goal> = [],
 }
+  // No goal is paid for twice.
+  claim every later in 0..@goals_met.size {
+    every earlier in 0..later { @goals_met[earlier] != @goals_met[later] }
+  }
   // Downhill pays for uphill. The weight above a level only grows by the slate that's cut, and the
   // water that's let go.
   claim every method {
@@ -41,6 +45,9 @@ pub type Game {
         <= quarried(old @railway, @railway) + @railway.spilled - old @railway.spilled
     }
   }
+  // Money only comes from the ship and the directors, and only goes on lines and wagons.
+  claim every method { capital(self) == capital(old self) }
+  claim every method except [buy_wagon] { @railway.books.fleet == old @railway.books.fleet }
   // Nothing that the player does makes or uses up a load.
   claim every method except [step] {
     @railway.books.supplied == old @railway.books.supplied
@@ -52,6 +59,16 @@ pub type Game {
   claim every method except [step, build, dismantle] {
     all_keep_turns(old @railway.lines, @railway.lines)
   }
+
+// All that the company has, less all that it has earned. The prices are README.md's, written out so
+// that they don't follow a constant that's changed.
+spec fn capital(game: Game) -> Int {
+  game.funds
+    + game.railway.lines.sum(line => line.route.cost)
+    + 8 * game.railway.books.fleet
+    - 3 * game.railway.books.used.slate
+    - game.goals_met.sum(goal => goal.reward)
+}
 
 // The game opens with a few lines at work, so that there's something to watch and to copy.
 pub fn Game.new() -> Game {
@@ -111,7 +128,6 @@ pub fn Game.step(edit self) {
   claim every line in @railway.lines { not neglects_a_wagon(line) }
   claim @railway.lines.size == old @railway.lines.size
   claim every at, was in old @railway.lines { has_served_in_turn(was, @railway.lines[at]) }
-  claim @railway.books.fleet == old @railway.books.fleet
 
   // Wagons get from one ledge to another only on a run, and come out at its far end.
   claim every area: Area {
@@ -211,12 +227,15 @@ pub fn Game.line_number(self, route: Route) -> Size? {
 }
 
 pub fn Game.can_buy_wagon(self) -> Bool {
+  claim result == (@funds >= 8 and @railway.books.fleet < 60)
+
   @funds >= wagon_price and @railway.books.fleet < most_wagons
 }
 
 pub fn Game.buy_wagon(edit self) {
   claim if (old self).can_buy_wagon() {
     has_gained(old @railway, @railway, harbor, :wagon(old @railway.books.fleet))
+      and @railway.books.fleet == old @railway.books.fleet + 1
   } else {
     identical(self, old self)
   }

@@ -60,6 +60,22 @@ test "the company can't spend what it hasn't got" {
   expect game.build(Gallery.matilda.spot, Gallery.california.spot) fails Objection.too_dear
 }
 
+test "the ledges have room for 60 wagons, however rich the company is" {
+  var game = Game { ..Game(), funds: 1000 }
+  for _ in 0..100 { game.buy_wagon() }
+  expect game.railway.books.fleet == 60 and game.funds == 1000 - 44 * 8
+  expect not game.can_buy_wagon()
+}
+
+test "the last pound can be spent" {
+  var game = Game { ..Game(), funds: 36 }
+  expect game.build(Gallery.matilda.spot, Gallery.california.spot) fails Objection.too_dear
+  game.funds = 45
+  game.buy_wagon()
+  game.build(Gallery.matilda.spot, Gallery.california.spot)
+  expect game.funds == 0
+}
+
 test "a new quarry has no wagons to lower, so its incline stalls until it's given water" {
   var game = Game()
   game.build(Gallery.matilda.spot, Gallery.california.spot)

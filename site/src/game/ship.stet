@@ -48,6 +48,8 @@ pub fn Ship.step(edit self, edit railway: Railway) -> Size {
 fn Ship.begin(edit self, leg: Leg) { (@leg, @ticks) = (leg, 0) }
 
 fn Ship.trade(edit self, edit railway: Railway) -> Size {
+  claim has_only_traded(old railway, railway)
+
   for good in [Good.timber, Good.bread] {
     if railway.stock(harbor, good) < quay_supplies { railway.supply(harbor, good) }
   }

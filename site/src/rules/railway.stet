@@ -32,6 +32,7 @@ pub type Railway {
     at_stations(@stations, item) + on_lines(@lines, item) + water_share(@tarn, item)
       == on_books(@books, @rained - @spilled, item)
   }
+  claim @tarn <= 300
   // There's one way for each thing to enter or leave the books.
   claim every method except [add_wagon] { @books.fleet == old @books.fleet }
   claim every method except [supply] { @books.supplied == old @books.supplied }
