@@ -1,3 +1,5 @@
+import ../rules/station { Loads }
+
 fn after(minutes: Int) -> Game {
   var game = Game()
   for _ in 0..minutes * 600 { game.step() }
@@ -199,5 +201,26 @@ test "whatever the player does, every wagon is somewhere, and none is moved up o
     expect now.size == game.railway.books.fleet
     expect move is :wait(_) or before.all((id, level) => now[id] == level)
     game.step()
+  }
+}
+
+// A load is only ever picked up from these stacks, so one that's put down elsewhere is as good as
+// lost.
+fn can_be_used(spot: Spot, loads: Loads) -> Bool {
+  spot == harbor
+    or ((loads.slate == 0 or places.gallery_at(spot) is not none)
+      and (loads.bread + loads.timber == 0 or places.hamlet_at(spot) is not none))
+}
+
+test "whatever the player does, no load is put down where nobody would take it" (
+  moves: List<Move>,
+) {
+  set_time_limit(120s)
+  var game = Game { ..Game(), funds: 600 }
+  play(edit game, 10)
+  for move in moves {
+    make(edit game, move)
+    play(edit game, 2)
+    expect game.railway.stations.all((spot, station) => can_be_used(spot, station.stock))
   }
 }

@@ -14,3 +14,48 @@ test "there's no way between lines that don't meet" {
     Paths([Line(survey.survey(at(20, 1), at(30, 1))), Line(survey.survey(at(40, 1), at(50, 1)))])
   expect paths.joins(at(20, 1), at(30, 1)) and not paths.joins(at(20, 1), at(50, 1))
 }
+
+// The ticks that the quickest journey takes, found by trying every way that has no loop.
+fn search(lines: [Line], from: Spot, goal: Spot, visited: [Spot]) -> Int? {
+  if from == goal { return 0 }
+  var times = List<Int>()
+  for line in lines {
+    for (near, far) in [(line.route.head, line.route.foot), (line.route.foot, line.route.head)] {
+      if near != from or visited.has(far) { continue }
+      rest = search(lines, far, goal, visited + [from]) else continue
+      times.push(line.route.ticks + 40 + rest)
+    }
+  }
+
+  times.min()
+}
+
+test "in every layout of five ledges, the first lines lead the quickest way" {
+  spots = [at(20, 1), at(30, 1), at(26, 3), at(38, 2), at(44, 4)]
+  var possible = List<Line>()
+  for k, a in spots {
+    for b in spots[..k] {
+      possible.push(Line(survey.survey(a, b) catch _ { continue }))
+    }
+  }
+
+  // Only the first and the last are too far apart.
+  expect possible.size == 9
+  for layout in 0..512 {
+    lines = List.filled_by(9, k => k).filter(k => (layout >> k) % 2 == 1).map(k => possible[k])
+    paths = Paths(lines)
+    for from in spots {
+      for goal in spots {
+        expect follow(paths, lines, from, goal) == search(lines, from, goal, [])
+      }
+    }
+  }
+}
+
+// How long a wagon takes if it does as it's told at each ledge.
+fn follow(paths: Paths, lines: [Line], from: Spot, goal: Spot) -> Int? {
+  if from == goal { return 0 }
+  route = lines[try paths.first_line(from, goal)].route
+  expect route.touches(from)
+  route.ticks + 40 + try follow(paths, lines, route.other_end(from), goal)
+}

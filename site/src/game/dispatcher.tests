@@ -1,0 +1,103 @@
+import ../rules/survey
+import ./places { Hamlet }
+
+const landing = Spot { column: 21, level: 2 }
+const pentre = Hamlet.pentre.spot
+const matilda = Gallery.matilda.spot
+const wellington = Gallery.wellington.spot
+
+// The opening lines, with some empty wagons at the harbor. No run is ever started on them.
+fn opening_with(wagons: Int) -> Railway {
+  var railway = Railway()
+  for (a, b) in [(harbor, landing), (landing, matilda), (landing, pentre), (pentre, wellington)] {
+    railway.build(survey.survey(a, b))
+  }
+
+  for _ in 0..wagons { railway.add_wagon(harbor) }
+  railway
+}
+
+fn stack(edit railway: Railway, spot: Spot, good: Good, loads: Int) {
+  for _ in 0..loads { railway.supply(spot, good) }
+}
+
+fn dispatch(edit railway: Railway, villages: [Village], ticks: Int) -> Dispatcher {
+  var dispatcher = Dispatcher()
+  dispatcher.reroute(railway)
+  for _ in 0..ticks { dispatcher.step(edit railway, villages) }
+  dispatcher
+}
+
+fn goals(dispatcher: Dispatcher) -> List<Spot> {
+  dispatcher.errands.values().map(errand => errand.goal)
+}
+
+test "a quarry is sent two more empties than it can fill, but never more than five" {
+  for (stacked, sent) in [(0, 2), (1, 3), (3, 5), (6, 5)] {
+    var railway = opening_with(12)
+    stack(edit railway, matilda, :slate, stacked)
+    dispatcher = dispatch(edit railway, [], 1)
+    expect goals(dispatcher).count(goal => goal == matilda) == sent
+    expect goals(dispatcher).count(goal => goal == wellington) == 2
+    expect railway.stations[harbor].yard.size == 10 - sent
+  }
+}
+
+test "the nearer quarry is served first, but doesn't get every wagon" {
+  var railway = opening_with(4)
+  for quarry in [matilda, wellington] { stack(edit railway, quarry, :slate, 6) }
+  expect goals(dispatch(edit railway, [], 1)) == [matilda, matilda, wellington, matilda]
+}
+
+// What's waiting to go up from the harbor, when the quay has these loads.
+fn sent_to(village: Village, bread: Int, timber: Int) -> List<Good> {
+  var railway = opening_with(8)
+  stack(edit railway, harbor, :bread, bread)
+  stack(edit railway, harbor, :timber, timber)
+  _ = dispatch(edit railway, [village], 20)
+  railway.lines[0].foot.filter_map(wagon => wagon.cargo)
+}
+
+test "a village is sent bread by its size, and then timber if it's fed" {
+  expect sent_to(Village { hamlet: :pentre, houses: 3 }, 6, 6) == [:bread]
+  expect sent_to(Village { hamlet: :pentre, houses: 4, larder: 1 }, 6, 6)
+    == [:bread, :bread, :timber]
+  expect sent_to(Village { hamlet: :pentre, houses: 8 }, 6, 6) == [:bread, :bread, :bread]
+  expect sent_to(Village { hamlet: :fachwen, larder: 1 }, 6, 6) == []
+}
+
+test "no wagon is kept waiting for supplies that the quay hasn't got" {
+  var railway = opening_with(2)
+  stack(edit railway, harbor, :timber, 1)
+  _ = dispatch(edit railway, [Village { hamlet: :pentre, larder: 1 }], 20)
+  expect railway.lines[0].foot.map(wagon => wagon.cargo) == [none, :timber]
+}
+
+test "a wagon takes a second and a half to load, and then joins the queue for the harbor" {
+  for (ticks, queued) in [(15, 0), (16, 1)] {
+    var railway = opening_with(0)
+    railway.add_wagon(matilda)
+    stack(edit railway, matilda, :slate, 1)
+    _ = dispatch(edit railway, [], ticks)
+    expect railway.stock(matilda, :slate) == 0 and railway.lines[1].head.size == queued
+  }
+}
+
+test "a wagon that's cut off isn't counted as being on its way" {
+  var railway = opening_with(1)
+  var dispatcher = dispatch(edit railway, [], 1)
+  expect goals(dispatcher) == [matilda]
+
+  // It's lifted to the landing, which then loses all of its lines.
+  railway.rain(100)
+  railway.set_sluice(0, true)
+  for _ in 0..300 {
+    railway.advance()
+    railway.start_runs()
+  }
+
+  for _ in 0..3 { railway.dismantle(0) }
+  dispatcher.reroute(railway)
+  for _ in 0..10 { dispatcher.step(edit railway, []) }
+  expect railway.stations[landing].yard.size == 1 and goals(dispatcher) == []
+}
