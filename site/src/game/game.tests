@@ -55,6 +55,13 @@ test "a line that doesn't fit is refused" {
   expect game.build(at(35, 1), at(41, 2)) fails Objection.blocked
 }
 
+test "ledges on one level have to be seven columns apart" {
+  var game = Game()
+  expect game.build(at(32, 2), at(34, 1)) fails Objection.too_short
+  expect game.build(at(32, 2), at(42, 1)) fails Objection.crowded
+  expect game.build(at(32, 2), at(41, 1)) succeeds
+}
+
 test "the company can't spend what it hasn't got" {
   var game = Game()
   for _ in 0..20 { game.buy_wagon() }
@@ -144,6 +151,56 @@ test "every goal can be met within half an hour" {
   var game = whole_mountain()
   play(edit game, 1800)
   expect game.next_goal() is none and game.goals_met.size == Goal.all.size
+}
+
+// The goals that would be met by the game as it stands.
+fn met(game: Game) -> List<Goal> { Goal.all.filter(goal => goal.is_met_in(game)) }
+
+test "the 400th load of slate meets its goal, and the 399th doesn't" {
+  var game = Game()
+  for shipped in 0..400 {
+    expect met(game) == [] and game.shipped() == shipped
+    game.railway.supply(harbor, :slate)
+    _ = game.railway.use(harbor, :slate)
+  }
+
+  expect met(game) == [:ship_slate]
+}
+
+test "a goal for every village isn't met while any one of them falls short" {
+  for hamlet in Hamlet.all {
+    var game = Game()
+    for edit village in game.villages { (village.houses, village.larder) = (6, 1) }
+    expect met(game) == [:feed_fachwen, :all_fed, :all_grown]
+
+    game.villages[Int(hamlet)] = Village { hamlet, houses: 5 }
+    expect met(game) == if hamlet is :fachwen { [] } else { [:feed_fachwen] }
+  }
+}
+
+test "all five quarries aren't open while any one of them is cut off" {
+  expect met(whole_mountain()) == [:open_california, :all_quarries]
+  for gallery in Gallery.all {
+    var game = whole_mountain()
+    for line in copy game.railway.lines {
+      if line.route.touches(gallery.spot) { game.dismantle(line.route) }
+    }
+
+    expect not met(game).has(:all_quarries)
+  }
+}
+
+test "the first lift is paid for when the wagon gets to California, and no sooner" {
+  var game = Game()
+  game.build(Gallery.matilda.spot, Gallery.california.spot)
+  play(edit game, 120)
+  game.set_sluice(game.railway.lines[4].route, true)
+  while game.railway.lines[4].runs == 0 or game.railway.lines[4].run is not none {
+    expect game.goals_met == [:open_california] and game.tick < 2000
+    game.step()
+  }
+
+  expect game.goals_met == [:open_california, :first_lift]
 }
 
 test "a goal pays once, even if it's undone and met again" {

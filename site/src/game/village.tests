@@ -21,6 +21,18 @@ test "two loads of timber build a house, but only in a village that's fed" {
   expect after(600, stocked(0, 2)).houses == 2
 }
 
+// How many loads of timber a village that's always fed starts on in this many ticks.
+fn sawn_in(ticks: Int, houses: Houses) -> Int {
+  var railway = stocked(30, 30), village = Village { hamlet: :pentre, houses }
+  for _ in 0..ticks { village.step(edit railway) }
+  railway.books.used.timber
+}
+
+test "a load of timber takes 25 seconds to build with, and lasts 75 once the village is full" {
+  expect sawn_in(250, 2) == 1 and sawn_in(251, 2) == 2
+  expect sawn_in(750, 8) == 1 and sawn_in(751, 8) == 2
+}
+
 test "a village stops growing at eight houses" { expect after(6000, stocked(30, 30)).houses == 8 }
 
 fn won_in(ticks: Int, home: Village) -> Int {

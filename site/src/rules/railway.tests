@@ -72,3 +72,16 @@ test "two stalled inclines share the last of the tarn, and neither gets more tha
   expect railway.tarn == tarn_capacity - 6 and railway.spilled == 26
   expect yard(railway, ledge) == [0]
 }
+
+test "a tank fills by five hundredweight a second" {
+  var railway = Railway()
+  railway.rain(100)
+  railway.build(survey.survey(quay, ledge))
+  railway.set_sluice(0, true)
+  railway.add_wagon(quay)
+  railway.send(quay, 0, 0)
+  run_for(edit railway, 120)
+  expect railway.lines[0].tank == 0
+  run_for(edit railway, 20)
+  expect railway.lines[0].tank == 10
+}
