@@ -5,14 +5,22 @@ import graphics
 import extra/zoomable/buttons
 import widgets/toasts
 import widgets/tooltips
+import ./game/game { Game }
 import ./page/help
 import ./page/inspector
 import ./page/labels
 import ./page/office
 import ./page/pointer
 import ./page/session
+import ./rules/railway { Railway }
 import ./scene/lens { most_zoom }
 import ./scene/scene { Scene }
+
+// The game's claims are about its methods, so no handler may go around those.
+claim never uses Railway.advance except [Game.step]
+claim never uses Railway.use except [Game.step]
+claim never uses Railway.supply except [Game.new, Game.step]
+claim never uses Railway.add_wagon except [Game.new, Game.buy_wagon]
 
 // A hidden tab gets no frames, and the game doesn't make up for the gap.
 const longest_frame_seconds = 0.25
