@@ -46,7 +46,8 @@ test "in every layout of five ledges, the first lines lead the quickest way" {
     paths = Paths(lines)
     for from in spots {
       for goal in spots {
-        expect follow(paths, lines, from, goal) == search(lines, from, goal, [])
+        quickest = search(lines, from, goal, [])
+        expect follow(paths, lines, from, goal) == quickest and paths.ticks(from, goal) == quickest
       }
     }
   }
