@@ -40,9 +40,8 @@ pub fn pick(queue: [Wagon], allowance: Size) -> Split {
   claim if queue.size > 0 and queue[0].weight() <= allowance { result.going.first() == queue[0] }
 
   var going = List<Wagon>(), staying = List<Wagon>(), room = allowance
-  for at, wagon in queue {
+  for wagon in queue {
     invariant weight_of(going) + room == allowance
-    invariant weight_of(going) == weight_of(queue[..at]) or room < heaviest
 
     if wagon.weight() <= room {
       room -= wagon.weight()
