@@ -11,21 +11,29 @@ A slate mountain with no engines, drawn in the browser by WebGPU. On each inclin
 - Buy wagons, pause or hurry the clock, pan and zoom. Seven goals lead from the first incline to the whole mountain. `?` lists the keys. A reload starts a new game.
 
 ## The rules
-These are **proved**, of the code in site/src/rules and of the game's step:
+These are **proved**, of the code in site/src/rules and site/src/game. The figures are those under "Where the brief was silent", and the claims have their own copy of them.
 
-- Whatever is moving on an incline, the descending weight, with its water, exceeds the rising weight plus friction, and is within the rope's limit. Ponies only work lines that are level.
-- Every wagon ever built is in exactly one yard, queue or run. Every load that was quarried or landed is on a wagon or in a stack, or has been booked as shipped or used. All the water that the tarn has caught is still there, in a tank, on a run, or booked as let go.
-- No step of the game ends with an incline idle if the wagons and the water at its head could lift the wagon that has waited longest at its foot. When a run starts while wagons are waiting there, one that has waited longest is on it.
-- A brakeman chooses only as much water as the run couldn't be made without. Carrying out that choice is only tested.
+- **The rope.** Whatever is moving on an incline, the descending weight, with its water, exceeds the rising weight plus friction, and is within the rope's limit. Ponies only work lines that are level, and never draw more than their load.
+- **Only the rope lifts.** A wagon or a load gets from one ledge to another only on a run, and comes out at its far end when the run's time is up. Nothing that the player does moves one, and a bought wagon starts at the harbor. So no stone pays twice: the weight above any level grows by no more than the slate that's cut and the water that's let go.
+- **Nothing is lost.** Every wagon ever built is in exactly one yard, queue or run. Every load is on a wagon or in a stack until it leaves. Slate leaves only from the quay, into the hold of the moored ship, and bread and timber only in a village, to fill its larder or be sawn. Slate only appears at a quarry, and bread and timber at the harbor. All the water that the tarn has caught is still there, in a tank, on a run, or booked as let go.
+- **The longest-waiting wagon is lifted.** No step ends with an incline idle if the wagons and the water at its head could lift the wagon that has waited longest at its foot. That wagon leads the next run, and none that would fit is left behind. A wagon's wait is timed from when it joins the queue, and is never rewritten. It leaves the queue only on a run, or when its own line is dismantled.
+- **Water and waiting.** A run takes only as much water as it couldn't be made without. A tank fills only while its sluice is open and its incline has been stalled for the stated time. With nothing to lift, a brakeman holds his wagons for the stated time and no longer.
+- **Money.** It comes only from shipped slate and from the goals, none of which pays twice, and goes only on lines and wagons. A dismantled line gives back its whole price. A wagon can be bought just when there's the money and the room for it.
+
+**Where the proofs stop.** They start from the opening position, whose stock and wagons are simply put in place. They count in ticks, and that ten of those make a second is only tested. They say nothing of a step that panics. The compiler checks that the page can only pass time, or add or use up wagons and loads, through the game's own methods.
+
+Two things are **checked as the game runs**, and would panic if they were wrong: that a new line's friction and rope are within the range that the brakeman's proof needs, and that a wagon is only sent to a line that ends where it stands. Tests try the first for every pair of spots, and the second for every layout of five ledges.
 
 These are **only tested**:
 
-- What each wagon weighs, and the friction, rope, time and price of a line.
-- That wagons come out at the right end of a run, and that nothing the player does moves one up or down. The brakeman is also compared with a search through every set of wagons.
-- When a sluice draws water, where the wagons are sent, and all of the villages, the ship, the money and the goals. The first lines keep working if they're left alone, and one layout meets every goal within half an hour. Other layouts can starve or stall, which is the game.
+- The friction, rope, time and price of a line, and where one may be built.
+- That anything gets delivered. The proofs would let a wagon stand in a yard for ever, or put its load down at a landing. Tests check where wagons are sent, that they take the quickest way, that one which is cut off keeps its load, and that random play leaves no load where nobody would take it.
+- How fast a tank fills, villages eat and grow, quarries cut and the ship loads, and when each goal is met and what it pays. The first lines keep working if they're left alone, and one layout meets every goal within half an hour. Other layouts can starve or stall, which is the game. A few figures only set the pace, and could drift a little unnoticed: the time for shunting and sailing, when showers begin, and how far empties are spread among the quarries.
 - The picture and the page. Tests open it with a GPU, work its controls, read its figures, and look for the wagons, loads, ropes, ballast, buildings and scenery where they belong. Nothing checks the smoke, the blasting, the crane, the splash of ballast or the marks round what's picked, and it hasn't been run on a real GPU.
 
 ## Where the brief was silent
+- An empty wagon weighs 8 hundredweight (cwt), and a load of slate 16, of timber 10 and of bread 4. A pony draws up to 96 cwt, and the tarn holds 300.
+- The ship pays £3 for a load of slate. A wagon costs £8, and there's room for 60.
 - The rope's limit applies to the descending side, which is the heavier. Even the weakest rope can bear enough to lift any one wagon, so the limit shortens a run and never strands a wagon.
 - "Longest-waiting" is among the wagons at that incline's foot. While the first can't be lifted, the brakeman saves his weight and lifts nobody. Once it can, he adds each later wagon that fits.
 - With nothing to lift, he holds his wagons for 22 seconds in case something comes.
@@ -33,6 +41,6 @@ These are **only tested**:
 - A dismantled line gives back its whole price, and its wagons return to where they set out.
 
 ## The code
-It's in site/src. rules/ has the railway in whole numbers, starting from brakeman.stet. game/ has the company that's built on it, scene/ draws it, and page/ has the controls. There are no images or meshes.
+It's in site/src. rules/ has the railway in whole numbers, starting from brakeman.stet. game/ has the company that's built on it, scene/ draws it, and page/ has the controls. There are no images or meshes. rules/whereabouts.stet and game/trade.stet never run, and only define the claims' terms.
 
 The page uses Stet's look, icons, dialog, toasts, tooltips, shortcuts and gestures, and extra/zoomable's rules and buttons. It leaves out that package's frame, which would enlarge the canvas's pixels where this draws them again. It has no table, so it doesn't use extra/data_table.
