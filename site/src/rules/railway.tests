@@ -85,3 +85,25 @@ test "a tank fills by five hundredweight a second" {
   run_for(edit railway, 20)
   expect railway.lines[0].tank == 10
 }
+
+test "when the tarn is dry, what trickles in goes to the wagon that has waited longest" {
+  var railway = Railway()
+  for line, head in [ledge, Spot { column: 20, level: 2 }] {
+    railway.build(survey.survey(quay, head))
+    railway.set_sluice(line, true)
+  }
+
+  // The first wagon comes to the line that was built last.
+  for id, line in [1, 0] {
+    railway.add_wagon(quay)
+    railway.send(quay, id, line)
+    run_for(edit railway, 200)
+  }
+
+  for _ in 0..12 {
+    railway.rain(1)
+    run_for(edit railway, 20)
+  }
+
+  expect railway.lines.map(line => line.tank) == [0, 12]
+}
