@@ -90,6 +90,22 @@ pub spec fn needs_water(line: Line) -> Bool {
     and weight_of(line.head) + line.tank <= first_weight(line.foot) + rig.friction
 }
 
+pub spec fn asks_for_water(line: Line) -> Bool { line.is_sluice_open and needs_water(line) }
+
+// How long the wagon that's next to go has waited.
+pub spec fn next_wait(line: Line) -> Int {
+  if line.foot.size > 0 { return line.clock - line.foot[0].since }
+  if line.head.size > 0 { line.clock - line.head[0].since } else { 0 }
+}
+
+// Whether an incline is asking for water, and none that's asking has a wagon that has waited
+// longer.
+pub spec fn is_first_for_water(line: Line, lines: [Line]) -> Bool {
+  asks_for_water(line) and every other in lines {
+    not asks_for_water(other) or next_wait(other) <= next_wait(line)
+  }
+}
+
 // Whether the wagons that were in a queue are still at its front, and any others have just come.
 pub spec fn has_only_grown(was: [Wagon], now: [Wagon], clock: Int) -> Bool {
   was.size <= now.size and every at in 0..now.size {

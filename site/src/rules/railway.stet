@@ -1,7 +1,8 @@
 // The whole railway, and the books that it has to agree with. Other modules can only change it
 // through these methods, so nothing that they do can lose a wagon, a load or a drop of ballast.
 import ./line {
-  Line, has_set_off, has_ticked, in_run, keeps_turns, neglects_a_wagon, on_line, water_share,
+  Line, asks_for_water, is_first_for_water, has_set_off, has_ticked, in_run, keeps_turns,
+  neglects_a_wagon, on_line, water_share,
 }
 import ./station { Loads, Station, at_station, in_loads, is_one_more }
 import ./survey { Level, Route, Spot }
@@ -199,6 +200,20 @@ pub fn Railway.advance(edit self) {
   claim every at, line in @lines { has_ticked((old @lines)[at], line) }
   claim every area: Area {
     every item: Item { unexplained(old self, self, area, item) == 0 }
+  }
+
+  // No incline is starved of water. One that asks for it gets some on every other tick, unless the
+  // tarn is down to its last hundredweight, and that only goes to the one that has waited longest.
+  claim every at, was in old @lines {
+    if asks_for_water(was) and was.clock % 2 == 0 and @lines[at].tank <= was.tank {
+      @tarn <= if is_first_for_water(was, old @lines) { 0 } else { 1 }
+    }
+  }
+
+  claim if old @tarn > 0 and @tarn == 0 {
+    any at, was in old @lines {
+      is_first_for_water(was, old @lines) and @lines[at].tank > was.tank
+    }
   }
 
   for at in 0..@lines.size {
