@@ -3,6 +3,7 @@ import icons { Icon }
 import shading { Vec2, vec2 }
 import ../game/places { name_of }
 import ../rules/line { Line }
+import ../rules/railway { dregs }
 import ../rules/survey { Spot }
 import ../scene/lens { place_of }
 import ../scene/track { Track }
@@ -55,7 +56,7 @@ view Tag(line: Line) {
       <span class="weights">"▼{run.descending()} ▲{run.rising()}"</span>
     } else if line.is_stalled() and line.is_sluice_open {
       <span class="weights filling">
-        if session.game.railway.tarn == 0 { "Tarn dry" } else { "Filling" }
+        if session.game.railway.tarn <= dregs { "Tarn dry" } else { "Filling" }
       </span>
     } else if line.is_stalled() {
       <button class="primary small stalled" on.click={session.set_sluice(line.route, true)}>

@@ -5,6 +5,7 @@ import ../game/ship { hold_loads }
 import ../game/village { most_stacked }
 import ../rules/brakeman { first_weight }
 import ../rules/line { Line }
+import ../rules/railway { dregs }
 import ../rules/survey { Route, Spot }
 import ../rules/wagon { Wagon, weight_of }
 
@@ -45,7 +46,7 @@ pub fn about_line(line: Line, tarn: Int) -> Text {
 fn remedy(line: Line, tarn: Int) -> Str {
   if not line.is_stalled() { return "" }
   if not line.is_sluice_open { return " Water would do it." }
-  if tarn == 0 { " The tarn is dry." } else { " The tank is filling." }
+  if tarn <= dregs { " The tarn is dry." } else { " The tank is filling." }
 }
 
 // For example, "2 slate, 1 empty and water".

@@ -23,6 +23,9 @@ test "a stalled incline tells what it lacks, and what would help" {
   line.set_sluice(true)
   expect about_line(line, 9).ends_with("The tank is filling.")
     and about_line(line, 0).ends_with("The tarn is dry.")
+
+  // The last hundredweight may be kept for another incline.
+  expect about_line(line, 1).ends_with("The tarn is dry.")
 }
 
 expect listed([Wagon { id: 0, cargo: :slate }, Wagon { id: 1 }, Wagon { id: 2 }], 5)

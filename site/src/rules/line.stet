@@ -272,6 +272,14 @@ fn Line.next_choice(self) -> Choice? {
 // How many ticks the first wagon in one of this line's queues has waited.
 pub fn Line.waited(self, queue: [Wagon]) -> Int { @clock - (queue.first()?.since else @clock) }
 
+// How long the wagon that's next to go has waited, if water is wanted for it.
+pub fn Line.thirst(self) -> Int? {
+  claim result == if asks_for_water(self) { some(next_wait(self)) } else { none }
+
+  if not @is_sluice_open or not @is_stalled() { return none }
+  if @foot.is_empty() { @waited(@head) } else { @waited(@foot) }
+}
+
 // How much more weight an idle incline needs at its head, to move the wagon that's next to go.
 pub fn Line.shortfall(self) -> Int {
   :rope(rig) = @route.gear else return 0

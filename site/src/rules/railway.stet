@@ -2,7 +2,7 @@
 // through these methods, so nothing that they do can lose a wagon, a load or a drop of ballast.
 import ./line {
   Line, asks_for_water, is_first_for_water, has_set_off, has_ticked, in_run, keeps_turns,
-  neglects_a_wagon, on_line, water_share,
+  neglects_a_wagon, next_wait, on_line, water_share,
 }
 import ./station { Loads, Station, at_station, in_loads, is_one_more }
 import ./survey { Level, Route, Spot }
@@ -13,6 +13,9 @@ import ./whereabouts {
 }
 
 pub const tarn_capacity = 300
+
+// Once the tarn is this low, what trickles in is kept for the wagon that has waited longest.
+pub const dregs = 1
 
 // `fleet` counts the wagons ever built, which are numbered from 0. `supplied` counts the loads that
 // were quarried or landed, and `used` those that were shipped, eaten or built with.
@@ -216,6 +219,7 @@ pub fn Railway.advance(edit self) {
     }
   }
 
+  longest = longest_thirst(@lines)
   for at in 0..@lines.size {
     invariant @lines.size == old @lines.size
     invariant every later in at..@lines.size { @lines[later] == (old @lines)[later] }
@@ -227,12 +231,23 @@ pub fn Railway.advance(edit self) {
     }
 
     route = @lines[at].route
-    if @lines[at].clock % 2 == 0 { @lines[at].draw_water(edit @tarn) }
+    may_draw = @tarn > dregs or @lines[at].thirst() == longest
+    if may_draw and @lines[at].clock % 2 == 0 { @lines[at].draw_water(edit @tarn) }
     run = @lines[at].advance() else continue
     park(edit @stations, route.foot, run.down)
     park(edit @stations, route.head, run.up)
     @spilled += run.water
   }
+}
+
+fn longest_thirst(lines: [Line]) -> Int? {
+  claim every line in lines {
+    if asks_for_water(line) {
+      (result == next_wait(line)) == is_first_for_water(line, lines)
+    }
+  }
+
+  lines.filter_map(line => line.thirst()).max()
 }
 
 // Every brakeman and pony that can set off does so.
