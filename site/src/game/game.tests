@@ -125,6 +125,22 @@ test "supplies for a village that has been cut off go back on the quay" {
   expect game.railway.stock(harbor, :timber) == game.railway.books.supplied.timber
 }
 
+test "a village is fed by a new way, though its bread is stuck on a piece of the old one" {
+  var game = Game { ..Game(), funds: 300 }
+  village = Hamlet.nant_isaf.spot
+  game.build(harbor, at(24, 0))
+  game.build(at(24, 0), at(34, 1))
+  game.build(at(34, 1), village)
+  play(edit game, 60)
+  expect game.railway.lines[5].foot.map(wagon => wagon.cargo) == [:bread]
+
+  for line in [6, 4] { game.dismantle(game.railway.lines[line].route) }
+  game.build(Hamlet.pentre.spot, village)
+  game.set_sluice(game.railway.lines[5].route, true)
+  play(edit game, 180)
+  expect game.village(:nant_isaf).is_fed()
+}
+
 // Joins up every place, with all the sluices open and 45 wagons.
 fn whole_mountain() -> Game {
   var game = Game { ..Game(), funds: 1000 }
