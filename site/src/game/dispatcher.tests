@@ -1,4 +1,5 @@
 import ../rules/survey
+import ./game { Game }
 import ./places { Hamlet }
 
 const landing = Spot { column: 21, level: 2 }
@@ -100,4 +101,97 @@ test "a wagon that's cut off isn't counted as being on its way" {
   dispatcher.reroute(railway)
   for _ in 0..10 { dispatcher.step(edit railway, []) }
   expect railway.stations[landing].yard.size == 1 and goals(dispatcher) == []
+}
+
+// There's more than one way to most places, and the sluices of the lines that are added stay shut.
+const loops: List<(Spot, Spot)> = [
+  (harbor, landing),
+  (landing, matilda),
+  (landing, pentre),
+  (pentre, wellington),
+  (harbor, pentre),
+  (harbor, matilda),
+  (wellington, Hamlet.fachwen.spot),
+  (pentre, Hamlet.fachwen.spot),
+]
+
+// Each bit of `missing` leaves out one of those lines.
+fn lay_out(edit game: Game, missing: u8) {
+  for k, (a, b) in loops {
+    route = survey.survey(a, b)
+    if (Int(missing) >> k) % 2 == 1 {
+      game.dismantle(route)
+    } else if game.line_number(route) is none {
+      game.build(a, b)
+    }
+  }
+}
+
+// How many wagons are on an errand, and are somewhere from which its goal can be reached.
+fn coming(dispatcher: Dispatcher, railway: Railway, errand: Errand) -> Int {
+  var wagons = List<Wagon>()
+  for spot, station in railway.stations {
+    if dispatcher.paths.joins(spot, errand.goal) { wagons.extend(station.yard) }
+  }
+
+  for line in railway.lines {
+    if dispatcher.paths.joins(line.route.foot, errand.goal) {
+      wagons.extend(line.head + line.foot + (line.run?.down else []) + (line.run?.up else []))
+    }
+  }
+
+  wagons.count(wagon => dispatcher.errands.get(wagon.id) == errand)
+}
+
+fn has_work(
+  dispatcher: Dispatcher,
+  railway: Railway,
+  villages: [Village],
+  spot: Spot,
+  wagon: Wagon,
+) -> Bool {
+  paths = dispatcher.paths
+  if wagon.cargo is not none { return paths.joins(spot, harbor) }
+  if places.gallery_at(spot) is not none and dispatcher.errands.get(wagon.id)?.goal == spot {
+    return railway.stock(spot, :slate) > 0
+  }
+
+  if spot != harbor and paths.joins(spot, harbor) { return true }
+  for gallery in Gallery.all {
+    sent = coming(dispatcher, railway, Errand { goal: gallery.spot, cargo: none })
+    wanted = min(railway.stock(gallery.spot, :slate) + 2, 5)
+    if paths.joins(spot, gallery.spot) and sent < wanted { return true }
+  }
+
+  spot == harbor and villages.any(village => [Good.bread, Good.timber].any(good => {
+    goal = village.hamlet.spot
+    expected = railway.stock(goal, good) + coming(dispatcher, railway, Errand { goal, cargo: good })
+    paths.joins(harbor, goal) and railway.stock(harbor, good) > 0 and expected < village.wants(good)
+  }))
+}
+
+type Layouts = List<(u8, u8)> where it.size <= 12
+
+test "however the lines are changed, no wagon is left in a yard while there's work for it" (
+  layouts: Layouts,
+) {
+  set_time_limit(120s)
+
+  // It trades for a few minutes first, to pay for the lines and for wagons to spare.
+  var game = Game()
+  while game.funds < 500 { game.step() }
+  for _ in 0..20 { game.buy_wagon() }
+  for (ticks, missing) in layouts {
+    for _ in 0..ticks { game.step() }
+    lay_out(edit game, missing)
+
+    // The rest of the game stands still while the loading and shunting are finished.
+    var railway = copy game.railway, dispatcher = copy game.dispatcher
+    for _ in 0..50 { dispatcher.step(edit railway, game.villages) }
+    for spot, station in railway.stations {
+      for wagon in station.yard {
+        expect not has_work(dispatcher, railway, game.villages, spot, wagon)
+      }
+    }
+  }
 }
