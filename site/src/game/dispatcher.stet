@@ -19,11 +19,13 @@ const ticks_per_promise = 100
 // `cargo` is what the wagon is taking to `goal`.
 pub data Errand { goal: Spot, cargo: Good? }
 
-// Both maps are by wagon. `pauses` has the ticks of work that are left before a wagon moves on.
+// The maps are by wagon. `pauses` has the ticks of work that are left before a wagon moves on, and
+// `last_yards` has where it stands, or where it joined the line that it's on.
 pub type Dispatcher {
   pub readonly paths: Paths = Paths([]),
   errands: Map<Int, Errand> = Map(),
   pauses: Map<Int, Int> = Map(),
+  last_yards: Map<Int, Spot> = Map(),
 }
 
 pub fn Dispatcher.new() -> Dispatcher { Dispatcher {} }
@@ -43,6 +45,7 @@ pub fn Dispatcher.step(edit self, edit railway: Railway, villages: [Village]) {
   }
 
   for (spot, wagon) in standing {
+    @last_yards[wagon.id] = spot
     edit pause = @pauses.get_or_insert(wagon.id, 0)
     if pause > 0 { pause -= 1 } else { @work(edit railway, villages, spot, wagon) }
   }
@@ -105,8 +108,9 @@ fn Dispatcher.next_errand(
   if @paths.joins(spot, harbor) { Errand { goal: harbor, cargo: wagon.cargo } } else { none }
 }
 
+// A wagon that's cut off from its goal doesn't count, since it may never get to a yard again.
 fn Dispatcher.promised(self, errand: Errand) -> Int {
-  @errands.count((_, other) => other == errand)
+  @errands.count((id, other) => other == errand and @paths.joins(@last_yards[id], errand.goal))
 }
 
 // Bread comes before timber.
