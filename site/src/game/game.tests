@@ -76,6 +76,17 @@ test "the ledges have room for 60 wagons, however rich the company is" {
   expect not game.can_buy_wagon()
 }
 
+test "a player who sells every line and spends all that he can on wagons can still start again" {
+  var game = Game()
+  for line in copy game.railway.lines { game.dismantle(line.route) }
+  for _ in 0..60 { game.buy_wagon() }
+  expect game.build(harbor, Gallery.matilda.spot) succeeds
+
+  game.set_sluice(game.railway.lines[0].route, true)
+  play(edit game, 300)
+  expect game.shipped() >= 10
+}
+
 test "the last pound can be spent" {
   var game = Game { ..Game(), funds: 36 }
   expect game.build(Gallery.matilda.spot, Gallery.california.spot) fails Objection.too_dear
