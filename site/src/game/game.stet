@@ -37,6 +37,9 @@ pub type Game {
   claim every later in 0..@goals_met.size {
     every earlier in 0..later { @goals_met[earlier] != @goals_met[later] }
   }
+  // The company is never ruined. By dismantling its lines it can always raise the £62 for an
+  // incline from the harbor to Matilda.
+  claim @funds + @railway.lines.sum(line => line.route.cost) >= 62
   // Downhill pays for uphill. The weight above a level only grows by the slate that's cut, and the
   // water that's let go.
   claim every method {
