@@ -18,7 +18,7 @@ These are **proved**, of the code in site/src/rules and site/src/game. The figur
 - **Nothing is lost.** Every wagon ever built is in exactly one yard, queue or run. Every load is on a wagon or in a stack until it leaves. Slate leaves only from the quay, into the hold of the moored ship, and bread and timber only in a village, to fill its larder or be sawn. Slate only appears at a quarry, and bread and timber at the harbor. All the water that the tarn has caught is still there, in a tank, on a run, or booked as let go.
 - **The longest-waiting wagon is lifted.** No step ends with an incline idle if the wagons and the water at its head could lift the wagon that has waited longest at its foot. That wagon leads the next run, and none that would fit is left behind. A wagon's wait is timed from when it joins the queue, and is never rewritten. It leaves the queue only on a run, or when its own line is dismantled.
 - **Water and waiting.** A run takes only as much water as it couldn't be made without. A tank fills only while its sluice is open and its idle incline lacks the weight for a wagon that has waited the stated time. Such a tank does fill, unless the tarn is down to its last hundredweight, and that only goes to the incline whose next wagon has waited longest. With nothing to lift, a brakeman holds his wagons for the stated time and no longer.
-- **Money.** It comes only from shipped slate and from the goals, none of which pays twice, and goes only on lines and wagons. A dismantled line gives back its whole price. A wagon can be bought just when there's the money and the room for it.
+- **Money.** It comes only from shipped slate and from the goals, none of which pays twice, and goes only on lines and wagons. A dismantled line gives back its whole price. The funds and the lines together are always worth £62 or more. A wagon can be bought just when there's the money and the room for it, and that much would be left.
 
 **Where the proofs stop.** They start from the opening position, whose stock and wagons are simply put in place. They count in ticks, and that ten of those make a second is only tested. They say nothing of a step that panics. The compiler checks that the page can only pass time, or add or use up wagons and loads, through the game's own methods.
 
@@ -34,6 +34,7 @@ These are **only tested**:
 ## Where the brief was silent
 - An empty wagon weighs 8 hundredweight (cwt), and a load of slate 16, of timber 10 and of bread 4. A pony draws up to 96 cwt, and the tarn holds 300.
 - The ship pays £3 for a load of slate. A wagon costs £8, and there's room for 60.
+- Wagons can't be sold, so the company keeps back £62, in cash or in lines. That buys an incline from the harbor to Matilda, and a fresh start.
 - The rope's limit applies to the descending side, which is the heavier. Even the weakest rope can bear enough to lift any one wagon, so the limit shortens a run and never strands a wagon.
 - "Longest-waiting" is among the wagons at that incline's foot. While the first can't be lifted, the brakeman saves his weight and lifts nobody. Once it can, he adds each later wagon that fits.
 - With nothing to lift, he holds his wagons for 22 seconds in case something comes.

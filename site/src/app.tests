@@ -366,6 +366,20 @@ test "the keys pause the game, buy a wagon and open the help" {
   )
 }
 
+test "the last of the company's money is kept for lines, and the button says so" {
+  set_time_limit(8m)
+  tab = open_world()
+  tab.click("Pause")
+  for (x, y) in [(425.0, -96.0), (612.0, -240.0), (660.0, -168.0), (912.0, -204.0)] {
+    tap_at(tab, x, y)
+    tab.click(css(".inspector > button"))
+  }
+
+  for _ in 0..25 { tab.press("w") }
+  expect tab.texts(css(".ledger dd"))[..3] == ["£68", "0", "37"]
+  expect tab.is_disabled("Keeping £62 for lines")
+}
+
 test "on a phone, the first goal's quarries are in view, and a finger can join them" {
   set_time_limit(8m)
   tab = open_blank_tab()

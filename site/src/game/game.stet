@@ -20,6 +20,10 @@ pub const wagon_price = 8
 // The ledges have no room for more.
 pub const most_wagons = 60
 
+// Wagons can't be sold, so they're never bought with the price of an incline from the harbor to
+// Matilda. Without that, the company might never earn again.
+pub const reserve = 62
+
 const landing = Spot { column: 21, level: 2 }
 
 // `villages` and `quarries` are in the order of their tables in places.stet.
@@ -229,14 +233,24 @@ pub fn Game.line_number(self, route: Route) -> Size? {
   @railway.lines.find_where(line => line.route == route)
 }
 
-pub fn Game.can_buy_wagon(self) -> Bool {
-  claim result == (@funds >= 8 and @railway.books.fleet < 60)
+// Its lines count toward the reserve, since they can be dismantled for what they cost.
+pub fn Game.is_down_to_reserve(self) -> Bool {
+  @funds + @railway.lines.sum(line => line.route.cost) < reserve + wagon_price
+}
 
-  @funds >= wagon_price and @railway.books.fleet < most_wagons
+spec fn may_buy_wagon(game: Game) -> Bool {
+  left = game.funds - 8 + game.railway.lines.sum(line => line.route.cost)
+  game.funds >= 8 and game.railway.books.fleet < 60 and left >= 62
+}
+
+pub fn Game.can_buy_wagon(self) -> Bool {
+  claim result == may_buy_wagon(self)
+
+  @funds >= wagon_price and @railway.books.fleet < most_wagons and not @is_down_to_reserve()
 }
 
 pub fn Game.buy_wagon(edit self) {
-  claim if (old self).can_buy_wagon() {
+  claim if may_buy_wagon(old self) {
     has_gained(old @railway, @railway, harbor, :wagon(old @railway.books.fleet))
       and @railway.books.fleet == old @railway.books.fleet + 1
   } else {

@@ -87,6 +87,8 @@ test "a player who sells every line and spends all that he can on wagons can sti
   expect game.shipped() >= 10
 }
 
+expect survey.survey(harbor, Gallery.matilda.spot).cost == reserve
+
 test "the last pound can be spent" {
   var game = Game { ..Game(), funds: 36 }
   expect game.build(Gallery.matilda.spot, Gallery.california.spot) fails Objection.too_dear

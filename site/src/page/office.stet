@@ -1,6 +1,6 @@
 // The company's figures, and the buttons that are always to hand.
 import icons { Icon }
-import ../game/game { wagon_price }
+import ../game/game { reserve, wagon_price }
 import ../rules/railway { tarn_capacity }
 import ./session { Speed }
 
@@ -50,7 +50,11 @@ pub view Toolbar(on.help) {
       }
     </div>
     <button disabled={not session.game.can_buy_wagon()} on.click={session.buy_wagon()}>
-      "Buy a wagon, £{wagon_price}"
+      if session.game.is_down_to_reserve() {
+        "Keeping £{reserve} for lines"
+      } else {
+        "Buy a wagon, £{wagon_price}"
+      }
     </button>
     <button
       class="ghost icon"
