@@ -366,6 +366,14 @@ test "the keys pause the game, buy a wagon and open the help" {
   )
 }
 
+test "holding down W buys one wagon" {
+  tab = open_tab("/")
+  tab.key_down("w")
+  for _ in 0..20 { tab.key_repeat("w") }
+  tab.key_up("w")
+  expect tab.texts(css(".ledger dd")) == ["£92", "0", "17", "60%"]
+}
+
 test "the last of the company's money is kept for lines, and the button says so" {
   set_time_limit(8m)
   tab = open_world()
