@@ -21,6 +21,7 @@ var is_open = false
 pub fn open() { @is_open = true }
 
 pub fn press(event: KeyEvent) {
+  if event.repeat { return }
   order = @listener.press(event, commands) else return
   match order {
     :pause => session.set_speed(if session.speed is :paused { :normal } else { :paused })
