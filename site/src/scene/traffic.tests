@@ -25,6 +25,18 @@ fn is_on_rails(railway: Railway, at: Vec2) -> Bool {
   })
 }
 
+test "dismantling an incline while the game is paused leaves no wagon hanging over the hill" {
+  var game = Game(), traffic = Traffic()
+  for _ in 0..40 { game.step() }
+  traffic.follow(game.railway, 0, 0)
+  route = game.railway.lines[0].route
+  game.dismantle(route)
+  traffic.follow(game.railway, 0, 0)
+
+  halfway = Track.of(route).point(Track.of(route).length() / 2)
+  expect traffic.berths.count(berth => (berth.pose.at - halfway).length() < 50) == 0
+}
+
 test "as one end of the rope goes down, the other comes up by as much" {
   track = Track { head: vec2(300, -400), foot: vec2(0, 0) }
   early = Crossing { track, is_roped: true, progress: 0.3, is_down_far: false }
