@@ -1,4 +1,5 @@
 import ../game/game { Game }
+import ../game/planning
 
 test "every wagon is drawn once, on a track or a ledge, and never jumps" {
   var game = Game(), traffic = Traffic()
@@ -35,6 +36,45 @@ test "dismantling an incline while the game is paused leaves no wagon hanging ov
 
   halfway = Track.of(route).point(Track.of(route).length() / 2)
   expect traffic.berths.count(berth => (berth.pose.at - halfway).length() < 50) == 0
+}
+
+fn is_on_ledge(railway: Railway, at: Vec2) -> Bool {
+  planning.ledges(railway).any(spot => {
+    middle = place_of(spot)
+    (at.y - middle.y).abs() < 14 and (at.x - middle.x).abs() < 175
+  })
+}
+
+// A change dismantles one of the first four lines, or builds it again.
+type Frame = play(u8) | change(u8)
+type Frames = List<Frame> where it.size <= 16
+
+test "however the lines are changed, every wagon is drawn on rails or on a ledge" (frames: Frames) {
+  set_time_limit(120s)
+  var game = Game(), traffic = Traffic()
+  routes = game.railway.lines.map(line => line.route)
+  for frame in frames {
+    match frame {
+      :play(ticks) => for _ in 0..ticks {
+        game.step()
+        traffic.follow(game.railway, 0, 0.1)
+      }
+      :change(k) => {
+        route = routes[k % 4]
+        if game.line_number(route) is none {
+          game.build(route.head, route.foot)
+        } else {
+          game.dismantle(route)
+        }
+      }
+    }
+
+    // This is drawn as if the game were paused, so no wagon has had time to roll anywhere.
+    traffic.follow(game.railway, 0, 0)
+    for berth in traffic.berths {
+      expect is_on_rails(game.railway, berth.pose.at) or is_on_ledge(game.railway, berth.pose.at)
+    }
+  }
 }
 
 test "as one end of the rope goes down, the other comes up by as much" {
