@@ -3,7 +3,7 @@ import shading { Vec2, saturate, sign, vec2 }
 import ../game/places { harbor }
 import ../rules/line { Line }
 import ../rules/railway { Railway }
-import ../rules/survey { Spot }
+import ../rules/survey { Route, Spot }
 import ../rules/wagon { Wagon, heaviest }
 import ./lens { place_of }
 import ./paint
@@ -20,12 +20,22 @@ const shunting_speed: F32 = 190
 pub data Berth { wagon: Wagon, pose: Pose, is_far: Bool }
 
 // The game moves a wagon from a yard to a queue in an instant. So that it's seen to roll there,
-// `shown` has where each one was last drawn.
-pub type Traffic { shown: Map<Int, Vec2> = Map(), berths: List<Berth> = [] }
+// `shown` has where each one was last drawn, and `routes` the lines that there were then.
+pub type Traffic {
+  shown: Map<Int, Vec2> = Map(),
+  routes: List<Route> = [],
+  berths: List<Berth> = [],
+}
 
 pub fn Traffic.new() -> Traffic { Traffic {} }
 
 pub fn Traffic.follow(edit self, railway: Railway, spare: F32, seconds: F32) {
+  // Once a line has gone there may be no rails to roll on, so the wagons go straight to their
+  // places.
+  routes = railway.lines.map(line => line.route)
+  if @routes.any(route => not routes.has(route)) { @shown.clear() }
+  @routes = routes
+
   @berths = @standing(railway) + railway.lines.flat_map(line => moving(line, spare))
   for edit berth in @berths {
     edit at = @shown.get_or_insert(berth.wagon.id, berth.pose.at)
