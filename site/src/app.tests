@@ -353,6 +353,20 @@ test "an incline built from the keyboard stalls, and water gets it going" {
   expect shows(tab, 783.0, -390.0, is_ballast) and not shows(tab, 859.0, -453.0, is_ballast)
 }
 
+test "the keyboard can pick a landing, and lay a line from it to open ground" {
+  set_time_limit(8m)
+  tab = open_world()
+  tab.press_in("Landing 2/21", "enter")
+  tab.press_in("Draw a line with the arrow keys", "enter")
+  tab.press("down")
+  for _ in 0..7 { tab.press("right") }
+  expect tab.texts(css(".verdict")) == ["Incline, £33 · friction 6 · rope 102 cwt"]
+
+  tab.press("enter")
+  expect tab.texts(css(".inspector h2")) == ["Landing 2/21 to Landing 1/28"]
+  expect tab.texts(css(".ledger dd"))[0] == "£67"
+}
+
 test "the keys pause the game, buy a wagon and open the help" {
   tab = open_tab("/")
   tab.press("p")
