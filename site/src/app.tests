@@ -367,6 +367,45 @@ test "the keyboard can pick a landing, and lay a line from it to open ground" {
   expect tab.texts(css(".ledger dd"))[0] == "£67"
 }
 
+// Steps a line's far end across the grid, whose cells are 25 feet by 72.
+fn steer_by(tab: BrowserTab, columns: Int, levels: Int) {
+  for _ in 0..columns.abs() {
+    tab.press(if columns < 0 { "left" } else { "right" })
+  }
+
+  for _ in 0..levels.abs() {
+    tab.press(if levels < 0 { "down" } else { "up" })
+  }
+}
+
+test "from each kind of ledge and in each direction, the keyboard is told what the pointer is" {
+  set_time_limit(8m)
+  tab = open_world()
+  tab.click("Pause")
+  for (name, x, y, columns, levels) in [
+    ("Harbor", 325.0, -24.0, 12, 0),
+    ("Landing 2/21", 525.0, -168.0, 7, 2),
+    ("Pentre", 800.0, -168.0, -5, -1),
+    ("Australia", 1275.0, -528.0, -11, 1),
+    ("Abyssinia", 1400.0, -312.0, 2, -2),
+  ] {
+    point(tab, x, y)
+    tab.pointer_down()
+    point(tab, x + F64(columns * 25), y - F64(levels * 72))
+    by_pointer = tab.texts(css(".verdict"))
+    tab.press("escape")
+    tab.pointer_up()
+
+    tab.press_in(name, "enter")
+    tab.press_in("Draw a line with the arrow keys", "enter")
+    steer_by(tab, columns, levels)
+    expect tab.texts(css(".verdict")) == by_pointer and by_pointer.size == 1
+    tab.press("escape")
+  }
+
+  expect tab.texts(css(".ledger dd"))[0] == "£100"
+}
+
 test "the keys pause the game, buy a wagon and open the help" {
   tab = open_tab("/")
   tab.press("p")
