@@ -39,8 +39,9 @@ canvas { position: absolute; inset: 0; width: 100%; height: 100%; touch-action: 
 .labels.distant { font-size: 10px; }
 .labels.distant .weights:not(.filling) { display: none; }
 .pin { position: absolute; width: max-content; translate: -50% -50%; }
-.name, .verdict { padding: 1px 7px; border-radius: 4px; background: var(--paper); color: var(--ink); box-shadow: 0 1px 4px #10182860; }
-.name { display: flex; align-items: center; gap: 4px; font: 600 1em/1.35 var(--font-heading); }
+.name, .landing, .verdict { padding: 1px 7px; border-radius: 4px; background: var(--paper); color: var(--ink); box-shadow: 0 1px 4px #10182860; }
+.name, .landing { display: flex; align-items: center; gap: 4px; font: 600 1em/1.35 var(--font-heading); }
+.landing:not(:focus) { opacity: 0; }
 .name .hungry { width: 0.9em; height: 0.9em; color: #e08a2c; }
 .name.cut-off { background: #2b2a33c0; color: var(--paper); }
 .verdict { padding: 4px 9px; font-weight: 600; }

@@ -58,6 +58,7 @@ task play {
 view Page() {
   <main class="light" on.keydown={help.press(event)}>
     <canvas
+      id="mountain"
       role="img"
       aria-label="A slate mountain above a harbor, with wagons on its inclines"
       tabindex="0"
@@ -70,6 +71,7 @@ view Page() {
       on.pointerleave={pointer.leave()}
       on.wheel={pointer.turn_wheel(event)}
       on.keydown={pointer.steer(event)}
+      on.blur={pointer.drop_draft()}
     ></canvas>
     if @has_gpu == true { <labels.Labels/> }
     <div class="desk">

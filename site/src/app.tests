@@ -353,20 +353,6 @@ test "an incline built from the keyboard stalls, and water gets it going" {
   expect shows(tab, 783.0, -390.0, is_ballast) and not shows(tab, 859.0, -453.0, is_ballast)
 }
 
-test "the keyboard can pick a landing, and lay a line from it to open ground" {
-  set_time_limit(8m)
-  tab = open_world()
-  tab.press_in("Landing 2/21", "enter")
-  tab.press_in("Draw a line with the arrow keys", "enter")
-  tab.press("down")
-  for _ in 0..7 { tab.press("right") }
-  expect tab.texts(css(".verdict")) == ["Incline, £33 · friction 6 · rope 102 cwt"]
-
-  tab.press("enter")
-  expect tab.texts(css(".inspector h2")) == ["Landing 2/21 to Landing 1/28"]
-  expect tab.texts(css(".ledger dd"))[0] == "£67"
-}
-
 // Steps a line's far end across the grid, whose cells are 25 feet by 72.
 fn steer_by(tab: BrowserTab, columns: Int, levels: Int) {
   for _ in 0..columns.abs() {
@@ -376,6 +362,20 @@ fn steer_by(tab: BrowserTab, columns: Int, levels: Int) {
   for _ in 0..levels.abs() {
     tab.press(if levels < 0 { "down" } else { "up" })
   }
+}
+
+test "the keyboard can pick a landing, and lay a line from it to open ground" {
+  set_time_limit(8m)
+  tab = open_world()
+  tab.press_in("Landing 2/21", "enter")
+  tab.press_in("Draw a line with the arrow keys", "enter")
+  expect tab.texts(css(".verdict")) == ["Arrow keys to aim, Enter to build"]
+  steer_by(tab, 7, -1)
+  expect tab.texts(css(".verdict")) == ["Incline, £33 · friction 6 · rope 102 cwt"]
+
+  tab.press("enter")
+  expect tab.texts(css(".inspector h2")) == ["Landing 2/21 to Landing 1/28"]
+  expect tab.texts(css(".ledger dd"))[0] == "£67"
 }
 
 test "from each kind of ledge and in each direction, the keyboard is told what the pointer is" {
@@ -404,6 +404,21 @@ test "from each kind of ledge and in each direction, the keyboard is told what t
   }
 
   expect tab.texts(css(".ledger dd"))[0] == "£100"
+}
+
+test "a line that the keys are drawing is only built by Enter, and is dropped with the focus" {
+  set_time_limit(8m)
+  tab = open_world()
+  tab.click("Pause")
+  tab.press_in("Matilda", "enter")
+  tab.press_in("Draw a line with the arrow keys", "enter")
+  steer_by(tab, 7, 2)
+  tab.right_click(css("canvas"))
+  look_after(tab, 200ms)
+  expect shows(tab, 787.0, -389.0, seen => seen.g > 230 and seen.r < 160)
+
+  tab.press("tab")
+  expect tab.count(css(".verdict")) == 0 and tab.texts(css(".ledger dd"))[0] == "£100"
 }
 
 test "the keys pause the game, buy a wagon and open the help" {

@@ -3,7 +3,7 @@ import shading { Vec2, vec2 }
 import ../game/game { Game }
 import ../game/planning
 import ../rules/railway { Railway }
-import ../rules/survey { Route, Spot }
+import ../rules/survey { Column, Level, Route, Spot }
 import ../scene/highlights
 import ../scene/lens { place_of, spot_near }
 import ../scene/shape { Sketch }
@@ -33,6 +33,14 @@ fn fits(railway: Railway, from: Spot, to: Spot) -> Bool {
 
 pub fn Draft.aim(edit self, railway: Railway, at: Vec2) {
   @to = ledge_near(railway, at) else spot_near(at)
+}
+
+// Moves the far end across the grid. It stops at the grid's edge.
+pub fn Draft.nudge(edit self, columns: Int, levels: Int) {
+  @to = Spot {
+    column: Column.of(@to.column + columns) else @to.column,
+    level: Level.of(@to.level + levels) else @to.level,
+  }
 }
 
 pub fn Draft.is_begun(self) -> Bool { @to != @from }

@@ -18,3 +18,11 @@ test "the verdict gives the price, or the reason" {
   expect aimed_at(100, -700).verdict(Game())
     == Verdict { is_allowed: false, words: "That's off the mountain" }
 }
+
+test "the arrow keys stop at the edges of the grid" {
+  var draft = Draft(Game(), Gallery.matilda.spot)
+  for _ in 0..70 { draft.nudge(1, 1) }
+  expect draft.to == Spot { column: 60, level: 8 }
+  for _ in 0..70 { draft.nudge(-1, -1) }
+  expect draft.to == Spot { column: 0, level: 0 }
+}

@@ -55,6 +55,9 @@ pub view Help() {
       "Drag from any ledge to lay a line. One that stays level is a tramway, which ponies work. "
       "Tap a line or a place to hear how it's doing. Drag elsewhere to pan, and scroll or pinch to zoom."
     </p>
+    <p>
+      "Without a mouse, Tab to a place and press Enter. Its panel can draw a line with the arrow keys."
+    </p>
     <shortcuts.Sheet commands={commands}/>
     <footer>
       <button class="primary" on.click={@is_open = false}>"Back to the quarry"</button>

@@ -5,6 +5,7 @@ import ../game/planning
 import ../rules/brakeman { Rig }
 import ../rules/line { Line }
 import ../rules/survey { Spot }
+import ./pointer
 import ./reports { Balance }
 import ./session
 
@@ -77,7 +78,7 @@ view Scales(balance: Balance, rig: Rig) {
   </div>
 }
 
-// The buttons do all that the pointer can between ledges, for anyone who's using the keyboard.
+// The buttons do all that the pointer can, for anyone who's using the keyboard.
 view AboutPlace(spot: Spot) {
   live railway = session.game.railway
 
@@ -99,5 +100,8 @@ view AboutPlace(spot: Spot) {
         <Icon name={icons.plus}/>"Build to {name_of(other)}, £{route.cost}"
       </button>
     }
+    <button class="small ghost" on.click={pointer.draw_by_keys(spot)}>
+      <Icon name={icons.keyboard}/>"Draw a line with the arrow keys"
+    </button>
   </div>
 }

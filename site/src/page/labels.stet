@@ -2,6 +2,7 @@
 import icons { Icon }
 import shading { Vec2, vec2 }
 import ../game/places { name_of }
+import ../game/planning
 import ../rules/line { Line }
 import ../rules/railway { dregs }
 import ../rules/survey { Spot }
@@ -13,7 +14,7 @@ import ./session
 
 pub view Labels() {
   <div class="labels" class.distant={pointer.lens.feet_per_pixel() > 2.2}>
-    for spot in places.named key name_of(spot) { <Name spot={spot}/> }
+    for spot in planning.ledges(session.game.railway) key name_of(spot) { <Name spot={spot}/> }
     for line in session.game.railway.lines key reports.title_of(line.route) {
       if line.route.gear is :rope(_) { <Tag line={line}/> }
     }
@@ -24,18 +25,23 @@ pub view Labels() {
           {verdict.words}
         </span>
       </Pin>
+    } else if pointer.draft is some(draft) and not pointer.is_down {
+      <Pin at={place_of(draft.from) + vec2(0, -48)}>
+        <span class="verdict" role="status">"Arrow keys to aim, Enter to build"</span>
+      </Pin>
     }
   </div>
 }
 
-// It's a button for the keyboard's sake. The pointer goes through it to the canvas.
+// It's a button for the keyboard's sake. The pointer goes through it to the canvas. A landing's only
+// shows while it has the focus.
 view Name(spot: Spot) {
   live is_hungry =
     places.hamlet_at(spot) is some(hamlet) and not session.game.village(hamlet).is_fed()
 
   <Pin at={place_of(spot) + vec2(0, 30)}>
     <button
-      class="plain name"
+      class="plain {if places.named.has(spot) { "name" } else { "landing" }}"
       class.cut-off={not session.game.is_joined_up(spot)}
       on.click={session.pick(:ledge(spot))}
     >

@@ -1,5 +1,6 @@
 // What the pointer does on the mountain. A drag from a ledge draws a line, any other drag pans the
-// view, and a pinch or the wheel zooms it. A tap picks out a line or a ledge.
+// view, and a pinch or the wheel zooms it. A tap picks out a line or a ledge. The arrow keys
+// pan too, or move the end of a line that's being drawn.
 import shading { Vec2 }
 import extra/gestures { Motion, Pointers }
 import ../rules/survey { Spot }
@@ -15,6 +16,8 @@ pub var draft: Draft? = none
 pub var hovered: Spot? = none
 
 var pointers = Pointers()
+
+pub live is_down = @pointers.count() > 0
 
 pub fn resize(width: F64, height: F64) {
   if (width, height) != (@lens.width, @lens.height) { @lens = Lens { ..@lens, width, height } }
@@ -52,7 +55,13 @@ pub fn move(event: PointerEvent) {
 }
 
 pub fn lift(event: PointerEvent) {
+  // A press that began elsewhere, or with another button, mustn't build what the keys are drawing.
+  if not @is_down { return }
   if @pointers.lift(event) { session.pick(pick_at(place_under(event))) }
+  build_draft()
+}
+
+fn build_draft() {
   if @draft.take() is some(drawn) and drawn.is_begun() { session.build(drawn.from, drawn.to) }
 }
 
@@ -103,8 +112,27 @@ pub fn turn_wheel(event: PointerEvent) {
   @lens.follow(gestures.wheel(event, always_zooms: true))
 }
 
+pub fn draw_by_keys(from: Spot) {
+  @draft = Draft(session.game, from)
+  Window.focus("mountain")
+}
+
+table nudge_for(key: Str) -> (Int, Int)? {
+  "ArrowLeft" => (-1, 0)
+  "ArrowRight" => (1, 0)
+  "ArrowUp" => (0, 1)
+  "ArrowDown" => (0, -1)
+  else => none
+}
+
 pub fn steer(event: KeyEvent) {
-  if gestures.key(event, @lens.width, @lens.height) is some(motion) { @lens.follow(motion) }
+  if edit @draft is some(drawn) and nudge_for(event.key) is some((columns, levels)) {
+    drawn.nudge(columns, levels)
+  } else if event.key == "Enter" and not event.repeat {
+    build_draft()
+  } else if gestures.key(event, @lens.width, @lens.height) is some(motion) {
+    @lens.follow(motion)
+  }
 }
 
 pub fn zoom_by(scale: F64) {
