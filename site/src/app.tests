@@ -475,6 +475,27 @@ test "on a phone, the first goal's quarries are in view, and a finger can join t
   expect tab.texts(css(".inspector h2")) == ["California to Matilda"]
 }
 
+test "the browser asks before a reload throws away what the player has made" {
+  set_time_limit(8m)
+  tab = open_world()
+  tab.click("Pause")
+  tab.press_in("California", "enter")
+  tab.click("Build to Matilda, £37")
+  tab.reload()
+  expect tab.browser_messages() == ["Leave site?"]
+}
+
+test "it asks about a wagon that was bought too, but not about a game that was only watched" {
+  tab = open_tab("/")
+  tab.click("Fast")
+  tab.reload()
+  expect tab.browser_messages() == []
+
+  tab.click("Buy a wagon, £8")
+  tab.reload()
+  expect tab.browser_messages() == ["Leave site?"]
+}
+
 test "the game carries on when the GPU is lost and comes back" {
   set_time_limit(8m)
   tab = open_world()
