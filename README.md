@@ -9,7 +9,7 @@ A slate mountain with no engines, drawn in the browser by WebGPU. On each inclin
 - **Tap a line** to see the weights on its rope, to open or shut its sluice, or to dismantle it. Tap a place to hear how it's doing.
 - **Without a mouse,** Tab to a place or a landing and press Enter. Its panel leads to its lines, and draws new ones with the arrow keys.
 - **Send water** to an incline that has stalled. Its tank fills from the tarn until it tips the balance. The tarn refills slowly, so a good layout needs little of it.
-- Buy wagons, pause or hurry the clock, pan and zoom. Seven goals lead from the first incline to the whole mountain. `?` lists the keys. A reload starts a new game.
+- Buy wagons, pause or hurry the clock, pan and zoom. Seven goals lead from the first incline to the whole mountain. `?` lists the keys. The game isn't saved, so once you've changed anything the browser asks before you leave or reload.
 
 ## The rules
 These are **proved**, of the code in site/src/rules and site/src/game. The figures are those under "Where the brief was silent", and the claims have their own copy of them.

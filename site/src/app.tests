@@ -485,7 +485,7 @@ test "the browser asks before a reload throws away what the player has made" {
   expect tab.browser_messages() == ["Leave site?"]
 }
 
-test "it asks about a wagon that was bought too, but not about a game that was only watched" {
+test "the browser asks before a bought wagon is lost, but not if the game was only watched" {
   tab = open_tab("/")
   tab.click("Fast")
   tab.reload()

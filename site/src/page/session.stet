@@ -1,4 +1,5 @@
 // The game that's being played, how fast it runs, and what the player has picked out in it.
+import router
 import widgets/toasts
 import ../game/game { Game, ticks_per_second }
 import ../rules/survey { Route, Spot }
@@ -17,6 +18,26 @@ pub var speed = Speed.normal
 
 // The part of a tick that has passed since the last step.
 pub var spare_ticks = 0.0
+
+// What the player has made of the mountain, as opposed to what happens there by itself.
+data Works { lines: List<(Route, Bool)>, fleet: Size, goals_met: Size }
+
+fn works_of(played: Game) -> Works {
+  Works {
+    lines: played.railway.lines.map(line => (line.route, line.is_sluice_open)),
+    fleet: played.railway.books.fleet,
+    goals_met: played.goals_met.size,
+  }
+}
+
+const opening = works_of(Game())
+
+// The game isn't saved.
+task ask_before_losing_it {
+  run while works_of(@game) != opening
+
+  await router.ask_before_leaving("Leave the quarry? The game isn't saved.")
+}
 
 pub fn set_speed(chosen: Speed) { @speed = chosen }
 
