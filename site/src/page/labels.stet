@@ -33,8 +33,8 @@ pub view Labels() {
   </div>
 }
 
-// It's a button for the keyboard's sake. The pointer goes through it to the canvas. A landing's only
-// shows while it has the focus.
+// It's a button for the keyboard's sake. The pointer goes through it to the canvas. A landing's
+// only shows while it has the focus.
 view Name(spot: Spot) {
   live is_hungry =
     places.hamlet_at(spot) is some(hamlet) and not session.game.village(hamlet).is_fed()

@@ -118,11 +118,11 @@ pub fn draw_by_keys(from: Spot) {
 }
 
 table nudge_for(key: Str) -> (Int, Int)? {
-  "ArrowLeft" => (-1, 0)
+  "ArrowLeft"  => (-1, 0)
   "ArrowRight" => (1, 0)
-  "ArrowUp" => (0, 1)
-  "ArrowDown" => (0, -1)
-  else => none
+  "ArrowUp"    => (0, 1)
+  "ArrowDown"  => (0, -1)
+  else         => none
 }
 
 pub fn steer(event: KeyEvent) {
