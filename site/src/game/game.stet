@@ -1,6 +1,6 @@
 // The quarry company: its railway, its people and its money. One step is a tenth of a second.
 import ../rules/line { Line, has_served_in_turn, neglects_a_wagon }
-import ../rules/railway { Railway, all_keep_turns }
+import ../rules/railway { Railway, all_keep_turns, keeps_sluices }
 import ../rules/survey { Level, Route, Spot }
 import ../rules/wagon { Good }
 import ../rules/whereabouts { Area, has_gained, has_moved_nothing, lifted_past, unexplained }
@@ -55,6 +55,11 @@ pub type Game {
   // Money only comes from the ship and the directors, and only goes on lines and wagons.
   claim every method { capital(self) == capital(old self) }
   claim every method except [buy_wagon] { @railway.books.fleet == old @railway.books.fleet }
+  // Water only comes from the weather, and only the player opens or shuts a sluice.
+  claim every method except [step] { @railway.rained == old @railway.rained }
+  claim every method except [set_sluice, build, dismantle] {
+    keeps_sluices(old @railway.lines, @railway.lines)
+  }
   // Nothing that the player does makes or uses up a load.
   claim every method except [step] {
     @railway.books.supplied == old @railway.books.supplied
@@ -148,6 +153,10 @@ pub fn Game.step(edit self) {
     }
   }
 
+  // The tarn catches no more than the weather brings.
+  claim @tick == old @tick + 1
+  claim 0 <= @railway.rained - old @railway.rained <= weather.inflow(@tick)
+
   // Slate leaves only by the ship, and bread and timber only in a village.
   claim before Railway.use(_, spot, good) { is_destination(spot, good) }
   claim before Railway.supply(_, spot, good) { is_source(spot, good) }
@@ -226,10 +235,21 @@ pub fn Game.dismantle(edit self, route: Route) {
 }
 
 pub fn Game.set_sluice(edit self, route: Route, is_open: Bool) {
+  claim every at, was in old @railway.lines {
+    @railway.lines[at].is_sluice_open
+      == if (old self).line_number(route) == at { is_open } else { was.is_sluice_open }
+  }
+
   if @line_number(route) is some(line) { @railway.set_sluice(line, is_open) }
 }
 
 pub fn Game.line_number(self, route: Route) -> Size? {
+  claim if result is some(at) {
+    at < @railway.lines.size and @railway.lines[at].route == route
+  } else {
+    every line in @railway.lines { line.route != route }
+  }
+
   @railway.lines.find_where(line => line.route == route)
 }
 

@@ -11,6 +11,8 @@ pub fn is_raining(tick: Int) -> Bool { 0 <= into_shower(tick) < shower_ticks }
 
 // The hundredweights of water that reach the tarn in this tick.
 pub fn inflow(tick: Int) -> Size {
+  claim result <= 1
+
   interval = if is_raining(tick) { 2 } else { 20 }
   if tick % interval == 0 { 1 } else { 0 }
 }

@@ -41,6 +41,8 @@ pub type Railway {
   claim every method except [add_wagon] { @books.fleet == old @books.fleet }
   claim every method except [supply] { @books.supplied == old @books.supplied }
   claim every method except [use] { @books.used == old @books.used }
+  claim every method except [rain] { @rained == old @rained }
+  claim every method except [advance, dismantle] { @spilled == old @spilled }
   // Only the end of a run takes a wagon or a load from one ledge to another.
   claim every method except [advance, add_wagon, supply, use] { has_moved_nothing(old self, self) }
   // Downhill pays for uphill. More weight never rises past a level than the stone and the water
@@ -54,6 +56,12 @@ pub type Railway {
   claim every method except [build, dismantle, advance, start_runs] {
     all_keep_turns(old @lines, @lines)
   }
+  claim every method except [build, dismantle, set_sluice] { keeps_sluices(old @lines, @lines) }
+
+pub spec fn keeps_sluices(was: [Line], now: [Line]) -> Bool {
+  now.size == was.size
+    and every at in 0..was.size { now[at].is_sluice_open == was[at].is_sluice_open }
+}
 
 pub spec fn all_keep_turns(was: [Line], now: [Line]) -> Bool {
   now.size == was.size and every at in 0..was.size { keeps_turns(was[at], now[at]) }
@@ -128,6 +136,8 @@ pub fn Railway.use(edit self, spot: Spot, good: Good) -> Bool {
 
 // What the tarn has no room for runs off the mountain, and is never counted.
 pub fn Railway.rain(edit self, amount: Size) {
+  claim @rained == old @rained + min(amount, 300 - old @tarn)
+
   caught = min(amount, max(tarn_capacity - @tarn, 0))
   @tarn += caught
   @rained += caught
@@ -193,6 +203,9 @@ pub fn Railway.dismantle(edit self, line: Size) {
 
 pub fn Railway.set_sluice(edit self, line: Size, is_open: Bool) {
   require line < @lines.size
+  claim every at, was in old @lines {
+    @lines[at].is_sluice_open == if at == line { is_open } else { was.is_sluice_open }
+  }
 
   @lines[line].set_sluice(is_open)
 }
