@@ -1,5 +1,5 @@
 // The quarry company: its railway, its people and its money. One step is a tenth of a second.
-import ../rules/line { Line, has_served_in_turn, neglects_a_wagon }
+import ../rules/line { Line, has_served_in_turn, holds_back_wagons, neglects_a_wagon }
 import ../rules/railway { Railway, all_keep_turns, keeps_sluices }
 import ../rules/survey { Level, Route, Spot }
 import ../rules/wagon { Good }
@@ -138,6 +138,7 @@ pub fn Game.shipped(self) -> Int { @railway.books.used.slate }
 pub fn Game.step(edit self) {
   // No step ends with a brakeman standing idle who could have lifted his longest-waiting wagon.
   claim every line in @railway.lines { not neglects_a_wagon(line) }
+  claim every line in @railway.lines { not holds_back_wagons(line) }
   claim @railway.lines.size == old @railway.lines.size
   claim every at, was in old @railway.lines { has_served_in_turn(was, @railway.lines[at]) }
 

@@ -43,6 +43,10 @@ pub fn Village.step(edit self, edit railway: Railway) {
   claim railway.books.used.timber == was.timber + if @sawing > old @sawing { 1 } else { 0 }
   claim railway.books.supplied == old railway.books.supplied
 
+  // It takes neither until the last load is used up.
+  claim @larder <= old @larder or old @larder <= old @houses
+  claim @sawing <= old @sawing or old @sawing <= 1
+
   @larder = max(@larder - @houses, 0)
   if not @is_fed() and railway.use(@hamlet.spot, :bread) { @larder = bread_ticks }
   if not @is_fed() { return }

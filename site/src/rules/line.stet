@@ -80,6 +80,17 @@ pub spec fn has_waited(queue: [Wagon], clock: Int, ticks: Int) -> Bool {
   queue.size > 0 and clock - queue[0].since >= ticks
 }
 
+// Whether a line stands idle with wagons that need nothing to balance them. That's any wagon on a
+// tramway, and those that have been held for 22 seconds at an incline's head and would roll.
+pub spec fn holds_back_wagons(line: Line) -> Bool {
+  line.run is none and match line.route.gear {
+    :pony => line.head.size + line.foot.size > 0
+    :rope(rig) => line.foot.size == 0
+      and has_waited(line.head, line.clock, 220)
+      and weight_of(line.head) + line.tank > rig.friction
+  }
+}
+
 // Whether an idle incline lacks the weight to move a wagon that has waited 12 seconds at its foot,
 // or 44 at its head with nothing to lift.
 pub spec fn needs_water(line: Line) -> Bool {
@@ -206,7 +217,7 @@ pub fn Line.advance(edit self) -> Run? {
 // Begins a run, if the line is free and there's one to make.
 pub fn Line.start(edit self) {
   claim every item: Item { on_line(self, item) == on_line(old self, item) }
-  claim not neglects_a_wagon(self)
+  claim not neglects_a_wagon(self) and not holds_back_wagons(self)
   claim identical(self, old self) or has_set_off(old self, self)
 
   // If any wagon was waiting to rise, one that has waited longest is on the rope.

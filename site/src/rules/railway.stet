@@ -1,8 +1,8 @@
 // The whole railway, and the books that it has to agree with. Other modules can only change it
 // through these methods, so nothing that they do can lose a wagon, a load or a drop of ballast.
 import ./line {
-  Line, asks_for_water, is_first_for_water, has_set_off, has_ticked, in_run, keeps_turns,
-  neglects_a_wagon, next_wait, on_line, water_share,
+  Line, asks_for_water, is_first_for_water, has_set_off, has_ticked, holds_back_wagons, in_run,
+  keeps_turns, neglects_a_wagon, next_wait, on_line, water_share,
 }
 import ./station { Loads, Station, at_station, in_loads, is_one_more }
 import ./survey { Level, Route, Spot }
@@ -265,7 +265,7 @@ fn longest_thirst(lines: [Line]) -> Int? {
 
 // Every brakeman and pony that can set off does so.
 pub fn Railway.start_runs(edit self) {
-  claim every line in @lines { not neglects_a_wagon(line) }
+  claim every line in @lines { not neglects_a_wagon(line) and not holds_back_wagons(line) }
   claim @lines.size == old @lines.size
   claim every at, was in old @lines { identical(@lines[at], was) or has_set_off(was, @lines[at]) }
 
