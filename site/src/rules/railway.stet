@@ -43,6 +43,7 @@ pub type Railway {
   claim every method except [use] { @books.used == old @books.used }
   claim every method except [rain] { @rained == old @rained }
   claim every method except [advance, dismantle] { @spilled == old @spilled }
+  claim every method except [rain, advance] { @tarn == old @tarn }
   // Only the end of a run takes a wagon or a load from one ledge to another.
   claim every method except [advance, add_wagon, supply, use] { has_moved_nothing(old self, self) }
   // Downhill pays for uphill. More weight never rises past a level than the stone and the water
@@ -217,6 +218,9 @@ pub fn Railway.advance(edit self) {
   claim every area: Area {
     every item: Item { unexplained(old self, self, area, item) == 0 }
   }
+
+  // Water only leaves the tarn for a tank.
+  claim @tarn + @lines.sum(line => line.tank) == old @tarn + (old @lines).sum(line => line.tank)
 
   // No incline is starved of water. One that asks for it gets some on every other tick, unless the
   // tarn is down to its last hundredweight, and that only goes to the one that has waited longest.
