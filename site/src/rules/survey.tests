@@ -41,6 +41,11 @@ expect survey(at(30, 1), at(30, 1)) fails Unbuildable.too_short
 expect survey(at(20, 1), at(41, 1)) fails Unbuildable.too_long
 expect survey(at(20, 1), at(20, 3)) fails Unbuildable.off_the_mountain
 
+test "a line may be 520 feet long, but not 521" {
+  expect survey(at(20, 0), at(40, 2)).cost == 67
+  expect survey(at(20, 0), at(39, 3)) fails Unbuildable.too_long
+}
+
 test "any two spots give a route between them or a reason, and never a panic" {
   spots = all_spots()
   for a in spots {
