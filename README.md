@@ -8,8 +8,15 @@ A slate mountain with no engines, drawn in the browser by WebGPU. On each inclin
 - **Drag from a ledge** to another, or to open ground, to lay a line. It's an incline if it climbs, and a pony tramway if it's level. A gentle incline has more friction, and a long one a weaker rope.
 - **Tap a line** to see the weights on its rope, to open or shut its sluice, or to dismantle it. Tap a place to hear how it's doing.
 - **Without a mouse,** Tab to a place or a landing and press Enter. Its panel leads to its lines, and draws new ones with the arrow keys.
-- **Send water** to an incline that has stalled. Its tank fills from the tarn until it tips the balance. The tarn refills slowly, so a good layout needs little of it.
+- **Send water** to an incline that has stalled. That opens its sluice, and whenever it stalls its tank fills from the tarn until it tips the balance. The tarn refills slowly, so a good layout needs little of it.
 - Buy wagons, pause or hurry the clock, pan and zoom. Seven goals lead from the first incline to the whole mountain. `?` lists the keys. The game isn't saved, so once you've changed anything the browser asks before you leave or reload.
+
+## Questions for the owner
+- **Should the game be saved?** It isn't. The browser asks before it's left, but a crash, or a phone that closes the tab, still loses it. Saving would also need a button for a new game.
+- **Should wagons be sold back?** They aren't, since the brief says that none is ever lost. So the company keeps back £62 for lines, or it could be ruined for good.
+- **Should a wagon give up on a stalled incline?** It doesn't, and it still counts as on its way. So a village whose bread is queueing at a shut sluice stays hungry, even if a better way is built, until that incline is sent water or dismantled. The alternative would take wagons out of their turn.
+- **Is the tarn "available weight"?** Only what's in the tank is, and a new incline's sluice is shut. So its first wagon waits beside a full tarn until the player sends water.
+- **Should every quarry get a share of the wagons?** Supplies and the nearest quarries come first, so with few wagons a far one may get none.
 
 ## The rules
 These are **proved**, of the code in site/src/rules and site/src/game. The figures are those under "Where the brief was silent", and the claims have their own copy of them.
@@ -18,7 +25,8 @@ These are **proved**, of the code in site/src/rules and site/src/game. The figur
 - **Only the rope lifts.** A wagon or a load gets from one ledge to another only on a run, and comes out at its far end when the run's time is up. Nothing that the player does moves one, and a bought wagon starts at the harbor. So no stone pays twice: the weight above any level grows by no more than the slate that's cut and the water that's let go.
 - **Nothing is lost.** Every wagon ever built is in exactly one yard, queue or run. Every load is on a wagon or in a stack until it leaves. Slate leaves only from the quay, into the hold of the moored ship, and bread and timber only in a village, to fill its larder or be sawn once the last load is used up. Slate only appears at a quarry, and bread and timber at the harbor. All the water that the tarn has caught is still there, in a tank, on a run, or booked as let go.
 - **The longest-waiting wagon is lifted.** No step ends with an incline idle if the wagons and the water at its head could lift the wagon that has waited longest at its foot. That wagon leads the next run, and none that would fit is left behind. A wagon's wait is timed from when it joins the queue, and is never rewritten. It leaves the queue only on a run, or when its own line is dismantled.
-- **Water and waiting.** The tarn gains no more than the weather brings, and nothing that the player does changes it. Water only leaves it for a tank. A sluice is only opened or shut by the player, and does as it's told. A run takes only as much water as it couldn't be made without. A tank fills only while its sluice is open and its idle incline lacks the weight for a wagon that has waited the stated time. Such a tank does fill, unless the tarn is down to its last hundredweight, and that only goes to the incline whose next wagon has waited longest. With nothing to lift, a brakeman holds his wagons for the stated time, and no longer if they're heavy enough to roll. No step ends with a pony idle while a wagon waits for it.
+- **Water.** The tarn gains no more than the weather brings, and nothing that the player does changes its level. Water only leaves it for a tank. A sluice is only opened or shut by the player, and does as it's told. A run takes only as much water as it couldn't be made without. A tank fills only while its sluice is open and its idle incline lacks the weight for a wagon that has waited the stated time. Such a tank does fill, unless the tarn is down to its last hundredweight, and that only goes to the one whose next wagon has waited longest.
+- **Waiting.** With nothing to lift, a brakeman holds his wagons for the stated time, and no longer if they're heavy enough to roll. No step ends with a pony idle while a wagon waits for it.
 - **Money.** It comes only from shipped slate and from the goals, none of which pays twice, and goes only on lines and wagons. A dismantled line gives back its whole price. The funds and the lines together are always worth £62 or more. A wagon can be bought just when there's the money and the room for it, and that much would be left.
 
 **Where the proofs stop.** They start from the opening position, whose stock and wagons are simply put in place. They count in ticks, and that ten of those make a second is only tested. They say nothing of a step that panics. The compiler checks that the page can only pass time, or add or use up wagons and loads, through the game's own methods.
@@ -28,9 +36,9 @@ Besides the usual guards on indexes and sums, two things are **checked as the ga
 These are **only tested**:
 
 - The friction, rope, time and price of a line, and where one may be built.
-- That anything gets delivered. The proofs would let a wagon stand in a yard for ever, or put its load down at a landing. Tests check where wagons are sent, that they take the quickest way, that one which is cut off keeps its load, and that random play leaves no load where nobody would take it.
-- How fast a tank fills, villages eat and grow, quarries cut and the ship loads, and when each goal is met and what it pays. The first lines keep working if they're left alone, and one layout meets every goal within half an hour. Other layouts can starve or stall, which is the game. A few figures only set the pace, and could drift a little unnoticed: the time for shunting and sailing, when showers begin, and how far empties are spread among the quarries.
-- The picture and the page. Tests open it with a GPU, work its controls, read its figures, and look for the wagons, loads, ropes, ballast, buildings and scenery where they belong. Nothing checks the smoke, the blasting, the crane, the splash of ballast or the marks round what's picked, and it hasn't been run on a real GPU.
+- That anything gets delivered. The proofs would let a wagon stand in a yard for ever, or put its load down at a landing. Tests check where wagons are sent, that they take the quickest way, that one which is cut off keeps its load and isn't waited for, and that random play leaves no wagon in a yard while there's work for it, and no load where nobody would take it.
+- How much the weather brings, how fast a tank fills, villages eat and grow, quarries cut and the ship loads, and when each goal is met and what it pays. The first lines keep working if they're left alone, and one layout meets every goal within half an hour. Other layouts can starve or stall, which is the game. A few figures only set the pace, and could drift a little unnoticed: the time for shunting and sailing, when showers begin, and how far empties are spread among the quarries.
+- The picture and the page. Tests open it with a GPU, work its controls by pointer and by keyboard, read its figures, and look for the wagons, loads, ropes, ballast, buildings and scenery where they belong. Nothing checks the smoke, the blasting, the crane, the splash of ballast or the marks round what's picked, and it hasn't been run on a real GPU.
 
 ## Where the brief was silent
 - An empty wagon weighs 8 hundredweight (cwt), and a load of slate 16, of timber 10 and of bread 4. A pony draws up to 96 cwt, and the tarn holds 300.

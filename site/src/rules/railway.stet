@@ -1,7 +1,7 @@
 // The whole railway, and the books that it has to agree with. Other modules can only change it
 // through these methods, so nothing that they do can lose a wagon, a load or a drop of ballast.
 import ./line {
-  Line, asks_for_water, is_first_for_water, has_set_off, has_ticked, holds_back_wagons, in_run,
+  Line, asks_for_water, has_set_off, has_ticked, holds_back_wagons, in_run, is_first_for_water,
   keeps_turns, neglects_a_wagon, next_wait, on_line, water_share,
 }
 import ./station { Loads, Station, at_station, in_loads, is_one_more }
