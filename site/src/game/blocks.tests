@@ -1,0 +1,82 @@
+// Whole games in which an incline is left with its sluice shut.
+import ../rules/line { Line }
+import ../rules/survey { Spot }
+import ./game { Game, ticks_per_second }
+import ./places { Gallery, Hamlet }
+
+const pentre = Hamlet.pentre.spot
+const fachwen = Hamlet.fachwen.spot
+const nant_isaf = Hamlet.nant_isaf.spot
+const wellington = Gallery.wellington.spot
+
+pub fn play(edit game: Game, seconds: Int) {
+  for _ in 0..seconds * ticks_per_second { game.step() }
+}
+
+// Plays until something is so, and returns false if it isn't within the time.
+fn play_until(edit game: Game, seconds: Int, is_so: fn(Game) -> Bool) -> Bool {
+  for _ in 0..seconds * ticks_per_second {
+    game.step()
+    if is_so(game) { return true }
+  }
+
+  false
+}
+
+// One line to a village is built at once and left shut, and after three minutes another is built
+// and opened.
+pub fn with_way_round(village: Spot, shut_from: Spot, open_from: Spot) -> Game {
+  var game = Game()
+  game.build(shut_from, village)
+  play(edit game, 180)
+  game.build(open_from, village)
+  game.set_sluice(game.railway.lines[5].route, true)
+  game
+}
+
+fn shut_line(game: Game) -> read Line { game.railway.lines[4] }
+
+test "a village is fed by a new incline, and the bread at the shut one keeps its turn" {
+  var game = with_way_round(fachwen, pentre, wellington)
+  first = copy shut_line(game).foot[0]
+  expect first.cargo == :bread
+  expect play_until(edit game, 180, now => now.village(:fachwen).is_fed())
+  expect shut_line(game).foot == [first] and shut_line(game).runs == 0
+
+  game.set_sluice(shut_line(game).route, true)
+  expect play_until(edit game, 60, now => shut_line(now).run is not none)
+  expect shut_line(game).run?.up.first() == first
+
+  // Both loads have come, and the second is kept for when the first is eaten.
+  expect play_until(edit game, 20, now => now.railway.stock(fachwen, :bread) > 0)
+}
+
+test "wagons take a slower way up, and free the shut incline by coming down it" {
+  var game = with_way_round(fachwen, wellington, pentre)
+  first = copy shut_line(game).foot[0]
+  expect first.cargo == :bread
+  expect play_until(edit game, 180, now => now.village(:fachwen).is_fed())
+
+  seconds_left = 780 - game.tick / ticks_per_second
+  expect play_until(edit game, seconds_left, now => shut_line(now).run is not none)
+  expect shut_line(game).run?.up.first() == first and shut_line(game).run?.water == 0
+}
+
+test "a quarry goes on working, though its empties are standing at a shut incline" {
+  var game = with_way_round(nant_isaf, wellington, pentre)
+  play(edit game, 1800)
+  expect game.quarries[Int(Gallery.wellington)].won > 120
+}
+
+test "with no way round, no more wagons are sent, and water lifts the first" {
+  var game = Game()
+  game.build(Gallery.matilda.spot, Gallery.california.spot)
+  play(edit game, 600)
+  expect shut_line(game).foot.map(wagon => wagon.cargo) == [none, none, none, none]
+  expect game.shipped() == 101
+
+  first = copy shut_line(game).foot[0]
+  game.set_sluice(shut_line(game).route, true)
+  expect play_until(edit game, 60, now => shut_line(now).run is not none)
+  expect shut_line(game).run?.up == [first] and shut_line(game).run?.water == 13
+}
