@@ -5,6 +5,7 @@ import graphics
 import extra/zoomable/buttons
 import widgets/toasts
 import widgets/tooltips
+import ./game/dispatcher { Dispatcher }
 import ./game/game { Game }
 import ./page/help
 import ./page/inspector
@@ -21,6 +22,7 @@ claim never uses Railway.advance except [Game.step]
 claim never uses Railway.use except [Game.step]
 claim never uses Railway.supply except [Game.new, Game.step]
 claim never uses Railway.add_wagon except [Game.new, Game.buy_wagon]
+claim never uses Railway.send except [Dispatcher.work]
 
 // A hidden tab gets no frames, and the game doesn't make up for the gap.
 const longest_frame_seconds = 0.25

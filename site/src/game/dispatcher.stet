@@ -3,7 +3,7 @@ import ../rules/railway { Railway, all_keep_turns }
 import ../rules/survey { Spot }
 import ../rules/wagon { Good, Wagon }
 import ../rules/whereabouts { has_moved_nothing }
-import ./paths { Paths }
+import ./paths { Paths, climbs_a_block, has_way_round }
 import ./places { Gallery, harbor }
 import ./village { Village }
 
@@ -58,6 +58,13 @@ fn Dispatcher.work(
   spot: Spot,
   wagon: Wagon,
 ) {
+  // No wagon is sent up a blocked incline while it has a way round to its goal.
+  claim every at, was in old railway.lines {
+    if climbs_a_block(was, spot) and railway.lines[at].foot != was.foot {
+      not has_way_round(old railway.lines, spot, @errands[wagon.id].goal)
+    }
+  }
+
   if not @has_errand(spot, wagon) {
     _ = @errands.swap_remove(wagon.id)
     @errands[wagon.id] = @next_errand(railway, villages, spot, wagon) else return

@@ -1,3 +1,4 @@
+import ../rules/line { Line }
 import ../rules/survey
 import ./game { Game }
 import ./places { Hamlet }
@@ -127,7 +128,30 @@ fn lay_out(edit game: Game, missing: u8) {
   }
 }
 
-// How many wagons are on an errand, and are somewhere from which its goal can be reached.
+fn is_blocked(line: Line) -> Bool {
+  line.is_stalled()
+    and not line.is_sluice_open
+    and line.foot.first() is some(first)
+    and line.clock - first.since >= 600
+}
+
+// Whether there's a way that climbs no blocked incline, found by trying each that has no loop.
+fn can_get_round(lines: [Line], from: Spot, goal: Spot, visited: [Spot] = []) -> Bool {
+  if from == goal { return true }
+  if visited.has(from) { return false }
+  for line in lines {
+    (head, foot, seen) = (line.route.head, line.route.foot, visited + [from])
+    if from == head and can_get_round(lines, foot, goal, seen) { return true }
+    if from == foot and not is_blocked(line) and can_get_round(lines, head, goal, seen) {
+      return true
+    }
+  }
+
+  false
+}
+
+// How many wagons are on an errand, and are somewhere from which its goal can be reached. Those at
+// a blocked incline are left out if another could be sent from the harbor.
 fn coming(dispatcher: Dispatcher, railway: Railway, errand: Errand) -> Int {
   var wagons = List<Wagon>()
   for spot, station in railway.stations {
@@ -135,6 +159,7 @@ fn coming(dispatcher: Dispatcher, railway: Railway, errand: Errand) -> Int {
   }
 
   for line in railway.lines {
+    if is_blocked(line) and can_get_round(railway.lines, harbor, errand.goal) { continue }
     if dispatcher.paths.joins(line.route.foot, errand.goal) {
       wagons.extend(line.head + line.foot + (line.run?.down else []) + (line.run?.up else []))
     }
@@ -170,28 +195,68 @@ fn has_work(
   }))
 }
 
+// It has traded for a few minutes, to pay for the lines and for wagons to spare.
+fn well_off() -> Game {
+  var game = Game()
+  while game.funds < 500 { game.step() }
+  for _ in 0..20 { game.buy_wagon() }
+  game
+}
+
+// The rest of the game stands still while the loading and shunting are finished.
+fn expect_none_idle(game: Game) {
+  var railway = copy game.railway, dispatcher = copy game.dispatcher
+  for _ in 0..50 { dispatcher.step(edit railway, game.villages) }
+  for spot, station in railway.stations {
+    for wagon in station.yard {
+      expect not has_work(dispatcher, railway, game.villages, spot, wagon)
+    }
+  }
+}
+
 type Layouts = List<(u8, u8)> where it.size <= 12
 
 test "however the lines are changed, no wagon is left in a yard while there's work for it" (
   layouts: Layouts,
 ) {
   set_time_limit(120s)
-
-  // It trades for a few minutes first, to pay for the lines and for wagons to spare.
-  var game = Game()
-  while game.funds < 500 { game.step() }
-  for _ in 0..20 { game.buy_wagon() }
+  var game = well_off()
   for (ticks, missing) in layouts {
     for _ in 0..ticks { game.step() }
     lay_out(edit game, missing)
+    expect_none_idle(game)
+  }
+}
 
-    // The rest of the game stands still while the loading and shunting are finished.
-    var railway = copy game.railway, dispatcher = copy game.dispatcher
-    for _ in 0..50 { dispatcher.step(edit railway, game.villages) }
-    for spot, station in railway.stations {
-      for wagon in station.yard {
-        expect not has_work(dispatcher, railway, game.villages, spot, wagon)
-      }
+// Takes a step, in which no wagon may be sent up a blocked incline if it had a way round.
+fn step_watched(edit game: Game) {
+  var before = copy game.railway
+  before.advance()
+  game.step()
+  for line in game.railway.lines {
+    if not is_blocked(line) { continue }
+    for wagon in line.foot.filter(wagon => wagon.since == line.clock) {
+      goal = game.dispatcher.errands[wagon.id].goal
+      expect not can_get_round(before.lines, line.route.foot, goal)
     }
+  }
+}
+
+// Each has a bit for every line that's missing, and one for every sluice that's open.
+type Spells = List<(u8, u8)> where it.size <= 3
+
+test "whichever sluices are shut, wagons go round a blocked incline and none is waited for at one" (
+  spells: Spells,
+) {
+  set_time_limit(120s)
+  var game = well_off()
+  for (missing, open) in spells {
+    lay_out(edit game, missing)
+    for k, (a, b) in loops {
+      game.set_sluice(survey.survey(a, b), (Int(open) >> k) % 2 == 1)
+    }
+
+    for _ in 0..1200 { step_watched(edit game) }
+    expect_none_idle(game)
   }
 }

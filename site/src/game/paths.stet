@@ -1,5 +1,5 @@
 // The quickest way between any two spots that the lines join.
-import ../rules/line { Line }
+import ../rules/line { Line, blocks_the_way }
 import ../rules/survey { Spot }
 
 // Each change of line costs about this many ticks of queueing.
@@ -43,3 +43,26 @@ pub fn Paths.ticks(self, from: Spot, to: Spot) -> Int? {
 pub fn Paths.joins(self, from: Spot, to: Spot) -> Bool { @ticks(from, to) is not none }
 
 pub fn Paths.first_line(self, from: Spot, to: Spot) -> Size? { @ways.get((from, to))?.line }
+
+// ## The claims' terms
+
+pub spec fn climbs_a_block(line: Line, from: Spot) -> Bool {
+  from == line.route.foot and blocks_the_way(line)
+}
+
+// Whether a line takes a wagon from one spot to another, without its climbing a blocked incline.
+spec fn leads(line: Line, from: Spot, to: Spot) -> Bool {
+  line.route.touches(from) and to == line.route.other_end(from) and not climbs_a_block(line, from)
+}
+
+spec fn is_open_way(lines: [Line], stops: [Spot]) -> Bool {
+  every k in 1..stops.size {
+    any line in lines { leads(line, stops[k - 1], stops[k]) }
+  }
+}
+
+pub spec fn has_way_round(lines: [Line], from: Spot, goal: Spot) -> Bool {
+  any stops: List<Spot> {
+    stops.first() == from and stops.last() == goal and is_open_way(lines, stops)
+  }
+}

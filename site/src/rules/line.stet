@@ -103,6 +103,12 @@ pub spec fn needs_water(line: Line) -> Bool {
 
 pub spec fn asks_for_water(line: Line) -> Bool { line.is_sluice_open and needs_water(line) }
 
+// Whether an incline is stalled with its sluice shut, and the first wagon at its foot has waited a
+// minute.
+pub spec fn blocks_the_way(line: Line) -> Bool {
+  needs_water(line) and not line.is_sluice_open and has_waited(line.foot, line.clock, 600)
+}
+
 // How long the wagon that's next to go has waited.
 pub spec fn next_wait(line: Line) -> Int {
   if line.foot.size > 0 { return line.clock - line.foot[0].since }
