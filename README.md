@@ -14,7 +14,6 @@ A slate mountain with no engines, drawn in the browser by WebGPU. On each inclin
 ## Questions for the owner
 - **Should the game be saved?** It isn't. The browser asks before it's left, but a crash, or a phone that closes the tab, still loses it. Saving would also need a button for a new game.
 - **Should wagons be sold back?** They aren't, since the brief says that none is ever lost. So the company keeps back £62 for lines, or it could be ruined for good.
-- **Should a wagon give up on a stalled incline?** It doesn't, and it still counts as on its way. So a village whose bread is queueing at a shut sluice stays hungry, even if a better way is built, until that incline is sent water or dismantled. The alternative would take wagons out of their turn.
 - **Is the tarn "available weight"?** Only what's in the tank is, and a new incline's sluice is shut. So its first wagon waits beside a full tarn until the player sends water.
 - **Should every quarry get a share of the wagons?** Supplies and the nearest quarries come first, so with few wagons a far one may get none.
 
@@ -27,6 +26,7 @@ These are **proved**, of the code in site/src/rules and site/src/game. The figur
 - **The longest-waiting wagon is lifted.** No step ends with an incline idle if the wagons and the water at its head could lift the wagon that has waited longest at its foot. That wagon leads the next run, and none that would fit is left behind. A wagon's wait is timed from when it joins the queue, and is never rewritten. It leaves the queue only on a run, or when its own line is dismantled.
 - **Water.** The tarn gains no more than the weather brings, and nothing that the player does changes its level. Water only leaves it for a tank. A sluice is only opened or shut by the player, and does as it's told. A run takes only as much water as it couldn't be made without. A tank fills only while its sluice is open and its idle incline lacks the weight for a wagon that has waited the stated time. Such a tank does fill, unless the tarn is down to its last hundredweight, and that only goes to the one whose next wagon has waited longest.
 - **Waiting.** With nothing to lift, a brakeman holds his wagons for the stated time, and no longer if they're heavy enough to roll. No step ends with a pony idle while a wagon waits for it.
+- **Blocked inclines.** An incline is blocked when it's stalled, its sluice is shut, and the first wagon at its foot has waited 60 seconds or more. No wagon is sent up one while it has a way to its goal that climbs none. Those that are already queueing keep their loads and their turns.
 - **Money.** It comes only from shipped slate and from the goals, none of which pays twice, and goes only on lines and wagons. A dismantled line gives back its whole price. The funds and the lines together are always worth £62 or more. A wagon can be bought just when there's the money and the room for it, and that much would be left.
 
 **Where the proofs stop.** They start from the opening position, whose stock and wagons are simply put in place. They count in ticks, and that ten of those make a second is only tested. They say nothing of a step that panics. The compiler checks that the page can only pass time, or add or use up wagons and loads, through the game's own methods.
@@ -37,6 +37,7 @@ These are **only tested**:
 
 - The friction, rope, time and price of a line, and where one may be built.
 - That anything gets delivered. The proofs would let a wagon stand in a yard for ever, or put its load down at a landing. Tests check where wagons are sent, that they take the quickest way, that one which is cut off keeps its load and isn't waited for, and that random play leaves no wagon in a yard while there's work for it, and no load where nobody would take it.
+- The rest of what happens at a blocked incline. A wagon takes the quickest way round, and may go down a blocked incline, since its weight may free it. One that's queueing there keeps its goal, but doesn't count as on its way if that goal can be reached from the harbor without climbing a blocked incline. So another is sent, and if both arrive, both loads are kept. With no way round, wagons queue and are waited for as usual.
 - How much the weather brings, how fast a tank fills, villages eat and grow, quarries cut and the ship loads, and when each goal is met and what it pays. The first lines keep working if they're left alone, and one layout meets every goal within half an hour. Other layouts can starve or stall, which is the game. A few figures only set the pace, and could drift a little unnoticed: the time for shunting and sailing, when showers begin, and how far empties are spread among the quarries.
 - The picture and the page. Tests open it with a GPU, work its controls by pointer and by keyboard, read its figures, and look for the wagons, loads, ropes, ballast, buildings and scenery where they belong. Nothing checks the smoke, the blasting, the crane, the splash of ballast or the marks round what's picked, and it hasn't been run on a real GPU.
 

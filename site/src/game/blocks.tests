@@ -68,6 +68,22 @@ test "a quarry goes on working, though its empties are standing at a shut inclin
   expect game.quarries[Int(Gallery.wellington)].won > 120
 }
 
+test "bread that's stuck at the head of a blocked incline isn't waited for either" {
+  var game = Game()
+  game.build(wellington, nant_isaf)
+  expect play_until(
+    edit game,
+    1800,
+    now => shut_line(now).is_blocked() and shut_line(now).head.any(wagon => wagon.cargo == :bread),
+  )
+
+  // One load is too light to lift an empty, and it's all that a village of this size asks for.
+  expect game.village(:nant_isaf).wants(:bread) == 1
+  runs = shut_line(game).runs
+  expect play_until(edit game, 180, now => shut_line(now).runs > runs)
+  expect shut_line(game).run?.down.count(wagon => wagon.cargo == :bread) == 2
+}
+
 test "with no way round, no more wagons are sent, and water lifts the first" {
   var game = Game()
   game.build(Gallery.matilda.spot, Gallery.california.spot)

@@ -1,4 +1,5 @@
 // Decides where each wagon goes next. It knows nothing of weights, which are the brakemen's affair.
+import ../rules/line { Line }
 import ../rules/railway { Railway, all_keep_turns }
 import ../rules/survey { Spot }
 import ../rules/wagon { Good, Wagon }
@@ -44,17 +45,30 @@ pub fn Dispatcher.step(edit self, edit railway: Railway, villages: [Village]) {
     for wagon in station.yard { standing.push((spot, wagon)) }
   }
 
+  held_up = @held_up(railway.lines)
   for (spot, wagon) in standing {
     @last_yards[wagon.id] = spot
     edit pause = @pauses.get_or_insert(wagon.id, 0)
-    if pause > 0 { pause -= 1 } else { @work(edit railway, villages, spot, wagon) }
+    if pause > 0 { pause -= 1 } else { @work(edit railway, villages, held_up, spot, wagon) }
   }
+}
+
+// The wagons that aren't waited for, since they're queueing at a blocked incline and another could
+// be sent from the harbor. Those at its head can't move either.
+fn Dispatcher.held_up(self, lines: [Line]) -> List<Int> {
+  if not lines.any(line => line.is_blocked()) { return [] }
+  reached = paths.within_reach(lines, harbor)
+  lines
+    .filter(line => line.is_blocked())
+    .flat_map(line => (line.head + line.foot).map(wagon => wagon.id))
+    .filter(id => @errands.get(id) is some(errand) and reached.has(errand.goal))
 }
 
 fn Dispatcher.work(
   edit self,
   edit railway: Railway,
   villages: [Village],
+  held_up: [Int],
   spot: Spot,
   wagon: Wagon,
 ) {
@@ -67,18 +81,30 @@ fn Dispatcher.work(
 
   if not @has_errand(spot, wagon) {
     _ = @errands.swap_remove(wagon.id)
-    @errands[wagon.id] = @next_errand(railway, villages, spot, wagon) else return
+    @errands[wagon.id] = @next_errand(railway, villages, held_up, spot, wagon) else return
   }
 
   errand = @errands[wagon.id]
   if errand.cargo is some(good) and wagon.cargo is none {
     if railway.load(spot, wagon.id, good) { @pauses[wagon.id] = loading_ticks }
-  } else if @paths.first_line(spot, errand.goal) is some(line) {
+  } else if @next_line(railway.lines, spot, errand.goal) is some(line) {
     railway.send(spot, wagon.id, line)
     @pauses[wagon.id] = shunting_ticks
   } else {
     @arrive(edit railway, spot, wagon)
   }
+}
+
+// A wagon that has no way round a blocked incline takes the way that it would have anyway.
+fn Dispatcher.next_line(self, lines: [Line], from: Spot, goal: Spot) -> Size? {
+  claim if result is some(at) and at < lines.size and climbs_a_block(lines[at], from) {
+    not has_way_round(lines, from, goal)
+  }
+
+  if from == goal { return none }
+  usual = try @paths.first_line(from, goal)
+  if not lines.any(line => line.is_blocked()) { return usual }
+  paths.way_round(lines, from, goal) else usual
 }
 
 // An empty wagon that's only going back to the harbor is free to take other work on its way.
@@ -104,29 +130,36 @@ fn Dispatcher.next_errand(
   self,
   railway: Railway,
   villages: [Village],
+  held_up: [Int],
   spot: Spot,
   wagon: Wagon,
 ) -> Errand? {
   if wagon.cargo is none {
-    if spot == harbor and @supply_run(railway, villages) is some(errand) { return errand }
-    if @neediest_quarry(railway, spot) is some(goal) { return Errand { goal, cargo: none } }
+    if spot == harbor and @supply_run(railway, villages, held_up) is some(errand) { return errand }
+    if @neediest_quarry(railway, held_up, spot) is some(goal) {
+      return Errand { goal, cargo: none }
+    }
   }
 
   if @paths.joins(spot, harbor) { Errand { goal: harbor, cargo: wagon.cargo } } else { none }
 }
 
 // A wagon that's cut off from its goal doesn't count, since it may never get to a yard again.
-fn Dispatcher.promised(self, errand: Errand) -> Int {
-  @errands.count((id, other) => other == errand and @paths.joins(@last_yards[id], errand.goal))
+fn Dispatcher.promised(self, errand: Errand, held_up: [Int]) -> Int {
+  @errands.count(
+    (id, other) => other == errand
+      and @paths.joins(@last_yards[id], errand.goal)
+      and not held_up.has(id)
+  )
 }
 
 // Bread comes before timber.
-fn Dispatcher.supply_run(self, railway: Railway, villages: [Village]) -> Errand? {
+fn Dispatcher.supply_run(self, railway: Railway, villages: [Village], held_up: [Int]) -> Errand? {
   for good in [Good.bread, Good.timber] {
     if railway.stock(harbor, good) == 0 { continue }
     for village in villages {
       errand = Errand { goal: village.hamlet.spot, cargo: good }
-      expected = railway.stock(errand.goal, good) + @promised(errand)
+      expected = railway.stock(errand.goal, good) + @promised(errand, held_up)
       if @paths.joins(harbor, errand.goal) and expected < village.wants(good) { return errand }
     }
   }
@@ -136,11 +169,11 @@ fn Dispatcher.supply_run(self, railway: Railway, villages: [Village]) -> Errand?
 
 // The nearest quarry is preferred, but less so for each wagon that it has been promised. It's sent
 // two more than it can fill at once, since a wagon that's waiting up there is weight for later.
-fn Dispatcher.neediest_quarry(self, railway: Railway, from: Spot) -> Spot? {
+fn Dispatcher.neediest_quarry(self, railway: Railway, held_up: [Int], from: Spot) -> Spot? {
   var bids = List<(Spot, Int)>()
   for gallery in Gallery.all {
     ticks = @paths.ticks(from, gallery.spot) else continue
-    promised = @promised(Errand { goal: gallery.spot, cargo: none })
+    promised = @promised(Errand { goal: gallery.spot, cargo: none }, held_up)
     wanted = min(railway.stock(gallery.spot, :slate) + 2, most_empties)
     if promised < wanted {
       bids.push((gallery.spot, ticks + promised * ticks_per_promise))

@@ -12,6 +12,9 @@ const patience = 220
 // Slate may be on its way, so he lets a wagon wait this long before he draws water for it.
 const ballast_delay = 120
 
+// Once a wagon has waited this long at the foot with the sluice shut, others are sent round.
+const blocking_delay = 600
+
 // The wagons that are crossing. `down` set out from the head, and `up` from the foot.
 pub data Run { down: List<Wagon>, up: List<Wagon>, water: Size, elapsed: Size = 0 }
 
@@ -315,6 +318,12 @@ pub fn Line.is_stalled(self) -> Bool {
   }
 
   is_overdue and @shortfall() > 0
+}
+
+pub fn Line.is_blocked(self) -> Bool {
+  claim result == blocks_the_way(self)
+
+  not @is_sluice_open and @waited(@foot) >= blocking_delay and @is_stalled()
 }
 
 pub fn Line.set_sluice(edit self, is_open: Bool) {

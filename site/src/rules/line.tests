@@ -83,6 +83,21 @@ test "water also lowers bread that's too light to roll down a gentle incline" {
   expect line.run?.descending() == 18
 }
 
+test "an incline is blocked after a minute, but only while it's stalled and its sluice is shut" {
+  var line = incline()
+  line.join(quay, Wagon { id: 1 })
+  idle_for(edit line, 599)
+  expect not line.is_blocked()
+  idle_for(edit line, 1)
+  expect line.is_blocked()
+
+  line.set_sluice(true)
+  expect not line.is_blocked()
+  line.set_sluice(false)
+  line.join(landing, slate)
+  expect not line.is_blocked()
+}
+
 test "a dry tarn gives nothing" {
   var line = incline(), tarn: Size = 0
   line.join(quay, Wagon { id: 1 })
