@@ -6,7 +6,7 @@ A slate mountain with no engines, drawn in the browser by WebGPU. On each inclin
     stet test    # the page's tests draw in software, and take a few minutes
 
 - **Drag from a ledge** to another, or to open ground, to lay a line. It's an incline if it climbs, and a pony tramway if it's level. A gentle incline has more friction, and a long one a weaker rope.
-- **Tap a line** to see the weights on its rope, to open or shut its sluice, or to dismantle it. Tap a place to hear how it's doing.
+- **Tap a line** to see the weights on its rope, to open or shut its sluice, or to dismantle it. Its panel says if it's blocked. Tap a place to hear how it's doing.
 - **Without a mouse,** Tab to a place or a landing and press Enter. Its panel leads to its lines, and draws new ones with the arrow keys.
 - **Send water** to an incline that has stalled. That opens its sluice, and whenever it stalls its tank fills from the tarn until it tips the balance. The tarn refills slowly, so a good layout needs little of it.
 - Buy wagons, pause or hurry the clock, pan and zoom. Seven goals lead from the first incline to the whole mountain. `?` lists the keys. The game isn't saved, so once you've changed anything the browser asks before you leave or reload.

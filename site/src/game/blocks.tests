@@ -41,7 +41,7 @@ test "a village is fed by a new incline, and the bread at the shut one keeps its
   first = copy shut_line(game).foot[0]
   expect first.cargo == :bread
   expect play_until(edit game, 180, now => now.village(:fachwen).is_fed())
-  expect shut_line(game).foot == [first] and shut_line(game).runs == 0
+  expect shut_line(game).foot == [first] and shut_line(game).is_blocked()
 
   game.set_sluice(shut_line(game).route, true)
   expect play_until(edit game, 60, now => shut_line(now).run is not none)

@@ -49,7 +49,9 @@ pub view Help() {
       "An empty wagon weighs {tare} hundredweight (cwt), and {laden(:bread)} with bread, "
       "{laden(:timber)} with timber or {laden(:slate)} with slate. "
       "The brakeman always lifts the one that has waited longest. If he can't, water from the tarn "
-      "will make up the weight, but it's slow to refill between showers."
+      "will make up the weight, but it's slow to refill between showers. "
+      "If he keeps a wagon waiting for a minute with the sluice shut, the incline is blocked, "
+      "and others go round it if they can."
     </p>
     <p>
       "Drag from any ledge to lay a line. One that stays level is a tramway, which ponies work. "

@@ -35,7 +35,8 @@ pub fn about_line(line: Line, tarn: Int) -> Text {
 
   if not line.foot.is_empty() {
     waited = line.waited(line.foot) / game.ticks_per_second
-    return "The first wagon has waited {waited} s, and needs {line.shortfall()} cwt more at the head.{remedy(line, tarn)}"
+    state = if line.is_blocked() { "This incline is blocked. " } else { "" }
+    return "{state}The first wagon has waited {waited} s, and needs {line.shortfall()} cwt more at the head.{remedy(line, tarn)}"
   }
 
   if line.head.is_empty() { return "No wagons are waiting." }

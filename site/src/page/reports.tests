@@ -28,6 +28,20 @@ test "a stalled incline tells what it lacks, and what would help" {
   expect about_line(line, 1).ends_with("The tarn is dry.")
 }
 
+test "an incline says that it's blocked from the 60th second, until its sluice is opened" {
+  var line = Line(Game().railway.lines[0].route)
+  line.join(harbor, Wagon { id: 0 })
+  for _ in 0..599 { _ = line.advance() }
+  expect about_line(line, 9).starts_with("The first wagon has waited 59 s")
+
+  _ = line.advance()
+  expect about_line(line, 9)
+    == "This incline is blocked. The first wagon has waited 60 s, and needs 13 cwt more at the head. Water would do it."
+
+  line.set_sluice(true)
+  expect about_line(line, 9).starts_with("The first wagon has waited 60 s")
+}
+
 expect listed([Wagon { id: 0, cargo: :slate }, Wagon { id: 1 }, Wagon { id: 2 }], 5)
   == "1 slate, 2 empty and water"
 
