@@ -1,4 +1,5 @@
 // One incline or tramway, with a queue at each end and perhaps a run under way.
+import json { Json }
 import ./brakeman { Choice, Split, first_weight, is_split_of, will_run }
 import ./survey { Route, Spot }
 import ./wagon { Item, Wagon, is_in_order, tally, weight_of }
@@ -52,6 +53,7 @@ pub type Line {
     weight_of(run.down) <= 96 and weight_of(run.up) <= 96 and run.water == 0
   }
   // The wagon at the front of a queue is the one that has waited longest.
+  // allow(slow-guard): there are never more than 60 wagons.
   claim is_in_order(@head) and is_in_order(@foot)
   claim every wagon in @head { wagon.since <= @clock }
   claim every wagon in @foot { wagon.since <= @clock }
@@ -63,6 +65,9 @@ pub type Line {
   claim every method except [start, advance] { @run == old @run }
   claim every method except [start, draw_water] { @tank == old @tank }
   claim every method except [set_sluice] { @is_sluice_open == old @is_sluice_open }
+
+// The reader refuses a line that breaks any of the claims above.
+pub Line is Json
 
 pub spec fn on_line(line: Line, item: Item) -> Int {
   tally(line.head, item)
@@ -180,6 +185,18 @@ pub fn Line.new(route: Route) -> Line {
 
   Line { route }
 }
+
+// Those that are queueing, and those that are on the run.
+pub fn Line.wagons(self) -> List<Wagon> {
+  claim every item: Item {
+    tally(result, item) + water_share(@ballast(), item) == on_line(self, item)
+  }
+
+  run = @run else return @head + @foot
+  @head + @foot + run.down + run.up
+}
+
+pub fn Line.ballast(self) -> Int { @tank + (@run?.water else 0) }
 
 // Puts a wagon at the back of the queue at one end.
 pub fn Line.join(edit self, end: Spot, joining: Wagon) {

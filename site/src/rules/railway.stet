@@ -5,6 +5,7 @@ import ./line {
   keeps_turns, neglects_a_wagon, next_wait, on_line, water_share,
 }
 import ./station { Loads, Station, at_station, in_loads, is_one_more }
+import ./stocktake { Stocktake }
 import ./survey { Level, Route, Spot }
 import ./wagon { Good, Item, Wagon, own_weight, tally }
 import ./whereabouts {
@@ -68,13 +69,13 @@ pub spec fn all_keep_turns(was: [Line], now: [Line]) -> Bool {
   now.size == was.size and every at in 0..was.size { keeps_turns(was[at], now[at]) }
 }
 
-spec fn at_stations(stations: Map<Spot, Station>, item: Item) -> Int {
+pub spec fn at_stations(stations: Map<Spot, Station>, item: Item) -> Int {
   stations.values().sum(station => at_station(station, item))
 }
 
-spec fn on_lines(lines: [Line], item: Item) -> Int { lines.sum(line => on_line(line, item)) }
+pub spec fn on_lines(lines: [Line], item: Item) -> Int { lines.sum(line => on_line(line, item)) }
 
-spec fn on_books(books: Books, water: Int, item: Item) -> Int {
+pub spec fn on_books(books: Books, water: Int, item: Item) -> Int {
   match item {
     :wagon(id) => if 0 <= id < books.fleet { 1 } else { 0 }
     :load(good) => books.supplied.of(good) - books.used.of(good)
@@ -274,4 +275,29 @@ pub fn Railway.start_runs(edit self) {
   claim every at, was in old @lines { identical(@lines[at], was) or has_set_off(was, @lines[at]) }
 
   for at in 0..@lines.size { @lines[at].start() }
+}
+
+// ## Saving
+
+pub fn Railway.take_stock(self) -> Stocktake {
+  Stocktake {
+    stations: @stations,
+    lines: @lines,
+    books: @books,
+    tarn: @tarn,
+    rained: @rained,
+    spilled: @spilled,
+  }
+}
+
+// Returns none if anything is missing, or is there twice.
+pub fn Railway.from_stocktake(take saved: Stocktake) -> Railway? {
+  claim if result is some(railway) { identical(railway.take_stock(), saved) }
+  claim every railway: Railway {
+    if identical(railway.take_stock(), saved) { result is some(back) and identical(back, railway) }
+  }
+
+  if not saved.balances() { return none }
+  Stocktake { stations, lines, books, tarn, rained, spilled } = take saved
+  Railway { stations, lines, books, tarn, rained, spilled }
 }

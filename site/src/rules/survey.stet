@@ -1,4 +1,5 @@
 // Where lines can go on the mountain, and what a line between two spots would be like.
+import json { Json }
 import ./brakeman { Friction, Rig, RopeLimit }
 
 // The mountain's face is a grid. These are the sizes of its cells, in feet.
@@ -35,6 +36,8 @@ pub type Route {
 }
   // No pony ever hauls a wagon uphill, and an incline's head is above its foot.
   claim if @gear is :pony { @head.level == @foot.level } else { @head.level > @foot.level }
+
+pub Route is Json
 
 pub type Unbuildable = off_the_mountain | too_short | too_long | too_steep
 
