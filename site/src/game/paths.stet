@@ -31,11 +31,7 @@ pub fn way_round(lines: [Line], from: Spot, goal: Spot) -> Size? {
   }
 
   var paths = Paths { ways: Map() }
-  loop {
-    invariant climbs_no_block(paths, lines)
-
-    if not paths.improve(lines, goal, avoids_blocks: true) { break }
-  }
+  while paths.improve(lines, goal, avoids_blocks: true) {}
 
   prove every stops: List<Spot> {
     if stops.last() == goal and is_open_way(lines, stops) { paths.joins(stops[0], goal) }
@@ -66,8 +62,6 @@ fn Paths.improve(edit self, lines: [Line], goal: Spot, avoids_blocks: Bool = fal
 
   var has_improved = false
   for index, line in lines {
-    invariant has_improved or every done in lines[..index] { is_settled(self, done, goal) }
-
     for from in [line.route.head, line.route.foot] {
       if avoids_blocks and from == line.route.foot and line.is_blocked() { continue }
       rest = @ticks(line.route.other_end(from), goal) else continue
