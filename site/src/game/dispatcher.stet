@@ -182,3 +182,21 @@ fn Dispatcher.neediest_quarry(self, railway: Railway, held_up: [Int], from: Spot
 
   bids.min_by(bid => bid.1).map(bid => bid.0)
 }
+
+// ## Saving
+
+// All that a dispatcher knows, apart from its paths, which follow from the lines.
+pub data Orders { errands: Map<Int, Errand>, pauses: Map<Int, Int>, last_yards: Map<Int, Spot> }
+
+pub fn Dispatcher.orders(self) -> Orders {
+  Orders { errands: @errands, pauses: @pauses, last_yards: @last_yards }
+}
+
+pub fn Dispatcher.from_orders(take orders: Orders, lines: [Line]) -> Dispatcher {
+  claim every was: Dispatcher {
+    if identical(was.orders(), orders) { identical(result, Dispatcher { ..was, paths: result.paths }) }
+  }
+
+  Orders { errands, pauses, last_yards } = take orders
+  Dispatcher { paths: Paths(lines), errands, pauses, last_yards }
+}

@@ -1,10 +1,11 @@
 // The quarry company: its railway, its people and its money. One step is a tenth of a second.
 import ../rules/line { Line, has_served_in_turn, holds_back_wagons, neglects_a_wagon }
 import ../rules/railway { Railway, all_keep_turns, keeps_sluices }
+import ../rules/stocktake { Stocktake }
 import ../rules/survey { Level, Route, Spot }
 import ../rules/wagon { Good }
 import ../rules/whereabouts { Area, has_gained, has_moved_nothing, lifted_past, unexplained }
-import ./dispatcher { Dispatcher }
+import ./dispatcher { Dispatcher, Orders }
 import ./goals { Goal }
 import ./places { Gallery, Hamlet, harbor }
 import ./planning { Objection }
@@ -281,4 +282,51 @@ pub fn Game.buy_wagon(edit self) {
   if not @can_buy_wagon() { return }
   @funds -= wagon_price
   @railway.add_wagon(harbor)
+}
+
+// ## Saving
+
+pub data Snapshot {
+  railway: Stocktake,
+  orders: Orders,
+  villages: List<Village>,
+  quarries: List<Quarry>,
+  ship: Ship,
+  funds: Size,
+  tick: Int,
+  goals_met: List<Goal>,
+}
+
+pub fn Game.snapshot(self) -> Snapshot {
+  Snapshot {
+    railway: @railway.take_stock(),
+    orders: @dispatcher.orders(),
+    villages: @villages,
+    quarries: @quarries,
+    ship: @ship,
+    funds: @funds,
+    tick: @tick,
+    goals_met: @goals_met,
+  }
+}
+
+// Whether two games are the same in every way, leaving aside the dispatcher's paths.
+pub spec fn is_same_game(was: Game, now: Game) -> Bool {
+  identical(now, Game { ..was, dispatcher: now.dispatcher })
+    and identical(now.dispatcher.orders(), was.dispatcher.orders())
+}
+
+// Returns none if the snapshot breaks one of the claims on a Game, or on its Railway.
+pub fn Game.from_snapshot(take saved: Snapshot) -> Game? {
+  claim every was: Game {
+    if identical(was.snapshot(), saved) { result is some(now) and is_same_game(was, now) }
+  }
+
+  Snapshot { railway: stocktake, orders, villages, quarries, ship, funds, tick, goals_met } =
+    take saved
+  railway = try Railway.from_stocktake(stocktake)
+  if funds + railway.lines.sum(line => line.route.cost) < reserve { return none }
+  if not every at in 0..goals_met.size { not goals_met[..at].has(goals_met[at]) } { return none }
+  dispatcher = Dispatcher.from_orders(orders, railway.lines)
+  Game { railway, dispatcher, villages, quarries, ship, funds, tick, goals_met }
 }

@@ -1,4 +1,5 @@
 import ../rules/station { Loads }
+import ./save { Position }
 
 fn after(minutes: Int) -> Game {
   var game = Game()
@@ -308,5 +309,26 @@ test "whatever the player does, no load is put down where nobody would take it" 
     make(edit game, move)
     play(edit game, 2)
     expect game.railway.stations.all((spot, station) => can_be_used(spot, station.stock))
+  }
+}
+
+fn brought_back(game: Game) -> Game {
+  save.read(save.write(Position { game }))?.game else panic("the save was refused")
+}
+
+// It earns its money, since a save with funds from nowhere would be refused.
+test "whatever the player does, a game that's saved and brought back plays on just the same" (
+  moves: List<Move>,
+) {
+  set_time_limit(120s)
+  var game = after(5), reloaded = after(5)
+  for move in moves {
+    make(edit game, move)
+    make(edit reloaded, move)
+    reloaded = brought_back(reloaded)
+    expect reloaded == game
+    play(edit game, 3)
+    play(edit reloaded, 3)
+    expect save.write(Position { game: reloaded }) == save.write(Position { game })
   }
 }

@@ -1,0 +1,33 @@
+// A game as text, to be kept while the player is away.
+import json { Json }
+import ./game { Game, Snapshot, is_same_game }
+
+// `spare_ticks` is the part of a tick that had passed since the game's last step.
+pub data Position { game: Game, spare_ticks: F64 = 0.0 }
+
+data Save { game: Snapshot, spare_ticks: F64 }
+Save is Json { is_saved = true }
+
+spec fn is_save_of(text: Str, position: Position) -> Bool {
+  json.spells(text, Save { game: position.game.snapshot(), spare_ticks: position.spare_ticks })
+}
+
+pub fn write(position: Position) -> Text {
+  claim is_save_of(result, position)
+
+  json.encode(Save { game: position.game.snapshot(), spare_ticks: position.spare_ticks })
+}
+
+// Returns none if the text can't be read, or if the game in it breaks a rule.
+pub fn read(text: Str) -> Position? {
+  // What's brought back is what was saved.
+  claim every was: Position {
+    if is_save_of(text, was) and result is some(now) {
+      is_same_game(was.game, now.game) and identical(now.spare_ticks, was.spare_ticks)
+    }
+  }
+
+  proof maps_go_by_entries()
+  saved = try json.try_decode<Save>(text)
+  Position { game: try Game.from_snapshot(saved.game), spare_ticks: saved.spare_ticks }
+}
