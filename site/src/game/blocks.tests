@@ -25,12 +25,19 @@ fn play_until(edit game: Game, seconds: Int, is_so: fn(Game) -> Bool) -> Bool {
 
 // One line to a village is built at once and left shut, and after three minutes another is built
 // and opened.
-pub fn with_way_round(village: Spot, shut_from: Spot, open_from: Spot) -> Game {
+fn with_way_round(village: Spot, shut_from: Spot, open_from: Spot) -> Game {
   var game = Game()
   game.build(shut_from, village)
   play(edit game, 180)
   game.build(open_from, village)
   game.set_sluice(game.railway.lines[5].route, true)
+  game
+}
+
+// One incline to Fachwen is blocked, and the other is at work.
+pub fn four_minutes_in() -> Game {
+  var game = with_way_round(fachwen, pentre, wellington)
+  play(edit game, 60)
   game
 }
 

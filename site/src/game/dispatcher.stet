@@ -8,7 +8,7 @@ import ./paths { Paths, climbs_a_block, has_way_round }
 import ./places { Gallery, harbor }
 import ./village { Village }
 
-const loading_ticks = 14
+pub const loading_ticks = 14
 const shunting_ticks = 4
 
 // However much slate a quarry has, it's never promised more empty wagons than this.

@@ -1,4 +1,5 @@
 import ../rules/station { Loads }
+import ./audit
 import ./save { Position }
 
 fn after(minutes: Int) -> Game {
@@ -156,8 +157,9 @@ test "a village is fed by a new way, though its bread is stuck on a piece of the
 }
 
 // Joins up every place, with all the sluices open and 45 wagons.
-fn whole_mountain() -> Game {
-  var game = Game { ..Game(), funds: 1000 }
+fn whole_mountain() -> Game { joined_up(Game { ..Game(), funds: 1000 }) }
+
+fn joined_up(take game: Game) -> Game {
   game.build(Gallery.matilda.spot, Gallery.california.spot)
   game.build(Gallery.wellington.spot, Hamlet.fachwen.spot)
   game.build(Hamlet.fachwen.spot, Gallery.australia.spot)
@@ -331,4 +333,20 @@ test "whatever the player does, a game that's saved and brought back plays on ju
     play(edit reloaded, 3)
     expect save.write(Position { game: reloaded }) == save.write(Position { game })
   }
+}
+
+test "at no tick of a game that meets every goal would its save be refused" {
+  set_time_limit(120s)
+  var game = Game()
+  for minute in 0..45 {
+    if minute == 15 { game = joined_up(game) }
+    for _ in 0..600 {
+      game.step()
+      expect audit.passes(game)
+    }
+
+    expect brought_back(game) == game
+  }
+
+  expect game.next_goal() is none
 }

@@ -46,6 +46,18 @@ pub fn plan(railway: Railway, a: Spot, b: Spot) -> Route {
   route
 }
 
+// Whether lines that have been read from a save could all have been planned.
+pub fn is_well_laid(railway: Railway) -> Bool {
+  (spots, routes) = (ledges(railway), railway.lines.map(line => line.route))
+  for at, route in routes {
+    surveyed = survey.survey(route.head, route.foot) catch _ { return false }
+    if route != surveyed or routes[..at].has(route) { return false }
+    if spots.any(spot => runs_through(route, spot)) { return false }
+  }
+
+  spots.all(spot => spot.is_on_mountain() and not spots.any(other => crowds(spot, other)))
+}
+
 table objection_to(fault: Unbuildable) -> Objection {
   :off_the_mountain => :off_the_mountain
   :too_short        => :too_short

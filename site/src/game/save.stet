@@ -1,5 +1,6 @@
 // A game as text, to be kept while the player is away.
 import json { Json }
+import ./audit
 import ./game { Game, Snapshot, is_same_game }
 
 // `spare_ticks` is the part of a tick that had passed since the game's last step.
@@ -29,5 +30,7 @@ pub fn read(text: Str) -> Position? {
 
   proof maps_go_by_entries()
   saved = try json.try_decode<Save>(text)
-  Position { game: try Game.from_snapshot(saved.game), spare_ticks: saved.spare_ticks }
+  game = try Game.from_snapshot(saved.game)
+  if not audit.passes(game) or not (0.0 <= saved.spare_ticks < 1.0) { return none }
+  Position { game, spare_ticks: saved.spare_ticks }
 }

@@ -1,12 +1,4 @@
-import ./blocks { play, with_way_round }
-import ./places { Gallery, Hamlet }
-
-// After four minutes, one incline to Fachwen is blocked and the other is at work.
-pub fn four_minutes_in() -> Game {
-  var game = with_way_round(Hamlet.fachwen.spot, Hamlet.pentre.spot, Gallery.wellington.spot)
-  play(edit game, 60)
-  game
-}
+import ./blocks { four_minutes_in, play }
 
 test "a game that's brought back in the middle of a run is the same ten minutes later" {
   var game = four_minutes_in()
@@ -39,4 +31,11 @@ test "a save is refused if its railway doesn't balance, or a goal has paid twice
     saved.goals_met.extend([:ship_slate, :ship_slate])
     saved.funds += 200
   })
+}
+
+test "a save is refused if it fails the audit, or has a whole tick to spare" {
+  expect is_refused_after((edit saved) => saved.funds += 1)
+  for spare_ticks in [-0.1, 1.0] {
+    expect read(write(Position { game: Game(), spare_ticks })) is none
+  }
 }

@@ -58,3 +58,9 @@ fn Ship.trade(edit self, edit railway: Railway) -> Size {
   @slate += 1
   1
 }
+
+// Whether a ship that has been read from a save could have come about.
+pub fn Ship.is_possible(self) -> Bool {
+  0 <= @slate <= hold_loads
+    and 0 <= @ticks < if @leg is :moored { most_moored_ticks } else { sailing_ticks }
+}

@@ -90,3 +90,17 @@ pub fn Quarry.step(edit self, edit railway: Railway, home: Village) {
   @won += 1
   railway.supply(@gallery.spot, :slate)
 }
+
+// ## Whether one that has been read from a save could have come about
+
+pub fn Village.is_possible(self) -> Bool {
+  @larder <= bread_ticks
+    and @sawing <= 3 * timber_ticks
+    and 0 <= @beams < if @houses == most_houses { 1 } else { timber_per_house }
+}
+
+pub fn Quarry.is_possible(self, railway: Railway) -> Bool {
+  0 <= @work < work_per_load
+    and 0 <= @won <= railway.books.supplied.slate
+    and railway.stock(@gallery.spot, :slate) <= most_stacked
+}
