@@ -29,6 +29,9 @@ canvas { position: absolute; inset: 0; width: 100%; height: 100%; touch-action: 
 .goal h2 { margin: 0; font-size: 14px; color: var(--primary-text); }
 .goal p { margin: 2px 0 0; font-size: 13px; line-height: 1.35; }
 
+.notice { margin: 8px 0 0; padding: 6px 9px; border-radius: 4px; background: var(--ink); color: var(--paper); font-size: 13px; line-height: 1.35; }
+.notice.trouble { background: var(--primary); }
+
 .toolbar { position: absolute; bottom: 14px; left: 14px; display: flex; gap: 8px; padding: 6px; }
 
 .over-ledge { cursor: crosshair; }

@@ -9,6 +9,7 @@ import ./game/dispatcher { Dispatcher }
 import ./game/game { Game }
 import ./page/help
 import ./page/inspector
+import ./page/keeping
 import ./page/labels
 import ./page/office
 import ./page/pointer
@@ -23,6 +24,7 @@ claim never uses Railway.use except [Game.step]
 claim never uses Railway.supply except [Game.new, Game.step]
 claim never uses Railway.add_wagon except [Game.new, Game.buy_wagon]
 claim never uses Railway.send except [Dispatcher.work]
+claim never uses Storage.set except [keeping.store]
 
 // A hidden tab gets no frames, and the game doesn't make up for the gap.
 const longest_frame_seconds = 0.25

@@ -1,11 +1,16 @@
 import test_tabs { BrowserTab, TestColor, becomes_true, css, open_blank_tab, open_tab, wait }
+import ./game/blocks { four_minutes_in, play }
+import ./game/save { Position }
 
 with test_tabs
 
+const save_key = "quarry-game"
+
 // In a window of this size a pixel is two feet, so the tests can work out for themselves where a
 // thing belongs. The top left corner is at (-40, -850).
-fn open_world() -> BrowserTab {
+fn open_world(saved: Str? = none) -> BrowserTab {
   tab = open_blank_tab()
+  tab.store(:local, save_key, saved)
   tab.add_gpu()
   tab.resize(820, 500)
   tab.set_frame_rate(5)
@@ -475,27 +480,6 @@ test "on a phone, the first goal's quarries are in view, and a finger can join t
   expect tab.texts(css(".inspector h2")) == ["California to Matilda"]
 }
 
-test "the browser asks before a reload throws away what the player has made" {
-  set_time_limit(8m)
-  tab = open_world()
-  tab.click("Pause")
-  tab.press_in("California", "enter")
-  tab.click("Build to Matilda, £37")
-  tab.reload()
-  expect tab.browser_messages() == ["Leave site?"]
-}
-
-test "the browser asks before a bought wagon is lost, but not if the game was only watched" {
-  tab = open_tab("/")
-  tab.click("Fast")
-  tab.reload()
-  expect tab.browser_messages() == []
-
-  tab.click("Buy a wagon, £8")
-  tab.reload()
-  expect tab.browser_messages() == ["Leave site?"]
-}
-
 test "the game carries on when the GPU is lost and comes back" {
   set_time_limit(8m)
   tab = open_world()
@@ -508,4 +492,143 @@ test "the game carries on when the GPU is lost and comes back" {
 
 test "a browser that has no GPU is told so" {
   expect open_tab("/").is_visible("This page needs a browser that has WebGPU.")
+}
+
+// ## Saving
+
+const is_back = "Your saved game is back, and is paused. Press Play to go on."
+const is_unusable = "The saved game couldn't be used, so this is a new one."
+const is_not_saving = "The game isn't being saved. The browser's storage is full, or turned off."
+const opening_figures: List<Text> = ["£100", "0", "16", "60%"]
+
+fn figures(tab: BrowserTab) -> List<Text> { tab.texts(css(".ledger dd")) }
+
+fn is_paused(tab: BrowserTab) -> Bool { tab.attribute("Pause", "aria-pressed") == "true" }
+
+fn saved_position(tab: BrowserTab) -> Position {
+  save.read(tab.stored(:local, save_key) else "") else panic("there's no save that can be read")
+}
+
+fn open_saved(text: Str) -> BrowserTab {
+  tab = open_blank_tab()
+  tab.store(:local, save_key, text)
+  tab.visit("/")
+  tab
+}
+
+test "with nothing saved, the page opens on a new game that's running" {
+  tab = open_tab("/")
+  expect figures(tab) == opening_figures and not is_paused(tab)
+  expect tab.count(css(".notice")) == 0 and not tab.is_visible(is_unusable)
+}
+
+test "each change that the player makes is saved at once, and the browser doesn't ask" {
+  set_time_limit(8m)
+  tab = open_world()
+  tab.click("Pause")
+  expect saved_position(tab).game.tick > 0
+  tab.click("Buy a wagon, £8")
+  expect saved_position(tab).game.railway.books.fleet == 17
+  tab.press_in("California", "enter")
+  tab.click("Build to Matilda, £37")
+  expect saved_position(tab).game.railway.lines.size == 5
+  tab.click("Draw water when stalled")
+  expect saved_position(tab).game.railway.lines[4].is_sluice_open
+  tab.click("Dismantle, for £37 back")
+  expect saved_position(tab).game.railway.lines.size == 4
+
+  tab.reload()
+  expect tab.browser_messages() == [] and figures(tab)[..3] == ["£92", "0", "17"]
+}
+
+test "a running game is saved within ten seconds, and when its tab is hidden or reloaded" {
+  set_time_limit(8m)
+  tab = open_world()
+  var tick = 0
+  for _ in 0..2 {
+    wait(10s)
+    expect saved_position(tab).game.tick > tick
+    tick = saved_position(tab).game.tick
+  }
+
+  wait(1s)
+  tab.hide()
+  expect saved_position(tab).game.tick >= tick + 10
+  tick = saved_position(tab).game.tick
+
+  tab.show()
+  wait(1s)
+  tab.reload()
+  expect saved_position(tab).game.tick >= tick + 8 and is_paused(tab)
+}
+
+test "a game comes back paused with its runs where they were, and plays on as it would have" {
+  set_time_limit(8m)
+  var game = four_minutes_in()
+  tab = open_world(saved: save.write(Position { game }))
+  tab.click("Play")
+  wait(1s)
+  expect not tab.is_visible(is_back)
+  tab.click("Pause")
+  (left, shown) = (saved_position(tab), tab.texts(css(".ledger dd, .goal h2, .weights")))
+  expect tab.count(css(".weights")) > 0
+
+  // No game time passes while the player is away, or until he presses Play.
+  tab.reload()
+  wait(20s)
+  expect tab.is_visible(is_back) and is_paused(tab)
+  expect tab.texts(css(".ledger dd, .goal h2, .weights")) == shown
+  tab.click("Pause")
+  expect saved_position(tab) == left
+
+  tab.press_in("Fachwen", "enter")
+  tab.click("See the line to Pentre")
+  expect tab.has_text(css(".report"), "This incline is blocked.")
+
+  tab.click("Fast")
+  wait(150s)
+  tab.click("Pause")
+  later = saved_position(tab).game
+  while game.tick < later.tick { game.step() }
+  expect later == game and later.tick >= 8400
+}
+
+test "a save that's cut off or breaks a rule isn't played, and the player is told" {
+  var game = Game()
+  game.buy_wagon()
+  play(edit game, 2)
+  text = save.write(Position { game })
+  whole = open_saved(text)
+  expect figures(whole)[2] == "17" and not whole.is_visible(is_unusable)
+  whole.close()
+
+  // Three slate are lifting three empties from the harbor. With the two sides swapped, everything
+  // is still on the books.
+  too_light = text.replace(`"down"`, `"was"`).replace(`"up"`, `"down"`).replace(`"was"`, `"up"`)
+  in_two_places = text.replace(`"id":16,`, `"id":0,`)
+  for damaged in [text.first_bytes(text.size / 2), in_two_places, too_light] {
+    tab = open_saved(damaged)
+    expect tab.is_visible(is_unusable) and figures(tab) == opening_figures and not is_paused(tab)
+    tab.close()
+  }
+}
+
+test "with the storage full, play goes on, and the page says so and has the browser ask" {
+  tab = open_tab("/")
+  tab.set_storage_full(true)
+  tab.click("Buy a wagon, £8")
+  expect figures(tab)[2] == "17" and tab.is_visible(is_not_saving) and not is_paused(tab)
+  tab.reload()
+  expect tab.browser_messages() == ["Leave site?"]
+}
+
+test "once saving works again, the warning goes and the browser doesn't ask" {
+  tab = open_tab("/")
+  tab.set_storage_full(true)
+  tab.click("Buy a wagon, £8")
+  tab.set_storage_full(false)
+  wait(10s)
+  expect not tab.is_visible(is_not_saving)
+  tab.reload()
+  expect tab.browser_messages() == [] and figures(tab)[2] == "17"
 }

@@ -194,7 +194,9 @@ pub fn Dispatcher.orders(self) -> Orders {
 
 pub fn Dispatcher.from_orders(take orders: Orders, lines: [Line]) -> Dispatcher {
   claim every was: Dispatcher {
-    if identical(was.orders(), orders) { identical(result, Dispatcher { ..was, paths: result.paths }) }
+    if identical(was.orders(), orders) {
+      identical(result, Dispatcher { ..was, paths: result.paths })
+    }
   }
 
   Orders { errands, pauses, last_yards } = take orders

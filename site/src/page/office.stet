@@ -2,6 +2,7 @@
 import icons { Icon }
 import ../game/game { reserve, wagon_price }
 import ../rules/railway { tarn_capacity }
+import ./keeping
 import ./session { Speed }
 
 pub view Ledger() {
@@ -24,6 +25,16 @@ pub view Ledger() {
         <p>"Now see how few of the sluices you can leave open."</p>
       }
     </div>
+    if session.is_just_back {
+      <p class="notice" role="status">
+        "Your saved game is back, and is paused. Press Play to go on."
+      </p>
+    }
+    if keeping.has_failed {
+      <p class="notice trouble" role="alert">
+        "The game isn't being saved. The browser's storage is full, or turned off."
+      </p>
+    }
   </section>
 }
 

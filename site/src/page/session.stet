@@ -1,8 +1,9 @@
 // The game that's being played, how fast it runs, and what the player has picked out in it.
-import router
 import widgets/toasts
 import ../game/game { Game, ticks_per_second }
+import ../game/save { Position }
 import ../rules/survey { Route, Spot }
+import ./keeping
 
 pub table Speed | label: Str | rate: F64 {
   paused        | "Pause"    | 0.0
@@ -19,27 +20,54 @@ pub var speed = Speed.normal
 // The part of a tick that has passed since the last step.
 pub var spare_ticks = 0.0
 
-// What the player has made of the mountain, as opposed to what happens there by itself.
-data Works { lines: List<(Route, Bool)>, fleet: Size, goals_met: Size }
+// Whether the game has come from a save, and its clock hasn't been started since.
+pub var is_just_back = false
 
-fn works_of(played: Game) -> Works {
-  Works {
-    lines: played.railway.lines.map(line => (line.route, line.is_sluice_open)),
-    fleet: played.railway.books.fleet,
-    goals_met: played.goals_met.size,
+// It's half of the ten seconds that may be lost, since a timer can be late.
+const saving_interval = 5s
+
+task open_the_page { bring_back() }
+
+task save_while_playing {
+  run while @speed is not :paused
+
+  loop {
+    await sleep(saving_interval)
+    keep()
   }
 }
 
-const opening = works_of(Game())
-
-// The game isn't saved.
-task ask_before_losing_it {
-  run while works_of(@game) != opening
-
-  await router.ask_before_leaving("Leave the quarry? The game isn't saved.")
+task save_when_hidden {
+  loop {
+    await Window.wait_for(["visibilitychange", "pagehide"])
+    keep()
+  }
 }
 
-pub fn set_speed(chosen: Speed) { @speed = chosen }
+fn keep() {
+  keeping.store(save.write(Position { game: @game, spare_ticks: @spare_ticks }))
+}
+
+fn bring_back() {
+  text = keeping.load() else return
+  position = save.read(text) else {
+    toasts.show(
+      "The saved game couldn't be used, so this is a new one.",
+      kind: :warning,
+      duration: 0s,
+    )
+    return
+  }
+
+  (@game, @spare_ticks) = (position.game, position.spare_ticks)
+  (@speed, @is_just_back) = (:paused, true)
+}
+
+pub fn set_speed(chosen: Speed) {
+  @speed = chosen
+  if chosen is not :paused { @is_just_back = false }
+  keep()
+}
 
 pub fn let_pass(seconds: F64) {
   @spare_ticks += seconds * @speed.rate * F64(ticks_per_second)
@@ -54,7 +82,10 @@ pub fn let_pass(seconds: F64) {
   }
 }
 
-pub fn buy_wagon() { @game.buy_wagon() }
+pub fn buy_wagon() {
+  @game.buy_wagon()
+  keep()
+}
 
 pub fn pick(chosen: Pick?) { @picked = chosen }
 
@@ -66,11 +97,16 @@ pub fn build(from: Spot, to: Spot) {
   }
 
   @picked = @game.railway.lines.last().map(line => Pick.line(line.route))
+  keep()
 }
 
 pub fn dismantle(route: Route) {
   @game.dismantle(route)
   @picked = none
+  keep()
 }
 
-pub fn set_sluice(route: Route, is_open: Bool) { @game.set_sluice(route, is_open) }
+pub fn set_sluice(route: Route, is_open: Bool) {
+  @game.set_sluice(route, is_open)
+  keep()
+}
