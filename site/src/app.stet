@@ -3,6 +3,7 @@ import browser
 import gpu
 import graphics
 import extra/zoomable/buttons
+import widgets/dialog
 import widgets/toasts
 import widgets/tooltips
 import ./game/dispatcher { Dispatcher }
@@ -24,7 +25,10 @@ claim never uses Railway.use except [Game.step]
 claim never uses Railway.supply except [Game.new, Game.step]
 claim never uses Railway.add_wagon except [Game.new, Game.buy_wagon]
 claim never uses Railway.send except [Dispatcher.work]
+
+// There's one way to write the save, and a game is only thrown away if the player agrees.
 claim never uses Storage.set except [keeping.store]
+claim before session.start_again() { dialog.confirm returned true }
 
 // A hidden tab gets no frames, and the game doesn't make up for the gap.
 const longest_frame_seconds = 0.25
@@ -48,13 +52,15 @@ task find_gpu {
 task play {
   run while @has_gpu == true and @screen is some(canvas)
 
-  var scene = Scene(), last_frame = await Window.next_frame()
+  var scene = Scene(), game_drawn = session.games_opened, last_frame = await Window.next_frame()
   loop {
     now = await Window.next_frame()
     session.let_pass(min((now - last_frame) / 1000.0, longest_frame_seconds))
     last_frame = now
     graphics.resize_to_display(canvas)
     pointer.resize(F64(max(canvas.client_width, 1)), F64(max(canvas.client_height, 1)))
+    if game_drawn != session.games_opened { scene.forget_wagons() }
+    game_drawn = session.games_opened
     scene.draw(canvas, session.game, pointer.lens, session.spare_ticks, pointer.marks())
   }
 }
@@ -92,6 +98,7 @@ view Page() {
       on.zoom={pointer.zoom_by(value)}
     />
     <help.Help/>
+    <dialog.ConfirmDialog/>
     <toasts.ToastList/>
     <tooltips.Tooltips/>
   </main>

@@ -632,3 +632,34 @@ test "once saving works again, the warning goes and the browser doesn't ask" {
   tab.reload()
   expect tab.browser_messages() == [] and figures(tab)[2] == "17"
 }
+
+test "New game asks first, and then gives the opening position and replaces the save" {
+  tab = open_tab("/")
+  tab.click("Buy a wagon, £8")
+  tab.click("New game")
+  tab.click("Keep this game")
+  expect figures(tab)[2] == "17" and saved_position(tab).game.railway.books.fleet == 17
+
+  tab.click("New game")
+  tab.click("Start again")
+  expect figures(tab) == opening_figures and saved_position(tab) == Position { game: Game() }
+  expect saved_position(tab).game.railway.lines.size == 4
+  tab.reload()
+  expect figures(tab) == opening_figures
+}
+
+test "a new game is drawn afresh, with none of the old one's wagons or panels" {
+  set_time_limit(8m)
+  var game = Game()
+  play(edit game, 240)
+  tab = open_world(saved: save.write(Position { game }))
+  tab.press_in("Fachwen", "enter")
+  tab.click("New game")
+  tab.click("Start again")
+  expect tab.count(css(".inspector")) == 0 and not tab.is_visible(is_back)
+
+  // This is how the harbor's incline looks at the start of any game.
+  look_after(tab, 2s)
+  expect shows(tab, 470.0, -143.0, is_slate) and not shows(tab, 362.0, -67.0, is_slate)
+  expect is_green(color(tab, 1450.0, -130.0))
+}

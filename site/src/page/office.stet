@@ -67,6 +67,9 @@ pub view Toolbar(on.help) {
         "Buy a wagon, £{wagon_price}"
       }
     </button>
+    <button class="ghost new-game" aria-label="New game" on.click={session.offer_new_game()}>
+      <Icon name={icons.rotate_ccw}/><span>"New game"</span>
+    </button>
     <button
       class="ghost icon"
       aria-label="How it works"

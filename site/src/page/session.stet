@@ -1,4 +1,5 @@
 // The game that's being played, how fast it runs, and what the player has picked out in it.
+import widgets/dialog
 import widgets/toasts
 import ../game/game { Game, ticks_per_second }
 import ../game/save { Position }
@@ -22,6 +23,9 @@ pub var spare_ticks = 0.0
 
 // Whether the game has come from a save, and its clock hasn't been started since.
 pub var is_just_back = false
+
+// How many times one game has taken the place of another.
+pub var games_opened = 0
 
 // It's half of the ten seconds that may be lost, since a timer can be late.
 const saving_interval = 5s
@@ -59,8 +63,34 @@ fn bring_back() {
     return
   }
 
+  open(position, is_from_save: true)
+}
+
+fn open(position: Position, is_from_save: Bool) {
   (@game, @spare_ticks) = (position.game, position.spare_ticks)
-  (@speed, @is_just_back) = (:paused, true)
+  @speed = if is_from_save { :paused } else { :normal }
+  @is_just_back = is_from_save
+  @picked = none
+  @games_opened += 1
+}
+
+pub action offer_new_game() {
+  skip if running
+
+  if await dialog.confirm(
+    "Start a new game?",
+    detail: "This one and its save will be lost.",
+    accept: "Start again",
+    decline: "Keep this game",
+    is_destructive: true,
+  ) {
+    start_again()
+  }
+}
+
+fn start_again() {
+  open(Position { game: Game() }, is_from_save: false)
+  keep()
 }
 
 pub fn set_speed(chosen: Speed) {

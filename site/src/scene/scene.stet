@@ -34,6 +34,9 @@ pub type Scene {
 
 pub fn Scene.new() -> Scene { Scene {} }
 
+// Call this when one game takes another's place, or the wagons would roll from the old to the new.
+pub fn Scene.forget_wagons(edit self) { @traffic = Traffic() }
+
 fn Scene.ground_picture(edit self, frame: g.Frame, camera: Camera2d, sky: Sky) -> g.Texture {
   fits = @ground?.picture.width == frame.width and @ground?.picture.height == frame.height
   if not fits { @ground = none }
