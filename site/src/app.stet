@@ -26,8 +26,10 @@ claim never uses Railway.supply except [Game.new, Game.step]
 claim never uses Railway.add_wagon except [Game.new, Game.buy_wagon]
 claim never uses Railway.send except [Dispatcher.work]
 
-// There's one way to write the save, and a game is only thrown away if the player agrees.
+// A tab never saves without finding that no other has, and only throws its game away if the player
+// agrees.
 claim never uses Storage.set except [keeping.store]
+claim before keeping.store(_) { last keeping.is_overtaken returned false }
 claim before session.start_again() { dialog.confirm returned true }
 
 // A hidden tab gets no frames, and the game doesn't make up for the gap.
@@ -99,6 +101,7 @@ view Page() {
     />
     <help.Help/>
     <dialog.ConfirmDialog/>
+    <office.GoneElsewhere/>
     <toasts.ToastList/>
     <tooltips.Tooltips/>
   </main>

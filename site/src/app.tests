@@ -663,3 +663,103 @@ test "a new game is drawn afresh, with none of the old one's wagons or panels" {
   expect shows(tab, 470.0, -143.0, is_slate) and not shows(tab, 362.0, -67.0, is_slate)
   expect is_green(color(tab, 1450.0, -130.0))
 }
+
+// ## Two tabs
+
+const has_gone_on = "The game has gone on elsewhere"
+
+test "a tab that another has overtaken can't be played, and offers to carry on from that save" {
+  first = open_tab("/")
+  first.click("Pause")
+  second = open_tab("/")
+  expect second.is_visible(is_back) and not first.is_visible(has_gone_on)
+  second.click("Buy a wagon, £8")
+  theirs = second.stored(:local, save_key)
+  expect first.is_visible(has_gone_on) and not second.is_visible(has_gone_on)
+
+  for key in ["w", "w", "p", "f", "escape", "escape"] { first.press(key) }
+  first.hide()
+  first.show()
+  wait(20s)
+  expect first.is_visible(has_gone_on) and is_paused(first) and figures(first)[2] == "16"
+  expect first.stored(:local, save_key) == theirs
+
+  first.click("Carry on from that save")
+  expect figures(first)[2] == "17" and is_paused(first) and not first.is_visible(has_gone_on)
+
+  // Taking over is no change, so the second tab only has to give way at the next one.
+  expect not second.is_visible(has_gone_on)
+  first.click("Buy a wagon, £8")
+  expect second.is_visible(has_gone_on) and saved_position(first).game.railway.books.fleet == 18
+}
+
+test "a tab that never heard of another's save finds it before it plays or saves" {
+  theirs = save.write(Position { game: four_minutes_in() })
+  tab = open_tab("/")
+  tab.store(:local, save_key, theirs, is_heard: false)
+  match each(0..5) {
+    0 => tab.click("Buy a wagon, £8")
+    1 => tab.click("Fast")
+    2 => wait(10s)
+    3 => {
+      tab.hide()
+      tab.show()
+    }
+    else => {
+      tab.click("New game")
+      tab.click("Start again")
+    }
+  }
+
+  expect tab.is_visible(has_gone_on) and is_paused(tab) and figures(tab) == opening_figures
+  expect tab.stored(:local, save_key) == theirs
+}
+
+test "a running game stops when another tab saves, and its offer can't be dismissed" {
+  set_time_limit(8m)
+  tab = open_world()
+  tab.store(:local, save_key, save.write(Position { game: four_minutes_in() }))
+  stopped = figures(tab)
+  for _ in 0..3 { tab.press("escape") }
+  wait(15s)
+  expect figures(tab) == stopped and tab.is_visible(has_gone_on)
+
+  tab.click("Carry on from that save")
+  expect figures(tab)[1] == "{four_minutes_in().shipped()}"
+}
+
+test "emptying the browser's storage isn't taken for another tab's game" {
+  tab = open_tab("/")
+  tab.click("Buy a wagon, £8")
+  tab.store(:local, save_key, none)
+  tab.click("Buy a wagon, £8")
+  expect saved_position(tab).game.railway.books.fleet == 18
+}
+
+type Turn = buy | take_offer | hide | reload
+type Turns = List<(Bool, Turn)> where it.size <= 12
+
+test "however two tabs take turns, every wagon that either buys is in the save" (turns: Turns) {
+  set_time_limit(120s)
+  (first, second) = (open_tab("/"), open_tab("/"))
+  var fleet = 16
+  for (is_first, turn) in turns {
+    tab = if is_first { first } else { second }
+    is_overtaken = tab.is_visible(has_gone_on)
+    match turn {
+      :buy => {
+        tab.press("w")
+        if not is_overtaken { fleet += 1 }
+      }
+      :take_offer => if is_overtaken { tab.click("Carry on from that save") }
+      :hide => {
+        tab.hide()
+        tab.show()
+      }
+      :reload => tab.reload()
+    }
+
+    expect tab.is_visible(has_gone_on) or figures(tab)[2] == "{fleet}"
+    expect fleet == 16 or saved_position(tab).game.railway.books.fleet == fleet
+  }
+}

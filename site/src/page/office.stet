@@ -1,5 +1,6 @@
 // The company's figures, and the buttons that are always to hand.
 import icons { Icon }
+import widgets/dialog
 import ../game/game { reserve, wagon_price }
 import ../rules/railway { tarn_capacity }
 import ./keeping
@@ -30,12 +31,24 @@ pub view Ledger() {
         "Your saved game is back, and is paused. Press Play to go on."
       </p>
     }
-    if keeping.has_failed {
+    if keeping.standing is :failing {
       <p class="notice trouble" role="alert">
         "The game isn't being saved. The browser's storage is full, or turned off."
       </p>
     }
   </section>
+}
+
+// There's nothing else to be done in this tab, so Escape doesn't close it.
+pub view GoneElsewhere() {
+  if keeping.standing is not :overtaken { return }
+  <dialog.AlertDialog aria-label="The game has gone on elsewhere" on.close={}>
+    <h2>"The game has gone on elsewhere"</h2>
+    <p>"Another tab has saved it, so this one is paused and can't be played."</p>
+    <footer>
+      <button class="primary" on.click={session.bring_back()}>"Carry on from that save"</button>
+    </footer>
+  </dialog.AlertDialog>
 }
 
 fn icon_for(speed: Speed) -> icons.Drawing {

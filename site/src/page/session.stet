@@ -1,4 +1,5 @@
 // The game that's being played, how fast it runs, and what the player has picked out in it.
+import storage
 import widgets/dialog
 import widgets/toasts
 import ../game/game { Game, ticks_per_second }
@@ -48,13 +49,24 @@ task save_when_hidden {
   }
 }
 
+live other_tabs = storage.watch(keeping.key, on.outside_change: _ = yields_to_another_tab())
+
+// Returns true, and stops the clock, if the game has gone on in another tab.
+fn yields_to_another_tab() -> Bool {
+  if not keeping.is_overtaken() { return false }
+  @speed = :paused
+  true
+}
+
 fn keep() {
+  if yields_to_another_tab() { return }
   keeping.store(save.write(Position { game: @game, spare_ticks: @spare_ticks }))
 }
 
-fn bring_back() {
+pub fn bring_back() {
   text = keeping.load() else return
   position = save.read(text) else {
+    open(Position { game: Game() }, is_from_save: false)
     toasts.show(
       "The saved game couldn't be used, so this is a new one.",
       kind: :warning,
@@ -89,11 +101,13 @@ pub action offer_new_game() {
 }
 
 fn start_again() {
+  if yields_to_another_tab() { return }
   open(Position { game: Game() }, is_from_save: false)
   keep()
 }
 
 pub fn set_speed(chosen: Speed) {
+  if yields_to_another_tab() { return }
   @speed = chosen
   if chosen is not :paused { @is_just_back = false }
   keep()
@@ -113,6 +127,7 @@ pub fn let_pass(seconds: F64) {
 }
 
 pub fn buy_wagon() {
+  if yields_to_another_tab() { return }
   @game.buy_wagon()
   keep()
 }
@@ -121,6 +136,7 @@ pub fn pick(chosen: Pick?) { @picked = chosen }
 
 // The new line is picked, so that its brakeman can be watched.
 pub fn build(from: Spot, to: Spot) {
+  if yields_to_another_tab() { return }
   @game.build(from, to) catch objection {
     toasts.show("{objection.reason}.")
     return
@@ -131,12 +147,14 @@ pub fn build(from: Spot, to: Spot) {
 }
 
 pub fn dismantle(route: Route) {
+  if yields_to_another_tab() { return }
   @game.dismantle(route)
   @picked = none
   keep()
 }
 
 pub fn set_sluice(route: Route, is_open: Bool) {
+  if yields_to_another_tab() { return }
   @game.set_sluice(route, is_open)
   keep()
 }
