@@ -10,7 +10,6 @@ import ./game/dispatcher { Dispatcher }
 import ./game/game { Game }
 import ./page/help
 import ./page/inspector
-import ./page/keeping
 import ./page/labels
 import ./page/office
 import ./page/pointer
@@ -26,11 +25,10 @@ claim never uses Railway.supply except [Game.new, Game.step]
 claim never uses Railway.add_wagon except [Game.new, Game.buy_wagon]
 claim never uses Railway.send except [Dispatcher.work]
 
-// A tab never saves without finding that no other has, and only throws its game away if the player
-// agrees.
-claim never uses Storage.set except [keeping.store]
-claim before keeping.store(_) { last keeping.is_overtaken returned false }
-claim before session.start_again() { dialog.confirm returned true }
+// There's one way to save, which looks for another tab's game first, and one way to start again,
+// which asks.
+claim never uses Storage.set except [session.keep]
+claim never uses session.start_again except [session.offer_new_game]
 
 // A hidden tab gets no frames, and the game doesn't make up for the gap.
 const longest_frame_seconds = 0.25

@@ -59,6 +59,8 @@ fn yields_to_another_tab() -> Bool {
 }
 
 fn keep() {
+  claim before keeping.store(_) { last keeping.is_overtaken returned false }
+
   if yields_to_another_tab() { return }
   keeping.store(save.write(Position { game: @game, spare_ticks: @spare_ticks }))
 }
