@@ -81,7 +81,9 @@ canvas { position: absolute; inset: 0; width: 100%; height: 100%; touch-action: 
 @media (max-width: 700px) and (orientation: portrait) {
   .desk { inset: 8px 8px 62px; width: auto; justify-content: space-between; }
   .inspector { max-height: 30dvh; }
-  .toolbar { bottom: 8px; left: 8px; gap: 4px; }
+  .toolbar { bottom: 8px; left: 8px; gap: 4px; max-width: calc(100% - 16px); }
+  .toolbar > * { flex: none; }
+  .toolbar > .buy { flex: 0 1 auto; padding-block: 0; white-space: normal; line-height: 1; }
   .new-game { padding-inline: 8px; }
   .new-game span { display: none; }
   .zoomable-buttons { display: none; }

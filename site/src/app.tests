@@ -664,6 +664,17 @@ test "a new game is drawn afresh, with none of the old one's wagons or panels" {
   expect is_green(color(tab, 1450.0, -130.0))
 }
 
+test "the toolbar fits a narrow phone, even with its longest words" {
+  var game = Game()
+  for line in copy game.railway.lines { game.dismantle(line.route) }
+  for _ in 0..25 { game.buy_wagon() }
+  tab = open_saved(save.write(Position { game }))
+  tab.resize(320, 640)
+  expect tab.is_disabled("Keeping £62 for lines")
+  last = tab.bounding_box("How it works")
+  expect last.x + last.width <= 312.0 and tab.bounding_box(css(".toolbar")).height < 50.0
+}
+
 // ## Two tabs
 
 const has_gone_on = "The game has gone on elsewhere"

@@ -73,7 +73,7 @@ pub view Toolbar(on.help) {
         </button>
       }
     </div>
-    <button disabled={not session.game.can_buy_wagon()} on.click={session.buy_wagon()}>
+    <button class="buy" disabled={not session.game.can_buy_wagon()} on.click={session.buy_wagon()}>
       if session.game.is_down_to_reserve() {
         "Keeping £{reserve} for lines"
       } else {
