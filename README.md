@@ -9,13 +9,12 @@ A slate mountain with no engines, drawn in the browser by WebGPU. On each inclin
 - **Tap a line** to see the weights on its rope, to open or shut its sluice, or to dismantle it. Its panel says if it's blocked. Tap a place to hear how it's doing.
 - **Without a mouse,** Tab to a place or a landing and press Enter. Its panel leads to its lines, and draws new ones with the arrow keys.
 - **Send water** to an incline that has stalled. That opens its sluice, and whenever it stalls its tank fills from the tarn until it tips the balance. The tarn refills slowly, so a good layout needs little of it.
-- Buy wagons, pause or hurry the clock, pan and zoom. Seven goals lead from the first incline to the whole mountain. `?` lists the keys. The game isn't saved, so once you've changed anything the browser asks before you leave or reload.
+- Buy wagons, pause or hurry the clock, pan and zoom. Seven goals lead from the first incline to the whole mountain. `?` lists the keys.
+- **The game is saved** in the browser, and comes back paused. New game asks first, and then replaces the save.
 
 ## Questions for the owner
-- **Should the game be saved?** It isn't. The browser asks before it's left, but a crash, or a phone that closes the tab, still loses it. Saving would also need a button for a new game.
-- **Should wagons be sold back?** They aren't, since the brief says that none is ever lost. So the company keeps back £62 for lines, or it could be ruined for good.
-- **Is the tarn "available weight"?** Only what's in the tank is, and a new incline's sluice is shut. So its first wagon waits beside a full tarn until the player sends water.
-- **Should every quarry get a share of the wagons?** Supplies and the nearest quarries come first, so with few wagons a far one may get none.
+- **Does "queueing at a blocked incline" include its head?** Here it does. Bread that's waiting to go down can't move either, and its village would starve if it counted as on its way. The next wagon's weight usually frees both.
+- **Should wagons be sent round by an incline whose sluice is shut too?** They are, until that one is blocked in its turn. So a player who builds many ways and opens none can have the whole fleet standing at them, until he sends water.
 
 ## The rules
 These are **proved**, of the code in site/src/rules and site/src/game. The figures are those under "Where the brief was silent", and the claims have their own copy of them.
@@ -24,22 +23,32 @@ These are **proved**, of the code in site/src/rules and site/src/game. The figur
 - **Only the rope lifts.** A wagon or a load gets from one ledge to another only on a run, and comes out at its far end when the run's time is up. Nothing that the player does moves one, and a bought wagon starts at the harbor. So no stone pays twice: the weight above any level grows by no more than the slate that's cut and the water that's let go.
 - **Nothing is lost.** Every wagon ever built is in exactly one yard, queue or run. Every load is on a wagon or in a stack until it leaves. Slate leaves only from the quay, into the hold of the moored ship, and bread and timber only in a village, to fill its larder or be sawn once the last load is used up. Slate only appears at a quarry, and bread and timber at the harbor. All the water that the tarn has caught is still there, in a tank, on a run, or booked as let go.
 - **The longest-waiting wagon is lifted.** No step ends with an incline idle if the wagons and the water at its head could lift the wagon that has waited longest at its foot. That wagon leads the next run, and none that would fit is left behind. A wagon's wait is timed from when it joins the queue, and is never rewritten. It leaves the queue only on a run, or when its own line is dismantled.
-- **Water.** The tarn gains no more than the weather brings, and nothing that the player does changes its level. Water only leaves it for a tank. A sluice is only opened or shut by the player, and does as it's told. A run takes only as much water as it couldn't be made without. A tank fills only while its sluice is open and its idle incline lacks the weight for a wagon that has waited the stated time. Such a tank does fill, unless the tarn is down to its last hundredweight, and that only goes to the one whose next wagon has waited longest.
+- **Water.** The tarn gains no more than the weather brings, and nothing that the player does changes its level. Water only leaves it for a tank, and only what's in the tank is available weight. A new line's sluice is shut. A sluice is only opened or shut by the player, and does as it's told. A run takes only as much water as it couldn't be made without. A tank fills only while its sluice is open and its idle incline lacks the weight for a wagon that has waited the stated time. Such a tank does fill, unless the tarn is down to its last hundredweight, and that only goes to the one whose next wagon has waited longest.
 - **Waiting.** With nothing to lift, a brakeman holds his wagons for the stated time, and no longer if they're heavy enough to roll. No step ends with a pony idle while a wagon waits for it.
 - **Blocked inclines.** An incline is blocked when it's stalled, its sluice is shut, and the first wagon at its foot has waited 60 seconds or more. No wagon is sent up one while it has a way to its goal that climbs none. Those that are already queueing keep their loads and their turns.
-- **Money.** It comes only from shipped slate and from the goals, none of which pays twice, and goes only on lines and wagons. A dismantled line gives back its whole price. The funds and the lines together are always worth £62 or more. A wagon can be bought just when there's the money and the room for it, and that much would be left.
+- **Money.** It comes only from shipped slate and from the goals, none of which pays twice, and goes only on lines and wagons. A dismantled line gives back its whole price. Wagons aren't sold, and the funds and the lines together are always worth £62 or more. A wagon can be bought just when there's the money and the room for it, and that much would be left.
+- **A game that's brought back.** Whatever text it was read from, its runs keep the rule of the rope, its queues are in order of waiting, each wagon is in just one place, its loads and water agree with its books, no goal is listed twice, and the £62 is there. Every rule above then holds as it's played. If the text is one that the game wrote, it has the very same wagons, loads, runs, waiting times, errands, water, villages, quarries, ship, money, goals and clock as were saved.
 
-**Where the proofs stop.** They start from the opening position, whose stock and wagons are simply put in place. They count in ticks, and that ten of those make a second is only tested. They say nothing of a step that panics. The compiler checks that the page can only pass time, or add or use up wagons and loads, through the game's own methods.
+**Where the proofs stop.** They start from the opening position, whose stock and wagons are simply put in place, or from a save. They say nothing of how a save came to be as it is. They count in ticks, and that ten of those make a second is only tested. They say nothing of a step that panics. The compiler checks that the page can only pass time, or add or use up wagons and loads, through the game's own methods, and that it has one way to save. That one is proved to look for another tab's save first.
 
 Besides the usual guards on indexes and sums, two things are **checked as the game runs**, and would panic if they were wrong: that a new line's friction is within the range that the brakeman's proof needs, and that a wagon is only sent to a line that ends where it stands. Tests try the first for every pair of spots, and the second for every layout of lines between five chosen ledges. They also compare the brakeman with a search through every set of wagons.
 
 These are **only tested**:
 
 - The friction, rope, time and price of a line, and where one may be built.
-- That anything gets delivered. The proofs would let a wagon stand in a yard for ever, or put its load down at a landing. Tests check where wagons are sent, that they take the quickest way, that one which is cut off keeps its load and isn't waited for, and that random play leaves no wagon in a yard while there's work for it, and no load where nobody would take it.
+- That anything gets delivered. The proofs would let a wagon stand in a yard for ever, or put its load down at a landing. Supplies and the nearest quarries come first, so with few wagons a far quarry may get none. Tests check where wagons are sent, that they take the quickest way, that one which is cut off keeps its load and isn't waited for, and that random play leaves no wagon in a yard while there's work for it, and no load where nobody would take it.
 - The rest of what happens at a blocked incline. A wagon takes the quickest way round, and may go down a blocked incline, since its weight may free it. One that's queueing there keeps its goal, but doesn't count as on its way if that goal can be reached from the harbor without climbing a blocked incline. So another is sent, and if both arrive, both loads are kept. With no way round, wagons queue and are waited for as usual.
 - How much the weather brings, how fast a tank fills, villages eat and grow, quarries cut and the ship loads, and when each goal is met and what it pays. The first lines keep working if they're left alone, and one layout meets every goal within half an hour. Other layouts can starve or stall, which is the game. A few figures only set the pace, and could drift a little unnoticed: the time for shunting and sailing, when showers begin, and how far empties are spread among the quarries.
+- That a good save is never refused, and that the game then plays on exactly as it would have. Its table of quickest ways isn't saved, but worked out again. Tests bring a game back after each move of random play, and audit every tick of one that meets every goal.
+- That a save which breaks the other rules is refused: one whose money or slate doesn't add up, whose lines aren't as they'd be surveyed, whose errands don't suit their wagons, or whose figures are out of range. Tests change each number in a save in turn. A save that's forged with care, so that it all adds up, is played.
+- All that the page does under "Saving", below.
 - The picture and the page. Tests open it with a GPU, work its controls by pointer and by keyboard, read its figures, and look for the wagons, loads, ropes, ballast, buildings and scenery where they belong. Nothing checks the smoke, the blasting, the crane, the splash of ballast or the marks round what's picked, and it hasn't been run on a real GPU.
+
+## Saving
+- The game is saved after each change that the player makes, pausing included, when the tab is hidden, and every five seconds while the clock runs. No game time passes while the player is away. The view and the open panel aren't saved.
+- A save that can't be read, or that breaks a rule, is never played. The player is told and gets a new game, whose first save replaces it. A new game starts with its clock running.
+- If saving fails, play goes on. The page says so, and the browser asks before it's left, until a save succeeds.
+- A tab that finds that another has saved pauses, and neither plays nor saves until the player carries on from that save. Only opening a second tab changes nothing. Browsers have no lock on their storage, so if two tabs save within a few milliseconds, the later save stands and the other tab gives way.
 
 ## Where the brief was silent
 - An empty wagon weighs 8 hundredweight (cwt), and a load of slate 16, of timber 10 and of bread 4. A pony draws up to 96 cwt, and the tarn holds 300.
@@ -49,9 +58,10 @@ These are **only tested**:
 - "Longest-waiting" is among the wagons at that incline's foot. While the first can't be lifted, the brakeman saves his weight and lifts nobody. Once it can, he adds each later wagon that fits.
 - With nothing to lift, he holds his wagons for 22 seconds in case something comes.
 - The "available weight" counts the water that's already in the tank, and not what's in the tarn. An open sluice starts to fill the tank once a wagon has waited 12 seconds at the foot, or 44 at the head with nothing to lift.
+- Which quarry is nearest goes by the usual way, even while part of that is blocked.
 - A dismantled line gives back its whole price, and its wagons return to where they set out.
 
 ## The code
-It's in site/src. rules/ has the railway in whole numbers, starting from brakeman.stet. game/ has the company that's built on it, scene/ draws it, and page/ has the controls. There are no images or meshes. rules/whereabouts.stet and game/trade.stet never run, and only define the claims' terms.
+It's in site/src. rules/ has the railway in whole numbers, starting from brakeman.stet. game/ has the company that's built on it, scene/ draws it, and page/ has the controls. There are no images or meshes. rules/whereabouts.stet and game/trade.stet never run, and only define the claims' terms. game/save.stet turns a game into text and back, with rules/stocktake.stet and game/audit.stet to check it. After changing a type that's saved, run `stet accept` and commit what it writes.
 
-The page uses Stet's look, icons, dialog, toasts, tooltips, shortcuts and gestures, and extra/zoomable's rules and buttons. It leaves out that package's frame, which would enlarge the canvas's pixels where this draws them again. It has no table, so it doesn't use extra/data_table.
+The page uses Stet's look, icons, dialog, toasts, tooltips, shortcuts and gestures, and extra/zoomable's rules and buttons. It leaves out that package's frame, which would enlarge the canvas's pixels where this draws them again. It has no table, so it doesn't use extra/data_table. It saves through `Storage` and not a `storage.slot`, which would take on another tab's game without asking.
