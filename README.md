@@ -48,7 +48,7 @@ These are **only tested**:
 - The game is saved after each change that the player makes, pausing included, when the tab is hidden, and every five seconds while the clock runs. No game time passes while the player is away. The view and the open panel aren't saved.
 - A save that can't be read, or that breaks a rule, is never played. The player is told and gets a new game, whose first save replaces it. A new game starts with its clock running.
 - If saving fails, play goes on. The page says so, and the browser asks before it's left, until a save succeeds.
-- A tab that finds that another has saved pauses, and neither plays nor saves until the player carries on from that save. Only opening a second tab changes nothing. Browsers have no lock on their storage, so if two tabs save within a few milliseconds, the later save stands and the other tab gives way.
+- A tab that finds that another has saved pauses, and neither plays nor saves until the player carries on from that save. A tab doesn't save just because it's opened. Browsers have no lock on their storage, so if two tabs save within a few milliseconds, the later save stands and the other tab gives way.
 
 ## Where the brief was silent
 - An empty wagon weighs 8 hundredweight (cwt), and a load of slate 16, of timber 10 and of bread 4. A pony draws up to 96 cwt, and the tarn holds 300.

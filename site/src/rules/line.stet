@@ -182,6 +182,7 @@ pub spec fn has_served_in_turn(was: Line, now: Line) -> Bool {
 
 pub fn Line.new(route: Route) -> Line {
   claim every item: Item { on_line(result, item) == 0 }
+  claim not result.is_sluice_open
 
   Line { route }
 }
