@@ -7,14 +7,11 @@ A slate mountain with no engines, drawn in the browser by WebGPU. On each inclin
 
 - **Drag from a ledge** to another, or to open ground, to lay a line. It's an incline if it climbs, and a pony tramway if it's level. A gentle incline has more friction, and a long one a weaker rope.
 - **Tap a line** to see the weights on its rope, to open or shut its sluice, or to dismantle it. Its panel says if it's blocked. Tap a place to hear how it's doing.
+- **Give a quarry an order** in its panel: Favor, Usual or Rest. **Returns** shows what has been shipped, cut and carried lately.
 - **Without a mouse,** Tab to a place or a landing and press Enter. Its panel leads to its lines, and draws new ones with the arrow keys.
 - **Send water** to an incline that has stalled. That opens its sluice, and whenever it stalls its tank fills from the tarn until it tips the balance. The tarn refills slowly, so a good layout needs little of it.
 - Buy wagons, pause or hurry the clock, pan and zoom. Seven goals lead from the first incline to the whole mountain. `?` lists the keys.
 - **The game is saved** in the browser, and comes back paused. New game asks first, and then replaces the save.
-
-## Questions for the owner
-- **Does "queueing at a blocked incline" include its head?** Here it does. Bread that's waiting to go down can't move either, and its village would starve if it counted as on its way. The next wagon's weight usually frees both.
-- **Should wagons be sent round by an incline whose sluice is shut too?** They are, until that one is blocked in its turn. So a player who builds many ways and opens none can have the whole fleet standing at them, until he sends water.
 
 ## The rules
 These are **proved**, of the code in site/src/rules and site/src/game. The figures are those under "Where the brief was silent", and the claims have their own copy of them.
@@ -44,8 +41,20 @@ These are **only tested**:
 - All that the page does under "Saving", below.
 - The picture and the page. Tests open it with a GPU, work its controls by pointer and by keyboard, read its figures, and look for the wagons, loads, ropes, ballast, buildings and scenery where they belong. Nothing checks the smoke, the blasting, the crane, the splash of ballast or the marks round what's picked, and it hasn't been run on a real GPU.
 
+## Traffic
+- **Wagons share the ways.** At each ledge a wagon takes the quickest way to its goal. Each line on it costs its running time, four seconds for the change, and a second for each wagon that's now queueing at the end where it would join. On a tie it takes the line that was built first, and once in a queue it stays there.
+- It only considers ways on which every line brings it strictly nearer its goal, by the quickest time without queues. If it has a way that climbs no blocked incline, only such ways count, both for what's nearer and for what's quickest.
+- **Queueing at a blocked incline** includes its head, since what's there can't move either.
+- **A way round may use an incline whose sluice is shut,** until that one is blocked too. So a player who builds many ways and opens none can have the whole fleet standing at them, until he sends water.
+- **Orders** are free, and every quarry starts as Usual. An order changes no errand that a wagon already has.
+- A free empty that can reach the **favored** quarry is sent there, however far it is, while that quarry wants more. Bread and timber still come first. Favoring another puts the first back to Usual.
+- A **resting** quarry is promised no more empties. Those that it has been promised carry on, and are loaded. Its men cut until the stack is full, its village is supplied, and wagons pass through it.
+- **The returns** cover the last five whole minutes of game time, or as many as have been recorded, and their chart covers 30. They change as each minute ends, and give no figures until there's one.
+- A run counts when it ends, so one that's cut short by dismantling never does. The thirstiest line comes first, and ties are in order of building. A dismantled line's row goes, and a rebuilt one starts from nothing.
+
 ## Saving
 - The game is saved after each change that the player makes, pausing included, when the tab is hidden, and every five seconds while the clock runs. No game time passes while the player is away. The view and the open panel aren't saved.
+- Orders and returns are saved too, with the unfinished minute. A save from before they existed opens with every quarry Usual, and its returns begin with the first minute that's played whole.
 - A save that can't be read, or that breaks a rule, is never played. The player is told and gets a new game, whose first save replaces it. A new game starts with its clock running.
 - If saving fails, play goes on. The page says so, and the browser asks before it's left, until a save succeeds.
 - A tab that finds that another has saved pauses, and neither plays nor saves until the player carries on from that save. A tab doesn't save just because it's opened. Browsers have no lock on their storage, so if two tabs save within a few milliseconds, the later save stands and the other tab gives way.
