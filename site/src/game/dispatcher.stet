@@ -87,24 +87,12 @@ fn Dispatcher.work(
   errand = @errands[wagon.id]
   if errand.cargo is some(good) and wagon.cargo is none {
     if railway.load(spot, wagon.id, good) { @pauses[wagon.id] = loading_ticks }
-  } else if @next_line(railway.lines, spot, errand.goal) is some(line) {
-    railway.send(spot, wagon.id, line)
+  } else if paths.best_way(railway.lines, spot, errand.goal) is some(way) {
+    railway.send(spot, wagon.id, way.line)
     @pauses[wagon.id] = shunting_ticks
   } else {
     @arrive(edit railway, spot, wagon)
   }
-}
-
-// A wagon that has no way round a blocked incline takes the way that it would have anyway.
-fn Dispatcher.next_line(self, lines: [Line], from: Spot, goal: Spot) -> Size? {
-  claim if result is some(at) and at < lines.size and climbs_a_block(lines[at], from) {
-    not has_way_round(lines, from, goal)
-  }
-
-  if from == goal { return none }
-  usual = try @paths.first_line(from, goal)
-  if not lines.any(line => line.is_blocked()) { return usual }
-  paths.way_round(lines, from, goal) else usual
 }
 
 // An empty wagon that's only going back to the harbor is free to take other work on its way.

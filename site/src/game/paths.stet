@@ -1,45 +1,97 @@
-// The quickest way between any two spots that the lines join.
+// The quickest way between any two spots that the lines join, and the way that a wagon takes.
 import ../rules/line { Line, blocks_the_way }
 import ../rules/survey { Spot }
 
-// Each change of line costs about this many ticks of queueing.
+// Each change of line costs about this many ticks, and each wagon in its queue this many more.
 const change_ticks = 40
+const ticks_per_queued = 10
 
-// `line` is the first one to take, and `ticks` is for the whole journey.
-pub data Way { line: Size, ticks: Int }
+// A line, as it's taken from one of its ends.
+data Leg { line: Size, from: Spot, to: Spot, ticks: Int }
 
-pub type Paths { ways: Map<(Spot, Spot), Way> }
+// The ticks that it takes to get to some goal, from each spot that has a way there.
+type Times = Map<Spot, Int>
 
-// Keeps extending the ways that are known by one line, until none gets any quicker.
+// The times to each goal, whatever is queueing or blocked.
+pub type Paths { times: Map<Spot, Times> }
+
 pub fn Paths.new(lines: [Line]) -> Paths {
-  var paths = Paths { ways: Map() }
-  goals = Set.of(lines.flat_map(line => [line.route.head, line.route.foot]))
-  for goal in goals {
-    while paths.improve(lines, goal) {}
-  }
-
-  paths
+  legs = legs_of(lines, avoids_blocks: false)
+  goals = Set.of(legs.map(leg => leg.to)).keys()
+  Paths { times: Map.of(goals, goal => (goal, times_to(goal, legs))) }
 }
 
-// The first line of the quickest way that climbs no blocked incline, if there's such a way. Blocks
-// come and go from one tick to the next, so this is worked out afresh each time.
-pub fn way_round(lines: [Line], from: Spot, goal: Spot) -> Size? {
-  claim if result is some(at) {
-    at < lines.size and not climbs_a_block(lines[at], from)
-  } else {
-    from == goal or not has_way_round(lines, from, goal)
+pub fn Paths.ticks(self, from: Spot, to: Spot) -> Int? {
+  if from == to { 0 } else { @times.get(to)?.get(from) }
+}
+
+pub fn Paths.joins(self, from: Spot, to: Spot) -> Bool { @ticks(from, to) is not none }
+
+// `line` is the first one to take, and `ticks` is for the whole journey, with its queues.
+pub data Way { line: Size, ticks: Int }
+
+// Queues and blocks change from one tick to the next, so this is worked out afresh each time.
+pub fn best_way(lines: [Line], from: Spot, goal: Spot) -> Way? {
+  if from == goal { return none }
+  quickest_way(lines, from, goal, avoids_blocks: true)
+    else quickest_way(lines, from, goal, avoids_blocks: false)
+}
+
+// Only the legs that lead nearer the goal are considered, so no queue can send a wagon in a circle.
+fn quickest_way(lines: [Line], from: Spot, goal: Spot, avoids_blocks: Bool) -> Way? {
+  legs = legs_of(lines, avoids_blocks)
+  clear = times_to(goal, legs)
+  onward = legs
+    .filter(leg => leads_nearer(leg, clear))
+    .map(leg => Leg { ..leg, ticks: leg.ticks + ticks_per_queued * queue_for(leg, lines) })
+  queued = times_to(goal, onward)
+
+  // The legs are in order of building, and the first wins a tie.
+  onward
+    .filter(leg => leg.from == from)
+    .map(leg => Way { line: leg.line, ticks: leg.ticks + queued[leg.to] })
+    .min_by(way => way.ticks)
+}
+
+fn leads_nearer(leg: Leg, times: Times) -> Bool {
+  times.get(leg.to) is some(rest) and rest < times[leg.from]
+}
+
+fn queue_for(leg: Leg, lines: [Line]) -> Size {
+  line = lines[leg.line]
+  if leg.from == line.route.head { line.head.size } else { line.foot.size }
+}
+
+fn legs_of(lines: [Line], avoids_blocks: Bool) -> List<Leg> {
+  var legs = List<Leg>()
+  for at, line in lines {
+    (head, foot, ticks) = (line.route.head, line.route.foot, line.route.ticks + change_ticks)
+    legs.push(Leg { line: at, from: head, to: foot, ticks })
+    if avoids_blocks and line.is_blocked() { continue }
+    legs.push(Leg { line: at, from: foot, to: head, ticks })
   }
 
-  var paths = Paths { ways: Map() }
-  while paths.improve(lines, goal, avoids_blocks: true) {}
+  legs
+}
 
-  prove every stops: List<Spot> {
-    if stops.last() == goal and is_open_way(lines, stops) { paths.joins(stops[0], goal) }
-  } by {
-    if stops.last() == goal and is_open_way(lines, stops) { misses_no_way(paths, lines, stops, 0) }
+// Keeps extending the ways that are known by one leg, until none gets any quicker.
+fn times_to(goal: Spot, legs: [Leg]) -> Times {
+  var times = Map<Spot, Int>()
+  times[goal] = 0
+  while improve(edit times, legs) {}
+  times
+}
+
+fn improve(edit times: Times, legs: [Leg]) -> Bool {
+  var has_improved = false
+  for leg in legs {
+    ticks = leg.ticks + (times.get(leg.to) else continue)
+    if times.get(leg.from) is some(known) and known <= ticks { continue }
+    times[leg.from] = ticks
+    has_improved = true
   }
 
-  paths.first_line(from, goal)
+  has_improved
 }
 
 // The spots that a wagon could get to without climbing a blocked incline.
@@ -55,33 +107,6 @@ pub fn within_reach(lines: [Line], from: Spot) -> Set<Spot> {
 
   reached
 }
-
-fn Paths.improve(edit self, lines: [Line], goal: Spot, avoids_blocks: Bool = false) -> Bool {
-  claim if avoids_blocks and climbs_no_block(old self, lines) { climbs_no_block(self, lines) }
-  claim result or every line in lines { is_settled(self, line, goal) }
-
-  var has_improved = false
-  for index, line in lines {
-    for from in [line.route.head, line.route.foot] {
-      if avoids_blocks and from == line.route.foot and line.is_blocked() { continue }
-      rest = @ticks(line.route.other_end(from), goal) else continue
-      ticks = line.route.ticks + change_ticks + rest
-      if @ticks(from, goal) is some(known) and known <= ticks { continue }
-      @ways[(from, goal)] = Way { line: index, ticks }
-      has_improved = true
-    }
-  }
-
-  has_improved
-}
-
-pub fn Paths.ticks(self, from: Spot, to: Spot) -> Int? {
-  if from == to { 0 } else { @ways.get((from, to))?.ticks }
-}
-
-pub fn Paths.joins(self, from: Spot, to: Spot) -> Bool { @ticks(from, to) is not none }
-
-pub fn Paths.first_line(self, from: Spot, to: Spot) -> Size? { @ways.get((from, to))?.line }
 
 // ## The claims' terms
 
@@ -104,25 +129,4 @@ pub spec fn has_way_round(lines: [Line], from: Spot, goal: Spot) -> Bool {
   any stops: List<Spot> {
     stops.first() == from and stops.last() == goal and is_open_way(lines, stops)
   }
-}
-
-spec fn climbs_no_block(paths: Paths, lines: [Line]) -> Bool {
-  every (from, _), way in paths.ways {
-    way.line < lines.size and not climbs_a_block(lines[way.line], from)
-  }
-}
-
-// Whether the ways that are known can't be extended by this line to anywhere new.
-spec fn is_settled(paths: Paths, line: Line, goal: Spot) -> Bool {
-  (head, foot) = (line.route.head, line.route.foot)
-  (not paths.joins(foot, goal) or paths.joins(head, goal))
-    and (not paths.joins(head, goal) or blocks_the_way(line) or paths.joins(foot, goal))
-}
-
-proof fn misses_no_way(paths: Paths, lines: [Line], stops: [Spot], at: Int) {
-  require 0 <= at < stops.size and is_open_way(lines, stops)
-  require every line in lines { is_settled(paths, line, stops[stops.size - 1]) }
-  claim paths.joins(stops[at], stops[stops.size - 1])
-
-  if at + 1 < stops.size { misses_no_way(paths, lines, stops, at + 1) }
 }

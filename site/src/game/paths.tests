@@ -1,14 +1,18 @@
 import ../rules/wagon { Wagon }
+import ./game { Game }
+import ./places { Gallery, harbor }
 
 fn at(column: survey.Column, level: survey.Level) -> Spot { Spot { column, level } }
+
+fn first_line(lines: [Line], from: Spot, goal: Spot) -> Size? { best_way(lines, from, goal)?.line }
 
 test "a wagon takes the direct line, or else goes round" {
   (a, b, c) = (at(20, 1), at(30, 1), at(26, 3))
   var lines = [Line(survey.survey(a, b)), Line(survey.survey(b, c))].map(line => line)
-  expect Paths(lines).first_line(a, c) == 0 and Paths(lines).first_line(c, a) == 1
+  expect first_line(lines, a, c) == 0 and first_line(lines, c, a) == 1
 
   lines.push(Line(survey.survey(a, c)))
-  expect Paths(lines).first_line(a, c) == 2 and Paths(lines).first_line(a, b) == 0
+  expect first_line(lines, a, c) == 2 and first_line(lines, a, b) == 0
 }
 
 test "there's no way between lines that don't meet" {
@@ -17,21 +21,56 @@ test "there's no way between lines that don't meet" {
   expect paths.joins(at(20, 1), at(30, 1)) and not paths.joins(at(20, 1), at(50, 1))
 }
 
-// The ticks that the quickest journey takes, found by trying every way that has no loop and climbs
-// no blocked incline.
-fn search(lines: [Line], from: Spot, goal: Spot, visited: [Spot]) -> Int? {
+// The ticks that the quickest journey takes without queues, found by trying every way that has no
+// loop.
+fn search(
+  lines: [Line],
+  from: Spot,
+  goal: Spot,
+  visited: [Spot],
+  avoids_blocks: Bool = true,
+) -> Int? {
   if from == goal { return 0 }
   var times = List<Int>()
   for line in lines {
     for (near, far) in [(line.route.head, line.route.foot), (line.route.foot, line.route.head)] {
       if near != from or visited.has(far) { continue }
-      if far.level > near.level and line.is_blocked() { continue }
-      rest = search(lines, far, goal, visited + [from]) else continue
+      if avoids_blocks and far.level > near.level and line.is_blocked() { continue }
+      rest = search(lines, far, goal, visited + [from], avoids_blocks: avoids_blocks) else continue
       times.push(line.route.ticks + 40 + rest)
     }
   }
 
   times.min()
+}
+
+// Every way on which each line leads nearer the goal, with what it costs by the ticket's words.
+fn all_ways(lines: [Line], from: Spot, goal: Spot, avoids_blocks: Bool) -> List<Way> {
+  here = search(lines, from, goal, [], avoids_blocks: avoids_blocks) else return []
+  var ways = List<Way>()
+  for index, line in lines {
+    (head, foot) = (line.route.head, line.route.foot)
+    for (near, far, queue) in [(head, foot, line.head.size), (foot, head, line.foot.size)] {
+      if near != from or (avoids_blocks and far.level > near.level and line.is_blocked()) {
+        continue
+      }
+
+      there = search(lines, far, goal, [], avoids_blocks: avoids_blocks) else continue
+      if there >= here { continue }
+      ticks = line.route.ticks + 40 + 10 * queue
+      if far == goal { ways.push(Way { line: index, ticks }) }
+      for rest in all_ways(lines, far, goal, avoids_blocks) {
+        ways.push(Way { line: index, ticks: ticks + rest.ticks })
+      }
+    }
+  }
+
+  ways
+}
+
+fn model_way(lines: [Line], from: Spot, goal: Spot) -> Way? {
+  avoids_blocks = search(lines, from, goal, []) is not none
+  all_ways(lines, from, goal, avoids_blocks).min_by(way => (way.ticks, way.line))
 }
 
 const spots: List<Spot> = [at(20, 1), at(30, 1), at(26, 3), at(38, 2), at(44, 4)]
@@ -57,18 +96,18 @@ test "in every layout of five ledges, the first lines lead the quickest way" {
     for from in spots {
       for goal in spots {
         quickest = search(lines, from, goal, [])
-        expect follow(paths, lines, from, goal) == quickest and paths.ticks(from, goal) == quickest
+        expect follow(lines, from, goal) == quickest and paths.ticks(from, goal) == quickest
       }
     }
   }
 }
 
 // How long a wagon takes if it does as it's told at each ledge.
-fn follow(paths: Paths, lines: [Line], from: Spot, goal: Spot) -> Int? {
+fn follow(lines: [Line], from: Spot, goal: Spot) -> Int? {
   if from == goal { return 0 }
-  route = lines[try paths.first_line(from, goal)].route
+  route = lines[try first_line(lines, from, goal)].route
   expect route.touches(from)
-  route.ticks + 40 + try follow(paths, lines, route.other_end(from), goal)
+  route.ticks + 40 + try follow(lines, route.other_end(from), goal)
 }
 
 // A tramway is never blocked, however long its wagon waits.
@@ -76,14 +115,6 @@ fn with_long_wait(take line: Line) -> Line {
   line.join(line.route.foot, Wagon { id: 0 })
   for _ in 0..600 { _ = line.advance() }
   line
-}
-
-// The same as `follow`, for a wagon that keeps off the blocked inclines.
-fn follow_round(lines: [Line], from: Spot, goal: Spot) -> Int? {
-  if from == goal { return 0 }
-  route = lines[try way_round(lines, from, goal)].route
-  expect route.touches(from)
-  route.ticks + 40 + try follow_round(lines, route.other_end(from), goal)
 }
 
 test "with any of those lines missing or blocked, the way round is the quickest that there is" {
@@ -101,13 +132,117 @@ test "with any of those lines missing or blocked, the way round is the quickest 
       }
     }
 
+    // No other queue is on a way round.
+    has_tramway_queue = lines.any(line => line.route.gear is :pony and line.foot.size > 0)
     for from in spots {
       reached = within_reach(lines, from)
       for goal in spots {
         quickest = search(lines, from, goal, [])
-        expect follow_round(lines, from, goal) == quickest
+        expect best_way(lines, from, goal) == model_way(lines, from, goal)
+        expect quickest is none or has_tramway_queue or follow(lines, from, goal) == quickest
         expect reached.has(goal) == (quickest is not none)
       }
+    }
+  }
+}
+
+// ## Queues
+
+const landing = at(21, 2)
+const matilda = Gallery.matilda.spot
+
+fn queue_up(edit line: Line, end: Spot, wagons: Int) {
+  for id in 0..wagons { line.join(end, Wagon { id }) }
+}
+
+// The opening lines with no wagons, and then Matilda to Harbor.
+fn with_second_way_down() -> List<Line> {
+  Game().railway.lines.map(line => Line(line.route)) + [Line(survey.survey(matilda, harbor))]
+}
+
+test "slate takes the new incline until its queue makes the old way quicker" {
+  var lines = with_second_way_down()
+  expect best_way(lines, matilda, harbor) == Way { line: 4, ticks: 169 }
+  queue_up(edit lines[4], matilda, 7)
+  expect best_way(lines, matilda, harbor) == Way { line: 4, ticks: 239 }
+  queue_up(edit lines[4], matilda, 1)
+  expect best_way(lines, matilda, harbor) == Way { line: 1, ticks: 244 }
+
+  // A queue further along the way counts too, and one at the far end of a line doesn't.
+  queue_up(edit lines[0], landing, 1)
+  expect best_way(lines, matilda, harbor) == Way { line: 4, ticks: 249 }
+  queue_up(edit lines[4], harbor, 20)
+  expect best_way(lines, matilda, harbor) == Way { line: 4, ticks: 249 }
+}
+
+test "slate joins a long queue, and doesn't climb away from the harbor to avoid it" {
+  var lines = with_second_way_down()
+  queue_up(edit lines[0], landing, 30)
+  expect best_way(lines, landing, harbor) == Way { line: 0, ticks: 424 }
+  expect lines[1].route.ticks + 40 + lines[4].route.ticks + 40 == 289
+}
+
+test "on a tie, a wagon takes the line that was built first" {
+  (top, left, right, bottom) = (at(35, 3), at(30, 2), at(40, 2), at(35, 1))
+  for (first, second) in [(left, right), (right, left)] {
+    ends = [(second, bottom), (top, first), (top, second), (first, bottom)]
+    var lines = ends.map(((a, b)) => Line(survey.survey(a, b)))
+    expect first_line(lines, top, bottom) == 1 and first_line(lines, bottom, top) == 0
+    queue_up(edit lines[3], first, 1)
+    expect first_line(lines, top, bottom) == 2
+  }
+}
+
+test "a ledge that's just as far from the goal isn't nearer" {
+  (left, right, bottom) = (at(30, 2), at(40, 2), at(35, 1))
+  ends = [(left, bottom), (right, bottom), (left, right)]
+  var lines = ends.map(((a, b)) => Line(survey.survey(a, b)))
+  queue_up(edit lines[0], left, 50)
+  expect first_line(lines, left, bottom) == 0
+}
+
+test "what's nearer goes by the way round, for a wagon that has one" {
+  var lines = with_second_way_down()
+  lines[0] = with_long_wait(lines[0])
+  queue_up(edit lines[4], harbor, 40)
+  expect first_line(lines, harbor, landing) == 4 and first_line(lines, matilda, landing) == 1
+
+  // With that blocked as well, the blocks make no difference.
+  lines[4] = with_long_wait(lines[4])
+  expect first_line(lines, harbor, landing) == 0 and first_line(lines, harbor, matilda) == 0
+}
+
+type Queue = Int where 0 <= it <= 30
+data Laid { choice: u8, at_head: Queue, at_foot: Queue, is_blocked: Bool }
+
+test "whatever is queueing or blocked, a wagon takes the model's way and passes no ledge twice" (
+  layout: [Laid; 12],
+) {
+  var lines = List<Line>(), unbuilt = possible_lines()
+  for laid in layout {
+    if unbuilt.is_empty() or laid.choice % 3 == 2 { continue }
+    var line = unbuilt.remove(laid.choice % unbuilt.size)
+    if laid.is_blocked {
+      line = with_long_wait(line)
+    } else {
+      queue_up(edit line, line.route.head, laid.at_head)
+    }
+
+    queue_up(edit line, line.route.foot, laid.at_foot)
+    lines.push(line)
+  }
+
+  for from in spots {
+    for goal in spots {
+      expect best_way(lines, from, goal) == model_way(lines, from, goal)
+      var here = from, passed = Set.of([from])
+      while first_line(lines, here, goal) is some(line) {
+        here = lines[line].route.other_end(here)
+        expect not passed.has(here)
+        passed.add(here)
+      }
+
+      expect (here == goal) == Paths(lines).joins(from, goal)
     }
   }
 }
