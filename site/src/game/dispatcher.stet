@@ -6,6 +6,7 @@ import ../rules/wagon { Good, Wagon }
 import ../rules/whereabouts { has_moved_nothing }
 import ./paths { Paths, climbs_a_block, has_way_round }
 import ./places { Gallery, harbor }
+import ./standing_orders { Order, StandingOrders }
 import ./village { Village }
 
 pub const loading_ticks = 14
@@ -24,6 +25,7 @@ pub data Errand { goal: Spot, cargo: Good? }
 // `last_yards` has where it stands, or where it joined the line that it's on.
 pub type Dispatcher {
   pub readonly paths: Paths = Paths([]),
+  pub readonly standing_orders: StandingOrders = StandingOrders(),
   errands: Map<Int, Errand> = Map(),
   pauses: Map<Int, Int> = Map(),
   last_yards: Map<Int, Spot> = Map(),
@@ -33,6 +35,10 @@ pub fn Dispatcher.new() -> Dispatcher { Dispatcher {} }
 
 // Call this whenever a line is built or dismantled.
 pub fn Dispatcher.reroute(edit self, railway: Railway) { @paths = Paths(railway.lines) }
+
+pub fn Dispatcher.give_order(edit self, gallery: Gallery, order: Order) {
+  @standing_orders.give(gallery, order)
+}
 
 pub fn Dispatcher.step(edit self, edit railway: Railway, villages: [Village]) {
   // It only moves things about. Whatever becomes of an errand, no load is written off or made up.
@@ -155,17 +161,20 @@ fn Dispatcher.supply_run(self, railway: Railway, villages: [Village], held_up: [
   none
 }
 
-// The nearest quarry is preferred, but less so for each wagon that it has been promised. It's sent
-// two more than it can fill at once, since a wagon that's waiting up there is weight for later.
+// The favored quarry comes first. Otherwise the nearest is preferred, but less so for each wagon
+// that it has been promised. Each is sent two more than it can fill at once, since a wagon that's
+// waiting up there is weight for later.
 fn Dispatcher.neediest_quarry(self, railway: Railway, held_up: [Int], from: Spot) -> Spot? {
   var bids = List<(Spot, Int)>()
   for gallery in Gallery.all {
+    order = @standing_orders.of(gallery)
+    if order is :rest { continue }
     ticks = @paths.ticks(from, gallery.spot) else continue
     promised = @promised(Errand { goal: gallery.spot, cargo: none }, held_up)
     wanted = min(railway.stock(gallery.spot, :slate) + 2, most_empties)
-    if promised < wanted {
-      bids.push((gallery.spot, ticks + promised * ticks_per_promise))
-    }
+    if promised >= wanted { continue }
+    if order is :favor { return gallery.spot }
+    bids.push((gallery.spot, ticks + promised * ticks_per_promise))
   }
 
   bids.min_by(bid => bid.1).map(bid => bid.0)
@@ -174,10 +183,20 @@ fn Dispatcher.neediest_quarry(self, railway: Railway, held_up: [Int], from: Spot
 // ## Saving
 
 // All that a dispatcher knows, apart from its paths, which follow from the lines.
-pub data Orders { errands: Map<Int, Errand>, pauses: Map<Int, Int>, last_yards: Map<Int, Spot> }
+pub data Orders {
+  errands: Map<Int, Errand>,
+  pauses: Map<Int, Int>,
+  last_yards: Map<Int, Spot>,
+  standing_orders: StandingOrders = StandingOrders(),
+}
 
 pub fn Dispatcher.orders(self) -> Orders {
-  Orders { errands: @errands, pauses: @pauses, last_yards: @last_yards }
+  Orders {
+    errands: @errands,
+    pauses: @pauses,
+    last_yards: @last_yards,
+    standing_orders: @standing_orders,
+  }
 }
 
 pub fn Dispatcher.from_orders(take orders: Orders, lines: [Line]) -> Dispatcher {
@@ -187,6 +206,6 @@ pub fn Dispatcher.from_orders(take orders: Orders, lines: [Line]) -> Dispatcher 
     }
   }
 
-  Orders { errands, pauses, last_yards } = take orders
-  Dispatcher { paths: Paths(lines), errands, pauses, last_yards }
+  Orders { errands, pauses, last_yards, standing_orders: standing } = take orders
+  Dispatcher { paths: Paths(lines), standing_orders: standing, errands, pauses, last_yards }
 }

@@ -23,8 +23,14 @@ fn stack(edit railway: Railway, spot: Spot, good: Good, loads: Int) {
   for _ in 0..loads { railway.supply(spot, good) }
 }
 
-fn dispatch(edit railway: Railway, villages: [Village], ticks: Int) -> Dispatcher {
+fn dispatch(
+  edit railway: Railway,
+  villages: [Village],
+  ticks: Int,
+  orders: [(Gallery, Order)] = [],
+) -> Dispatcher {
   var dispatcher = Dispatcher()
+  for (gallery, order) in orders { dispatcher.give_order(gallery, order) }
   dispatcher.reroute(railway)
   for _ in 0..ticks { dispatcher.step(edit railway, villages) }
   dispatcher
@@ -49,6 +55,35 @@ test "the nearer quarry is served first, but doesn't get every wagon" {
   var railway = opening_with(4)
   for quarry in [matilda, wellington] { stack(edit railway, quarry, :slate, 6) }
   expect goals(dispatch(edit railway, [], 1)) == [matilda, matilda, wellington, matilda]
+}
+
+test "the favored quarry is served first, though it's further, but gets no more than it wants" {
+  var railway = opening_with(7)
+  for quarry in [matilda, wellington] { stack(edit railway, quarry, :slate, 6) }
+  dispatcher = dispatch(edit railway, [], 1, orders: [(Gallery.wellington, Order.favor)])
+  expect goals(dispatcher) == List.filled(5, wellington) + [matilda, matilda]
+}
+
+test "bread and timber come before the favored quarry" {
+  var railway = opening_with(3)
+  for good in [Good.bread, Good.timber] { stack(edit railway, harbor, good, 6) }
+  village = Village { hamlet: :pentre, larder: 1 }
+  dispatcher = dispatch(edit railway, [village], 1, orders: [(Gallery.wellington, Order.favor)])
+  expect goals(dispatcher) == [pentre, pentre, wellington]
+}
+
+test "no empty is kept for a favored quarry that it can't reach" {
+  var railway = opening_with(1)
+  expect goals(dispatch(edit railway, [], 1, orders: [(Gallery.australia, Order.favor)]))
+    == [matilda]
+}
+
+test "a resting quarry is promised no empty, even one that's standing there with nothing to do" {
+  var railway = opening_with(3)
+  railway.add_wagon(matilda)
+  stack(edit railway, matilda, :slate, 6)
+  dispatcher = dispatch(edit railway, [], 1, orders: [(Gallery.matilda, Order.rest)])
+  expect goals(dispatcher) == [wellington, wellington, harbor, harbor]
 }
 
 // What's waiting to go up from the harbor, when the quay has these loads.
@@ -183,6 +218,7 @@ fn has_work(
 
   if spot != harbor and paths.joins(spot, harbor) { return true }
   for gallery in Gallery.all {
+    if dispatcher.standing_orders.of(gallery) is :rest { continue }
     sent = coming(dispatcher, railway, Errand { goal: gallery.spot, cargo: none })
     wanted = min(railway.stock(gallery.spot, :slate) + 2, 5)
     if paths.joins(spot, gallery.spot) and sent < wanted { return true }
@@ -224,6 +260,32 @@ test "however the lines are changed, no wagon is left in a yard while there's wo
   for (ticks, missing) in layouts {
     for _ in 0..ticks { game.step() }
     lay_out(edit game, missing)
+    expect_none_idle(game)
+  }
+}
+
+type Commands = List<(Gallery, Order, u8)> where it.size <= 8
+
+test "whatever the orders, errands stand, a resting quarry is promised nothing and no wagon idles" (
+  commands: Commands,
+  missing: u8,
+) {
+  set_time_limit(120s)
+  var game = well_off()
+  lay_out(edit game, missing)
+  for (gallery, order, ticks) in commands {
+    before = copy game
+    game.give_order(gallery, order)
+    expect game.dispatcher.errands == before.dispatcher.errands and game.railway == before.railway
+    for _ in 0..ticks {
+      had = copy game.dispatcher.errands
+      game.step()
+      for id, errand in game.dispatcher.errands {
+        quarry = places.gallery_at(errand.goal) else continue
+        expect game.order_for(quarry) is not :rest or had.get(id) == errand
+      }
+    }
+
     expect_none_idle(game)
   }
 }

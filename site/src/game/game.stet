@@ -10,6 +10,7 @@ import ./goals { Goal }
 import ./places { Gallery, Hamlet, harbor }
 import ./planning { Objection }
 import ./ship { Ship }
+import ./standing_orders { Order }
 import ./trade { has_only_traded, is_destination, is_source, may_gain, quarried }
 import ./village { Quarry, Village }
 import ./weather
@@ -136,6 +137,8 @@ pub fn Game.is_joined_up(self, spot: Spot) -> Bool { @dispatcher.paths.joins(har
 
 pub fn Game.shipped(self) -> Int { @railway.books.used.slate }
 
+pub fn Game.order_for(self, gallery: Gallery) -> Order { @dispatcher.standing_orders.of(gallery) }
+
 pub fn Game.step(edit self) {
   // No step ends with a brakeman standing idle who could have lifted his longest-waiting wagon.
   claim every line in @railway.lines { not neglects_a_wagon(line) }
@@ -243,6 +246,10 @@ pub fn Game.set_sluice(edit self, route: Route, is_open: Bool) {
   }
 
   if @line_number(route) is some(line) { @railway.set_sluice(line, is_open) }
+}
+
+pub fn Game.give_order(edit self, gallery: Gallery, order: Order) {
+  @dispatcher.give_order(gallery, order)
 }
 
 pub fn Game.line_number(self, route: Route) -> Size? {

@@ -247,7 +247,14 @@ test "a goal pays once, even if it's undone and met again" {
 }
 
 // A move's numbers choose among the ledges or the lines that there are at the time.
-type Move = join(u8, u8) | branch(u8, Spot) | dismantle(u8) | sluice(u8, Bool) | buy | wait(u8)
+type Move =
+  | join(u8, u8)
+  | branch(u8, Spot)
+  | dismantle(u8)
+  | sluice(u8, Bool)
+  | buy
+  | order(Gallery, Order)
+  | wait(u8)
 
 fn make(edit game: Game, move: Move) {
   ledges = planning.ledges(game.railway)
@@ -258,6 +265,7 @@ fn make(edit game: Game, move: Move) {
     :dismantle(k) if routes.size > 0 => game.dismantle(routes[k % routes.size])
     :sluice(k, is_open) if routes.size > 0 => game.set_sluice(routes[k % routes.size], is_open)
     :buy => game.buy_wagon()
+    :order(gallery, order) => game.give_order(gallery, order)
     :wait(ticks) => for _ in 0..ticks { game.step() }
     else => {}
   }

@@ -1,4 +1,5 @@
 import ./blocks { four_minutes_in, play }
+import ./traffic { all_orders, at_minute }
 
 test "a game that's brought back in the middle of a run is the same ten minutes later" {
   var game = four_minutes_in()
@@ -38,4 +39,33 @@ test "a save is refused if it fails the audit, or has a whole tick to spare" {
   for spare_ticks in [-0.1, 1.0] {
     expect read(write(Position { game: Game(), spare_ticks })) is none
   }
+}
+
+// The game wrote this at 7:30, untouched, before it had orders or returns.
+const old_save: Str = embed "save_before_orders.json"
+
+test "a save from before there were orders opens with every quarry Usual" {
+  game = read(old_save)?.game else panic("the save was refused")
+  expect game.tick == 4500 and all_orders(game) == [:usual, :usual, :usual, :usual, :usual]
+}
+
+test "orders are brought back, and the game plays on just the same" {
+  var game = at_minute(5)
+  game.give_order(:wellington, :favor)
+  game.give_order(:matilda, :rest)
+  play(edit game, 150)
+  var back = read(write(Position { game }))?.game else panic("the save was refused")
+  expect all_orders(back) == [:rest, :favor, :usual, :usual, :usual]
+  play(edit game, 750)
+  play(edit back, 750)
+  expect back == game and game.tick == 20 * 600
+}
+
+test "a save is refused if a quarry is both favored and resting" {
+  var game = Game()
+  game.give_order(:wellington, :favor)
+  game.give_order(:matilda, :rest)
+  text = write(Position { game })
+  expect read(text) is not none
+  expect read(text.replace(`"favored":"wellington"`, `"favored":"matilda"`)) is none
 }
