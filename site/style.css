@@ -46,6 +46,8 @@ canvas { position: absolute; inset: 0; width: 100%; height: 100%; touch-action: 
 .name, .landing { display: flex; align-items: center; gap: 4px; font: 600 1em/1.35 var(--font-heading); }
 .landing:not(:focus) { opacity: 0; }
 .name .hungry { width: 0.9em; height: 0.9em; color: #e08a2c; }
+.name .order { padding: 0 4px; border-radius: 3px; background: var(--primary); color: white; font: 600 0.85em/1.35 var(--font-sans); }
+.name .order.rest { background: #d9d3c4; color: var(--ink); }
 .name.cut-off { background: #2b2a33c0; color: var(--paper); }
 .verdict { padding: 4px 9px; font-weight: 600; }
 .verdict.refused { background: var(--primary); color: white; }
@@ -62,6 +64,8 @@ canvas { position: absolute; inset: 0; width: 100%; height: 100%; touch-action: 
 
 /* There's room for the longest report, so that the buttons under it hold still. */
 .report { min-height: 4.2em; line-height: 1.4; }
+.orders { display: flex; }
+.orders button { flex: 1; }
 .choices { display: grid; gap: 4px; }
 .choices button { justify-content: start; }
 

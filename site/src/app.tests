@@ -437,6 +437,7 @@ test "the keys pause the game, buy a wagon and open the help" {
     css(".help"),
     "An empty wagon weighs 8 hundredweight (cwt), and 12 with bread, 18 with timber or 24 with slate.",
   )
+  expect tab.has_text(css(".help"), "Favor one, and free empties go there first")
 }
 
 test "holding down W buys one wagon" {
@@ -673,6 +674,39 @@ test "the toolbar fits a narrow phone, even with its longest words" {
   expect tab.is_disabled("Keeping £62 for lines")
   last = tab.bounding_box("How it works")
   expect last.x + last.width <= 312.0 and tab.bounding_box(css(".toolbar")).height < 50.0
+}
+
+// ## Orders
+
+fn pressed_order(tab: BrowserTab) -> List<Text> { tab.texts(css(".orders [aria-pressed=true]")) }
+
+fn marked_quarries(tab: BrowserTab) -> List<Text> { tab.texts(css(".name:has(.order)")) }
+
+test "the keyboard gives a quarry its order, which shows on its label and is saved" {
+  set_time_limit(8m)
+  tab = open_world()
+  tab.click("Pause")
+  tab.press_in("Pentre", "enter")
+  expect tab.count(css(".orders")) == 0 and marked_quarries(tab) == []
+
+  tab.press_in("Matilda", "enter")
+  expect tab.texts(css(".orders button")) == ["Favor", "Usual", "Rest"]
+  expect pressed_order(tab) == ["Usual"]
+  tab.press_in("Rest", "enter")
+  for quarry in ["California", "Australia"] {
+    tab.press_in(quarry, "enter")
+    tab.press_in("Favor", "space")
+    expect pressed_order(tab) == ["Favor"]
+    expect marked_quarries(tab) == ["Matilda Resting", "{quarry} Favored"]
+  }
+
+  expect saved_position(tab).game.order_for(:australia) == :favor and figures(tab)[0] == "£100"
+  tab.reload()
+  wait(400ms)
+  expect marked_quarries(tab) == ["Matilda Resting", "Australia Favored"]
+  tab.click("New game")
+  tab.click("Start again")
+  expect marked_quarries(tab) == []
 }
 
 // ## Two tabs

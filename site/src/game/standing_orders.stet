@@ -2,10 +2,11 @@
 import json { Json }
 import ./places { Gallery }
 
-pub table Order | label: Str {
-  favor         | "Favor"
-  usual         | "Usual"
-  rest          | "Rest"
+// `label` gives the order, and `state` describes a quarry that has it.
+pub table Order | label: Str | state: Str {
+  favor         | "Favor" | "Favored"
+  usual         | "Usual" | "Usual"
+  rest          | "Rest" | "Resting"
 }
 
 pub type StandingOrders { pub readonly favored: Gallery? = none, resting: Set<Gallery> = Set() }

@@ -51,7 +51,13 @@ pub view Help() {
       "The brakeman always lifts the one that has waited longest. If he can't, water from the tarn "
       "will make up the weight, but it's slow to refill between showers. "
       "If he keeps a wagon waiting for a minute with the sluice shut, the incline is blocked, "
-      "and others go round it if they can."
+      "and others go round it if they can. Where there are two ways, wagons take the quicker, "
+      "counting the queues."
+    </p>
+    <p>
+      "A quarry's panel takes orders, which are free. Favor one, and free empties go there first, "
+      "however far it is, though bread and timber still come before it. Only one can be favored. "
+      "Rest one, and it's sent no more empties. Wagons finish the errands that they have."
     </p>
     <p>
       "Drag from any ledge to lay a line. One that stays level is a tramway, which ponies work. "

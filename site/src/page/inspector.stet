@@ -1,7 +1,8 @@
 // The panel about the line or the place that has been picked.
 import icons { Icon }
-import ../game/places { name_of }
+import ../game/places { Gallery, name_of }
 import ../game/planning
+import ../game/standing_orders { Order }
 import ../rules/brakeman { Rig }
 import ../rules/line { Line }
 import ../rules/survey { Spot }
@@ -83,6 +84,7 @@ view AboutPlace(spot: Spot) {
   live railway = session.game.railway
 
   <p class="report">{reports.about_place(session.game, spot)}</p>
+  if places.gallery_at(spot) is some(gallery) { <OrderButtons gallery={gallery}/> }
   <div class="choices">
     for line in @railway.lines.filter(line => line.route.touches(spot))
         key reports.title_of(line.route) {
@@ -103,5 +105,18 @@ view AboutPlace(spot: Spot) {
     <button class="small ghost" on.click={pointer.draw_by_keys(spot)}>
       <Icon name={icons.keyboard}/>"Draw a line with the arrow keys"
     </button>
+  </div>
+}
+
+view OrderButtons(gallery: Gallery) {
+  <div class="segmented orders" role="group" aria-label="Order for {gallery.title}">
+    for order in Order.all {
+      <button
+        aria-pressed={session.game.order_for(gallery) == order}
+        on.click={session.give_order(gallery, order)}
+      >
+        {order.label}
+      </button>
+    }
   </div>
 }

@@ -38,6 +38,7 @@ pub view Labels() {
 view Name(spot: Spot) {
   live is_hungry =
     places.hamlet_at(spot) is some(hamlet) and not session.game.village(hamlet).is_fed()
+  live order = places.gallery_at(spot).map(gallery => session.game.order_for(gallery))
 
   <Pin at={place_of(spot) + vec2(0, 30)}>
     <button
@@ -48,6 +49,9 @@ view Name(spot: Spot) {
       {name_of(spot)}
       if @is_hungry {
         <Icon name={icons.wheat_off} class="hungry" aria-label="No bread"/>
+      }
+      if @order is some(order) and order is not :usual {
+        " " <small class="order {order.name}">{order.state}</small>
       }
     </button>
   </Pin>

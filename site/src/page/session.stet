@@ -3,7 +3,9 @@ import storage
 import widgets/dialog
 import widgets/toasts
 import ../game/game { Game, ticks_per_second }
+import ../game/places { Gallery }
 import ../game/save { Position }
+import ../game/standing_orders { Order }
 import ../rules/survey { Route, Spot }
 import ./keeping
 
@@ -158,5 +160,11 @@ pub fn dismantle(route: Route) {
 pub fn set_sluice(route: Route, is_open: Bool) {
   if yields_to_another_tab() { return }
   @game.set_sluice(route, is_open)
+  keep()
+}
+
+pub fn give_order(gallery: Gallery, order: Order) {
+  if yields_to_another_tab() { return }
+  @game.give_order(gallery, order)
   keep()
 }
