@@ -9,6 +9,7 @@ import ./dispatcher { Dispatcher, Orders }
 import ./goals { Goal }
 import ./places { Gallery, Hamlet, harbor }
 import ./planning { Objection }
+import ./returns { Returns }
 import ./ship { Ship }
 import ./standing_orders { Order }
 import ./trade { has_only_traded, is_destination, is_source, may_gain, quarried }
@@ -38,6 +39,7 @@ pub type Game {
   pub readonly funds: Size = 100,
   pub readonly tick: Int = 0,
   pub readonly goals_met: List<Goal> = [],
+  pub readonly returns: Returns = Returns(),
 }
   // No goal is paid for twice.
   claim every later in 0..@goals_met.size {
@@ -171,6 +173,7 @@ pub fn Game.step(edit self) {
 
   @tick += 1
   @railway.rain(weather.inflow(@tick))
+  @returns.count_runs(@railway.lines)
   @railway.advance()
   spec arrived = @railway
   for edit village in @villages {
@@ -182,10 +185,14 @@ pub fn Game.step(edit self) {
   for edit quarry in @quarries {
     invariant has_only_traded(arrived, @railway)
 
-    quarry.step(edit @railway, @villages[Int(quarry.gallery.home)])
+    has_cut = quarry.step(edit @railway, @villages[Int(quarry.gallery.home)])
+    if has_cut { @returns.count_cut(quarry.gallery) }
   }
 
-  @funds += slate_price * @ship.step(edit @railway)
+  loads = @ship.step(edit @railway)
+  @funds += slate_price * loads
+  @returns.count_shipped(loads)
+  @returns.end_tick(@tick)
   @pay_rewards()
   @dispatcher.step(edit @railway, @villages)
   @railway.start_runs()
@@ -236,6 +243,7 @@ pub fn Game.dismantle(edit self, route: Route) {
   line = @line_number(route) else return
   @funds += route.cost
   @railway.dismantle(line)
+  @returns.forget(route)
   @dispatcher.reroute(@railway)
 }
 
@@ -302,6 +310,7 @@ pub data Snapshot {
   funds: Size,
   tick: Int,
   goals_met: List<Goal>,
+  returns: Returns = Returns(),
 }
 
 pub fn Game.snapshot(self) -> Snapshot {
@@ -314,6 +323,7 @@ pub fn Game.snapshot(self) -> Snapshot {
     funds: @funds,
     tick: @tick,
     goals_met: @goals_met,
+    returns: @returns,
   }
 }
 
@@ -329,11 +339,21 @@ pub fn Game.from_snapshot(take saved: Snapshot) -> Game? {
     if identical(was.snapshot(), saved) { result is some(now) and is_same_game(was, now) }
   }
 
-  Snapshot { railway: stocktake, orders, villages, quarries, ship, funds, tick, goals_met } =
-    take saved
+  Snapshot {
+    railway: stocktake,
+    orders,
+    villages,
+    quarries,
+    ship,
+    funds,
+    tick,
+    goals_met,
+    returns: recorded,
+  } = take saved
+
   railway = try Railway.from_stocktake(stocktake)
   if funds + railway.lines.sum(line => line.route.cost) < reserve { return none }
   if not every at in 0..goals_met.size { not goals_met[..at].has(goals_met[at]) } { return none }
   dispatcher = Dispatcher.from_orders(orders, railway.lines)
-  Game { railway, dispatcher, villages, quarries, ship, funds, tick, goals_met }
+  Game { railway, dispatcher, villages, quarries, ship, funds, tick, goals_met, returns: recorded }
 }

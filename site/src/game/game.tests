@@ -1,3 +1,4 @@
+import ../rules/line { Run }
 import ../rules/station { Loads }
 import ./audit
 import ./save { Position }
@@ -319,6 +320,73 @@ test "whatever the player does, no load is put down where nobody would take it" 
     make(edit game, move)
     play(edit game, 2)
     expect game.railway.stations.all((spot, station) => can_be_used(spot, station.stock))
+  }
+}
+
+// What an onlooker has noted since the game began, each with the minute that it happened in.
+data Diary {
+  runs: List<(Int, Route, Run)> = [],
+  cuts: List<(Int, Gallery)> = [],
+  shipments: List<Int> = [],
+}
+
+fn Diary.watch_step(edit self, edit game: Game) {
+  (was, minute) = (copy game, game.tick / 600)
+  game.step()
+  for k, line in was.railway.lines {
+    run = line.run else continue
+    is_still_running = game.railway.lines[k].run?.elapsed == run.elapsed + 1
+    if not is_still_running { @runs.push((minute, line.route, run)) }
+  }
+
+  for k, quarry in was.quarries {
+    for _ in quarry.won..game.quarries[k].won { @cuts.push((minute, quarry.gallery)) }
+  }
+
+  for _ in was.shipped()..game.shipped() { @shipments.push(minute) }
+}
+
+fn Diary.expect_agrees(self, game: Game) {
+  now = game.tick / 600
+  expect game.returns.chart()
+    == List.filled_by(now, minute => Size(@shipments.count(other => other == minute)))[max(
+      now - 30,
+      0,
+    )..]
+  for gallery in Gallery.all {
+    expect game.returns.cut_at(gallery)
+      == @cuts.count(cut => now - 5 <= cut.0 < now and cut.1 == gallery)
+  }
+
+  for line in game.railway.lines {
+    runs = @runs.filter(run => now - 5 <= run.0 < now and run.1 == line.route).map(run => run.2)
+    traffic = game.returns.traffic_on(line.route)
+    expect traffic.runs == runs.size and traffic.water == runs.sum(run => run.water)
+    expect traffic.down == runs.sum(run => run.down.size)
+    expect traffic.up == runs.sum(run => run.up.size)
+  }
+}
+
+type Moves = List<Move> where it.size <= 20
+
+test "whatever the player does, the returns agree with a diary and make no difference to play" (
+  moves: Moves,
+) {
+  set_time_limit(120s)
+  var game = Game { ..Game(), funds: 600 }, diary = Diary {}
+  var unrecorded = copy game
+  for move in moves.filter(move => move is not :wait(_)) {
+    make(edit game, move)
+    make(edit unrecorded, move)
+    diary.runs.retain(run => game.line_number(run.1) is not none)
+    for _ in 0..450 {
+      diary.watch_step(edit game)
+      unrecorded.step()
+      unrecorded.returns = Returns()
+    }
+
+    diary.expect_agrees(game)
+    expect unrecorded == Game { ..game, returns: Returns() }
   }
 }
 

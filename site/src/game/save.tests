@@ -1,4 +1,5 @@
 import ./blocks { four_minutes_in, play }
+import ./returns { Returns }
 import ./traffic { all_orders, at_minute }
 
 test "a game that's brought back in the middle of a run is the same ten minutes later" {
@@ -49,13 +50,34 @@ test "a save from before there were orders opens with every quarry Usual" {
   expect game.tick == 4500 and all_orders(game) == [:usual, :usual, :usual, :usual, :usual]
 }
 
-test "orders are brought back, and the game plays on just the same" {
+test "an old save's returns begin with the first minute that's played whole" {
+  var game = read(old_save)?.game else panic("the save was refused")
+  while game.tick < 9 * 600 {
+    expect game.returns.rate_in_tenths() is none
+    game.step()
+    if game.tick % 100 == 0 { expect read(write(Position { game }))?.game == game }
+  }
+
+  expect game.returns.covered == at_minute(9).returns.covered[4..]
+  expect game.returns.chart() == [game.shipped() - at_minute(8).shipped()]
+}
+
+test "an old save from the very start of a minute has all of that minute" {
+  snapshot = Snapshot { ..at_minute(7).snapshot(), returns: Returns() }
+  var game = read(json.encode(Save { game: snapshot, spare_ticks: 0.0 }))?.game
+    else panic("the save was refused")
+  play(edit game, 60)
+  expect game.returns.covered == at_minute(8).returns.covered[4..]
+}
+
+test "orders and returns are brought back, and the game plays on just the same" {
   var game = at_minute(5)
   game.give_order(:wellington, :favor)
   game.give_order(:matilda, :rest)
   play(edit game, 150)
   var back = read(write(Position { game }))?.game else panic("the save was refused")
   expect all_orders(back) == [:rest, :favor, :usual, :usual, :usual]
+  expect back.returns == game.returns and back.returns.unfinished.ticks == 300
   play(edit game, 750)
   play(edit back, 750)
   expect back == game and game.tick == 20 * 600

@@ -4,9 +4,9 @@ import ./places { Gallery }
 
 // `label` gives the order, and `state` describes a quarry that has it.
 pub table Order | label: Str | state: Str {
-  favor         | "Favor" | "Favored"
-  usual         | "Usual" | "Usual"
-  rest          | "Rest" | "Resting"
+  favor         | "Favor"    | "Favored"
+  usual         | "Usual"    | "Usual"
+  rest          | "Rest"     | "Resting"
 }
 
 pub type StandingOrders { pub readonly favored: Gallery? = none, resting: Set<Gallery> = Set() }

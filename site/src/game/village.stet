@@ -80,15 +80,17 @@ pub fn Village.effort(self) -> Int {
 
 pub fn Village.seconds_per_load(self) -> Int { work_per_load.ceil_div(@effort() * 10) }
 
-pub fn Quarry.step(edit self, edit railway: Railway, home: Village) {
+// Returns true if a load was cut.
+pub fn Quarry.step(edit self, edit railway: Railway, home: Village) -> Bool {
   claim has_only_traded(old railway, railway)
 
-  if railway.stock(@gallery.spot, :slate) >= most_stacked { return }
+  if railway.stock(@gallery.spot, :slate) >= most_stacked { return false }
   @work += home.effort()
-  if @work < work_per_load { return }
+  if @work < work_per_load { return false }
   @work -= work_per_load
   @won += 1
   railway.supply(@gallery.spot, :slate)
+  true
 }
 
 // ## Whether one that has been read from a save could have come about

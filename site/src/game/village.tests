@@ -37,7 +37,7 @@ test "a village stops growing at eight houses" { expect after(6000, stocked(30, 
 
 fn won_in(ticks: Int, home: Village) -> Int {
   var railway = Railway(), quarry = Quarry { gallery: :matilda }
-  for _ in 0..ticks { quarry.step(edit railway, home) }
+  for _ in 0..ticks { _ = quarry.step(edit railway, home) }
   railway.stock(Gallery.matilda.spot, :slate)
 }
 
