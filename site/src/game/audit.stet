@@ -9,6 +9,7 @@ import ./dispatcher { Orders, loading_ticks }
 import ./game { Game, most_wagons, slate_price, wagon_price }
 import ./places { Gallery, Hamlet, harbor }
 import ./planning
+import ./returns { Minute, Traffic, minute_ticks }
 
 pub fn passes(game: Game) -> Bool {
   railway = game.railway
@@ -25,6 +26,8 @@ pub fn passes(game: Game) -> Bool {
     and game.ship.is_possible()
     and fit_the_wagons(game.dispatcher.orders(), railway)
     and has_come_from(Game(), game)
+    and returns_fit_the_clock(game)
+    and returns_fit_the_books(game)
 }
 
 // No money, wagon, slate or water has come from nowhere since the game opened.
@@ -43,6 +46,34 @@ fn unearned(game: Game) -> Int {
   owned = game.railway.lines.sum(line => line.route.cost) + wagon_price * game.railway.books.fleet
   earned = slate_price * game.shipped() + game.goals_met.sum(goal => goal.reward)
   Int(game.funds) + owned - earned
+}
+
+// Only the first minute that's recorded can have begun late.
+fn returns_fit_the_clock(game: Game) -> Bool {
+  (whole, recorded) = (game.returns.chart().size, game.returns.unfinished.ticks)
+  elapsed = game.tick % minute_ticks
+  whole <= game.tick / minute_ticks
+    and if whole > 0 { recorded == elapsed } else { recorded <= elapsed }
+}
+
+// The returns count no more than has ever happened, and only on lines that are standing.
+fn returns_fit_the_books(game: Game) -> Bool {
+  minutes = game.returns.covered + [game.returns.unfinished]
+  traffic = minutes.flat_map(minute => minute.traffic.values())
+  game.returns.earlier.sum() + minutes.sum(minute => minute.shipped) <= game.shipped()
+    and game.quarries.all(
+      quarry => minutes.sum(minute => minute.cut_at(quarry.gallery)) <= quarry.won
+    )
+    and minutes.all(minute => minute.traffic.all((route, _) => game.line_number(route) is not none))
+    and game.railway.lines.all(line => runs_begun(line, minutes) <= line.runs)
+    and traffic.all(
+      carried => carried.runs <= carried.down + carried.up <= most_wagons * carried.runs
+    )
+    and traffic.sum(carried => i128(carried.water)) <= game.railway.spilled
+}
+
+fn runs_begun(line: Line, minutes: [Minute]) -> Int {
+  minutes.sum(minute => minute.traffic_on(line.route).runs) + if line.run is none { 0 } else { 1 }
 }
 
 fn is_possible(line: Line, tick: Int) -> Bool {

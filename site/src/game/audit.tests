@@ -2,6 +2,7 @@ import json
 import ../rules/survey
 import ./blocks { four_minutes_in, play }
 import ./game { Snapshot }
+import ./returns { Returns }
 import ./save { Position }
 
 // The damage has to get past the claims on the types, or it would say nothing about the audit.
@@ -52,6 +53,26 @@ test "a wagon's errand has to be for its load, and to somewhere that can use it"
   expect is_caught((edit saved) => saved.orders.errands[16] = saved.orders.errands[bread])
   expect is_caught((edit saved) => _ = saved.orders.last_yards.swap_remove(bread))
   expect is_caught((edit saved) => saved.orders.pauses[bread] = 15)
+}
+
+fn is_caught_in_returns(was: Str, now: Str) -> Bool {
+  is_caught((edit saved) => {
+    text = json.encode(saved.returns)
+    expect text.contains(was)
+    saved.returns = json.try_decode<Returns>(text.replace(was, now)) else panic("it broke a claim")
+  })
+}
+
+test "the returns can't count more than has happened, or a line that isn't there" {
+  expect is_caught_in_returns(`"shipped":13`, `"shipped":14`)
+  expect is_caught_in_returns(`["matilda",`, `["matilda",1`)
+  expect is_caught_in_returns(`"runs":`, `"runs":1`)
+  expect is_caught_in_returns(`"down":`, `"down":999`)
+  expect is_caught_in_returns(`"water":0`, `"water":1`)
+  expect is_caught_in_returns(`"column":21`, `"column":22`)
+  expect is_caught_in_returns(`"ticks":0`, `"ticks":1`)
+  expect is_caught_in_returns(`"covered":[`, `"covered":[{"ticks":600},`)
+  expect is_caught((edit saved) => saved.tick += 1)
 }
 
 // Changes the text of the blocked incline, from Fachwen down to Pentre.
