@@ -25,6 +25,10 @@ canvas { position: absolute; inset: 0; width: 100%; height: 100%; touch-action: 
 .ledger dt { font-size: 11px; letter-spacing: 0.06em; text-transform: uppercase; color: var(--muted-foreground); }
 .ledger dd { margin: 0; font-size: 18px; font-weight: 600; font-variant-numeric: tabular-nums; }
 
+.rate { display: flex; justify-content: space-between; align-items: center; gap: 8px; margin-top: 2px; }
+.rate p { margin: 0; font-size: 13px; }
+.rate b { font-size: 18px; font-weight: 600; font-variant-numeric: tabular-nums; }
+
 .goal { margin-top: 8px; padding-top: 8px; border-top: 1px solid #2b2a3326; }
 .goal h2 { margin: 0; font-size: 14px; color: var(--primary-text); }
 .goal p { margin: 2px 0 0; font-size: 13px; line-height: 1.35; }
@@ -77,6 +81,13 @@ canvas { position: absolute; inset: 0; width: 100%; height: 100%; touch-action: 
 .bar .water { background: #3cb9f2; }
 .bar .rising { background: #b87a3c; }
 .bar .friction { background: var(--ink); }
+
+.chart { display: grid; gap: 4px; margin: 0; font-size: 13px; font-variant-numeric: tabular-nums; }
+.chart figcaption { display: flex; justify-content: space-between; margin: 0; color: var(--ink); font-size: 13px; font-weight: 600; }
+.chart figcaption span { font-weight: 400; }
+.bars { display: flex; align-items: end; height: 56px; border-bottom: 1px solid var(--ink); background: #2b2a330a; }
+.bars span { border-right: 1px solid var(--paper); background: #6a70b0; }
+.chart ul { columns: 7em; margin: 0; padding: 0; list-style: none; }
 
 .help { width: 34rem; background: var(--paper); }
 .help p { margin: 0.6em 0; }

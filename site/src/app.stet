@@ -13,6 +13,7 @@ import ./page/inspector
 import ./page/labels
 import ./page/office
 import ./page/pointer
+import ./page/returns_panel
 import ./page/session
 import ./rules/railway { Railway }
 import ./scene/lens { most_zoom }
@@ -87,6 +88,7 @@ view Page() {
     <div class="desk">
       <office.Ledger/>
       <inspector.Inspector/>
+      <returns_panel.Panel/>
       if @has_gpu == false {
         <p class="panel" role="alert">"This page needs a browser that has WebGPU."</p>
       }

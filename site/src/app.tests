@@ -1,6 +1,7 @@
 import test_tabs { BrowserTab, TestColor, becomes_true, css, open_blank_tab, open_tab, wait }
 import ./game/blocks { four_minutes_in, play }
 import ./game/save { Position }
+import ./game/traffic { at_minute }
 
 with test_tabs
 
@@ -707,6 +708,72 @@ test "the keyboard gives a quarry its order, which shows on its label and is sav
   tab.click("New game")
   tab.click("Start again")
   expect marked_quarries(tab) == []
+}
+
+// ## The returns
+
+const no_returns = "There are no returns until a whole minute has been played."
+
+fn open_at(seconds: Int) -> BrowserTab {
+  var game = Game()
+  play(edit game, seconds)
+  open_saved(save.write(Position { game }))
+}
+
+fn rate(tab: BrowserTab) -> List<Text> { tab.texts(css(".rate p")) }
+
+fn chart_figures(tab: BrowserTab) -> List<Text> {
+  tab.click(css(".chart summary"))
+  tab.texts(css(".chart li"))
+}
+
+test "the returns give no figures until the first minute ends, and play goes on while they're open" {
+  set_time_limit(8m)
+  var game = Game()
+  play(edit game, 59)
+  tab = open_world(saved: save.write(Position { game }))
+  tab.click("Returns")
+  expect rate(tab) == ["No returns yet"]
+    and tab.texts(css("#returns > :not(header)")) == [no_returns]
+
+  tab.click("Play")
+  wait(1400ms)
+  expect rate(tab) == ["13.0 loads shipped a minute"] and not tab.is_visible(no_returns)
+  expect chart_figures(tab) == ["Minute 1: 13"]
+}
+
+test "the chart has a bar for each minute, and its figures can be read" {
+  tab = open_at(120)
+  tab.click("Returns")
+  expect rate(tab) == ["12.0 loads shipped a minute"]
+  expect chart_figures(tab) == ["Minute 1: 13", "Minute 2: 11"]
+  (first, second) =
+    (tab.bounding_box(css(".bars :first-child")), tab.bounding_box(css(".bars :last-child")))
+  expect first.x < second.x and (second.height / first.height - 11.0 / 13.0).abs() < 0.02
+}
+
+test "after half an hour, the chart drops its oldest minutes" {
+  tab = open_at(32 * 60 + 59)
+  tab.click("Returns")
+  shown = chart_figures(tab)
+  expect shown.size == 30 and tab.count(css(".bars span")) == 30
+  for (k, minute) in [(0, 3), (29, 32)] {
+    expect shown[k]
+      == "Minute {minute}: {at_minute(minute).shipped() - at_minute(minute - 1).shipped()}"
+  }
+}
+
+test "the keyboard opens and closes the returns, and a new game clears them" {
+  tab = open_at(120)
+  tab.press_in("Returns", "enter")
+  expect tab.is_focused(css("#returns")) and tab.attribute("Returns", "aria-expanded") == "true"
+  tab.press("escape")
+  expect tab.count(css("#returns")) == 0 and tab.is_focused("Returns")
+
+  tab.press("enter")
+  tab.click("New game")
+  tab.click("Start again")
+  expect tab.count(css("#returns")) == 0 and rate(tab) == ["No returns yet"]
 }
 
 // ## Two tabs

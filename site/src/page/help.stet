@@ -29,7 +29,7 @@ pub fn press(event: KeyEvent) {
     :buy_wagon => session.buy_wagon()
     :let_go => {
       pointer.drop_draft()
-      session.pick(none)
+      session.close_panel()
     }
     :show_help => open()
   }

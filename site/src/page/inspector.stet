@@ -24,11 +24,11 @@ pub view Inspector() {
   }
 }
 
-view Card(title: Str, children: view()) {
-  <section class="panel inspector" aria-label={title}>
+pub view Card(title: Str, children: view(), ...section) {
+  <section class="panel inspector" aria-label={title} tabindex="-1" ...>
     <header>
       <h2>{title}</h2>
-      <button class="ghost icon small" aria-label="Close" on.click={session.pick(none)}>
+      <button class="ghost icon small" aria-label="Close" on.click={session.close_panel()}>
         <Icon name={icons.x}/>
       </button>
     </header>

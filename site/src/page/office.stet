@@ -17,6 +17,21 @@ pub view Ledger() {
         <dt>"Tarn"</dt><dd>"{(session.game.railway.tarn * 100).ceil_div(tarn_capacity)}%"</dd>
       </div>
     </dl>
+    <div class="rate">
+      if session.game.returns.rate_in_tenths() is some(tenths) {
+        <p><b>"{tenths / 10}.{tenths % 10}"</b>" loads shipped a minute"</p>
+      } else {
+        <p class="muted">"No returns yet"</p>
+      }
+      <button
+        id="returns-button"
+        class="small"
+        aria-expanded={session.is_showing_returns}
+        on.click={session.toggle_returns()}
+      >
+        "Returns"
+      </button>
+    </div>
     <div class="goal">
       if session.game.next_goal() is some(goal) {
         <h2>{goal.title}</h2>

@@ -18,6 +18,11 @@ pub table Speed | label: Str | rate: F64 {
 pub type Pick = ledge(Spot) | line(Route)
 
 pub var picked: Pick? = none
+
+// The returns make way for the panel of whatever is picked, and come back when that's closed.
+var has_opened_returns = false
+pub live is_showing_returns = @has_opened_returns and @picked is none
+
 pub var game = Game()
 pub var speed = Speed.normal
 
@@ -86,7 +91,7 @@ fn open(position: Position, is_from_save: Bool) {
   (@game, @spare_ticks) = (position.game, position.spare_ticks)
   @speed = if is_from_save { :paused } else { :normal }
   @is_just_back = is_from_save
-  @picked = none
+  (@picked, @has_opened_returns) = (none, false)
   @games_opened += 1
 }
 
@@ -137,6 +142,20 @@ pub fn buy_wagon() {
 }
 
 pub fn pick(chosen: Pick?) { @picked = chosen }
+
+pub fn toggle_returns() {
+  @has_opened_returns = not @is_showing_returns
+  @picked = none
+}
+
+pub fn close_panel() {
+  if @is_showing_returns {
+    @has_opened_returns = false
+    Window.focus("returns-button")
+  }
+
+  @picked = none
+}
 
 // The new line is picked, so that its brakeman can be watched.
 pub fn build(from: Spot, to: Spot) {
