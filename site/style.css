@@ -89,13 +89,23 @@ canvas { position: absolute; inset: 0; width: 100%; height: 100%; touch-action: 
 .bars span { border-right: 1px solid var(--paper); background: #6a70b0; }
 .chart ul { columns: 7em; margin: 0; padding: 0; list-style: none; }
 
+#returns h3 { margin: 0; font: 600 13px var(--font-sans); }
+#returns table { font-size: 13px; }
+#returns :is(th, td) { height: auto; min-width: 0; padding: 5px 4px; background: var(--paper); }
+#returns tbody tr:hover > * { background: #2b2a3314; }
+#returns > .muted { font-size: 12px; }
+#returns .row-link { text-align: start; white-space: normal; }
+
 .help { width: 34rem; background: var(--paper); }
+.help h2 { outline: none; }
 .help p { margin: 0.6em 0; }
 
 /* On an upright phone the sky is above the mountain and the sea is below, so the panels go there. */
 @media (max-width: 700px) and (orientation: portrait) {
   .desk { inset: 8px 8px 62px; width: auto; justify-content: space-between; }
   .inspector { max-height: 30dvh; }
+  #returns { max-height: 55dvh; }
+  .desk:has(#returns) .goal { display: none; }
   .toolbar { bottom: 8px; left: 8px; gap: 4px; max-width: calc(100% - 16px); }
   .toolbar > * { flex: none; }
   .toolbar > .buy { flex: 0 1 auto; padding-block: 0; white-space: normal; line-height: 1; }
@@ -104,8 +114,9 @@ canvas { position: absolute; inset: 0; width: 100%; height: 100%; touch-action: 
   .zoomable-buttons { display: none; }
 }
 
-/* In a low window, the inspector takes the goal's place. */
+/* In a low window, the inspector takes the goal's place, and the returns stand beside it. */
 @media (max-height: 620px) and (orientation: landscape) {
   .desk { width: 270px; }
   .ledger h1, .desk:has(.inspector) .goal { display: none; }
+  #returns { position: absolute; inset: 0 auto 0 280px; width: min(310px, 100vw - 302px); }
 }

@@ -1,5 +1,6 @@
 import test_tabs { BrowserTab, TestColor, becomes_true, css, open_blank_tab, open_tab, wait }
 import ./game/blocks { four_minutes_in, play }
+import ./game/places { Gallery, Hamlet, harbor }
 import ./game/save { Position }
 import ./game/traffic { at_minute }
 
@@ -439,6 +440,7 @@ test "the keys pause the game, buy a wagon and open the help" {
     "An empty wagon weighs 8 hundredweight (cwt), and 12 with bread, 18 with timber or 24 with slate.",
   )
   expect tab.has_text(css(".help"), "Favor one, and free empties go there first")
+  expect tab.has_text(css(".help"), "Returns shows the last five whole minutes")
 }
 
 test "holding down W buys one wagon" {
@@ -738,14 +740,14 @@ test "the returns give no figures until the first minute ends, and play goes on 
 
   tab.click("Play")
   wait(1400ms)
-  expect rate(tab) == ["13.0 loads shipped a minute"] and not tab.is_visible(no_returns)
+  expect rate(tab) == ["13.0 loads a minute"] and not tab.is_visible(no_returns)
   expect chart_figures(tab) == ["Minute 1: 13"]
 }
 
 test "the chart has a bar for each minute, and its figures can be read" {
   tab = open_at(120)
   tab.click("Returns")
-  expect rate(tab) == ["12.0 loads shipped a minute"]
+  expect rate(tab) == ["12.0 loads a minute"]
   expect chart_figures(tab) == ["Minute 1: 13", "Minute 2: 11"]
   (first, second) =
     (tab.bounding_box(css(".bars :first-child")), tab.bounding_box(css(".bars :last-child")))
@@ -761,6 +763,121 @@ test "after half an hour, the chart drops its oldest minutes" {
     expect shown[k]
       == "Minute {minute}: {at_minute(minute).shipped() - at_minute(minute - 1).shipped()}"
   }
+}
+
+fn quarry_rows(tab: BrowserTab) -> List<Text> { tab.texts(css(".quarries tbody tr")) }
+
+fn line_rows(tab: BrowserTab) -> List<Text> { tab.texts(css(".lines tbody tr")) }
+
+test "the returns list each quarry's order and loads, and the lines from the thirstiest" {
+  tab = open_at(each(600, 659))
+  tab.click("Returns")
+  expect rate(tab) == ["13.6 loads a minute"] and tab.is_visible("In the last 5 minutes")
+  expect quarry_rows(tab) == [
+    "Matilda Usual 40",
+    "Wellington Usual 30",
+    "California Usual 0",
+    "Abyssinia Usual 0",
+    "Australia Usual 0",
+  ]
+  expect tab.texts(css(".lines th")) == ["Line", "Runs", "Down", "Up", "Water"]
+  expect line_rows(tab)[..2]
+    == ["Wellington to Pentre 30 31 31 34", "Landing 2/21 to Harbor 36 68 68 0"]
+  expect tab.texts(css(".lines .row-link"))[2..]
+    == ["Matilda to Landing 2/21", "Pentre to Landing 2/21"]
+}
+
+test "each figure of a line is in its own column" {
+  var game = at_minute(5)
+  game.build(Gallery.matilda.spot, harbor)
+  play(edit game, 180)
+  tab = open_saved(save.write(Position { game }))
+  tab.click("Returns")
+  traffic = game.returns.traffic_on(game.railway.lines[0].route)
+  expect Set.of([traffic.runs, traffic.down, traffic.up, traffic.water]).size == 4
+  expect line_rows(tab)
+    .has("Landing 2/21 to Harbor {traffic.runs} {traffic.down} {traffic.up} {traffic.water}")
+}
+
+test "a quarry's row picks it, and has its new order when the returns come back" {
+  tab = open_at(600)
+  tab.click("Returns")
+  tab.press_in(css(".row-link", text: "Abyssinia"), "tab")
+  tab.press("enter")
+  expect tab.texts(css(".inspector h2")) == ["Australia"] and tab.is_focused(css("#inspector"))
+  tab.click("Rest")
+  tab.press("escape")
+  expect quarry_rows(tab)[4] == "Australia Resting 0" and tab.is_focused(css("#returns"))
+}
+
+test "a dismantled line's row goes, and a rebuilt one's is last and picks it by keyboard" {
+  set_time_limit(8m)
+  tab = open_world(saved: save.write(Position { game: at_minute(10) }))
+  tab.click("Returns")
+  others = line_rows(tab)[1..]
+  tab.click("Wellington to Pentre")
+  tab.click("Dismantle, for £38 back")
+  expect line_rows(tab) == others and rate(tab) == ["13.6 loads a minute"]
+
+  tab.press_in("Pentre", "enter")
+  tab.click("Build to Wellington, £38")
+  tab.click("Returns")
+  expect line_rows(tab) == others + ["Wellington to Pentre 0 0 0 0"]
+  tab.press_in("Wellington to Pentre", "enter")
+  expect tab.texts(css(".inspector h2")) == ["Wellington to Pentre"]
+}
+
+test "with no lines, the returns say so" {
+  var game = at_minute(1)
+  for line in copy game.railway.lines { game.dismantle(line.route) }
+  tab = open_saved(save.write(Position { game }))
+  tab.click("Returns")
+  expect tab.has_text(css(".lines"), "There are no lines.") and tab.is_visible("In the last minute")
+}
+
+test "a long list of lines is in pages" {
+  var game = at_minute(60)
+  for a in places.named {
+    for b in places.named {
+      game.build(a, b) catch _ {}
+    }
+  }
+
+  tab = open_saved(save.write(Position { game }))
+  tab.click("Returns")
+  expect line_rows(tab).size == 25
+  tab.click("Next page")
+  expect line_rows(tab).size == game.railway.lines.size - 25
+}
+
+test "on a narrow phone the returns fit, and a row brings its quarry into view for an order" {
+  set_time_limit(8m)
+  tab = open_world(saved: save.write(Position { game: at_minute(10) }))
+  tab.resize(320, 640)
+  tab.reload()
+  wait(400ms)
+  label = css(".name", showing: "Abyssinia")
+  expect tab.bounding_box(label).x > 320.0
+  tab.click("Returns")
+  panel = tab.bounding_box(css("#returns"))
+  expect panel.x >= 0.0 and panel.x + panel.width <= 320.0
+  expect panel.y + panel.height <= tab.bounding_box(css(".toolbar")).y
+  for target in [css("#returns"), css(".quarries"), css(".lines")] {
+    expect not tab.overflows_horizontally(target)
+  }
+
+  // The whole row can be pressed, and not just its name.
+  tab.focus(css(".row-link", text: "Abyssinia"))
+  tab.point_at(css(".quarries tr", showing: "Abyssinia"), 250.0, 10.0)
+  tab.pointer_down()
+  tab.pointer_up()
+  tab.click("Favor")
+  shown = tab.bounding_box(label)
+  expect shown.x >= 0.0 and shown.x + shown.width <= 320.0
+  expect marked_quarries(tab) == ["Abyssinia Favored"]
+
+  tab.click("How it works")
+  expect tab.bounding_box(css(".help h2")).y > 0.0
 }
 
 test "the keyboard opens and closes the returns, and a new game clears them" {

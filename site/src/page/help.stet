@@ -40,7 +40,8 @@ fn laden(good: Good) -> Int { tare + Int(good.weight) }
 pub view Help() {
   if not @is_open { return }
   <dialog.Dialog class="help" aria-label="How it works" on.close={@is_open = false}>
-    <h2>"How it works"</h2>
+    // With the focus on its button, a phone would open it scrolled to the end.
+    <h2 tabindex="-1" autofocus>"How it works"</h2>
     <p>
       "There are no engines on this mountain. Each incline has one rope, and the wagons going down "
       "pull the others up, if they're heavier by more than its friction and the rope can bear them."
@@ -58,6 +59,11 @@ pub view Help() {
       "A quarry's panel takes orders, which are free. Favor one, and free empties go there first, "
       "however far it is, though bread and timber still come before it. Only one can be favored. "
       "Rest one, and it's sent no more empties. Wagons finish the errands that they have."
+    </p>
+    <p>
+      "Returns shows the last five whole minutes: what each quarry cut, and each line's runs, wagons "
+      "and water, with the thirstiest first. Its chart goes back half an hour. The figures change as "
+      "each minute ends. Choose a row to pick that line or quarry."
     </p>
     <p>
       "Drag from any ledge to lay a line. One that stays level is a tramway, which ponies work. "

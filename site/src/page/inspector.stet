@@ -14,10 +14,10 @@ pub view Inspector() {
   picked = session.picked else return
 
   match picked {
-    :ledge(spot) => <Card title={name_of(spot)}><AboutPlace spot={spot}/></Card>
+    :ledge(spot) => <Card title={name_of(spot)} id="inspector"><AboutPlace spot={spot}/></Card>
     :line(route) => {
       at = session.game.line_number(route) else return
-      <Card title={reports.title_of(route)}>
+      <Card title={reports.title_of(route)} id="inspector">
         <AboutLine line={session.game.railway.lines[at]}/>
       </Card>
     }

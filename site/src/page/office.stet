@@ -19,7 +19,7 @@ pub view Ledger() {
     </dl>
     <div class="rate">
       if session.game.returns.rate_in_tenths() is some(tenths) {
-        <p><b>"{tenths / 10}.{tenths % 10}"</b>" loads shipped a minute"</p>
+        <p><b>"{tenths / 10}.{tenths % 10}"</b>" loads a minute"</p>
       } else {
         <p class="muted">"No returns yet"</p>
       }

@@ -138,3 +138,11 @@ pub fn steer(event: KeyEvent) {
 pub fn zoom_by(scale: F64) {
   @lens.follow(Motion { x: @lens.width / 2.0, y: @lens.height / 2.0, scale })
 }
+
+// Pans to a place that's outside the window.
+pub fn bring_into_view(at: Vec2) {
+  (x, y) = @lens.to_window(at)
+  if 0.0 <= x <= @lens.width and 0.0 <= y <= @lens.height { return }
+  (middle_x, middle_y) = (@lens.width / 2.0, @lens.height / 2.0)
+  @lens.follow(Motion { x: middle_x, y: middle_y, dx: middle_x - x, dy: middle_y - y })
+}

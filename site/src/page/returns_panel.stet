@@ -1,7 +1,14 @@
 // The returns, as a chart and a row for each quarry and line.
+import fields
+import shading { Vec2 }
+import extra/data_table { column }
+import ../game/places { Gallery }
 import ../game/returns { charted_minutes, minute_ticks }
+import ../scene/lens { place_of }
 import ./inspector { Card }
-import ./session
+import ./pointer
+import ./reports
+import ./session { Pick }
 
 pub view Panel() {
   live minutes = session.game.returns.covered.size
@@ -12,6 +19,9 @@ pub view Panel() {
       <p>"There are no returns until a whole minute has been played."</p>
     } else {
       <Chart loads={session.game.returns.chart()} last_minute={session.game.tick / minute_ticks}/>
+      <h3>"In the last {if @minutes == 1 { "minute" } else { "{@minutes} minutes" }}"</h3>
+      <Quarries/>
+      <Lines/>
     }
   </Card>
 }
@@ -38,4 +48,92 @@ view Chart(loads: [Size], last_minute: Int) {
       </ul>
     </details>
   </figure>
+}
+
+// The panel that takes the place of the returns gets the focus too.
+fn choose(chosen: Pick, at: Vec2) {
+  session.pick(chosen)
+  pointer.bring_into_view(at)
+  Window.focus("inspector")
+}
+
+data QuarryRow { gallery: Gallery, order: Text, cut: Int }
+QuarryRow is fields.Fields
+
+view Quarries() {
+  live rows = Gallery.all.map(gallery => QuarryRow {
+    gallery,
+    order: session.game.order_for(gallery).state,
+    cut: session.game.returns.cut_at(gallery),
+  })
+
+  live columns = [
+    column("gallery", "Quarry", sortable: false),
+    column("order", "Order", sortable: false),
+    column("cut", "Loads cut", sortable: false),
+  ]
+  live table = data_table.table(@rows, row => row.gallery.name, @columns)
+
+  <data_table.Table table={@table} label="Quarries" class="quarries" cards={false}>
+    view cell(row, field) {
+      if field == "gallery" {
+        spot = row.gallery.spot
+        <button class="link row-link" on.click={choose(:ledge(spot), place_of(spot))}>
+          {row.gallery.title}
+        </button>
+      } else {
+        "{@table.cell_text(row, field)}"
+      }
+    }
+  </data_table.Table>
+}
+
+data LineRow { title: Text, runs: Int, down: Int, up: Int, water: Int }
+LineRow is fields.Fields
+
+fn choose_line(title: Str) {
+  route = session.game.railway.lines.first_where(
+    line => reports.title_of(line.route) == title
+  )?.route else return
+  choose(:line(route), place_of(route.head).mix(place_of(route.foot), 0.5))
+}
+
+view Lines() {
+  live rows = session.game.returns.thirstiest_first(session.game.railway.lines)
+    .map(((route, traffic)) => LineRow {
+      title: reports.title_of(route),
+      runs: traffic.runs,
+      down: traffic.down,
+      up: traffic.up,
+      water: traffic.water,
+    })
+
+  live columns = [
+    column("title", "Line", sortable: false, cell_class: "wrap"),
+    column("runs", "Runs", sortable: false),
+    column("down", "Down", sortable: false),
+    column("up", "Up", sortable: false),
+    column("water", "Water", sortable: false),
+  ]
+  live table = data_table.table(@rows, row => row.title, @columns)
+
+  <data_table.Table
+    table={@table}
+    label="Lines"
+    class="lines"
+    empty="There are no lines."
+    cards={false}
+  >
+    view cell(row, field) {
+      if field == "title" {
+        <button class="link row-link" on.click={choose_line(row.title)}>{row.title}</button>
+      } else {
+        "{@table.cell_text(row, field)}"
+      }
+    }
+  </data_table.Table>
+  if @rows.size > data_table.Query {}.page_size {
+    <data_table.Footer table={@table} label="Pages of lines"/>
+  }
+  <p class="muted">"Down and Up count wagons, and Water is in cwt."</p>
 }
