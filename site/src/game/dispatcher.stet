@@ -4,7 +4,8 @@ import ../rules/railway { Railway, all_keep_turns }
 import ../rules/survey { Spot }
 import ../rules/wagon { Good, Wagon }
 import ../rules/whereabouts { has_moved_nothing }
-import ./paths { Paths, climbs_a_block, has_way_round }
+import ./nearness { brings_nearer, climbs_a_block, has_way_round }
+import ./paths { Paths }
 import ./places { Gallery, harbor }
 import ./standing_orders { Order, StandingOrders }
 import ./village { Village }
@@ -82,6 +83,13 @@ fn Dispatcher.work(
   claim every at, was in old railway.lines {
     if climbs_a_block(was, spot) and railway.lines[at].foot != was.foot {
       not has_way_round(old railway.lines, spot, @errands[wagon.id].goal)
+    }
+  }
+
+  // Each line that a wagon is sent to brings it nearer its goal.
+  claim every at, was in old railway.lines {
+    if railway.lines[at].head != was.head or railway.lines[at].foot != was.foot {
+      brings_nearer(old railway.lines, was, spot, @errands[wagon.id].goal)
     }
   }
 
