@@ -31,6 +31,19 @@ pub type Dispatcher {
   pauses: Map<Int, Int> = Map(),
   last_yards: Map<Int, Spot> = Map(),
 }
+  claim every method { spares_the_resting(old self, self) }
+
+// Whether every empty that's promised to a resting quarry had been promised to it already.
+pub spec fn spares_the_resting(was: Dispatcher, now: Dispatcher) -> Bool {
+  every id, errand in now.errands {
+    not is_for_resting(errand, was.standing_orders) or was.errands.get(id) == errand
+  }
+}
+
+spec fn is_for_resting(errand: Errand, orders: StandingOrders) -> Bool {
+  errand.cargo is none
+    and any gallery: Gallery { gallery.spot == errand.goal and orders.of(gallery) is :rest }
+}
 
 pub fn Dispatcher.new() -> Dispatcher { Dispatcher {} }
 
@@ -136,6 +149,19 @@ fn Dispatcher.next_errand(
   spot: Spot,
   wagon: Wagon,
 ) -> Errand? {
+  claim if result is some(errand) { not is_for_resting(errand, @standing_orders) }
+
+  // A free empty goes to the favored quarry if that wants one, unless it's needed for supplies.
+  claim every gallery: Gallery {
+    spec fetch = Errand { goal: gallery.spot, cargo: none }
+    if @standing_orders.of(gallery) is :favor
+        and wagon.cargo is none
+        and @paths.joins(spot, gallery.spot)
+        and @promised(fetch, held_up) < min(railway.stock(gallery.spot, :slate) + 2, 5) {
+      result == fetch or (spot == harbor and result?.cargo is some(:bread | :timber))
+    }
+  }
+
   if wagon.cargo is none {
     if spot == harbor and @supply_run(railway, villages, held_up) is some(errand) { return errand }
     if @neediest_quarry(railway, held_up, spot) is some(goal) {

@@ -5,13 +5,13 @@ import ../rules/stocktake { Stocktake }
 import ../rules/survey { Level, Route, Spot }
 import ../rules/wagon { Good }
 import ../rules/whereabouts { Area, has_gained, has_moved_nothing, lifted_past, unexplained }
-import ./dispatcher { Dispatcher, Orders }
+import ./dispatcher { Dispatcher, Orders, spares_the_resting }
 import ./goals { Goal }
 import ./places { Gallery, Hamlet, harbor }
 import ./planning { Objection }
 import ./returns { Returns }
 import ./ship { Ship }
-import ./standing_orders { Order }
+import ./standing_orders { Order, has_given }
 import ./trade { has_only_traded, is_destination, is_source, may_gain, quarried }
 import ./village { Quarry, Village }
 import ./weather
@@ -74,6 +74,11 @@ pub type Game {
   // Nothing that the player does costs a wagon its turn, unless its own line is dismantled.
   claim every method except [step, build, dismantle] {
     all_keep_turns(old @railway.lines, @railway.lines)
+  }
+  // No empty is newly promised to a resting quarry, and only the player changes an order.
+  claim every method { spares_the_resting(old @dispatcher, @dispatcher) }
+  claim every method except [give_order] {
+    identical(@dispatcher.standing_orders, old @dispatcher.standing_orders)
   }
 
 // All that the company has, less all that it has earned. The prices are README.md's, written out so
@@ -257,6 +262,15 @@ pub fn Game.set_sluice(edit self, route: Route, is_open: Bool) {
 }
 
 pub fn Game.give_order(edit self, gallery: Gallery, order: Order) {
+  claim has_given(old @dispatcher.standing_orders, @dispatcher.standing_orders, gallery, order)
+
+  // It's free, and touches no wagon, queue or errand.
+  claim identical(self, Game { ..old self, dispatcher: @dispatcher })
+  claim identical(@dispatcher.orders(), Orders {
+    ..old @dispatcher.orders(),
+    standing_orders: @dispatcher.standing_orders,
+  })
+
   @dispatcher.give_order(gallery, order)
 }
 

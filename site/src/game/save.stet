@@ -30,6 +30,26 @@ pub fn read(text: Str) -> Position? {
 
   proof maps_go_by_entries()
   saved = try json.try_decode<Save>(text)
+  prove every was: Save {
+    if json.spells(text, was) { identical(was.game.railway, saved.game.railway) }
+  }
+
+  prove every was: Save {
+    if json.spells(text, was) { identical(was.game.orders, saved.game.orders) }
+  }
+
+  prove every was: Save {
+    if json.spells(text, was) {
+      identical(was.game.returns.unfinished, saved.game.returns.unfinished)
+    }
+  }
+
+  prove every was: Save {
+    if json.spells(text, was) {
+      identical(was.game.returns.covered, saved.game.returns.covered)
+    }
+  }
+
   game = try Game.from_snapshot(saved.game)
   if not audit.passes(game) or not (0.0 <= saved.spare_ticks < 1.0) { return none }
   Position { game, spare_ticks: saved.spare_ticks }
