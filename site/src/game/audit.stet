@@ -50,7 +50,7 @@ fn unearned(game: Game) -> Int {
 
 // Only the first minute that's recorded can have begun late.
 fn returns_fit_the_clock(game: Game) -> Bool {
-  (whole, recorded) = (game.returns.chart().size, game.returns.unfinished.ticks)
+  (whole, recorded) = (game.returns.chart().size, game.returns.this_minute().ticks)
   elapsed = game.tick % minute_ticks
   whole <= game.tick / minute_ticks
     and if whole > 0 { recorded == elapsed } else { recorded <= elapsed }
@@ -58,9 +58,9 @@ fn returns_fit_the_clock(game: Game) -> Bool {
 
 // The returns count no more than has ever happened, and only on lines that are standing.
 fn returns_fit_the_books(game: Game) -> Bool {
-  minutes = game.returns.covered + [game.returns.unfinished]
+  minutes = game.returns.whole_minutes() + [game.returns.this_minute()]
   traffic = minutes.flat_map(minute => minute.traffic.values())
-  game.returns.earlier.sum() + minutes.sum(minute => minute.shipped) <= game.shipped()
+  game.returns.chart().sum() + game.returns.this_minute().shipped <= game.shipped()
     and game.quarries.all(
       quarry => minutes.sum(minute => minute.cut_at(quarry.gallery)) <= quarry.won
     )

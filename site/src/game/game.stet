@@ -9,7 +9,8 @@ import ./dispatcher { Dispatcher, Orders, spares_the_resting }
 import ./goals { Goal }
 import ./places { Gallery, Hamlet, harbor }
 import ./planning { Objection }
-import ./returns { Returns }
+import ./reckoning { Figure, amount, happened, won }
+import ./returns { Returns, has_forgotten, has_recorded }
 import ./ship { Ship }
 import ./standing_orders { Order, has_given }
 import ./trade { has_only_traded, is_destination, is_source, may_gain, quarried }
@@ -80,6 +81,7 @@ pub type Game {
   claim every method except [give_order] {
     identical(@dispatcher.standing_orders, old @dispatcher.standing_orders)
   }
+  claim every method except [step, dismantle] { identical(@returns, old @returns) }
 
 // All that the company has, less all that it has earned. The prices are README.md's, written out so
 // that they don't follow a constant that's changed.
@@ -176,6 +178,15 @@ pub fn Game.step(edit self) {
   claim @shipped() == old @shipped()
     or (old @ship.leg is :moored and @shipped() - old @shipped() == @ship.slate - old @ship.slate)
 
+  // The returns count just what happened, and each thing once.
+  claim every figure: Figure {
+    has_recorded(old @returns, @returns, @tick, figure, happened(old self, self, figure))
+  }
+
+  // They never affect play, since it calls nothing that reads them.
+  claim never uses Returns.whole_minutes
+  claim never uses Returns.this_minute
+
   @tick += 1
   @railway.rain(weather.inflow(@tick))
   @returns.count_runs(@railway.lines)
@@ -187,8 +198,13 @@ pub fn Game.step(edit self) {
     village.step(edit @railway)
   }
 
+  spec counted = @returns.this_minute()
   for edit quarry in @quarries {
     invariant has_only_traded(arrived, @railway)
+    invariant every figure: Figure {
+      amount(@returns.this_minute(), figure) - amount(counted, figure)
+        == won(@quarries, figure) - won(old @quarries, figure)
+    }
 
     has_cut = quarry.step(edit @railway, @villages[Int(quarry.gallery.home)])
     if has_cut { @returns.count_cut(quarry.gallery) }
@@ -241,6 +257,7 @@ pub fn Game.dismantle(edit self, route: Route) {
   claim @railway.books == old @railway.books
   claim if (old self).line_number(route) is some(at) {
     @railway.lines == (old @railway.lines)[..at] + (old @railway.lines)[at + 1..]
+      and has_forgotten(old @returns, @returns, route)
   } else {
     identical(self, old self)
   }

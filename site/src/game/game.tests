@@ -365,6 +365,10 @@ fn Diary.expect_agrees(self, game: Game) {
     expect traffic.down == runs.sum(run => run.down.size)
     expect traffic.up == runs.sum(run => run.up.size)
   }
+
+  ranks = game.returns.thirstiest_first(game.railway.lines)
+    .map(((route, traffic)) => (-traffic.water, game.line_number(route) else panic("it has gone")))
+  expect ranks.size == game.railway.lines.size and ranks == ranks.sorted()
 }
 
 type Moves = List<Move> where it.size <= 20

@@ -40,13 +40,13 @@ pub fn read(text: Str) -> Position? {
 
   prove every was: Save {
     if json.spells(text, was) {
-      identical(was.game.returns.unfinished, saved.game.returns.unfinished)
+      identical(was.game.returns.this_minute(), saved.game.returns.this_minute())
     }
   }
 
   prove every was: Save {
     if json.spells(text, was) {
-      identical(was.game.returns.covered, saved.game.returns.covered)
+      identical(was.game.returns.whole_minutes(), saved.game.returns.whole_minutes())
     }
   }
 

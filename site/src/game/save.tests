@@ -58,7 +58,7 @@ test "an old save's returns begin with the first minute that's played whole" {
     if game.tick % 100 == 0 { expect read(write(Position { game }))?.game == game }
   }
 
-  expect game.returns.covered == at_minute(9).returns.covered[4..]
+  expect game.returns.whole_minutes() == at_minute(9).returns.whole_minutes()[4..]
   expect game.returns.chart() == [game.shipped() - at_minute(8).shipped()]
 }
 
@@ -67,7 +67,7 @@ test "an old save from the very start of a minute has all of that minute" {
   var game = read(json.encode(Save { game: snapshot, spare_ticks: 0.0 }))?.game
     else panic("the save was refused")
   play(edit game, 60)
-  expect game.returns.covered == at_minute(8).returns.covered[4..]
+  expect game.returns.whole_minutes() == at_minute(8).returns.whole_minutes()[4..]
 }
 
 test "orders and returns are brought back, and the game plays on just the same" {
@@ -77,7 +77,7 @@ test "orders and returns are brought back, and the game plays on just the same" 
   play(edit game, 150)
   var back = read(write(Position { game }))?.game else panic("the save was refused")
   expect all_orders(back) == [:rest, :favor, :usual, :usual, :usual]
-  expect back.returns == game.returns and back.returns.unfinished.ticks == 300
+  expect back.returns == game.returns and back.returns.this_minute().ticks == 300
   play(edit game, 750)
   play(edit back, 750)
   expect back == game and game.tick == 20 * 600

@@ -84,6 +84,11 @@ pub fn Village.seconds_per_load(self) -> Int { work_per_load.ceil_div(@effort() 
 pub fn Quarry.step(edit self, edit railway: Railway, home: Village) -> Bool {
   claim has_only_traded(old railway, railway)
 
+  // It counts each load that it stacks.
+  claim @gallery == old @gallery and @won == old @won + if result { 1 } else { 0 }
+  claim railway.stock(@gallery.spot, :slate) - old railway.stock(@gallery.spot, :slate)
+    == @won - old @won
+
   if railway.stock(@gallery.spot, :slate) >= most_stacked { return false }
   @work += home.effort()
   if @work < work_per_load { return false }

@@ -11,7 +11,7 @@ import ./reports
 import ./session { Pick }
 
 pub view Panel() {
-  live minutes = session.game.returns.covered.size
+  live minutes = session.game.returns.whole_minutes().size
 
   if not session.is_showing_returns { return }
   <Card title="The returns" id="returns" autofocus>
