@@ -14,7 +14,7 @@ A slate mountain with no engines, drawn in the browser by WebGPU. On each inclin
 - **The game is saved** in the browser, and comes back paused. New game asks first, and then replaces the save.
 
 ## The rules
-These are **proved**, of the code in site/src/rules and site/src/game. The figures are those under "Where the brief was silent", and the claims have their own copy of them.
+These are **proved**, of the code in site/src/rules and site/src/game. The figures are those under "Traffic" and "Where the brief was silent", and the claims have their own copy of them.
 
 - **The rope.** Whatever is moving on an incline, the descending weight, with its water, exceeds the rising weight plus friction, and is within the rope's limit. Ponies only work lines that are level, and never draw more than their load.
 - **Only the rope lifts.** A wagon or a load gets from one ledge to another only on a run, and comes out at its far end when the run's time is up. Nothing that the player does moves one, and a bought wagon starts at the harbor. So no stone pays twice: the weight above any level grows by no more than the slate that's cut and the water that's let go.
@@ -23,21 +23,27 @@ These are **proved**, of the code in site/src/rules and site/src/game. The figur
 - **Water.** The tarn gains no more than the weather brings, and nothing that the player does changes its level. Water only leaves it for a tank, and only what's in the tank is available weight. A new line's sluice is shut. A sluice is only opened or shut by the player, and does as it's told. A run takes only as much water as it couldn't be made without. A tank fills only while its sluice is open and its idle incline lacks the weight for a wagon that has waited the stated time. Such a tank does fill, unless the tarn is down to its last hundredweight, and that only goes to the one whose next wagon has waited longest.
 - **Waiting.** With nothing to lift, a brakeman holds his wagons for the stated time, and no longer if they're heavy enough to roll. No step ends with a pony idle while a wagon waits for it.
 - **Blocked inclines.** An incline is blocked when it's stalled, its sluice is shut, and the first wagon at its foot has waited 60 seconds or more. No wagon is sent up one while it has a way to its goal that climbs none. Those that are already queueing keep their loads and their turns.
+- **No circles.** Each line that a wagon is sent to brings it strictly nearer its goal, as "Traffic" defines that, and there is such a line whenever it has a way there. So it never comes back to a ledge while its goal, the lines and the blocks stay the same.
+- **Orders.** No empty is newly promised to a resting quarry. An order does as it says, and changes no other quarry's, except to end its favor. It costs nothing, and touches no wagon, queue or errand. Nothing else changes an order. A free empty is given the favored quarry as its goal if it can reach it and it wants more, unless it's given supplies at the harbor. Finding what it can reach, and counting what has been promised, are only tested.
+- **The returns.** Each load that's shipped or cut, and each run that ends, with its wagons and water, is counted once, in the minute that it happens in. Nothing else is. A minute is kept just when all of it was recorded, the figures are the sums of the last five, and the chart has the last 30. Nothing that the player does changes them, except that dismantling a line clears that line's.
 - **Money.** It comes only from shipped slate and from the goals, none of which pays twice, and goes only on lines and wagons. A dismantled line gives back its whole price. Wagons aren't sold, and the funds and the lines together are always worth £62 or more. A wagon can be bought just when there's the money and the room for it, and that much would be left.
-- **A game that's brought back.** Whatever text it was read from, its runs keep the rule of the rope, its queues are in order of waiting, each wagon is in just one place, its loads and water agree with its books, no goal is listed twice, and the £62 is there. Every rule above then holds as it's played. If the text is one that the game wrote, it has the very same wagons, loads, runs, waiting times, errands, water, villages, quarries, ship, money, goals and clock as were saved.
+- **A game that's brought back.** Whatever text it was read from, its runs keep the rule of the rope, its queues are in order of waiting, each wagon is in just one place, its loads and water agree with its books, no goal is listed twice, and the £62 is there. Every rule above then holds as it's played. If the text is one that the game wrote, it has the very same wagons, loads, runs, waiting times, errands, water, villages, quarries, ship, money, goals, orders, returns and clock as were saved.
 
-**Where the proofs stop.** They start from the opening position, whose stock and wagons are simply put in place, or from a save. They say nothing of how a save came to be as it is. They count in ticks, and that ten of those make a second is only tested. They say nothing of a step that panics. The compiler checks that the page can only pass time, or add or use up wagons and loads, through the game's own methods, and that it has one way to save. That one is proved to look for another tab's save first.
+**Where the proofs stop.** They start from the opening position, whose stock and wagons are simply put in place, or from a save. They say nothing of how a save came to be as it is. They count in ticks, and that ten of those make a second is only tested. They say nothing of a step that panics. The compiler checks that the page can only pass time, or add or use up wagons and loads, through the game's own methods, and that it has one way to save. That one is proved to look for another tab's save first. It also checks that a step of the game calls none of the functions that read the returns.
 
-Besides the usual guards on indexes and sums, two things are **checked as the game runs**, and would panic if they were wrong: that a new line's friction is within the range that the brakeman's proof needs, and that a wagon is only sent to a line that ends where it stands. Tests try the first for every pair of spots, and the second for every layout of lines between five chosen ledges. They also compare the brakeman with a search through every set of wagons.
+Besides the usual guards on indexes and sums, one thing is **checked as the game runs**, and would panic if it were wrong: that a new line's friction is within the range that the brakeman's proof needs. Tests try that for every pair of spots. They also compare the brakeman with a search through every set of wagons.
 
 These are **only tested**:
 
 - The friction, rope, time and price of a line, and where one may be built.
-- That anything gets delivered. The proofs would let a wagon stand in a yard for ever, or put its load down at a landing. Supplies and the nearest quarries come first, so with few wagons a far quarry may get none. Tests check where wagons are sent, that they take the quickest way, that one which is cut off keeps its load and isn't waited for, and that random play leaves no wagon in a yard while there's work for it, and no load where nobody would take it.
-- The rest of what happens at a blocked incline. A wagon takes the quickest way round, and may go down a blocked incline, since its weight may free it. One that's queueing there keeps its goal, but doesn't count as on its way if that goal can be reached from the harbor without climbing a blocked incline. So another is sent, and if both arrive, both loads are kept. With no way round, wagons queue and are waited for as usual.
+- That anything gets delivered. The proofs would let a wagon stand in a yard for ever, or put its load down at a landing. Supplies and the nearest quarries come first, so with few wagons a far quarry may get none unless it's favored. Tests check where wagons are sent, that one which is cut off keeps its load and isn't waited for, and that random play leaves no wagon in a yard while there's work for it, and no load where nobody would take it.
+- That a wagon's way is the quickest, counting queues, and how ties fall. Tests compare it with a search through every way between five ledges, for every layout of lines and blocks, and for random queues.
+- That a resting quarry loads the empties that it was promised, and that supplies come before the favored one.
+- That the returns make no difference to play, for which tests play a game twice, once with its returns wiped at every tick. The order of their rows is only tested too.
+- The rest of what happens at a blocked incline. A wagon may go down a blocked incline, since its weight may free it. One that's queueing there keeps its goal, but doesn't count as on its way if that goal can be reached from the harbor without climbing a blocked incline. So another is sent, and if both arrive, both loads are kept. With no way round, wagons queue and are waited for as usual.
 - How much the weather brings, how fast a tank fills, villages eat and grow, quarries cut and the ship loads, and when each goal is met and what it pays. The first lines keep working if they're left alone, and one layout meets every goal within half an hour. Other layouts can starve or stall, which is the game. A few figures only set the pace, and could drift a little unnoticed: the time for shunting and sailing, when showers begin, and how far empties are spread among the quarries.
 - That a good save is never refused, and that the game then plays on exactly as it would have. Its table of quickest ways isn't saved, but worked out again. Tests bring a game back after each move of random play, and audit every tick of one that meets every goal.
-- That a save which breaks the other rules is refused: one whose money or slate doesn't add up, whose lines aren't as they'd be surveyed, whose errands don't suit their wagons, or whose figures are out of range. Tests change each number in a save in turn. A save that's forged with care, so that it all adds up, is played.
+- That a save which breaks the other rules is refused: one whose money or slate doesn't add up, whose lines aren't as they'd be surveyed, whose errands don't suit their wagons, whose returns count more than has happened, or whose figures are out of range. Tests change each number in a save in turn. A save that's forged with care, so that it all adds up, is played.
 - All that the page does under "Saving", below.
 - The picture and the page. Tests open it with a GPU, work its controls by pointer and by keyboard, read its figures, and look for the wagons, loads, ropes, ballast, buildings and scenery where they belong. Nothing checks the smoke, the blasting, the crane, the splash of ballast or the marks round what's picked, and it hasn't been run on a real GPU.
 
@@ -51,6 +57,7 @@ These are **only tested**:
 - A **resting** quarry is promised no more empties. Those that it has been promised carry on, and are loaded. Its men cut until the stack is full, its village is supplied, and wagons pass through it.
 - **The returns** cover the last five whole minutes of game time, or as many as have been recorded, and their chart covers 30. They change as each minute ends, and give no figures until there's one.
 - A run counts when it ends, so one that's cut short by dismantling never does. The thirstiest line comes first, and ties are in order of building. A dismantled line's row goes, and a rebuilt one starts from nothing.
+- Choosing a row picks that line or quarry, and pans to it if it's outside the window. Its panel takes the place of the returns, which come back when it's closed.
 
 ## Saving
 - The game is saved after each change that the player makes, pausing included, when the tab is hidden, and every five seconds while the clock runs. No game time passes while the player is away. The view and the open panel aren't saved.
@@ -67,10 +74,13 @@ These are **only tested**:
 - "Longest-waiting" is among the wagons at that incline's foot. While the first can't be lifted, the brakeman saves his weight and lifts nobody. Once it can, he adds each later wagon that fits.
 - With nothing to lift, he holds his wagons for 22 seconds in case something comes.
 - The "available weight" counts the water that's already in the tank, and not what's in the tarn. An open sluice starts to fill the tank once a wagon has waited 12 seconds at the foot, or 44 at the head with nothing to lift.
-- Which quarry is nearest goes by the usual way, even while part of that is blocked.
+- Which quarry is nearest goes by the usual way, whatever is queueing, and even while part of that is blocked.
+- What's nearer is judged afresh at each ledge. So a wagon may turn back if a line is built, dismantled, blocked or freed while it's on its way.
+- An empty that's standing at a resting quarry without having been promised to it isn't loaded there. It's free, and goes elsewhere.
+- The loads a minute are rounded to the nearest tenth, and a half rounds up.
 - A dismantled line gives back its whole price, and its wagons return to where they set out.
 
 ## The code
-It's in site/src. rules/ has the railway in whole numbers, starting from brakeman.stet. game/ has the company that's built on it, scene/ draws it, and page/ has the controls. There are no images or meshes. rules/whereabouts.stet and game/trade.stet never run, and only define the claims' terms. game/save.stet turns a game into text and back, with rules/stocktake.stet and game/audit.stet to check it. After changing a type that's saved, run `stet accept` and commit what it writes.
+It's in site/src. rules/ has the railway in whole numbers, starting from brakeman.stet. game/ has the company that's built on it, scene/ draws it, and page/ has the controls. There are no images or meshes. rules/whereabouts.stet, and game's trade.stet, nearness.stet and reckoning.stet, never run, and only define the claims' terms. game/save.stet turns a game into text and back, with rules/stocktake.stet and game/audit.stet to check it. After changing a type that's saved, run `stet accept` and commit what it writes.
 
-The page uses Stet's look, icons, dialog, toasts, tooltips, shortcuts and gestures, and extra/zoomable's rules and buttons. It leaves out that package's frame, which would enlarge the canvas's pixels where this draws them again. It has no table, so it doesn't use extra/data_table. It saves through `Storage` and not a `storage.slot`, which would take on another tab's game without asking.
+The page uses Stet's look, icons, dialog, toasts, tooltips, shortcuts, gestures and data tables, and extra/zoomable's rules and buttons. It leaves out that package's frame, which would enlarge the canvas's pixels where this draws them again. Stet has no part for charts, so the returns' bars are drawn here. It saves through `Storage` and not a `storage.slot`, which would take on another tab's game without asking.

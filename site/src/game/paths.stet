@@ -61,7 +61,7 @@ fn quickest_way(lines: [Line], from: Spot, goal: Spot, avoids_blocks: Bool) -> W
 
   legs = legs_of(lines, avoids_blocks)
   clear = times_to(goal, legs)
-  proof give_ways(clear, legs, lines, goal, avoids_blocks)
+  proof times_tell_ways(clear, legs, lines, goal, avoids_blocks)
   onward = onward_legs(legs, clear, lines)
   queued = times_to(goal, onward)
 
@@ -208,6 +208,7 @@ spec fn are_settled(times: Times, legs: [Leg]) -> Bool {
   }
 }
 
+// Times that are both attainable and settled are the quickest that there are.
 proof fn are_quickest(
   times: Times,
   legs: [Leg],
@@ -240,7 +241,14 @@ proof fn are_quickest(
   }
 }
 
-proof fn give_ways(times: Times, legs: [Leg], lines: [Line], goal: Spot, avoids_blocks: Bool) {
+// So they tell which spots have a way, and which legs lead nearer.
+proof fn times_tell_ways(
+  times: Times,
+  legs: [Leg],
+  lines: [Line],
+  goal: Spot,
+  avoids_blocks: Bool,
+) {
   require are_legs_of(legs, lines, avoids_blocks)
   require are_attainable(times, goal, legs) and are_settled(times, legs)
   claim every spot: Spot { has_way(lines, spot, goal, avoids_blocks) == times.has(spot) } by {

@@ -30,6 +30,8 @@ pub fn read(text: Str) -> Position? {
 
   proof maps_go_by_entries()
   saved = try json.try_decode<Save>(text)
+
+  // A whole save is too much for the prover at once, so it takes each part that has maps in turn.
   prove every was: Save {
     if json.spells(text, was) { identical(was.game.railway, saved.game.railway) }
   }
