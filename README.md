@@ -13,6 +13,9 @@ A slate mountain with no engines, drawn in the browser by WebGPU. On each inclin
 - Buy wagons, pause or hurry the clock, pan and zoom. Seven goals lead from the first incline to the whole mountain. `?` lists the keys.
 - **The game is saved** in the browser, and comes back paused. New game asks first, and then replaces the save.
 
+## A question for the owner
+Should a brakeman who's making up a set keep a wagon waiting at the foot, when the one or two that he has could lift it? The ticket has him hold them until there are three, but SPEC.md has him lift the longest-waiting wagon "whenever the available weight allows it", and the ticket doesn't withdraw that. So he lifts it, and only holds wagons for a set while there's nothing to lift.
+
 ## The rules
 These are **proved**, of the code in site/src/rules and site/src/game. The figures are those under "Traffic" and "Where the brief was silent", and the claims have their own copy of them.
 
@@ -55,13 +58,22 @@ These are **only tested**:
 - **Orders** are free, and every quarry starts as Usual. An order changes no errand that a wagon already has.
 - A free empty that can reach the **favored** quarry is sent there, however far it is, while that quarry wants more. Bread and timber still come first. Favoring another puts the first back to Usual.
 - A **resting** quarry is promised no more empties. Those that it has been promised carry on, and are loaded. Its men cut until the stack is full, its village is supplied, and wagons pass through it.
-- **The returns** cover the last five whole minutes of game time, or as many as have been recorded, and their chart covers 30. They change as each minute ends, and give no figures until there's one.
+- **The returns** cover the last five whole minutes of game time, or as many as have been recorded, and their chart covers 30. They change as each minute ends, and give no figures until there's one. The chart's first and last minutes are labeled, counting from the start of the game.
 - A run counts when it ends, so one that's cut short by dismantling never does. The thirstiest line comes first, and ties are in order of building. A dismantled line's row goes, and a rebuilt one starts from nothing.
-- Choosing a row picks that line or quarry, and pans to it if it's outside the window. Its panel takes the place of the returns, which come back when it's closed.
+- The names in the rows look like links. Choosing a row picks that line or quarry, and pans to it if it's outside the window. Its panel takes the place of the returns, which come back when it's closed.
+
+## Sets of three
+- Each incline has a switch, "Make up sets of three". It's free, and it's off on a new or rebuilt line. A tramway has none.
+- While it's on and there's nothing to lift, the brakeman holds one or two wagons of any kind at the head until there are three, or until the first has waited 60 seconds. Then he works as usual, so a set still waits until its first wagon has been there for 22 seconds.
+- A set may be more than three, or fewer if the rope can't bear three. Wagons that are left behind keep their waiting times.
+- **A wagon at the foot never waits for a set.** It's lifted as soon as the weight allows, even by one wagon or by water alone.
+- While he's holding them, the panel says "Making up a set: 1 of 3 wagons", or 2 of 3, and also says if they're too light to roll. While a wagon is at the foot, it tells of that wagon instead, since it's only weight that he's waiting for.
+- The switch makes no difference to when the tank fills. A change counts from the next tick, and doesn't affect a run that's under way.
 
 ## Saving
 - The game is saved after each change that the player makes, pausing included, when the tab is hidden, and every five seconds while the clock runs. No game time passes while the player is away. The view and the open panel aren't saved.
 - Orders and returns are saved too, with the unfinished minute. A save from before they existed opens with every quarry Usual, and its returns begin with the first minute that's played whole.
+- The switches for sets are saved. A save from before they existed opens with all of them off.
 - A save that can't be read, or that breaks a rule, is never played. The player is told and gets a new game, whose first save replaces it. A new game starts with its clock running.
 - If saving fails, play goes on. The page says so, and the browser asks before it's left, until a save succeeds.
 - A tab that finds that another has saved pauses, and neither plays nor saves until the player carries on from that save. A tab doesn't save just because it's opened. Browsers have no lock on their storage, so if two tabs save within a few milliseconds, the later save stands and the other tab gives way.
