@@ -10,6 +10,10 @@ const pony_load = 96
 // With nothing to lift, a brakeman saves his weight for this many ticks in case something comes.
 const patience = 220
 
+// Told to make up sets, he waits for this many wagons, until the first has waited this many ticks.
+pub const set_size = 3
+const set_patience = 600
+
 // Slate may be on its way, so he lets a wagon wait this long before he draws water for it.
 const ballast_delay = 120
 
@@ -40,6 +44,7 @@ pub type Line {
   pub readonly run: Run? = none,
   pub readonly tank: Size = 0,
   pub readonly is_sluice_open: Bool = false,
+  pub readonly makes_up_sets: Bool = false,
   pub readonly clock: Int = 0,
   pub readonly runs: Int = 0,
 }
@@ -52,6 +57,8 @@ pub type Line {
   claim if @route.gear is :pony and @run is some(run) {
     weight_of(run.down) <= 96 and weight_of(run.up) <= 96 and run.water == 0
   }
+  // A tramway has no brakeman to make up sets.
+  claim if @route.gear is :pony { not @makes_up_sets }
   // The wagon at the front of a queue is the one that has waited longest.
   // allow(slow-guard): there are never more than 60 wagons.
   claim is_in_order(@head) and is_in_order(@foot)
@@ -65,6 +72,7 @@ pub type Line {
   claim every method except [start, advance] { @run == old @run }
   claim every method except [start, draw_water] { @tank == old @tank }
   claim every method except [set_sluice] { @is_sluice_open == old @is_sluice_open }
+  claim every method except [switch_sets] { @makes_up_sets == old @makes_up_sets }
 
 // The reader refuses a line that breaks any of the claims above.
 pub Line is Json
@@ -88,13 +96,25 @@ pub spec fn has_waited(queue: [Wagon], clock: Int, ticks: Int) -> Bool {
   queue.size > 0 and clock - queue[0].since >= ticks
 }
 
+// Whether an idle brakeman who's to make up sets has one or two wagons, of which the first hasn't
+// yet waited a minute, and nothing to lift.
+pub spec fn waits_for_a_set(line: Line) -> Bool {
+  line.makes_up_sets
+    and line.run is none
+    and line.foot.size == 0
+    and 1 <= line.head.size <= 2
+    and not has_waited(line.head, line.clock, 600)
+}
+
 // Whether a line stands idle with wagons that need nothing to balance them. That's any wagon on a
-// tramway, and those that have been held for 22 seconds at an incline's head and would roll.
+// tramway, and those that have been held for 22 seconds at an incline's head and would roll, unless
+// they're waiting for a set.
 pub spec fn holds_back_wagons(line: Line) -> Bool {
   line.run is none and match line.route.gear {
     :pony => line.head.size + line.foot.size > 0
     :rope(rig) => line.foot.size == 0
       and has_waited(line.head, line.clock, 220)
+      and not waits_for_a_set(line)
       and weight_of(line.head) + line.tank > rig.friction
   }
 }
@@ -182,7 +202,7 @@ pub spec fn has_served_in_turn(was: Line, now: Line) -> Bool {
 
 pub fn Line.new(route: Route) -> Line {
   claim every item: Item { on_line(result, item) == 0 }
-  claim not result.is_sluice_open
+  claim not result.is_sluice_open and not result.makes_up_sets
 
   Line { route }
 }
@@ -257,10 +277,13 @@ pub fn Line.start(edit self) {
       and (every other in old @foot { run.up[0].since <= other.since })
   }
 
-  // With nothing to lift, a brakeman holds his wagons for 22 seconds, and then lets them roll.
+  // With nothing to lift, a brakeman holds his wagons for 22 seconds, and then lets them roll,
+  // unless he's waiting for a set.
   claim if @route.gear is :rope(rig) and old @run is none and old @foot.size == 0 {
     (@run is not none)
-      == (has_waited(old @head, @clock, 220) and weight_of(old @head) + old @tank > rig.friction)
+      == (has_waited(old @head, @clock, 220)
+        and not waits_for_a_set(old self)
+        and weight_of(old @head) + old @tank > rig.friction)
   }
 
   // He takes only the water that there could be no run without, and lifts every wagon that fits.
@@ -283,7 +306,7 @@ pub fn Line.start(edit self) {
       })
   }
 
-  if @run is not none { return }
+  if @run is not none or @is_making_up_set() { return }
   choice = @next_choice() else return
   @run = Run { down: choice.down.going, up: choice.up.going, water: choice.water }
   @head = choice.down.staying
@@ -305,6 +328,17 @@ fn Line.next_choice(self) -> Choice? {
       brakeman.choose(@head, @foot, @tank, rig)
     }
   }
+}
+
+// A wagon at the foot is lifted whenever the weight allows, so it never has to wait for a set.
+pub fn Line.is_making_up_set(self) -> Bool {
+  claim result == waits_for_a_set(self)
+
+  @makes_up_sets
+    and @run is none
+    and @foot.is_empty()
+    and 0 < @head.size < set_size
+    and @waited(@head) < set_patience
 }
 
 // How many ticks the first wagon in one of this line's queues has waited.
@@ -349,6 +383,12 @@ pub fn Line.set_sluice(edit self, is_open: Bool) {
   claim @is_sluice_open == is_open
 
   @is_sluice_open = is_open
+}
+
+pub fn Line.switch_sets(edit self, is_on: Bool) {
+  claim identical(self, Line { ..old self, makes_up_sets: is_on and @route.gear is :rope(_) })
+
+  if @route.gear is :rope(_) { @makes_up_sets = is_on }
 }
 
 // Takes a hundredweight from the tarn if the incline is stalled and its sluice is open.

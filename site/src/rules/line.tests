@@ -148,3 +148,109 @@ fn ticks_until_water(at_head: Bool) -> Int {
 test "water is drawn after 12 seconds at the foot, or 44 at the head" {
   expect ticks_until_water(false) == 120 and ticks_until_water(true) == 440
 }
+
+// ## Sets of three
+
+const matilda = Spot { column: 28, level: 4 }
+
+// It has been idle for a while, so that a wait isn't the same as the time on its clock.
+fn making_sets(head: Spot = matilda, foot: Spot = landing) -> Line {
+  var line = Line(survey.survey(head, foot))
+  idle_for(edit line, 1000)
+  line.switch_sets(true)
+  line
+}
+
+data Arrival { tick: Int, cargo: wagon.Good? = :slate, is_at_foot: Bool = false }
+
+data Departure { tick: Int, down: Int, up: Int = 0, weight: Int }
+
+fn slate_at(ticks: [Int]) -> List<Arrival> { ticks.map(tick => Arrival { tick }) }
+
+// The runs that begin within three minutes, each with its numbers of wagons and its falling weight.
+fn departures(take line: Line, arrivals: [Arrival]) -> List<Departure> {
+  var begun = List<Departure>()
+  for tick in 0..1800 {
+    for id, arrival in arrivals {
+      end = if arrival.is_at_foot { line.route.foot } else { line.route.head }
+      if arrival.tick == tick { line.join(end, Wagon { id, cargo: arrival.cargo }) }
+    }
+
+    line.start()
+    if line.run is some(run) and run.elapsed == 0 {
+      begun.push(Departure { tick, down: run.down.size, up: run.up.size, weight: run.descending() })
+    }
+
+    _ = line.advance()
+  }
+
+  begun
+}
+
+fn switched_off(take line: Line) -> Line {
+  line.switch_sets(false)
+  line
+}
+
+test "one or two wagons are held until the first has waited a minute" {
+  expect departures(making_sets(), slate_at([0])) == [Departure { tick: 600, down: 1, weight: 24 }]
+  expect departures(making_sets(), slate_at([0, 500]))
+    == [Departure { tick: 600, down: 2, weight: 48 }]
+  expect departures(switched_off(making_sets()), slate_at([0]))
+    == [Departure { tick: 220, down: 1, weight: 24 }]
+}
+
+test "three wagons go as soon as they would with the switch off" {
+  expect departures(making_sets(), slate_at([0, 100, 350]))
+    == [Departure { tick: 350, down: 3, weight: 72 }]
+  expect departures(making_sets(), slate_at([0, 50, 100]))
+    == [Departure { tick: 220, down: 3, weight: 72 }]
+}
+
+test "a set is as many as the rope bears, and one that's left behind keeps its waiting time" {
+  (five, four) = (slate_at([0, 0, 0, 0, 0]), Departure { tick: 220, down: 4, weight: 96 })
+  expect departures(making_sets(), five) == [four, Departure { tick: 600, down: 1, weight: 24 }]
+  expect departures(switched_off(making_sets()), five)
+    == [four, Departure { tick: 300, down: 1, weight: 24 }]
+}
+
+test "a rope that can't bear three takes two of them" {
+  weak = making_sets(head: Spot { column: 40, level: 1 }, foot: Spot { column: 20, level: 0 })
+  expect departures(weak, slate_at([0, 0, 0]))
+    == [Departure { tick: 220, down: 2, weight: 48 }, Departure { tick: 600, down: 1, weight: 24 }]
+}
+
+test "an empty counts toward a set" {
+  three = slate_at([0, 0]) + [Arrival { tick: 0, cargo: none }]
+  expect departures(making_sets(), three) == [Departure { tick: 220, down: 3, weight: 56 }]
+  expect departures(making_sets(), three + [Arrival { tick: 50, cargo: none, is_at_foot: true }])
+    == [Departure { tick: 50, down: 3, up: 1, weight: 56 }]
+}
+
+test "a wagon at the foot doesn't wait for a set, but only for the weight to lift it" {
+  empty = Arrival { tick: 300, cargo: none, is_at_foot: true }
+  expect departures(making_sets(), slate_at([0]) + [empty])
+    == [Departure { tick: 300, down: 1, up: 1, weight: 24 }]
+  expect departures(making_sets(), slate_at([0, 400]) + [Arrival { ..empty, cargo: :slate }])
+    == [Departure { tick: 400, down: 2, up: 1, weight: 48 }]
+}
+
+test "turning the switch off lets a wagon go, and turning it on again doesn't affect its run" {
+  var line = making_sets()
+  line.join(matilda, slate)
+  idle_for(edit line, 300)
+  line.switch_sets(false)
+  expect line.run is none
+  idle_for(edit line, 30)
+  expect line.run?.elapsed == 30
+
+  line.switch_sets(true)
+  idle_for(edit line, 49)
+  expect line.advance()?.down.size == 1
+}
+
+test "a tramway has no switch" {
+  tramway = making_sets(head: Spot { column: 32, level: 2 })
+  expect not tramway.makes_up_sets
+  expect departures(tramway, slate_at([0])) == [Departure { tick: 0, down: 1, weight: 24 }]
+}
