@@ -1,6 +1,6 @@
 // The quarry company: its railway, its people and its money. One step is a tenth of a second.
 import ../rules/line { Line, has_served_in_turn, holds_back_wagons, neglects_a_wagon }
-import ../rules/railway { Railway, all_keep_turns, keeps_sluices }
+import ../rules/railway { Railway, all_keep_turns, keeps_sluices, keeps_switches }
 import ../rules/stocktake { Stocktake }
 import ../rules/survey { Level, Route, Spot }
 import ../rules/wagon { Good }
@@ -64,6 +64,10 @@ pub type Game {
   claim every method except [step] { @railway.rained == old @railway.rained }
   claim every method except [set_sluice, build, dismantle] {
     keeps_sluices(old @railway.lines, @railway.lines)
+  }
+  // Only the player tells a brakeman to make up sets, or to stop.
+  claim every method except [switch_sets, build, dismantle] {
+    keeps_switches(old @railway.lines, @railway.lines)
   }
   // Nothing that the player does makes or uses up a load.
   claim every method except [step] {
@@ -276,6 +280,10 @@ pub fn Game.set_sluice(edit self, route: Route, is_open: Bool) {
   }
 
   if @line_number(route) is some(line) { @railway.set_sluice(line, is_open) }
+}
+
+pub fn Game.switch_sets(edit self, route: Route, is_on: Bool) {
+  if @line_number(route) is some(line) { @railway.switch_sets(line, is_on) }
 }
 
 pub fn Game.give_order(edit self, gallery: Gallery, order: Order) {

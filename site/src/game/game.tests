@@ -253,6 +253,7 @@ type Move =
   | branch(u8, Spot)
   | dismantle(u8)
   | sluice(u8, Bool)
+  | sets(u8, Bool)
   | buy
   | order(Gallery, Order)
   | wait(u8)
@@ -265,6 +266,7 @@ fn make(edit game: Game, move: Move) {
     :branch(a, spot) => game.build(ledges[a % ledges.size], spot) catch _ {}
     :dismantle(k) if routes.size > 0 => game.dismantle(routes[k % routes.size])
     :sluice(k, is_open) if routes.size > 0 => game.set_sluice(routes[k % routes.size], is_open)
+    :sets(k, is_on) if routes.size > 0 => game.switch_sets(routes[k % routes.size], is_on)
     :buy => game.buy_wagon()
     :order(gallery, order) => game.give_order(gallery, order)
     :wait(ticks) => for _ in 0..ticks { game.step() }

@@ -1,5 +1,7 @@
 import ./blocks { four_minutes_in, play }
+import ./places { Gallery }
 import ./returns { Returns }
+import ./sets { all_switches }
 import ./traffic { all_orders, at_minute }
 
 test "a game that's brought back in the middle of a run is the same ten minutes later" {
@@ -90,4 +92,25 @@ test "a save is refused if a quarry is both favored and resting" {
   text = write(Position { game })
   expect read(text) is not none
   expect read(text.replace(`"favored":"wellington"`, `"favored":"matilda"`)) is none
+}
+
+// The game wrote this at 7:30, before it had sets. At five minutes, a line was built from Matilda
+// to California, and Wellington was favored.
+const save_before_sets: Str = embed "save_before_sets.json"
+
+test "a save from before there were sets has every switch off, and is just how the game still plays" {
+  back = read(save_before_sets)?.game else panic("the save was refused")
+  expect all_switches(back) == [false, false, false, false, false]
+
+  var game = at_minute(5)
+  game.build(Gallery.matilda.spot, Gallery.california.spot)
+  game.give_order(:wellington, :favor)
+  play(edit game, 150)
+  expect back == game
+}
+
+test "a save is refused if a tramway makes up sets" {
+  text = write(Position { game: Game() })
+  expect read(text) is not none
+  expect read(text.replace(`"makes_up_sets":false`, `"makes_up_sets":true`)) is none
 }

@@ -59,10 +59,16 @@ pub type Railway {
     all_keep_turns(old @lines, @lines)
   }
   claim every method except [build, dismantle, set_sluice] { keeps_sluices(old @lines, @lines) }
+  claim every method except [build, dismantle, switch_sets] { keeps_switches(old @lines, @lines) }
 
 pub spec fn keeps_sluices(was: [Line], now: [Line]) -> Bool {
   now.size == was.size
     and every at in 0..was.size { now[at].is_sluice_open == was[at].is_sluice_open }
+}
+
+pub spec fn keeps_switches(was: [Line], now: [Line]) -> Bool {
+  now.size == was.size
+    and every at in 0..was.size { now[at].makes_up_sets == was[at].makes_up_sets }
 }
 
 pub spec fn all_keep_turns(was: [Line], now: [Line]) -> Bool {
@@ -210,6 +216,12 @@ pub fn Railway.set_sluice(edit self, line: Size, is_open: Bool) {
   }
 
   @lines[line].set_sluice(is_open)
+}
+
+pub fn Railway.switch_sets(edit self, line: Size, is_on: Bool) {
+  require line < @lines.size
+
+  @lines[line].switch_sets(is_on)
 }
 
 // Lets a tick pass. Wagons that finish a run roll into the yard, and their ballast is let go.

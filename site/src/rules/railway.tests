@@ -107,3 +107,24 @@ test "when the tarn is dry, what trickles in goes to the wagon that has waited l
 
   expect railway.lines.map(line => line.tank) == [0, 12]
 }
+
+test "making up sets holds a light wagon for a minute, and its tank fills just as it would have" {
+  (head, foot) = (Spot { column: 48, level: 1 }, Spot { column: 31, level: 0 })
+  (is_on, sets_off_at) = each((true, 600), (false, 453))
+  var railway = Railway()
+  railway.rain(300)
+  railway.build(survey.survey(head, foot))
+  railway.set_sluice(0, true)
+  railway.switch_sets(0, is_on)
+  railway.add_wagon(head)
+  railway.send(head, 0, 0)
+  run_for(edit railway, 440)
+  expect railway.lines[0].tank == 0
+  run_for(edit railway, 1)
+  expect railway.lines[0].tank == 1
+
+  run_for(edit railway, sets_off_at - 441)
+  expect railway.lines[0].run is none and railway.lines[0].tank == 7
+  railway.start_runs()
+  expect railway.lines[0].run?.water == 7 and railway.tarn == 293
+}
