@@ -104,6 +104,8 @@ canvas { position: absolute; inset: 0; width: 100%; height: 100%; touch-action: 
 @media (max-width: 700px) and (orientation: portrait) {
   .desk { inset: 8px 8px 62px; width: auto; justify-content: space-between; }
   .inspector { max-height: 30dvh; }
+  /* A shadow hints at the switches that are out of sight, and is covered at the end of the scroll. */
+  #inspector { background: linear-gradient(transparent, var(--paper) 40%) bottom / 100% 40px no-repeat local, linear-gradient(transparent, #2b2a3350) bottom / 100% 18px no-repeat var(--paper); }
   #returns { max-height: 55dvh; }
   .desk:has(#returns) .goal { display: none; }
   .toolbar { bottom: 8px; left: 8px; gap: 4px; max-width: calc(100% - 16px); }
@@ -112,6 +114,11 @@ canvas { position: absolute; inset: 0; width: 100%; height: 100%; touch-action: 
   .new-game { padding-inline: 8px; }
   .new-game span { display: none; }
   .zoomable-buttons { display: none; }
+}
+
+/* Buttons are taller on a touch screen, and so is the toolbar. */
+@media (max-width: 700px) and (orientation: portrait) and (pointer: coarse) {
+  .desk { bottom: 76px; }
 }
 
 /* In a low window, the inspector takes the goal's place, and the returns stand beside it. */

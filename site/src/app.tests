@@ -2,6 +2,7 @@ import test_tabs { BrowserTab, TestColor, becomes_true, css, open_blank_tab, ope
 import ./game/blocks { four_minutes_in, play }
 import ./game/places { Gallery, Hamlet, harbor }
 import ./game/save { Position }
+import ./game/sets { all_switches, last_wagon_waiting }
 import ./game/traffic { at_minute }
 
 with test_tabs
@@ -439,6 +440,7 @@ test "the keys pause the game, buy a wagon and open the help" {
     css(".help"),
     "An empty wagon weighs 8 hundredweight (cwt), and 12 with bread, 18 with timber or 24 with slate.",
   )
+  expect tab.has_text(css(".help"), "holds one or two wagons at the head until there are three")
   expect tab.has_text(css(".help"), "Favor one, and free empties go there first")
   expect tab.has_text(css(".help"), "Returns shows the last five whole minutes")
 }
@@ -710,6 +712,67 @@ test "the keyboard gives a quarry its order, which shows on its label and is sav
   tab.click("New game")
   tab.click("Start again")
   expect marked_quarries(tab) == []
+}
+
+// ## Sets of three
+
+const sets_switch = "Make up sets of three"
+
+fn pick_line(tab: BrowserTab, from: Str, to: Str) {
+  tab.press_in(from, "enter")
+  tab.press_in("See the line to {to}", "enter")
+}
+
+test "the keyboard works an incline's switch, which is saved, and is off once it's rebuilt" {
+  set_time_limit(8m)
+  tab = open_world()
+  tab.click("Pause")
+  pick_line(tab, "Pentre", "Landing 2/21")
+  expect tab.is_visible("The ponies are at work.") and not tab.is_visible(sets_switch)
+
+  pick_line(tab, "Matilda", "Landing 2/21")
+  expect tab.is_visible(sets_switch) and not tab.is_checked(sets_switch)
+  tab.press_in("Draw water when stalled", "tab")
+  tab.press("space")
+  expect tab.is_checked(sets_switch) and figures(tab)[0] == "£100"
+  expect all_switches(saved_position(tab).game) == [false, true, false, false]
+  pick_line(tab, "Harbor", "Landing 2/21")
+  expect not tab.is_checked(sets_switch)
+
+  tab.reload()
+  wait(400ms)
+  pick_line(tab, "Matilda", "Landing 2/21")
+  expect tab.is_checked(sets_switch)
+  tab.click(css(".inspector > button"))
+  tab.press_in("Matilda", "enter")
+  tab.click(css(".choices button", showing: "Build to Landing 2/21"))
+  expect not tab.is_checked(sets_switch)
+}
+
+test "on a narrow phone, the panel tells of a set, and a finger on the switch lets it go" {
+  set_time_limit(8m)
+  var game = last_wagon_waiting()
+  play(edit game, 30)
+  tab = open_blank_tab()
+  tab.store(:local, save_key, save.write(Position { game }))
+  tab.add_gpu()
+  tab.add_touch_screen()
+  tab.resize(320, 640)
+  tab.set_frame_rate(5)
+  tab.visit("/")
+  tab.set_gpu_drawing(false)
+  wait(400ms)
+  pick_line(tab, "Landing 2/21", "Matilda")
+  expect tab.texts(css(".report")) == ["Making up a set: 1 of 3 wagons."]
+  expect not tab.overflows_horizontally(css("#inspector"))
+
+  tab.tap(sets_switch)
+  shown = tab.bounding_box(css("label", text: sets_switch))
+  expect shown.x >= 0.0 and shown.x + shown.width <= 320.0
+  expect shown.y + shown.height <= tab.bounding_box(css(".toolbar")).y
+  tab.tap("Play")
+  wait(400ms)
+  expect tab.texts(css(".report")) == ["Lowering 1 slate, with nothing to lift."]
 }
 
 // ## The returns

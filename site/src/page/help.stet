@@ -56,6 +56,11 @@ pub view Help() {
       "counting the queues."
     </p>
     <p>
+      "An incline's panel has a free switch, “Make up sets of three”. While it's on, the brakeman holds "
+      "one or two wagons at the head until there are three, or until the first has waited a minute. "
+      "Empties count too. He still lifts a wagon from the foot as soon as he has the weight."
+    </p>
+    <p>
       "A quarry's panel takes orders, which are free. Favor one, and free empties go there first, "
       "however far it is, though bread and timber still come before it. Only one can be favored. "
       "Rest one, and it's sent no more empties. Wagons finish the errands that they have."

@@ -52,6 +52,15 @@ view AboutLine(line: Line) {
       />
       "Draw water when stalled"
     </label>
+    <label>
+      <input
+        type="checkbox"
+        role="switch"
+        checked={line.makes_up_sets}
+        on.change={session.switch_sets(line.route, checked)}
+      />
+      "Make up sets of three"
+    </label>
   }
   <button class="small" on.click={session.dismantle(line.route)}>
     "Dismantle, for £{line.route.cost} back"

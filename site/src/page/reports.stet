@@ -4,7 +4,7 @@ import ../game/places { Gallery, Hamlet, harbor, name_of }
 import ../game/ship { hold_loads }
 import ../game/village { most_stacked }
 import ../rules/brakeman { first_weight }
-import ../rules/line { Line }
+import ../rules/line { Line, set_size }
 import ../rules/railway { dregs }
 import ../rules/survey { Route, Spot }
 import ../rules/wagon { Wagon, weight_of }
@@ -40,8 +40,13 @@ pub fn about_line(line: Line, tarn: Int) -> Text {
   }
 
   if line.head.is_empty() { return "No wagons are waiting." }
-  if line.shortfall() == 0 { return "Saving the weight for something to lift." }
-  "What's at the head is {line.shortfall()} cwt too light to roll.{remedy(line, tarn)}"
+  too_light = "What's at the head is {line.shortfall()} cwt too light to roll.{remedy(line, tarn)}"
+  if line.is_making_up_set() {
+    progress = "Making up a set: {line.head.size} of {set_size} wagons."
+    return if line.shortfall() == 0 { progress } else { "{progress} {too_light}" }
+  }
+
+  if line.shortfall() == 0 { "Saving the weight for something to lift." } else { too_light }
 }
 
 fn remedy(line: Line, tarn: Int) -> Str {

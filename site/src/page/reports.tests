@@ -1,3 +1,5 @@
+import ../rules/survey
+
 fn after(ticks: Int) -> Game {
   var game = Game()
   for _ in 0..ticks { game.step() }
@@ -40,6 +42,55 @@ test "an incline says that it's blocked from the 60th second, until its sluice i
 
   line.set_sluice(true)
   expect about_line(line, 9).starts_with("The first wagon has waited 60 s")
+}
+
+fn idle_for(edit line: Line, ticks: Int) {
+  for _ in 0..ticks {
+    line.start()
+    _ = line.advance()
+  }
+}
+
+test "a brakeman tells how many wagons he has, for just as long as he's waiting for a set" {
+  var line = Line(Game().railway.lines[1].route)
+  line.switch_sets(true)
+  expect about_line(line, 9) == "No wagons are waiting."
+  line.join(line.route.head, Wagon { id: 0, cargo: :slate })
+  idle_for(edit line, 300)
+  expect about_line(line, 9) == "Making up a set: 1 of 3 wagons."
+  idle_for(edit line, 200)
+  line.join(line.route.head, Wagon { id: 1, cargo: :slate })
+  expect about_line(line, 9) == "Making up a set: 2 of 3 wagons."
+
+  idle_for(edit line, 101)
+  line.join(line.route.head, Wagon { id: 2 })
+  expect about_line(line, 9) == "Lowering 2 slate, with nothing to lift."
+  idle_for(edit line, 80)
+  expect about_line(line, 9) == "Making up a set: 1 of 3 wagons."
+  if each(false, true) {
+    line.switch_sets(false)
+  } else {
+    for id in [3, 4] { line.join(line.route.head, Wagon { id }) }
+  }
+
+  expect about_line(line, 9) == "Saving the weight for something to lift."
+}
+
+test "a brakeman who makes up sets still tells what weight he lacks" {
+  var line = Line(survey.survey(Hamlet.nant_isaf.spot, Spot { column: 31, level: 0 }))
+  line.switch_sets(true)
+  line.join(line.route.head, Wagon { id: 0 })
+  too_light = "What's at the head is 7 cwt too light to roll. Water would do it."
+  idle_for(edit line, 599)
+  expect about_line(line, 9) == "Making up a set: 1 of 3 wagons. {too_light}"
+
+  var with_one_to_lift = copy line
+  with_one_to_lift.join(line.route.foot, Wagon { id: 1 })
+  expect about_line(with_one_to_lift, 9)
+    == "The first wagon has waited 0 s, and needs 15 cwt more at the head."
+
+  idle_for(edit line, 1)
+  expect about_line(line, 9) == too_light
 }
 
 expect listed([Wagon { id: 0, cargo: :slate }, Wagon { id: 1 }, Wagon { id: 2 }], 5)

@@ -182,6 +182,12 @@ pub fn set_sluice(route: Route, is_open: Bool) {
   keep()
 }
 
+pub fn switch_sets(route: Route, is_on: Bool) {
+  if yields_to_another_tab() { return }
+  @game.switch_sets(route, is_on)
+  keep()
+}
+
 pub fn give_order(gallery: Gallery, order: Order) {
   if yields_to_another_tab() { return }
   @game.give_order(gallery, order)
