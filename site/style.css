@@ -94,7 +94,7 @@ canvas { position: absolute; inset: 0; width: 100%; height: 100%; touch-action: 
 #returns :is(th, td) { height: auto; min-width: 0; padding: 5px 4px; background: var(--paper); }
 #returns tbody tr:hover > * { background: #2b2a3314; }
 #returns > .muted { font-size: 12px; }
-#returns .row-link { text-align: start; white-space: normal; }
+#returns .row-link { color: var(--primary-text); text-align: start; text-decoration: underline; white-space: normal; }
 
 .help { width: 34rem; background: var(--paper); }
 .help h2 { outline: none; }
