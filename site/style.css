@@ -87,6 +87,10 @@ canvas { position: absolute; inset: 0; width: 100%; height: 100%; touch-action: 
 .chart figcaption span { font-weight: 400; }
 .bars { display: flex; align-items: end; height: 56px; border-bottom: 1px solid var(--ink); background: #2b2a330a; }
 .bars span { border-right: 1px solid var(--paper); background: #6a70b0; }
+/* The labels are under the first and last bars. If those are too close, they read as a range. */
+.minutes { display: flex; gap: 3px; min-width: max-content; font-size: 11px; line-height: 1.2; }
+.minutes span + span { display: flex; flex: 1; align-items: center; gap: 3px; }
+.minutes span + span::before { content: ""; flex: 1; width: 5px; border-top: 1px solid; opacity: 0.5; }
 .chart ul { columns: 7em; margin: 0; padding: 0; list-style: none; }
 
 #returns h3 { margin: 0; font: 600 13px var(--font-sans); }

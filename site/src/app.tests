@@ -828,6 +828,35 @@ test "after half an hour, the chart drops its oldest minutes" {
   }
 }
 
+fn chart_labels(tab: BrowserTab) -> List<Text> { tab.texts(css(".minutes span")) }
+
+test "the chart is labeled with its first and last minutes" {
+  set_time_limit(120s)
+  (seconds, labels): (Int, List<Text>) = each(
+    (60, ["Minute 1"]),
+    (600, ["Minute 1", "Minute 10"]),
+    (659, ["Minute 1", "Minute 10"]),
+    (2400, ["Minute 11", "Minute 40"]),
+  )
+
+  tab = open_at(seconds)
+  tab.click("Returns")
+  expect chart_labels(tab) == labels
+}
+
+test "the chart's labels never overlap, and are under its end bars once there's room" {
+  set_time_limit(120s)
+  minutes = each(2, 20, 40)
+  tab = open_at(minutes * 60)
+  tab.resize(320, 640)
+  tab.click("Returns")
+  (bars, labels) = (tab.bounding_boxes(css(".bars span")), tab.bounding_boxes(css(".minutes span")))
+  expect not labels[0].overlaps(labels[1]) and not tab.overflows_horizontally(css("#returns"))
+  expect (labels[0].x - bars[0].x).abs() < 1.0
+  last = bars[bars.size - 1]
+  expect minutes == 2 or (labels[1].x + labels[1].width - last.x - last.width).abs() < 1.0
+}
+
 fn quarry_rows(tab: BrowserTab) -> List<Text> { tab.texts(css(".quarries tbody tr")) }
 
 fn line_rows(tab: BrowserTab) -> List<Text> { tab.texts(css(".lines tbody tr")) }

@@ -28,6 +28,7 @@ pub view Panel() {
 
 view Chart(loads: [Size], last_minute: Int) {
   live most = loads.max() else 0
+  live first_minute = last_minute - loads.size + 1
 
   <figure class="chart">
     <figcaption>"Loads shipped each minute" <span class="muted">"Most: {@most}"</span></figcaption>
@@ -39,11 +40,15 @@ view Chart(loads: [Size], last_minute: Int) {
         ></span>
       }
     </div>
+    <div class="minutes muted" style.width="{100.0 * F64(loads.size) / F64(charted_minutes)}%">
+      <span>"Minute {@first_minute}"</span>
+      if loads.size > 1 { <span>"Minute {last_minute}"</span> }
+    </div>
     <details>
       <summary>"The chart's figures"</summary>
       <ul>
         for k, shipped in loads key k {
-          <li>"Minute {last_minute - loads.size + 1 + k}: " <b>"{shipped}"</b></li>
+          <li>"Minute {@first_minute + k}: " <b>"{shipped}"</b></li>
         }
       </ul>
     </details>
