@@ -1,6 +1,8 @@
 // The quarry company: its railway, its people and its money. One step is a tenth of a second.
-import ../rules/line { Line, has_served_in_turn, holds_back_wagons, neglects_a_wagon }
-import ../rules/railway { Railway, all_keep_turns, keeps_sluices, keeps_switches }
+import ../rules/line {
+  Line, has_served_in_turn, holds_back_wagons, holds_too_long, neglects_a_wagon,
+}
+import ../rules/railway { Railway, all_keep_turns, has_switched, keeps_sluices, keeps_switches }
 import ../rules/stocktake { Stocktake }
 import ../rules/survey { Level, Route, Spot }
 import ../rules/wagon { Good }
@@ -159,6 +161,9 @@ pub fn Game.step(edit self) {
   claim @railway.lines.size == old @railway.lines.size
   claim every at, was in old @railway.lines { has_served_in_turn(was, @railway.lines[at]) }
 
+  // Whatever the switches say, no wagon that could go is held once it has waited a minute.
+  claim every line in @railway.lines { not holds_too_long(line) }
+
   // Wagons get from one ledge to another only on a run, and come out at its far end.
   claim every area: Area {
     every id: Int { unexplained(old @railway, @railway, area, :wagon(id)) == 0 }
@@ -283,6 +288,14 @@ pub fn Game.set_sluice(edit self, route: Route, is_open: Bool) {
 }
 
 pub fn Game.switch_sets(edit self, route: Route, is_on: Bool) {
+  // It's free, and touches nothing but that line's switch.
+  claim if (old self).line_number(route) is some(at) {
+    has_switched(old @railway, @railway, at, is_on)
+      and identical(self, Game { ..old self, railway: @railway })
+  } else {
+    identical(self, old self)
+  }
+
   if @line_number(route) is some(line) { @railway.switch_sets(line, is_on) }
 }
 

@@ -119,6 +119,15 @@ pub spec fn holds_back_wagons(line: Line) -> Bool {
   }
 }
 
+// Whether any wagon has stood for a minute at the head of an idle incline that has the weight to
+// run.
+pub spec fn holds_too_long(line: Line) -> Bool {
+  :rope(rig) = line.route.gear else return false
+  line.run is none
+    and weight_of(line.head) + line.tank > first_weight(line.foot) + rig.friction
+    and any wagon in line.head { line.clock - wagon.since >= 600 }
+}
+
 // Whether an idle incline lacks the weight to move a wagon that has waited 12 seconds at its foot,
 // or 44 at its head with nothing to lift.
 pub spec fn needs_water(line: Line) -> Bool {
@@ -198,6 +207,11 @@ pub spec fn has_served_in_turn(was: Line, now: Line) -> Bool {
     and if now.run is some(run) and run.elapsed == 0 and was.foot.size > 0 {
       run.up.first() == was.foot[0]
     }
+}
+
+// Whether a line's switch has been set, unless it's a tramway, and nothing else has changed.
+pub spec fn is_switched(was: Line, now: Line, is_on: Bool) -> Bool {
+  identical(now, Line { ..was, makes_up_sets: is_on and was.route.gear is :rope(_) })
 }
 
 pub fn Line.new(route: Route) -> Line {
@@ -386,7 +400,7 @@ pub fn Line.set_sluice(edit self, is_open: Bool) {
 }
 
 pub fn Line.switch_sets(edit self, is_on: Bool) {
-  claim identical(self, Line { ..old self, makes_up_sets: is_on and @route.gear is :rope(_) })
+  claim is_switched(old self, self, is_on)
 
   if @route.gear is :rope(_) { @makes_up_sets = is_on }
 }
@@ -404,4 +418,24 @@ pub fn Line.draw_water(edit self, edit tarn: Size) {
   if tarn == 0 or not @is_sluice_open or not @is_stalled() { return }
   tarn -= 1
   @tank += 1
+}
+
+// All that the switch ever does is to hold wagons for a set. Otherwise the very same run begins.
+pub proof fn sets_only_hold_wagons(line: Line) {
+  claim if waits_for_a_set(line) {
+    identical(started(line), line)
+  } else {
+    identical(switched_off(started(line)), started(switched_off(line)))
+  }
+}
+
+// A claim can't change a line, so it uses these.
+fn started(take line: Line) -> Line {
+  line.start()
+  line
+}
+
+fn switched_off(take line: Line) -> Line {
+  line.switch_sets(false)
+  line
 }

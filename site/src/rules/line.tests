@@ -187,11 +187,6 @@ fn departures(take line: Line, arrivals: [Arrival]) -> List<Departure> {
   begun
 }
 
-fn switched_off(take line: Line) -> Line {
-  line.switch_sets(false)
-  line
-}
-
 test "one or two wagons are held until the first has waited a minute" {
   expect departures(making_sets(), slate_at([0])) == [Departure { tick: 600, down: 1, weight: 24 }]
   expect departures(making_sets(), slate_at([0, 500]))

@@ -2,7 +2,7 @@
 // through these methods, so nothing that they do can lose a wagon, a load or a drop of ballast.
 import ./line {
   Line, asks_for_water, has_set_off, has_ticked, holds_back_wagons, in_run, is_first_for_water,
-  keeps_turns, neglects_a_wagon, next_wait, on_line, water_share,
+  is_switched, keeps_turns, neglects_a_wagon, next_wait, on_line, water_share,
 }
 import ./station { Loads, Station, at_station, in_loads, is_one_more }
 import ./stocktake { Stocktake }
@@ -69,6 +69,19 @@ pub spec fn keeps_sluices(was: [Line], now: [Line]) -> Bool {
 pub spec fn keeps_switches(was: [Line], now: [Line]) -> Bool {
   now.size == was.size
     and every at in 0..was.size { now[at].makes_up_sets == was[at].makes_up_sets }
+}
+
+// Whether one line has been switched, and the rest of the railway is just as it was.
+pub spec fn has_switched(was: Railway, now: Railway, line: Int, is_on: Bool) -> Bool {
+  identical(now, Railway { ..was, lines: now.lines })
+    and now.lines.size == was.lines.size
+    and every at, before in was.lines {
+      if at == line {
+        is_switched(before, now.lines[at], is_on)
+      } else {
+        identical(now.lines[at], before)
+      }
+    }
 }
 
 pub spec fn all_keep_turns(was: [Line], now: [Line]) -> Bool {
@@ -220,6 +233,7 @@ pub fn Railway.set_sluice(edit self, line: Size, is_open: Bool) {
 
 pub fn Railway.switch_sets(edit self, line: Size, is_on: Bool) {
   require line < @lines.size
+  claim has_switched(old self, self, line, is_on)
 
   @lines[line].switch_sets(is_on)
 }
