@@ -6,7 +6,7 @@ A slate mountain with no engines, drawn in the browser by WebGPU. On each inclin
     stet test    # the page's tests draw in software, and take a few minutes
 
 - **Drag from a ledge** to another, or to open ground, to lay a line. It's an incline if it climbs, and a pony tramway if it's level. A gentle incline has more friction, and a long one a weaker rope.
-- **Tap a line** to see the weights on its rope, to open or shut its sluice, or to dismantle it. Its panel says if it's blocked. Tap a place to hear how it's doing.
+- **Tap a line** to see the weights on its rope, to open or shut its sluice, to have it make up sets of three, or to dismantle it. Its panel says if it's blocked. Tap a place to hear how it's doing.
 - **Give a quarry an order** in its panel: Favor, Usual or Rest. **Returns** shows what has been shipped, cut and carried lately.
 - **Without a mouse,** Tab to a place or a landing and press Enter. Its panel leads to its lines, and draws new ones with the arrow keys.
 - **Send water** to an incline that has stalled. That opens its sluice, and whenever it stalls its tank fills from the tarn until it tips the balance. The tarn refills slowly, so a good layout needs little of it.
@@ -17,20 +17,21 @@ A slate mountain with no engines, drawn in the browser by WebGPU. On each inclin
 Should a brakeman who's making up a set keep a wagon waiting at the foot, when the one or two that he has could lift it? The ticket has him hold them until there are three, but SPEC.md has him lift the longest-waiting wagon "whenever the available weight allows it", and the ticket doesn't withdraw that. So he lifts it, and only holds wagons for a set while there's nothing to lift.
 
 ## The rules
-These are **proved**, of the code in site/src/rules and site/src/game. The figures are those under "Traffic" and "Where the brief was silent", and the claims have their own copy of them.
+These are **proved**, of the code in site/src/rules and site/src/game. The figures are those under "Traffic", "Sets of three" and "Where the brief was silent", and the claims have their own copy of them.
 
 - **The rope.** Whatever is moving on an incline, the descending weight, with its water, exceeds the rising weight plus friction, and is within the rope's limit. Ponies only work lines that are level, and never draw more than their load.
 - **Only the rope lifts.** A wagon or a load gets from one ledge to another only on a run, and comes out at its far end when the run's time is up. Nothing that the player does moves one, and a bought wagon starts at the harbor. So no stone pays twice: the weight above any level grows by no more than the slate that's cut and the water that's let go.
 - **Nothing is lost.** Every wagon ever built is in exactly one yard, queue or run. Every load is on a wagon or in a stack until it leaves. Slate leaves only from the quay, into the hold of the moored ship, and bread and timber only in a village, to fill its larder or be sawn once the last load is used up. Slate only appears at a quarry, and bread and timber at the harbor. All the water that the tarn has caught is still there, in a tank, on a run, or booked as let go.
 - **The longest-waiting wagon is lifted.** No step ends with an incline idle if the wagons and the water at its head could lift the wagon that has waited longest at its foot. That wagon leads the next run, and none that would fit is left behind. A wagon's wait is timed from when it joins the queue, and is never rewritten. It leaves the queue only on a run, or when its own line is dismantled.
 - **Water.** The tarn gains no more than the weather brings, and nothing that the player does changes its level. Water only leaves it for a tank, and only what's in the tank is available weight. A new line's sluice is shut. A sluice is only opened or shut by the player, and does as it's told. A run takes only as much water as it couldn't be made without. A tank fills only while its sluice is open and its idle incline lacks the weight for a wagon that has waited the stated time. Such a tank does fill, unless the tarn is down to its last hundredweight, and that only goes to the one whose next wagon has waited longest.
-- **Waiting.** With nothing to lift, a brakeman holds his wagons for the stated time, and no longer if they're heavy enough to roll. No step ends with a pony idle while a wagon waits for it.
+- **Waiting.** With nothing to lift, a brakeman holds his wagons for the stated time, and no longer if they're heavy enough to roll, unless he's making up a set. No step ends with a pony idle while a wagon waits for it.
+- **Sets.** With his switch on and nothing to lift, a brakeman holds one or two wagons until the first has waited 60 seconds. At any other time he begins just the run that he would with it off. No step ends with an incline idle if a wagon has waited 60 seconds at its head and there's the weight for a run. A new line's switch is off, and a tramway's is never on. Only the player changes one, which does as it's told and changes nothing else in the game.
 - **Blocked inclines.** An incline is blocked when it's stalled, its sluice is shut, and the first wagon at its foot has waited 60 seconds or more. No wagon is sent up one while it has a way to its goal that climbs none. Those that are already queueing keep their loads and their turns.
 - **No circles.** Each line that a wagon is sent to brings it strictly nearer its goal, as "Traffic" defines that, and there is such a line whenever it has a way there. So it never comes back to a ledge while its goal, the lines and the blocks stay the same.
 - **Orders.** No empty is newly promised to a resting quarry. An order does as it says, and changes no other quarry's, except to end its favor. It costs nothing, and touches no wagon, queue or errand. Nothing else changes an order. A free empty is given the favored quarry as its goal if it can reach it and it wants more, unless it's given supplies at the harbor. Finding what it can reach, and counting what has been promised, are only tested.
 - **The returns.** Each load that's shipped or cut, and each run that ends, with its wagons and water, is counted once, in the minute that it happens in. Nothing else is. A minute is kept just when all of it was recorded, the figures are the sums of the last five, and the chart has the last 30. Nothing that the player does changes them, except that dismantling a line clears that line's.
 - **Money.** It comes only from shipped slate and from the goals, none of which pays twice, and goes only on lines and wagons. A dismantled line gives back its whole price. Wagons aren't sold, and the funds and the lines together are always worth £62 or more. A wagon can be bought just when there's the money and the room for it, and that much would be left.
-- **A game that's brought back.** Whatever text it was read from, its runs keep the rule of the rope, its queues are in order of waiting, each wagon is in just one place, its loads and water agree with its books, no goal is listed twice, and the £62 is there. Every rule above then holds as it's played. If the text is one that the game wrote, it has the very same wagons, loads, runs, waiting times, errands, water, villages, quarries, ship, money, goals, orders, returns and clock as were saved.
+- **A game that's brought back.** Whatever text it was read from, its runs keep the rule of the rope, its queues are in order of waiting, each wagon is in just one place, its loads and water agree with its books, no goal is listed twice, and the £62 is there. Every rule above then holds as it's played. If the text is one that the game wrote, it has the very same wagons, loads, runs, waiting times, errands, water, villages, quarries, ship, money, goals, orders, switches, returns and clock as were saved.
 
 **Where the proofs stop.** They start from the opening position, whose stock and wagons are simply put in place, or from a save. They say nothing of how a save came to be as it is. They count in ticks, and that ten of those make a second is only tested. They say nothing of a step that panics. The compiler checks that the page can only pass time, or add or use up wagons and loads, through the game's own methods, and that it has one way to save. That one is proved to look for another tab's save first. It also checks that a step of the game calls none of the functions that read the returns.
 
@@ -42,13 +43,14 @@ These are **only tested**:
 - That anything gets delivered. The proofs would let a wagon stand in a yard for ever, or put its load down at a landing. Supplies and the nearest quarries come first, so with few wagons a far quarry may get none unless it's favored. Tests check where wagons are sent, that one which is cut off keeps its load and isn't waited for, and that random play leaves no wagon in a yard while there's work for it, and no load where nobody would take it.
 - That a wagon's way is the quickest, counting queues, and how ties fall. Tests compare it with a search through every way between five ledges, for every layout of lines and blocks, and for random queues.
 - That a resting quarry loads the empties that it was promised, and that supplies come before the favored one.
+- That a game with every switch off plays as it did before there were sets. Tests compare it with a save that the old game wrote, and with the old game's figures.
 - That the returns make no difference to play, for which tests play a game twice, once with its returns wiped at every tick. The order of their rows is only tested too.
 - The rest of what happens at a blocked incline. A wagon may go down a blocked incline, since its weight may free it. One that's queueing there keeps its goal, but doesn't count as on its way if that goal can be reached from the harbor without climbing a blocked incline. So another is sent, and if both arrive, both loads are kept. With no way round, wagons queue and are waited for as usual.
 - How much the weather brings, how fast a tank fills, villages eat and grow, quarries cut and the ship loads, and when each goal is met and what it pays. The first lines keep working if they're left alone, and one layout meets every goal within half an hour. Other layouts can starve or stall, which is the game. A few figures only set the pace, and could drift a little unnoticed: the time for shunting and sailing, when showers begin, and how far empties are spread among the quarries.
 - That a good save is never refused, and that the game then plays on exactly as it would have. Its table of quickest ways isn't saved, but worked out again. Tests bring a game back after each move of random play, and audit every tick of one that meets every goal.
 - That a save which breaks the other rules is refused: one whose money or slate doesn't add up, whose lines aren't as they'd be surveyed, whose errands don't suit their wagons, whose returns count more than has happened, or whose figures are out of range. Tests change each number in a save in turn. A save that's forged with care, so that it all adds up, is played.
 - All that the page does under "Saving", below.
-- The picture and the page. Tests open it with a GPU, work its controls by pointer and by keyboard, read its figures, and look for the wagons, loads, ropes, ballast, buildings and scenery where they belong. Nothing checks the smoke, the blasting, the crane, the splash of ballast or the marks round what's picked, and it hasn't been run on a real GPU.
+- The picture and the page. Tests open it with a GPU, work its controls by pointer and by keyboard, read its figures, and look for the wagons, loads, ropes, ballast, buildings and scenery where they belong. Nothing checks the smoke, the blasting, the crane, the splash of ballast, the marks round what's picked or the look of the names in the returns, and it hasn't been run on a real GPU.
 
 ## Traffic
 - **Wagons share the ways.** At each ledge a wagon takes the quickest way to its goal. Each line on it costs its running time, four seconds for the change, and a second for each wagon that's now queueing at the end where it would join. On a tie it takes the line that was built first, and once in a queue it stays there.
