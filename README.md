@@ -17,25 +17,28 @@ A slate mountain with no engines, drawn in the browser by WebGPU. On each inclin
 Should a brakeman who's making up a set keep a wagon waiting at the foot, when the one or two that he has could lift it? The ticket has him hold them until there are three, but SPEC.md has him lift the longest-waiting wagon "whenever the available weight allows it", and the ticket doesn't withdraw that. So he lifts it, and only holds wagons for a set while there's nothing to lift.
 
 ## The rules
-These are **proved**, of the code in site/src/rules and site/src/game. The figures are those under "Traffic", "Sets of three" and "Where the brief was silent", and the claims have their own copy of them.
+These are **proved**, of the code in site/src/rules and site/src/game. The claims have their own copy of the figures that are given here. Weights are in hundredweight (cwt), and an incline's head is its top and its foot its bottom.
 
-- **The rope.** Whatever is moving on an incline, the descending weight, with its water, exceeds the rising weight plus friction, and is within the rope's limit. Ponies only work lines that are level, and never draw more than their load.
+- **The rope.** Whatever is moving on an incline, the descending weight, with its water, exceeds the rising weight plus friction, and is within the rope's limit. Ponies only work lines that are level, and never draw more than 96 cwt each way.
 - **Only the rope lifts.** A wagon or a load gets from one ledge to another only on a run, and comes out at its far end when the run's time is up. Nothing that the player does moves one, and a bought wagon starts at the harbor. So no stone pays twice: the weight above any level grows by no more than the slate that's cut and the water that's let go.
-- **Nothing is lost.** Every wagon ever built is in exactly one yard, queue or run. Every load is on a wagon or in a stack until it leaves. Slate leaves only from the quay, into the hold of the moored ship, and bread and timber only in a village, to fill its larder or be sawn once the last load is used up. Slate only appears at a quarry, and bread and timber at the harbor. All the water that the tarn has caught is still there, in a tank, on a run, or booked as let go.
-- **The longest-waiting wagon is lifted.** No step ends with an incline idle if the wagons and the water at its head could lift the wagon that has waited longest at its foot. That wagon leads the next run, and none that would fit is left behind. A wagon's wait is timed from when it joins the queue, and is never rewritten. It leaves the queue only on a run, or when its own line is dismantled.
-- **Water.** The tarn gains no more than the weather brings, and nothing that the player does changes its level. Water only leaves it for a tank, and only what's in the tank is available weight. A new line's sluice is shut. A sluice is only opened or shut by the player, and does as it's told. A run takes only as much water as it couldn't be made without. A tank fills only while its sluice is open and its idle incline lacks the weight for a wagon that has waited the stated time. Such a tank does fill, unless the tarn is down to its last hundredweight, and that only goes to the one whose next wagon has waited longest.
-- **Waiting.** With nothing to lift, a brakeman holds his wagons for the stated time, and no longer if they're heavy enough to roll, unless he's making up a set. No step ends with a pony idle while a wagon waits for it.
-- **Sets.** With his switch on and nothing to lift, a brakeman holds one or two wagons until the first has waited 60 seconds. At any other time he begins just the run that he would with it off. No step ends with an incline idle if a wagon has waited 60 seconds at its head and there's the weight for a run. A new line's switch is off, and a tramway's is never on. Only the player changes one, which does as it's told and changes nothing else in the game.
-- **Blocked inclines.** An incline is blocked when it's stalled, its sluice is shut, and the first wagon at its foot has waited 60 seconds or more. No wagon is sent up one while it has a way to its goal that climbs none. Those that are already queueing keep their loads and their turns.
-- **No circles.** Each line that a wagon is sent to brings it strictly nearer its goal, as "Traffic" defines that, and there is such a line whenever it has a way there. So it never comes back to a ledge while its goal, the lines and the blocks stay the same.
-- **Orders.** No empty is newly promised to a resting quarry. An order does as it says, and changes no other quarry's, except to end its favor. It costs nothing, and touches no wagon, queue or errand. Nothing else changes an order. A free empty is given the favored quarry as its goal if it can reach it and it wants more, unless it's given supplies at the harbor. Finding what it can reach, and counting what has been promised, are only tested.
-- **The returns.** Each load that's shipped or cut, and each run that ends, with its wagons and water, is counted once, in the minute that it happens in. Nothing else is. A minute is kept just when all of it was recorded, the figures are the sums of the last five, and the chart has the last 30. Nothing that the player does changes them, except that dismantling a line clears that line's.
-- **Money.** It comes only from shipped slate and from the goals, none of which pays twice, and goes only on lines and wagons. A dismantled line gives back its whole price. Wagons aren't sold, and the funds and the lines together are always worth £62 or more. A wagon can be bought just when there's the money and the room for it, and that much would be left.
-- **A game that's brought back.** Whatever text it was read from, its runs keep the rule of the rope, its queues are in order of waiting, each wagon is in just one place, its loads and water agree with its books, no goal is listed twice, and the £62 is there. Every rule above then holds as it's played. If the text is one that the game wrote, it has the very same wagons, loads, runs, waiting times, errands, water, villages, quarries, ship, money, goals, orders, switches, returns and clock as were saved.
+- **Nothing is lost.** Every wagon ever built is in exactly one yard, queue or run. Every load is on a wagon or in a stack until it leaves. Slate only appears at a quarry, and only leaves from the quay, into the moored ship. Bread and timber only appear at the harbor, and only leave in a village, when it has used up its last load and takes another. All the water that the tarn has caught is still there, in a tank, on a run, or counted as let go.
+- **The longest-waiting wagon is lifted.** An incline never stands idle if the wagons and the water at its head could lift the wagon that has waited longest at its foot. That wagon leads the next run, and the brakeman leaves behind none that the weight he sends down would lift as well. That he sends down every wagon that the rope has room for is only tested. A wagon's wait is timed from when it joins the queue, and is never rewritten. It leaves the queue only on a run, or when its own line is dismantled.
+- **The tarn.** It gains no more than the weather brings, and only loses water to an incline's tank. Nothing that the player does changes its level. A line that the player builds has its sluice shut, and only the player opens or shuts one.
+- **Ballast.** An incline is stalled when it's idle and lacks the weight for a wagon that has waited 12 seconds at its foot, or 44 at its head with none at the foot. Its tank fills just when it's stalled and its sluice is open, unless the tarn is down to its last hundredweight. That goes to the incline whose next wagon has waited longest. A run takes only the water that it couldn't be made without, so none is spent to lift a second wagon.
+- **Waiting.** With no wagon at the foot, a brakeman holds those at the head until the first has waited 22 seconds. Then he begins a run if they're heavy enough to roll, unless he's making up a set. A pony never stands idle while a wagon waits for it.
+- **Sets.** With his switch on and no wagon at the foot, a brakeman holds one or two wagons until the first has waited 60 seconds. At any other time he begins just the run that he would with it off. So an incline never stands idle if it has the weight for a run and a wagon has waited 60 seconds at its head. A new line's switch is off, and a tramway's is never on. Only the player changes a switch, and that changes nothing else in the game.
+- **Blocked inclines.** An incline is blocked when it's stalled, its sluice is shut, and the first wagon at its foot has waited 60 seconds or more. A wagon that's stuck at the head doesn't block it. No wagon is sent up a blocked incline while it has a way to its goal that climbs none. Those that are already queueing keep their loads and their turns.
+- **No circles.** Each line that a wagon is sent to brings it nearer its goal, by the quickest time without queues (see "Traffic"), and there is such a line whenever it has a way there. So it never comes back to a ledge while its goal, the lines and the blocks stay the same.
+- **Orders.** No empty is newly promised to a resting quarry. Only the player changes a quarry's order, and that changes no other's, except that favoring one puts the last favorite back to Usual. An order costs nothing, and touches no wagon, queue or errand. When a goal is chosen for a free empty, it's the favored quarry if that's in reach and wants more, unless the wagon is given supplies at the harbor. Which empties count as free, what's in reach, how many have been promised, and that the wagon takes up the chosen goal are only tested.
+- **The returns.** They count each load that's shipped or cut, and each run that ends, with its wagons and water. Each is counted once, in the minute that it happens in, and nothing else is counted. Only whole minutes are kept: the figures cover the last five, and the chart the last 30. Nothing that the player does changes them, except that dismantling a line clears that line's.
+- **Money.** It comes only from shipped slate, at £3 a load, and from the goals, none of which pays twice. It goes only on lines and wagons, and a dismantled line gives back its whole price. Wagons aren't sold, and the funds and the lines together are always worth £62 or more. A wagon can be bought just when there's £8 to hand, there are fewer than 60 wagons, and the £62 would be left.
+- **A game that's brought back.** If a save is accepted, whatever its text, then its runs keep the rule of the rope, its queues are in order of waiting, each wagon is in just one place, its loads and water add up, no goal is listed twice, and the £62 is there. Every rule above then holds as it's played. If it's a save that the game wrote, it has the very same wagons, loads, runs, waiting times, errands, water, villages, quarries, ship, money, goals, orders, switches, returns and clock as were saved.
 
-**Where the proofs stop.** They start from the opening position, whose stock and wagons are simply put in place, or from a save. They say nothing of how a save came to be as it is. They count in ticks, and that ten of those make a second is only tested. They say nothing of a step that panics. The compiler checks that the page can only pass time, or add or use up wagons and loads, through the game's own methods, and that it has one way to save. That one is proved to look for another tab's save first. It also checks that a step of the game calls none of the functions that read the returns.
+**Where the proofs stop.** They start from the opening position, whose stock and wagons are simply put in place, or from a save, however that came about. They count in ticks, and an idle line has until the end of the tick to set off. That ten ticks make a second is only tested. They say nothing of a tick that panics or never ends.
 
-Besides the usual guards on indexes and sums, one thing is **checked as the game runs**, and would panic if it were wrong: that a new line's friction is within the range that the brakeman's proof needs. Tests try that for every pair of spots. They also compare the brakeman with a search through every set of wagons.
+In the proofs, "the player" is whatever the page asks the game to do. That it asks for just what the player meant, and shows the game's figures rightly, is only tested. On a touch screen, a tap can press a control that the player didn't mean to, as REVIEWS.md tells. The compiler does check that the page can only pass time, or add or use up wagons and loads, through the game's own methods, and that a tick calls none of the functions that read the returns. The page has one way to save, which is proved to look for another tab's save first. That it finds one is only tested.
+
+Besides the usual guards on indexes and sums, one thing is **checked as the game runs**, and would panic if it were wrong: that a new line's friction is within the range that the brakeman's proof needs. Tests try that for every pair of spots. They also check, by a search through every set of wagons, that he lifts the first whenever any set would.
 
 These are **only tested**:
 
