@@ -29,3 +29,30 @@ A mouse's click in the first two cases only opened the panel. A page test shows 
 - A game of 379 lines and 60 wagons, which ran on Fast at about 50 frames a second with the GPU's drawing left out.
 - Two tabs, Back, a save cut short, double clicks, keys behind dialogs, a drag let go over a panel, dark mode, 150 random steps, and windows from 320 pixels wide.
 - Not tried: a real phone or GPU, or any browser but Chromium.
+
+## 2027-01-09, of 39e8fb0
+This looked where the review above didn't. The code is the same, so that one's bug is still open. One more was found, again on a touch screen, and none in the rules or the saves.
+
+### Bug: a pinch builds a line if one finger lands on "Send water" or a panel
+The help says "pinch to zoom", and a pinch should never build anything. But if one finger is on a ledge and the other is on the "Send water" button, the view doesn't zoom, and a line is built to wherever the first finger lifts. It's paid for and saved, and has to be dismantled to get the money back. That button stands in the middle of a phone's screen during the second goal.
+
+1. In a 390×664 window with a touch screen, start a new game, and join Matilda to California as the first goal asks. Close the panel, wait for "Send water", and pause. The funds are £107.
+2. Put one finger on Pentre's ledge, at (278, 422), and another on the button, at (285, 326).
+3. Spread them to (228, 492) and (315, 256), and lift both.
+
+**It built Pentre to Landing 0/28, and left £75.** It makes no difference which finger lands first, and the same happens with the second finger on the company's panel. With both on the mountain, a pinch from Pentre only zooms.
+
+This was seen in the built site, in Chromium with emulated touch. A page test shows it too, after `add_gpu()`, `add_touch_screen()` and `resize(390, 664)`. Steps 2 and 3 are then `finger_down(css("canvas"), 278.0, 422.0)`, `finger_down("Send water", 57.0, 18.0, finger: 2)`, a `finger_move` for each, and a `finger_up` for each.
+
+### For the owner to decide
+1. **On a phone, a tap on a place's name often misses the place.** In the opening view at 390×664, a tap low on Matilda's name, at (229, 373), opens nothing, and one on its left end, at (210, 366), opens the incline's panel. Of 15 points spread over that name, 8 pick Matilda, where 14 do at 1280×800. The bottom of Pentre's and California's names is dead too.
+2. **The view doesn't follow the keyboard.** At 1280×800, press Zoom in once, Tab to Harbor, press Enter, choose "Draw a line with the arrow keys", and press Right ten times. The harbor, the line and its price are all outside the window, and Enter builds it unseen, for £20.
+3. **On a phone held sideways, a line's panel can shrink to a slit.** At 844×290, while the notice "Your saved game is back" shows, the panel is 35 pixels high and even its title is cut off. Without the notice it's 91.
+
+### What was tried
+- 50 saves from random games that two earlier versions wrote, 6fdbeb4 and 276dd2b. All opened, played on for six minutes, and were saved and brought back every 13 seconds.
+- 24 hours of game time on the whole mountain, with 60 wagons. It passed the audit each minute, went on shipping nearly 2,000 loads an hour, and was still drawn properly. Its save stayed near 22 KB.
+- 150 random layouts with every sluice open, and random orders and switches, for half an hour each. Every village that was joined up was fed some of the time. The longest wait in a queue was seven minutes.
+- The gap that a far quarry may get few wagons. With 16 on the whole mountain, California cut 5 loads in half an hour to Wellington's 99. Favoring Australia took it from 36 to 90. That's as README.md says.
+- In the built site: storage turned off in the browser, Escape and an open "New game" question when another tab saves, a double click on each line button in six places' panels, Tab's order, a drag cut short by the help or by a lost release, the returns' pages with 60 lines while the clock runs, 17 sizes of window, and memory over a minute on Fast.
+- Not tried: a real phone or GPU, a screen reader, or any browser but Chromium.
