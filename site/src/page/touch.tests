@@ -1,7 +1,9 @@
 // The whole page, on a touch screen. Positions are pixels from the window's top left.
 import test_tabs { BoundingBox, BrowserTab, css, open_blank_tab, wait }
 import ../game/game { Game }
+import ../game/places { Gallery }
 import ../game/save { Position }
+import ../scene/lens { Lens, place_of }
 import ./keeping
 
 with test_tabs
@@ -86,4 +88,79 @@ test "a tap on a tramway, where its Dismantle button will be, leaves it standing
   expect saved_game(tab).funds == 100 and saved_game(tab).railway.lines.size == 4
   expect panels(tab) == ["Pentre to Landing 2/21"]
   expect not tab.is_focused("Dismantle, for £22 back")
+}
+
+fn click_at(tab: BrowserTab, at: (F64, F64)) {
+  tab.point_at(css("main"), at.0, at.1)
+  tab.pointer_down()
+  tab.pointer_up()
+}
+
+// Whether something is all inside the window, with no panel or button over it.
+pub fn is_clear(tab: BrowserTab, box: BoundingBox) -> Bool {
+  is_inside(tab, box)
+    and not tab.bounding_boxes(css(".panel, .zoomable-buttons")).any(cover => cover.overlaps(box))
+}
+
+pub fn is_inside(tab: BrowserTab, box: BoundingBox) -> Bool {
+  window = tab.bounding_box(css("main"))
+  0.0 <= box.x <= window.width - box.width and 0.0 <= box.y <= window.height - box.height
+}
+
+pub fn dot(at: (F64, F64)) -> BoundingBox {
+  BoundingBox { x: at.0 - 1.0, y: at.1 - 1.0, width: 2.0, height: 2.0 }
+}
+
+test "anywhere along any line, a tap picks what a click does, and changes nothing" {
+  set_time_limit(8m)
+  (width, height) = each((390, 664), (320, 560), (1024, 640))
+  game = Game()
+  (tab, opening) = (open_paused(width, height, game), Lens.opening((width, height)))
+  var covered = 0
+  for line in game.railway.lines {
+    for step in 0..=4 {
+      at = opening.to_window(
+        place_of(line.route.head).mix(place_of(line.route.foot), F32(step) / 4)
+      )
+      if not is_clear(tab, dot(at)) { continue }
+      click_at(tab, at)
+      clicked = panels(tab)
+      tab.click("Close")
+
+      tap_at(tab, at)
+      expect panels(tab) == clicked and tab.count(css(".inspector:focus-within")) == 0
+      expect saved_game(tab) == game
+      if not is_clear(tab, dot(at)) { covered += 1 }
+      tab.click("Close")
+    }
+  }
+
+  expect covered >= 3
+}
+
+// California has been joined to Matilda, and its incline will call for water in so many ticks.
+fn before_stall(ticks: Int) -> Game {
+  var game = Game()
+  game.build(Gallery.matilda.spot, Gallery.california.spot)
+  var later = copy game
+  while not later.railway.lines[4].is_stalled() { later.step() }
+  while game.tick < later.tick - ticks { game.step() }
+  game
+}
+
+fn is_water_sent(tab: BrowserTab) -> Bool { saved_game(tab).railway.lines[4].is_sluice_open }
+
+const water_button = (285.0, 326.0)
+
+test "a button that appears under a finger isn't pressed when that lifts" {
+  set_time_limit(8m)
+  tab = open_paused(390, 664, before_stall(1))
+  tab.tap("Play")
+  expect not tab.is_visible("Send water")
+  tab.finger_down(css("canvas"), water_button.0, water_button.1)
+  wait(200ms)
+  tab.finger_up()
+  expect tab.is_visible("Send water") and not is_water_sent(tab)
+  tap_at(tab, water_button)
+  expect is_water_sent(tab)
 }
