@@ -36,7 +36,7 @@ These are **proved**, of the code in site/src/rules and site/src/game. The claim
 
 **Where the proofs stop.** They start from the opening position, whose stock and wagons are simply put in place, or from a save, however that came about. They count in ticks, and an idle line has until the end of the tick to set off. That ten ticks make a second is only tested. They say nothing of a tick that panics or never ends.
 
-In the proofs, "the player" is whatever the page asks the game to do. That it asks for just what the player meant, and shows the game's figures rightly, is only tested. On a touch screen, a tap can press a control that the player didn't mean to, as REVIEWS.md tells. The compiler does check that the page can only pass time, or add or use up wagons and loads, through the game's own methods, and that a tick calls none of the functions that read the returns. The page has one way to save, which is proved to look for another tab's save first. That it finds one is only tested.
+In the proofs, "the player" is whatever the page asks the game to do. That it asks for just what the player meant, and shows the game's figures rightly, is only tested. The compiler does check that the page can only pass time, or add or use up wagons and loads, through the game's own methods, and that a tick calls none of the functions that read the returns. The page has one way to save, which is proved to look for another tab's save first. That it finds one is only tested.
 
 Besides the usual guards on indexes and sums, one thing is **checked as the game runs**, and would panic if it were wrong: that a new line's friction is within the range that the brakeman's proof needs. Tests try that for every pair of spots. They also check, by a search through every set of wagons, that he lifts the first whenever any set would.
 
@@ -52,7 +52,7 @@ These are **only tested**:
 - How much the weather brings, how fast a tank fills, villages eat and grow, quarries cut and the ship loads, and when each goal is met and what it pays. The first lines keep working if they're left alone, and one layout meets every goal within half an hour. Other layouts can starve or stall, which is the game. A few figures only set the pace, and could drift a little unnoticed: the time for shunting and sailing, when showers begin, and how far empties are spread among the quarries.
 - That a good save is never refused, and that the game then plays on exactly as it would have. Its table of quickest ways isn't saved, but worked out again. Tests bring a game back after each move of random play, and audit every tick of one that meets every goal.
 - That a save which breaks the other rules is refused: one whose money or slate doesn't add up, whose lines aren't as they'd be surveyed, whose errands don't suit their wagons, whose returns count more than has happened, or whose figures are out of range. Tests change each number in a save in turn. A save that's forged with care, so that it all adds up, is played.
-- All that the page does under "Saving", below.
+- All that the page does under "Fingers and keys" and "Saving", below. Touch has only been tried in Chromium, with an emulated screen.
 - The picture and the page. Tests open it with a GPU, work its controls by pointer and by keyboard, read its figures, and look for the wagons, loads, ropes, ballast, buildings and scenery where they belong. Nothing checks the smoke, the blasting, the crane, the splash of ballast, the marks round what's picked or the look of the names in the returns, and it hasn't been run on a real GPU.
 
 ## Traffic
@@ -74,6 +74,9 @@ These are **only tested**:
 - **A wagon at the foot never waits for a set.** It's lifted as soon as the weight allows, even by one wagon or by water alone.
 - While he's holding them, the panel says "Making up a set: 1 of 3 wagons", or 2 of 3, and also says if they're too light to roll. While a wagon is at the foot, it tells of that wagon instead, since it's only weight that he's waiting for.
 - The switch makes no difference to when the tank fills. A change counts from the next tick, and doesn't affect a run that's under way.
+
+## Fingers and keys
+- **A tap on the mountain only picks what's there,** as a click does. A finger never presses a control that appeared after it landed. The next tap, however soon, works as usual.
 
 ## Saving
 - The game is saved after each change that the player makes, pausing included, when the tab is hidden, and every five seconds while the clock runs. No game time passes while the player is away. The view and the open panel aren't saved.

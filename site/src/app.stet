@@ -15,6 +15,7 @@ import ./page/office
 import ./page/pointer
 import ./page/returns_panel
 import ./page/session
+import ./page/touch
 import ./rules/railway { Railway }
 import ./scene/lens { most_zoom }
 import ./scene/scene { Scene }
@@ -67,7 +68,7 @@ task play {
 }
 
 view Page() {
-  <main class="light" on.keydown={help.press(event)}>
+  <main class="light" on.mount={touch.watch(element)} on.keydown={help.press(event)}>
     <canvas
       id="mountain"
       role="img"

@@ -29,6 +29,11 @@ pub fn saved_game(tab: BrowserTab) -> Game {
 
 pub fn panels(tab: BrowserTab) -> List<Text> { tab.texts(css(".inspector h2")) }
 
+fn close_panel(tab: BrowserTab) {
+  tab.click("Close")
+  expect panels(tab) == []
+}
+
 pub fn middle(box: BoundingBox) -> (F64, F64) {
   (box.x + box.width / 2.0, box.y + box.height / 2.0)
 }
@@ -88,6 +93,8 @@ test "a tap on a tramway, where its Dismantle button will be, leaves it standing
   expect saved_game(tab).funds == 100 and saved_game(tab).railway.lines.size == 4
   expect panels(tab) == ["Pentre to Landing 2/21"]
   expect not tab.is_focused("Dismantle, for £22 back")
+  tap_at(tab, button)
+  expect saved_game(tab).funds == 122
 }
 
 fn click_at(tab: BrowserTab, at: (F64, F64)) {
@@ -125,13 +132,13 @@ test "anywhere along any line, a tap picks what a click does, and changes nothin
       if not is_clear(tab, dot(at)) { continue }
       click_at(tab, at)
       clicked = panels(tab)
-      tab.click("Close")
+      close_panel(tab)
 
       tap_at(tab, at)
       expect panels(tab) == clicked and tab.count(css(".inspector:focus-within")) == 0
       expect saved_game(tab) == game
       if not is_clear(tab, dot(at)) { covered += 1 }
-      tab.click("Close")
+      close_panel(tab)
     }
   }
 
