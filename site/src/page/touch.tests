@@ -38,6 +38,10 @@ pub fn middle(box: BoundingBox) -> (F64, F64) {
   (box.x + box.width / 2.0, box.y + box.height / 2.0)
 }
 
+pub fn name_box(tab: BrowserTab, name: Str) -> BoundingBox {
+  tab.bounding_box(css(".name, .landing", showing: name))
+}
+
 fn tap_at(tab: BrowserTab, at: (F64, F64)) {
   tab.finger_down(css("main"), at.0, at.1)
   tab.finger_up()
@@ -72,10 +76,7 @@ test "a tap on an incline leaves its sets off" {
 
 // The middle of the tramway from Pentre, whose name is 30 feet below its end and 275 along it.
 fn tramway_at(tab: BrowserTab) -> (F64, F64) {
-  (left, right) = (
-    middle(tab.bounding_box(css(".landing"))),
-    middle(tab.bounding_box(css(".name", showing: "Pentre"))),
-  )
+  (left, right) = (middle(name_box(tab, "Landing 2/21")), middle(name_box(tab, "Pentre")))
   ((left.0 + right.0) / 2.0, right.1 - (right.0 - left.0) * 30.0 / 275.0)
 }
 
@@ -169,5 +170,55 @@ test "a button that appears under a finger isn't pressed when that lifts" {
   tab.finger_up()
   expect tab.is_visible("Send water") and not is_water_sent(tab)
   tap_at(tab, water_button)
+  expect is_water_sent(tab)
+}
+
+// ## Two fingers
+
+const pentre_ledge = (278.0, 422.0)
+
+// The pixels from the harbor to Pentre, which grow with the zoom.
+pub fn span(tab: BrowserTab) -> F64 {
+  (middle(name_box(tab, "Pentre")).0 - middle(name_box(tab, "Harbor")).0).round()
+}
+
+// Where a finger lands, and where it lifts.
+data Stroke { from: (F64, F64), to: (F64, F64) }
+
+fn pinch(tab: BrowserTab, strokes: [Stroke]) {
+  for k, stroke in strokes {
+    tab.finger_down(css("main"), stroke.from.0, stroke.from.1, finger: k + 1)
+  }
+
+  for k, stroke in strokes {
+    tab.finger_move(css("main"), stroke.to.0, stroke.to.1, finger: k + 1)
+  }
+
+  for k in 0..strokes.size { tab.finger_up(finger: k + 1) }
+}
+
+const from_pentre = Stroke { from: pentre_ledge, to: (228.0, 492.0) }
+
+test "a pinch from a ledge and Send water only zooms, and a tap then sends the water" {
+  set_time_limit(8m)
+  game = before_stall(0)
+  tab = open_paused(390, 664, game)
+  (was, from_button) = (span(tab), Stroke { from: water_button, to: (315.0, 256.0) })
+  pinch(tab, each([from_pentre, from_button], [from_button, from_pentre]))
+  expect saved_game(tab).funds == game.funds and saved_game(tab) == game and panels(tab) == []
+
+  // The fingers were 96 pixels apart, and end up 251.
+  expect 2.55 < span(tab) / was < 2.65
+  tab.tap("Send water")
+  expect is_water_sent(tab)
+}
+
+test "a pinch from a ledge and the company's panel builds nothing" {
+  set_time_limit(8m)
+  game = before_stall(0)
+  tab = open_paused(390, 664, game)
+  pinch(tab, [from_pentre, Stroke { from: (200.0, 190.0), to: (230.0, 120.0) }])
+  expect saved_game(tab).funds == game.funds and saved_game(tab) == game and panels(tab) == []
+  tab.tap("Send water")
   expect is_water_sent(tab)
 }
