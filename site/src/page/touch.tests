@@ -8,7 +8,7 @@ import ./keeping
 
 with test_tabs
 
-// The game comes from a save, so it's paused. Play is pressed for no time, to clear the notice.
+// The game comes from a save, so it's paused.
 pub fn open_paused(width: Int, height: Int, game: Game, has_touch: Bool = true) -> BrowserTab {
   tab = open_blank_tab()
   tab.store(:local, keeping.key, save.write(Position { game }))
@@ -16,11 +16,16 @@ pub fn open_paused(width: Int, height: Int, game: Game, has_touch: Bool = true) 
   if has_touch { tab.add_touch_screen() }
   tab.resize(width, height)
   tab.set_frame_rate(5)
-  tab.visit("/")
   tab.set_gpu_drawing(false)
+  load_page(tab)
+  tab
+}
+
+// Play is pressed for no time, to clear the notice that the game is back.
+fn load_page(tab: BrowserTab) {
+  tab.visit("/")
   wait(400ms)
   for _ in 0..2 { tab.press("p") }
-  tab
 }
 
 pub fn saved_game(tab: BrowserTab) -> Game {
@@ -221,4 +226,80 @@ test "a pinch from a ledge and the company's panel builds nothing" {
   expect saved_game(tab).funds == game.funds and saved_game(tab) == game and panels(tab) == []
   tab.tap("Send water")
   expect is_water_sent(tab)
+}
+
+// A point on each kind of thing that a finger can land on, and whether it's part of the mountain.
+fn landing_points(tab: BrowserTab) -> List<((F64, F64), Bool)> {
+  pinned = [css(".stalled"), css(".name", showing: "Matilda")]
+  fixed = [css(".goal"), css("#returns-button"), css(".buy")]
+  [((60.0, 260.0), true)]
+    + pinned.map(target => (middle(tab.bounding_box(target)), true))
+    + fixed.map(target => (middle(tab.bounding_box(target)), false))
+}
+
+test "wherever and whenever a second finger lands, the line is dropped and the game is untouched" {
+  set_time_limit(8m)
+  game = before_stall(0)
+  tab = open_paused(390, 664, game)
+  lands_first = each(true, false)
+  for ((x, y), is_on_mountain) in landing_points(tab) {
+    was = span(tab)
+    if lands_first { tab.finger_down(css("main"), x, y, finger: 2) }
+    tab.finger_down(css("main"), pentre_ledge.0, pentre_ledge.1)
+    tab.finger_move(css("main"), 330.0, 458.0)
+    if not lands_first {
+      expect tab.has_text(css(".verdict"), "Incline, £")
+      tab.finger_down(css("main"), x, y, finger: 2)
+    }
+
+    tab.finger_move(css("main"), 350.0, 494.0)
+    expect tab.count(css(".verdict")) == 0 and (span(tab) > was) == is_on_mountain
+
+    // The finger that's left doesn't take up the line again.
+    tab.finger_up(finger: 2)
+    tab.finger_move(css("main"), 370.0, 494.0)
+    tab.finger_up()
+    expect saved_game(tab).funds == game.funds and saved_game(tab) == game and panels(tab) == []
+    load_page(tab)
+  }
+}
+
+test "two fingers that tap together press and pick nothing, whichever lifts first" {
+  set_time_limit(8m)
+  game = before_stall(0)
+  tab = open_paused(390, 664, game)
+  points = landing_points(tab).map(point => point.0) + [pentre_ledge]
+  for first in points {
+    for second in points.filter(point => point != first) {
+      for lifts in [[1, 2], [2, 1]] {
+        tab.finger_down(css("main"), first.0, first.1)
+        tab.finger_down(css("main"), second.0, second.1, finger: 2)
+        for finger in lifts { tab.finger_up(finger: finger) }
+        expect panels(tab) == [] and saved_game(tab) == game
+      }
+    }
+  }
+}
+
+test "a finger whose button vanishes isn't taken for half of the next touch" {
+  set_time_limit(8m)
+  tab = open_paused(390, 664, before_stall(0))
+  tab.finger_down(css("main"), water_button.0, water_button.1)
+  tab.press_in("Send water", "enter")
+  tab.finger_move(css("main"), water_button.0, 180.0)
+  tab.finger_up()
+  slide(tab, from_pentre.from, from_pentre.to)
+  expect panels(tab) == ["Pentre to Landing 0/28"]
+}
+
+test "a finger that lifts doesn't build the line that the keys are drawing" {
+  set_time_limit(8m)
+  tab = open_paused(390, 664, Game())
+  tab.finger_down(css("canvas"), 60.0, 260.0)
+  tab.press_in("Matilda", "enter")
+  tab.press_in("Draw a line with the arrow keys", "enter")
+  for _ in 0..8 { tab.press("right") }
+  expect tab.texts(css(".verdict")) == ["Tramway, £16"]
+  tab.finger_up()
+  expect saved_game(tab).funds == 100
 }
