@@ -57,7 +57,7 @@ canvas { position: absolute; inset: 0; width: 100%; height: 100%; touch-action: 
 .verdict.refused { background: var(--primary); color: white; }
 .weights { padding: 1px 5px; border-radius: 8px; background: #1d2030b8; color: white; font-size: 0.85em; font-variant-numeric: tabular-nums; }
 .filling { background: #166fa3; }
-.stalled { pointer-events: auto; box-shadow: 0 0 0 2px white; }
+.stalled { pointer-events: auto; touch-action: none; box-shadow: 0 0 0 2px white; }
 
 .inspector { display: flex; flex-direction: column; gap: 8px; min-height: 0; overflow-y: auto; }
 .inspector > * { flex: none; }

@@ -12,8 +12,17 @@ import ./pointer
 import ./reports
 import ./session
 
+// These handlers only hear from "Send water". A finger there can pinch, but picks nothing as it
+// lifts.
 pub view Labels() {
-  <div class="labels" class.distant={pointer.lens.feet_per_pixel() > 2.2}>
+  <div
+    class="labels"
+    class.distant={pointer.lens.feet_per_pixel() > 2.2}
+    on.pointerdown={pointer.press_pinned(event)}
+    on.pointermove={if event.touch { pointer.move(event) }}
+    on.pointerup={pointer.cancel(event)}
+    on.pointercancel={pointer.cancel(event)}
+  >
     for spot in planning.ledges(session.game.railway) key name_of(spot) { <Name spot={spot}/> }
     for line in session.game.railway.lines key reports.title_of(line.route) {
       if line.route.gear is :rope(_) { <Tag line={line}/> }

@@ -15,7 +15,11 @@ pub var lens = Lens.opening(Window.size())
 pub var draft: Draft? = none
 pub var hovered: Spot? = none
 
+// Those that are down on the mountain, or on something that's pinned to it.
 var pointers = Pointers()
+
+// Whether a second finger has landed anywhere on the page, since this touch began.
+pub var has_second_finger = false
 
 pub live is_down = @pointers.count() > 0
 
@@ -25,11 +29,21 @@ pub fn resize(width: F64, height: F64) {
 
 fn place_under(event: PointerEvent) -> Vec2 { @lens.to_world(event.x, event.y) }
 
-// A second finger turns the drag into a pinch, and drops the line that was being drawn.
+// Call this first for every pointer that goes down, wherever on the page it is.
+pub fn land(is_second_finger: Bool) {
+  @has_second_finger = is_second_finger
+  if is_second_finger { drop_draft() }
+}
+
+// A finger on a pinned button can be half of a pinch, but draws no line from a ledge behind it.
+pub fn press_pinned(event: PointerEvent) {
+  if event.touch { @pointers.press(event) }
+}
+
 pub fn press(event: PointerEvent) {
   if event.button != 0 { return }
   @pointers.press(event)
-  ledge = if @pointers.count() == 1 {
+  ledge = if @pointers.count() == 1 and not @has_second_finger {
     drafting.ledge_near(session.game.railway, place_under(event))
   } else {
     none
@@ -57,8 +71,9 @@ pub fn move(event: PointerEvent) {
 pub fn lift(event: PointerEvent) {
   // A press that began elsewhere, or with another button, mustn't build what the keys are drawing.
   if not @is_down { return }
-  if @pointers.lift(event) { session.pick(pick_at(place_under(event))) }
-  build_draft()
+  is_tap = @pointers.lift(event)
+  if is_tap and not @has_second_finger { session.pick(pick_at(place_under(event))) }
+  if is_tap { drop_draft() } else { build_draft() }
 }
 
 fn build_draft() {
@@ -112,7 +127,9 @@ pub fn turn_wheel(event: PointerEvent) {
   @lens.follow(gestures.wheel(event, always_zooms: true))
 }
 
+// A pointer that's still down is forgotten, so that lifting it doesn't build this line.
 pub fn draw_by_keys(from: Spot) {
+  @pointers = Pointers()
   @draft = Draft(session.game, from)
   Window.focus("mountain")
 }

@@ -1,5 +1,7 @@
-// Watches the fingers all over the page, so that one only presses what it landed on.
+// Watches the fingers all over the page, so that one only presses what it landed on, and two press
+// nothing.
 import browser
+import ./pointer
 
 // The control that the latest pointer landed on, or else the element. It's none for a mouse.
 var landed_on: browser.Element? = none
@@ -12,6 +14,7 @@ pub fn watch(whole_page: HTMLElement) {
 }
 
 fn land(event: browser.PointerEvent) {
+  pointer.land(event.pointer_type == "touch" and not event.is_primary)
   @landed_on = none
   if event.pointer_type == "mouse" { return }
   target = event.target_element else return
@@ -22,7 +25,8 @@ fn land(event: browser.PointerEvent) {
 // panel that the tap has opened. A click that a key makes has a `detail` of 0.
 fn stop_if_stray(event: MouseEvent) {
   touched = @landed_on else return
-  if event.detail == 0 or touched.contains(event.target_element) { return }
+  if event.detail == 0 { return }
+  if touched.contains(event.target_element) and not pointer.has_second_finger { return }
   event.prevent_default()
   event.stop_propagation()
 }
