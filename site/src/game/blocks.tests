@@ -14,7 +14,7 @@ pub fn play(edit game: Game, seconds: Int) {
 }
 
 // Plays until something is so, and returns false if it isn't within the time.
-fn play_until(edit game: Game, seconds: Int, is_so: fn(Game) -> Bool) -> Bool {
+pub fn play_until(edit game: Game, seconds: Int, is_so: fn(Game) -> Bool) -> Bool {
   for _ in 0..seconds * ticks_per_second {
     game.step()
     if is_so(game) { return true }
@@ -25,7 +25,7 @@ fn play_until(edit game: Game, seconds: Int, is_so: fn(Game) -> Bool) -> Bool {
 
 // One line to a village is built at once and left shut, and after three minutes another is built
 // and opened.
-fn with_way_round(village: Spot, shut_from: Spot, open_from: Spot) -> Game {
+pub fn with_way_round(village: Spot, shut_from: Spot, open_from: Spot) -> Game {
   var game = Game()
   game.build(shut_from, village)
   play(edit game, 180)
@@ -41,7 +41,7 @@ pub fn four_minutes_in() -> Game {
   game
 }
 
-fn shut_line(game: Game) -> read Line { game.railway.lines[4] }
+pub fn shut_line(game: Game) -> read Line { game.railway.lines[4] }
 
 test "a village is fed by a new incline, and the bread at the shut one keeps its turn" {
   var game = with_way_round(fachwen, pentre, wellington)
