@@ -152,8 +152,8 @@ const loops: List<(Spot, Spot)> = [
 ]
 
 // Each bit of `missing` leaves out one of those lines.
-fn lay_out(edit game: Game, missing: u8) {
-  for k, (a, b) in loops {
+fn lay_out(edit game: Game, missing: u8, plan: [(Spot, Spot)] = loops) {
+  for k, (a, b) in plan {
     route = survey.survey(a, b)
     if (Int(missing) >> k) % 2 == 1 {
       game.dismantle(route)
@@ -163,10 +163,24 @@ fn lay_out(edit game: Game, missing: u8) {
   }
 }
 
+fn open_sluices(edit game: Game, open: u8, plan: [(Spot, Spot)]) {
+  for k, (a, b) in plan {
+    game.set_sluice(survey.survey(a, b), (Int(open) >> k) % 2 == 1)
+  }
+}
+
 fn is_blocked(line: Line) -> Bool {
   line.is_stalled()
     and not line.is_sluice_open
     and line.foot.first() is some(first)
+    and line.clock - first.since >= 600
+}
+
+fn is_jammed(line: Line) -> Bool {
+  line.is_stalled()
+    and not line.is_sluice_open
+    and line.foot == []
+    and line.head.first() is some(first)
     and line.clock - first.since >= 600
 }
 
@@ -186,15 +200,17 @@ fn can_get_round(lines: [Line], from: Spot, goal: Spot, visited: [Spot] = []) ->
 }
 
 // How many wagons are on an errand, and are somewhere from which its goal can be reached. Those at
-// a blocked incline are left out if another could be sent from the harbor.
+// a blocked or a jammed incline are left out if another could be sent from the harbor.
 fn coming(dispatcher: Dispatcher, railway: Railway, errand: Errand) -> Int {
   var wagons = List<Wagon>()
   for spot, station in railway.stations {
     if dispatcher.paths.joins(spot, errand.goal) { wagons.extend(station.yard) }
   }
 
+  unjammed = railway.lines.filter(line => not is_jammed(line))
   for line in railway.lines {
     if is_blocked(line) and can_get_round(railway.lines, harbor, errand.goal) { continue }
+    if is_jammed(line) and can_get_round(unjammed, harbor, errand.goal) { continue }
     if dispatcher.paths.joins(line.route.foot, errand.goal) {
       wagons.extend(line.head + line.foot + (line.run?.down else []) + (line.run?.up else []))
     }
@@ -314,11 +330,41 @@ test "whichever sluices are shut, wagons go round a blocked incline and none is 
   var game = well_off()
   for (missing, open) in spells {
     lay_out(edit game, missing)
-    for k, (a, b) in loops {
-      game.set_sluice(survey.survey(a, b), (Int(open) >> k) % 2 == 1)
+    open_sluices(edit game, open, loops)
+    for _ in 0..1200 { step_watched(edit game) }
+    expect_none_idle(game)
+  }
+}
+
+// The first three are too gentle for a lone empty to roll down, and the first two for bread.
+const slopes: List<(Spot, Spot)> = [
+  (pentre, Hamlet.nant_isaf.spot),
+  (matilda, wellington),
+  (Hamlet.fachwen.spot, Gallery.abyssinia.spot),
+  (wellington, Hamlet.nant_isaf.spot),
+  (pentre, wellington),
+  (landing, pentre),
+  (wellington, Hamlet.fachwen.spot),
+  (Hamlet.nant_isaf.spot, Gallery.abyssinia.spot),
+]
+
+test "on gentle inclines, a wagon is waited for unless it's stuck and its goal has another way in" (
+  spells: Spells,
+) {
+  set_time_limit(120s)
+  var game = well_off()
+  for (missing, open) in spells {
+    lay_out(edit game, missing, plan: slopes)
+    open_sluices(edit game, open, slopes)
+    for _ in 0..24 {
+      for _ in 0..100 { game.step() }
+      (dispatcher, railway) = (game.dispatcher, game.railway)
+      held_up = dispatcher.held_up(railway.lines)
+      for errand in Set.of(dispatcher.errands.values()) {
+        expect dispatcher.promised(errand, held_up) == coming(dispatcher, railway, errand)
+      }
     }
 
-    for _ in 0..1200 { step_watched(edit game) }
     expect_none_idle(game)
   }
 }
