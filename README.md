@@ -13,9 +13,6 @@ A slate mountain with no engines, drawn in the browser by WebGPU. On each inclin
 - Buy wagons, pause or hurry the clock, pan and zoom. Seven goals lead from the first incline to the whole mountain. `?` lists the keys.
 - **The game is saved** in the browser, and comes back paused. New game asks first, and then replaces the save.
 
-## A question for the owner
-Should a brakeman who's making up a set keep a wagon waiting at the foot, when the one or two that he has could lift it? The ticket has him hold them until there are three, but SPEC.md has him lift the longest-waiting wagon "whenever the available weight allows it", and the ticket doesn't withdraw that. So he lifts it, and only holds wagons for a set while there's nothing to lift.
-
 ## The rules
 These are **proved**, of the code in site/src/rules and site/src/game. The claims have their own copy of the figures that are given here. Weights are in hundredweight (cwt), and an incline's head is its top and its foot its bottom.
 
@@ -28,6 +25,7 @@ These are **proved**, of the code in site/src/rules and site/src/game. The claim
 - **Waiting.** With no wagon at the foot, a brakeman holds those at the head until the first has waited 22 seconds. Then he begins a run if they're heavy enough to roll, unless he's making up a set. A pony never stands idle while a wagon waits for it.
 - **Sets.** With his switch on and no wagon at the foot, a brakeman holds one or two wagons until the first has waited 60 seconds. At any other time he begins just the run that he would with it off. So an incline never stands idle if it has the weight for a run and a wagon has waited 60 seconds at its head. A new line's switch is off, and a tramway's is never on. Only the player changes a switch, and that changes nothing else in the game.
 - **Blocked inclines.** An incline is blocked when it's stalled, its sluice is shut, and the first wagon at its foot has waited 60 seconds or more. A wagon that's stuck at the head doesn't block it. No wagon is sent up a blocked incline while it has a way to its goal that climbs none. Those that are already queueing keep their loads and their turns.
+- **Jammed inclines.** An incline is jammed when it's stalled, its sluice is shut, nothing is at its foot, and the first wagon at its head has waited 60 seconds or more. A jammed incline isn't blocked, and what's at its head can't roll. What's done about a jam is only tested.
 - **No circles.** Each line that a wagon is sent to brings it nearer its goal, by the quickest time without queues (see "Traffic"), and there is such a line whenever it has a way there. So it never comes back to a ledge while its goal, the lines and the blocks stay the same.
 - **Orders.** No empty is newly promised to a resting quarry. Only the player changes a quarry's order, and that changes no other's, except that favoring one puts the last favorite back to Usual. An order costs nothing, and touches no wagon, queue or errand. When a goal is chosen for a free empty, it's the favored quarry if that's in reach and wants more, unless the wagon is given supplies at the harbor. Which empties count as free, what's in reach, how many have been promised, and that the wagon takes up the chosen goal are only tested.
 - **The returns.** They count each load that's shipped or cut, and each run that ends, with its wagons and water. Each is counted once, in the minute that it happens in, and nothing else is counted. Only whole minutes are kept: the figures cover the last five, and the chart the last 30. Nothing that the player does changes them, except that dismantling a line clears that line's.
@@ -49,6 +47,7 @@ These are **only tested**:
 - That a game with every switch off plays as it did before there were sets. Tests compare it with a save that the old game wrote, and with the old game's figures.
 - That the returns make no difference to play, for which tests play a game twice, once with its returns wiped at every tick. The order of their rows is only tested too.
 - The rest of what happens at a blocked incline. A wagon may go down a blocked incline, since its weight may free it. One that's queueing there keeps its goal, but doesn't count as on its way if that goal can be reached from the harbor without climbing a blocked incline. So another is sent, and if both arrive, both loads are kept. With no way round, wagons queue and are waited for as usual.
+- What happens at a jammed incline. A wagon at its head keeps its load, goal and turn, but doesn't count as on its way if that goal can be reached from the harbor without using a jammed incline, up or down, or climbing a blocked one. So another is sent, and if both arrive, both loads are kept. Ways are chosen as usual, so the second may go down the jammed incline and free it. With no other way in, the first is waited for. Tests compare which wagons are waited for with a model, on random layouts.
 - How much the weather brings, how fast a tank fills, villages eat and grow, quarries cut and the ship loads, and when each goal is met and what it pays. The first lines keep working if they're left alone, and one layout meets every goal within half an hour. Other layouts can starve or stall, which is the game. A few figures only set the pace, and could drift a little unnoticed: the time for shunting and sailing, when showers begin, and how far empties are spread among the quarries.
 - That a good save is never refused, and that the game then plays on exactly as it would have. Its table of quickest ways isn't saved, but worked out again. Tests bring a game back after each move of random play, and audit every tick of one that meets every goal.
 - That a save which breaks the other rules is refused: one whose money or slate doesn't add up, whose lines aren't as they'd be surveyed, whose errands don't suit their wagons, whose returns count more than has happened, or whose figures are out of range. Tests change each number in a save in turn. A save that's forged with care, so that it all adds up, is played.

@@ -73,13 +73,20 @@ pub fn Dispatcher.step(edit self, edit railway: Railway, villages: [Village]) {
   }
 }
 
-// The wagons that aren't waited for, since they're queueing at a blocked incline and another could
-// be sent from the harbor. Those at its head can't move either.
+// The wagons that aren't waited for, since they're queueing at a blocked or a jammed incline and
+// another could be sent from the harbor.
 fn Dispatcher.held_up(self, lines: [Line]) -> List<Int> {
-  if not lines.any(line => line.is_blocked()) { return [] }
-  reached = paths.within_reach(lines, harbor)
-  lines
-    .filter(line => line.is_blocked())
+  at_blocks = @replaceable(lines.filter(line => line.is_blocked()), lines)
+  jammed = lines.filter(line => line.is_jammed())
+  if jammed.is_empty() { return at_blocks }
+  at_blocks + @replaceable(jammed, lines.filter(line => not line.is_jammed()))
+}
+
+// The wagons at either end of the stuck lines whose goals can be reached by the usable ones.
+fn Dispatcher.replaceable(self, stuck: [Line], usable: [Line]) -> List<Int> {
+  if stuck.is_empty() { return [] }
+  reached = paths.within_reach(usable, harbor)
+  stuck
     .flat_map(line => (line.head + line.foot).map(wagon => wagon.id))
     .filter(id => @errands.get(id) is some(errand) and reached.has(errand.goal))
 }

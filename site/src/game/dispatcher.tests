@@ -368,3 +368,21 @@ test "on gentle inclines, a wagon is waited for unless it's stuck and its goal h
     expect_none_idle(game)
   }
 }
+
+test "a jammed incline is a way round a block, but a blocked one is no way round a jam" {
+  var lines = opening_with(0).lines + [Line(survey.survey(matilda, wellington))]
+  lines[3].join(pentre, Wagon { id: 1 })
+  lines[4].join(matilda, Wagon { id: 2 })
+  for edit line in lines {
+    for _ in 0..600 { _ = line.advance() }
+  }
+
+  var dispatcher = Dispatcher()
+  for id in [1, 2] {
+    dispatcher.errands[id] = Errand { goal: wellington, cargo: none }
+  }
+
+  expect dispatcher.held_up(lines) == [1]
+  lines[3].set_sluice(true)
+  expect dispatcher.held_up(lines) == [2]
+}

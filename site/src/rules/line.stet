@@ -20,6 +20,9 @@ const ballast_delay = 120
 // Once a wagon has waited this long at the foot with the sluice shut, others are sent round.
 const blocking_delay = 600
 
+// Once one has been too light to roll for this long with the sluice shut, another may be sent.
+const jamming_delay = 600
+
 // The wagons that are crossing. `down` set out from the head, and `up` from the foot.
 pub data Run { down: List<Wagon>, up: List<Wagon>, water: Size, elapsed: Size = 0 }
 
@@ -144,6 +147,15 @@ pub spec fn asks_for_water(line: Line) -> Bool { line.is_sluice_open and needs_w
 // minute.
 pub spec fn blocks_the_way(line: Line) -> Bool {
   needs_water(line) and not line.is_sluice_open and has_waited(line.foot, line.clock, 600)
+}
+
+// Whether an incline is stalled with its sluice shut and nothing at its foot, and the first wagon
+// at its head has waited a minute.
+spec fn has_a_jam(line: Line) -> Bool {
+  needs_water(line)
+    and not line.is_sluice_open
+    and line.foot.size == 0
+    and has_waited(line.head, line.clock, 600)
 }
 
 // How long the wagon that's next to go has waited.
@@ -390,6 +402,15 @@ pub fn Line.is_blocked(self) -> Bool {
   claim result == blocks_the_way(self)
 
   not @is_sluice_open and @waited(@foot) >= blocking_delay and @is_stalled()
+}
+
+pub fn Line.is_jammed(self) -> Bool {
+  claim result == has_a_jam(self)
+
+  // A jam never turns wagons away, and is never called on those that could roll.
+  claim if result { not blocks_the_way(self) and started(self).run is none }
+
+  not @is_sluice_open and @foot.is_empty() and @waited(@head) >= jamming_delay and @is_stalled()
 }
 
 pub fn Line.set_sluice(edit self, is_open: Bool) {

@@ -98,6 +98,24 @@ test "an incline is blocked after a minute, but only while it's stalled and its 
   expect not line.is_blocked()
 }
 
+test "an incline is jammed after a minute, until it has water, weight or a wagon at its foot" {
+  (head, foot) = (Spot { column: 40, level: 1 }, Spot { column: 20, level: 0 })
+  var line = Line(survey.survey(head, foot))
+  line.join(head, Wagon { id: 1, cargo: :bread })
+  idle_for(edit line, 599)
+  expect not line.is_jammed()
+  idle_for(edit line, 1)
+  expect line.is_jammed() and not line.is_blocked()
+
+  match each(0..3) {
+    0 => line.set_sluice(true)
+    1 => line.join(head, Wagon { id: 2 })
+    else => line.join(foot, Wagon { id: 2 })
+  }
+
+  expect not line.is_jammed()
+}
+
 test "a dry tarn gives nothing" {
   var line = incline(), tarn: Size = 0
   line.join(quay, Wagon { id: 1 })
