@@ -303,3 +303,20 @@ test "a finger that lifts doesn't build the line that the keys are drawing" {
   tab.finger_up()
   expect saved_game(tab).funds == 100
 }
+
+// ## Names
+
+test "a tap low on Matilda's name, or where her incline runs behind it, picks Matilda" {
+  set_time_limit(8m)
+  tab = open_paused(390, 664, Game())
+  for at in [(229.0, 373.0), (210.0, 366.0)] {
+    tap_at(tab, at)
+    expect panels(tab) == ["Matilda"]
+    close_panel(tab)
+  }
+
+  // The tops of the names are on their ledges.
+  (from, to) = (name_box(tab, "Matilda"), name_box(tab, "California"))
+  slide(tab, (middle(from).0, from.y + 1.0), (middle(to).0, to.y + 1.0))
+  expect panels(tab) == ["California to Matilda"] and saved_game(tab).funds == 100 - 37
+}
