@@ -1,7 +1,7 @@
 // The whole page, on a touch screen. Positions are pixels from the window's top left.
 import test_tabs { BoundingBox, BrowserTab, css, open_blank_tab, wait }
 import ../game/game { Game }
-import ../game/places { Gallery }
+import ../game/places { Gallery, name_of }
 import ../game/save { Position }
 import ../scene/lens { Lens, place_of }
 import ./keeping
@@ -319,4 +319,41 @@ test "a tap low on Matilda's name, or where her incline runs behind it, picks Ma
   (from, to) = (name_box(tab, "Matilda"), name_box(tab, "California"))
   slide(tab, (middle(from).0, from.y + 1.0), (middle(to).0, to.y + 1.0))
   expect panels(tab) == ["California to Matilda"] and saved_game(tab).funds == 100 - 37
+}
+
+// These are just inside it.
+fn corners(box: BoundingBox) -> List<(F64, F64)> {
+  (left, right) = (box.x + 1.0, box.x + box.width - 1.0)
+  [box.y + 1.0, box.y + box.height - 1.0].flat_map(y => [(left, y), (right, y)])
+}
+
+test "a tap or a click on any corner that shows of any name picks that place" {
+  set_time_limit(8m)
+  var game = Game()
+  game.give_order(:matilda, :favor)
+  (width, height, has_touch) = each((390, 664, true), (844, 390, false))
+  tab = open_paused(width, height, game, has_touch: has_touch)
+  var tried = 0
+  for name in places.named.map(name_of) {
+    for at in corners(name_box(tab, name)).filter(at => is_clear(tab, dot(at))) {
+      if has_touch { tap_at(tab, at) } else { click_at(tab, at) }
+      expect panels(tab) == [name]
+      tab.press("escape")
+      tried += 1
+    }
+  }
+
+  expect tried >= 16 and saved_game(tab) == game
+}
+
+test "a landing's name picks it only while that shows" {
+  set_time_limit(8m)
+  tab = open_paused(390, 664, Game())
+  corner = corners(name_box(tab, "Landing 2/21"))[3]
+  tab.focus("Landing 2/21")
+  click_at(tab, corner)
+  expect panels(tab) == ["Landing 2/21"]
+  close_panel(tab)
+  click_at(tab, corner)
+  expect panels(tab) == []
 }
