@@ -78,6 +78,7 @@ These are **only tested**:
 - **A tap on the mountain only picks what's there,** as a click does. A finger never presses a control that appeared after it landed. The next tap, however soon, works as usual.
 - **A second finger drops any line that's being drawn,** wherever on the page it lands and whichever lands first. Until all of them have lifted, nothing is built, pressed or picked. If both are on the mountain, or on something pinned to it, the view zooms. If only one is, it pans.
 - So a touch changes the game only by a one-finger drag from a ledge, or by pressing a control that was showing when the finger landed.
+- **A tap or a click on any part of a name that shows picks that place,** even where a line runs behind it. A landing's name only shows while it has the focus. A drag or a pinch goes by what's behind the name.
 
 ## Saving
 - The game is saved after each change that the player makes, pausing included, when the tab is hidden, and every five seconds while the clock runs. No game time passes while the player is away. The view and the open panel aren't saved.

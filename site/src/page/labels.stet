@@ -42,8 +42,8 @@ pub view Labels() {
   </div>
 }
 
-// It's a button for the keyboard's sake. The pointer goes through it to the canvas. A landing's
-// only shows while it has the focus.
+// It's a button for the keyboard's sake. The pointer goes through it to the canvas, which
+// looks for it there. A landing's only shows while it has the focus.
 view Name(spot: Spot) {
   live is_hungry =
     places.hamlet_at(spot) is some(hamlet) and not session.game.village(hamlet).is_fed()
@@ -51,6 +51,7 @@ view Name(spot: Spot) {
 
   <Pin at={place_of(spot) + vec2(0, 30)}>
     <button
+      id={pointer.name_id(spot)}
       class="plain {if places.named.has(spot) { "name" } else { "landing" }}"
       class.cut-off={not session.game.is_joined_up(spot)}
       on.click={session.pick(:ledge(spot))}

@@ -1,8 +1,10 @@
 // What the pointer does on the mountain. A drag from a ledge draws a line, any other drag pans the
 // view, and a pinch or the wheel zooms it. A tap picks out a line or a ledge. The arrow keys
 // pan too, or move the end of a line that's being drawn.
+import page
 import shading { Vec2 }
 import extra/gestures { Motion, Pointers }
+import ../game/planning
 import ../rules/survey { Spot }
 import ../scene/highlights
 import ../scene/lens { Lens, place_of }
@@ -21,6 +23,9 @@ var pointers = Pointers()
 // Whether a second finger has landed anywhere on the page, since this touch began.
 pub var has_second_finger = false
 
+// The place whose name the latest press was on. A landing's is gone by the time that it lifts.
+var pressed_name: Spot? = none
+
 pub live is_down = @pointers.count() > 0
 
 pub fn resize(width: F64, height: F64) {
@@ -28,6 +33,16 @@ pub fn resize(width: F64, height: F64) {
 }
 
 fn place_under(event: PointerEvent) -> Vec2 { @lens.to_world(event.x, event.y) }
+
+pub fn name_id(spot: Spot) -> HtmlName { "name-{spot.level}-{spot.column}" }
+
+// A name's size is in pixels, so it has to be measured. Where two overlap, the later is on top.
+fn name_under(event: PointerEvent) -> Spot? {
+  planning.ledges(session.game.railway).last_where(spot => {
+    box = page.rect("#{name_id(spot)}:is(.name, :focus)") else return false
+    0.0 <= event.client_x - box.x <= box.width and 0.0 <= event.client_y - box.y <= box.height
+  })
+}
 
 // Call this first for every pointer that goes down, wherever on the page it is.
 pub fn land(is_second_finger: Bool) {
@@ -43,6 +58,7 @@ pub fn press_pinned(event: PointerEvent) {
 pub fn press(event: PointerEvent) {
   if event.button != 0 { return }
   @pointers.press(event)
+  @pressed_name = name_under(event)
   ledge = if @pointers.count() == 1 and not @has_second_finger {
     drafting.ledge_near(session.game.railway, place_under(event))
   } else {
@@ -80,8 +96,9 @@ fn build_draft() {
   if @draft.take() is some(drawn) and drawn.is_begun() { session.build(drawn.from, drawn.to) }
 }
 
-// A line is picked in preference to a ledge, except where it meets the ledge's middle.
+// A name comes first. Then a line is preferred to a ledge, except where it meets the ledge's middle.
 fn pick_at(at: Vec2) -> Pick? {
+  if @pressed_name is some(spot) { return :ledge(spot) }
   ledge = drafting.ledge_near(session.game.railway, at)
   is_at_junction = ledge is some(spot) and (at - place_of(spot)).length() < 45
   nearest = session.game.railway.lines
