@@ -1,9 +1,10 @@
 // The whole page, as its view follows the keyboard.
 import test_tabs { BrowserTab, css }
 import ../game/game { Game }
-import ../game/places { harbor }
+import ../game/places { harbor, name_of }
+import ../game/planning
 import ../rules/survey { Spot }
-import ./touch { dot, is_clear, middle, name_box, open_paused, panels, saved_game, span }
+import ./touch { dot, is_clear, is_inside, middle, name_box, open_paused, panels, saved_game, span }
 
 with test_tabs
 
@@ -44,4 +45,63 @@ test "the view doesn't move for a place that already shows" {
     expect name_box(tab, "Matilda") == was
     tab.click("Zoom in")
   }
+}
+
+test "every place and landing that Tab reaches is clear of the panels, at the same zoom" {
+  set_time_limit(8m)
+  (width, height) = each((1280, 800), (390, 664))
+  tab = open_paused(width, height, Game(), has_touch: false)
+  for _ in 0..3 { tab.press_in(css("canvas"), "+") }
+  zoomed = span(tab)
+  for spot in planning.ledges(Game().railway) {
+    tab.press("tab")
+    expect is_clear(tab, name_box(tab, name_of(spot))) and is_clear(tab, dot(point_of(tab, spot)))
+  }
+
+  expect span(tab) == zoomed
+}
+
+test "a place isn't hidden by the panel that Enter opens, nor a line's end by zooming" {
+  set_time_limit(8m)
+  tab = open_paused(1280, 800, Game(), has_touch: false)
+  tab.click("Zoom in")
+  for _ in 0..3 { tab.press_in(css("canvas"), "right") }
+  tab.focus("Matilda")
+  was = name_box(tab, "Matilda")
+  tab.press("enter")
+  expect not is_clear(tab, was) and is_clear(tab, name_box(tab, "Matilda"))
+
+  // Tab passes the other places on its way to the panel.
+  tab.focus("Abyssinia")
+  tab.press_in("Draw a line with the arrow keys", "enter")
+  for key in ["right", "+", "+"] {
+    expect is_clear(tab, tab.bounding_box(css(".verdict")))
+    tab.press(key)
+  }
+}
+
+test "all round the grid, a line's end and its price are in the window" {
+  set_time_limit(8m)
+  (width, height) = each((1280, 800), (390, 664))
+  tab = open_paused(width, height, Game(), has_touch: false)
+  if width > height { tab.click("Zoom in") }
+  zoomed = span(tab)
+  tab.press_in("Harbor", "enter")
+  tab.press_in("Draw a line with the arrow keys", "enter")
+  for (key, presses, end) in [
+    ("right", 47, Spot { column: 60, level: 0 }),
+    ("up", 8, Spot { column: 60, level: 8 }),
+    ("left", 24, Spot { column: 36, level: 8 }),
+    ("left", 36, Spot { column: 0, level: 8 }),
+    ("down", 8, Spot { column: 0, level: 0 }),
+  ] {
+    for _ in 0..presses { tab.press(key) }
+    for box in [dot(point_of(tab, end)), tab.bounding_box(css(".verdict"))] {
+      // The phone's view can't move up or down, and no view can move past the picture's edge.
+      can_be_clear = width > height and end.is_on_mountain()
+      expect if can_be_clear { is_clear(tab, box) } else { is_inside(tab, box) }
+    }
+  }
+
+  expect span(tab) == zoomed
 }
