@@ -79,6 +79,8 @@ These are **only tested**:
 - **A second finger drops any line that's being drawn,** wherever on the page it lands and whichever lands first. Until all of them have lifted, nothing is built, pressed or picked. If both are on the mountain, or on something pinned to it, the view zooms. If only one is, it pans.
 - So a touch changes the game only by a one-finger drag from a ledge, or by pressing a control that was showing when the finger landed.
 - **A tap or a click on any part of a name that shows picks that place,** even where a line runs behind it. A landing's name only shows while it has the focus. A drag or a pinch goes by what's behind the name.
+- **The view follows the keyboard.** When that reaches a place or a landing, opens its panel, or begins, moves or zooms a line's end, the view pans to show the spot with its name or price. It takes the shortest pan that keeps them clear of the panels, the toolbar, the zoom buttons and any notice, as far as it can move. It never zooms, and doesn't pan if they already show.
+- Where the view can move no further, a place or a line's end may be left under a panel. A line's price is drawn over the panels, and slides sideways to stay in the window, however the line is being drawn.
 
 ## Saving
 - The game is saved after each change that the player makes, pausing included, when the tab is hidden, and every five seconds while the clock runs. No game time passes while the player is away. The view and the open panel aren't saved.

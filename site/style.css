@@ -45,7 +45,9 @@ canvas { position: absolute; inset: 0; width: 100%; height: 100%; touch-action: 
 .labels { position: absolute; inset: 0; pointer-events: none; user-select: none; font-size: 13px; }
 .labels.distant { font-size: 10px; }
 .labels.distant .weights:not(.filling) { display: none; }
-.pin { position: absolute; width: max-content; translate: -50% -50%; }
+.pin { position: absolute; left: var(--x); width: max-content; translate: -50% -50%; }
+/* Where the view can move no further, a line's price still stays in the window and over the panels. */
+.pin:has(.verdict) { z-index: 1; translate: clamp(4px - var(--x), -50%, 100vw - 4px - var(--x) - 100%) -50%; }
 .name, .landing, .verdict { padding: 1px 7px; border-radius: 4px; background: var(--paper); color: var(--ink); box-shadow: 0 1px 4px #10182860; }
 .name, .landing { display: flex; align-items: center; gap: 4px; font: 600 1em/1.35 var(--font-heading); }
 .landing:not(:focus) { opacity: 0; }

@@ -49,12 +49,15 @@ view Name(spot: Spot) {
     places.hamlet_at(spot) is some(hamlet) and not session.game.village(hamlet).is_fed()
   live order = places.gallery_at(spot).map(gallery => session.game.order_for(gallery))
 
+  fn show() { pointer.show(spot, "#{pointer.name_id(spot)}") }
+
   <Pin at={place_of(spot) + vec2(0, 30)}>
     <button
       id={pointer.name_id(spot)}
       class="plain {if places.named.has(spot) { "name" } else { "landing" }}"
       class.cut-off={not session.game.is_joined_up(spot)}
-      on.click={session.pick(:ledge(spot))}
+      on.focus={show()}
+      on.click={session.pick(:ledge(spot)); show()}
     >
       {name_of(spot)}
       if @is_hungry {
@@ -90,5 +93,5 @@ view Tag(line: Line) {
 view Pin(at: Vec2, children: view()) {
   live point = pointer.lens.to_window(at)
 
-  <div class="pin" style.left="{@point.0}px" style.top="{@point.1}px">children()</div>
+  <div class="pin" style.--x="{@point.0}px" style.top="{@point.1}px">children()</div>
 }

@@ -1,7 +1,7 @@
 // What the pointer does on the mountain. A drag from a ledge draws a line, any other drag pans the
 // view, and a pinch or the wheel zooms it. A tap picks out a line or a ledge. The arrow keys
-// pan too, or move the end of a line that's being drawn.
-import page
+// pan too, or move the end of a line that's being drawn, which the view then follows.
+import page { Rect }
 import shading { Vec2 }
 import extra/gestures { Motion, Pointers }
 import ../game/planning
@@ -11,6 +11,7 @@ import ../scene/lens { Lens, place_of }
 import ../scene/shape { Sketch }
 import ../scene/track { Track }
 import ./drafting { Draft }
+import ./framing
 import ./session { Pick }
 
 pub var lens = Lens.opening(Window.size())
@@ -149,6 +150,7 @@ pub fn draw_by_keys(from: Spot) {
   @pointers = Pointers()
   @draft = Draft(session.game, from)
   Window.focus("mountain")
+  show(from, ".verdict")
 }
 
 table nudge_for(key: Str) -> (Int, Int)? {
@@ -166,7 +168,29 @@ pub fn steer(event: KeyEvent) {
     build_draft()
   } else if gestures.key(event, @lens.width, @lens.height) is some(motion) {
     @lens.follow(motion)
+  } else {
+    return
   }
+
+  if @draft is some(drawn) { show(drawn.to, ".verdict") }
+}
+
+// All that can lie over the mountain.
+const covers: List<Text> = [".ledger", ".inspector", ".toolbar", ".zoomable-buttons", ".toasts"]
+
+// Pans to a spot that the keyboard has reached, and to the label that `selector` finds. It waits
+// until that's drawn, along with any panel that has just opened.
+pub action show(spot: Spot, selector: Text) {
+  restart if running
+
+  await next_draw()
+  label = page.rect(selector) else return
+  (x, y) = @lens.to_window(place_of(spot))
+  peg = framing.grown(Rect { x, y, width: 0.0, height: 0.0 }, 4.0)
+
+  // A price slides along to stay in the window, but it belongs right over its spot.
+  centered = Rect { ..label, x: x - label.width / 2.0 }
+  @lens = framing.showing(@lens, [peg, centered], covers.filter_map(cover => page.rect(cover)))
 }
 
 pub fn zoom_by(scale: F64) {
@@ -177,6 +201,5 @@ pub fn zoom_by(scale: F64) {
 pub fn bring_into_view(at: Vec2) {
   (x, y) = @lens.to_window(at)
   if 0.0 <= x <= @lens.width and 0.0 <= y <= @lens.height { return }
-  (middle_x, middle_y) = (@lens.width / 2.0, @lens.height / 2.0)
-  @lens.follow(Motion { x: middle_x, y: middle_y, dx: middle_x - x, dy: middle_y - y })
+  @lens = @lens.panned(@lens.width / 2.0 - x, @lens.height / 2.0 - y)
 }

@@ -42,6 +42,17 @@ pub fn Lens.follow(edit self, motion: Motion) {
   @zoom.follow(motion, across, down, most_zoom)
 }
 
+// The view once the picture has been moved by so many pixels, or as far as it will go.
+pub fn Lens.panned(take self, dx: F64, dy: F64) -> Lens {
+  @follow(Motion { x: @width / 2.0, y: @height / 2.0, dx, dy })
+  self
+}
+
+// How far that would really move it.
+pub fn Lens.possible_pan(self, dx: F64, dy: F64) -> (F64, F64) {
+  @panned(dx, dy).to_window(@to_world(0.0, 0.0))
+}
+
 pub fn Lens.to_world(self, x: F64, y: F64) -> Vec2 {
   (across, down) = @extents()
   share = vec2(
