@@ -13,6 +13,8 @@ A slate mountain with no engines, drawn in the browser by WebGPU. On each inclin
 - Buy wagons, pause or hurry the clock, pan and zoom. Seven goals lead from the first incline to the whole mountain. `?` lists the keys.
 - **The game is saved** in the browser, and comes back paused. New game asks first, and then replaces the save.
 
+On a phone, play it upright. A phone held sideways can hide the harbor behind the toolbar, and squeeze the panels.
+
 ## The rules
 These are **proved**, of the code in site/src/rules and site/src/game. The claims have their own copy of the figures that are given here. Weights are in hundredweight (cwt), and an incline's head is its top and its foot its bottom.
 
