@@ -57,7 +57,10 @@ view Name(spot: Spot) {
       class="plain {if places.named.has(spot) { "name" } else { "landing" }}"
       class.cut-off={not session.game.is_joined_up(spot)}
       on.focus={show()}
-      on.click={session.pick(:ledge(spot)); show()}
+      on.click={
+        session.pick(:ledge(spot))
+        show()
+      }
     >
       {name_of(spot)}
       if @is_hungry {

@@ -97,7 +97,7 @@ fn build_draft() {
   if @draft.take() is some(drawn) and drawn.is_begun() { session.build(drawn.from, drawn.to) }
 }
 
-// A name comes first. Then a line is preferred to a ledge, except where it meets the ledge's middle.
+// A name comes first, then a line, and then a ledge. A ledge's middle comes before a line, though.
 fn pick_at(at: Vec2) -> Pick? {
   if @pressed_name is some(spot) { return :ledge(spot) }
   ledge = drafting.ledge_near(session.game.railway, at)
