@@ -1,6 +1,6 @@
 import test_tabs { BrowserTab, TestColor, becomes_true, css, open_blank_tab, open_tab, wait }
 import ./game/blocks { four_minutes_in, play }
-import ./game/places { Gallery, Hamlet, harbor }
+import ./game/places { Gallery, harbor }
 import ./game/save { Position }
 import ./game/sets { all_switches, last_wagon_waiting }
 import ./game/traffic { at_minute }

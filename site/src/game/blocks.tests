@@ -1,13 +1,9 @@
 // Whole games in which an incline is left with its sluice shut.
 import ../rules/line { Line }
 import ../rules/survey { Spot }
+import ../testing/spots { fachwen, nant_isaf, pentre, wellington }
 import ./game { Game, ticks_per_second }
-import ./places { Gallery, Hamlet }
-
-const pentre = Hamlet.pentre.spot
-const fachwen = Hamlet.fachwen.spot
-const nant_isaf = Hamlet.nant_isaf.spot
-const wellington = Gallery.wellington.spot
+import ./places { Gallery }
 
 pub fn play(edit game: Game, seconds: Int) {
   for _ in 0..seconds * ticks_per_second { game.step() }

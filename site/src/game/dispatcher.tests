@@ -1,12 +1,8 @@
 import ../rules/line { Line }
 import ../rules/survey
+import ../testing/spots { landing, matilda, pentre, wellington }
 import ./game { Game }
 import ./places { Hamlet }
-
-const landing = Spot { column: 21, level: 2 }
-const pentre = Hamlet.pentre.spot
-const matilda = Gallery.matilda.spot
-const wellington = Gallery.wellington.spot
 
 // The opening lines, with some empty wagons at the harbor. No run is ever started on them.
 fn opening_with(wagons: Int) -> Railway {

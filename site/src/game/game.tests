@@ -1,5 +1,6 @@
 import ../rules/line { Run }
 import ../rules/station { Loads }
+import ../testing/spots { at }
 import ./audit
 import ./save { Position }
 
@@ -32,8 +33,6 @@ test "nothing reaches a place that has no line" {
   expect not game.village(:fachwen).is_fed() and not game.is_joined_up(Hamlet.fachwen.spot)
   expect game.railway.stock(Gallery.california.spot, :slate) == 6
 }
-
-fn at(column: survey.Column, level: survey.Level) -> Spot { Spot { column, level } }
 
 fn play(edit game: Game, seconds: Int) {
   for _ in 0..seconds * ticks_per_second { game.step() }

@@ -1,12 +1,8 @@
 // Whole games in which a wagon is too light to roll down an incline whose sluice is shut.
-import ./blocks { play, play_until, shut_line, with_way_round }
+import ../testing/spots { nant_isaf, pentre, wellington }
+import ./blocks { play_until, shut_line, with_way_round }
 import ./game { Game }
-import ./places { Gallery, Hamlet }
 import ./save
-
-const pentre = Hamlet.pentre.spot
-const nant_isaf = Hamlet.nant_isaf.spot
-const wellington = Gallery.wellington.spot
 
 fn is_fed(game: Game) -> Bool { game.village(:nant_isaf).is_fed() }
 

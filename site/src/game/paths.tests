@@ -1,8 +1,7 @@
 import ../rules/wagon { Wagon }
+import ../testing/spots { at, landing, matilda }
 import ./game { Game }
-import ./places { Gallery, harbor }
-
-fn at(column: survey.Column, level: survey.Level) -> Spot { Spot { column, level } }
+import ./places { harbor }
 
 fn first_line(lines: [Line], from: Spot, goal: Spot) -> Size? { best_way(lines, from, goal)?.line }
 
@@ -73,12 +72,12 @@ fn model_way(lines: [Line], from: Spot, goal: Spot) -> Way? {
   all_ways(lines, from, goal, avoids_blocks).min_by(way => (way.ticks, way.line))
 }
 
-const spots: List<Spot> = [at(20, 1), at(30, 1), at(26, 3), at(38, 2), at(44, 4)]
+const five_ledges: List<Spot> = [at(20, 1), at(30, 1), at(26, 3), at(38, 2), at(44, 4)]
 
 fn possible_lines() -> List<Line> {
   var possible = List<Line>()
-  for k, a in spots {
-    for b in spots[..k] {
+  for k, a in five_ledges {
+    for b in five_ledges[..k] {
       possible.push(Line(survey.survey(a, b) catch _ { continue }))
     }
   }
@@ -93,8 +92,8 @@ test "in every layout of five ledges, the first lines lead the quickest way" {
   for layout in 0..512 {
     lines = List.filled_by(9, k => k).filter(k => (layout >> k) % 2 == 1).map(k => possible[k])
     paths = Paths(lines)
-    for from in spots {
-      for goal in spots {
+    for from in five_ledges {
+      for goal in five_ledges {
         quickest = search(lines, from, goal, [])
         expect follow(lines, from, goal) == quickest and paths.ticks(from, goal) == quickest
       }
@@ -134,9 +133,9 @@ test "with any of those lines missing or blocked, the way round is the quickest 
 
     // No other queue is on a way round.
     has_tramway_queue = lines.any(line => line.route.gear is :pony and line.foot.size > 0)
-    for from in spots {
+    for from in five_ledges {
       reached = within_reach(lines, from)
-      for goal in spots {
+      for goal in five_ledges {
         quickest = search(lines, from, goal, [])
         expect best_way(lines, from, goal) == model_way(lines, from, goal)
         expect quickest is none or has_tramway_queue or follow(lines, from, goal) == quickest
@@ -147,9 +146,6 @@ test "with any of those lines missing or blocked, the way round is the quickest 
 }
 
 // ## Queues
-
-const landing = at(21, 2)
-const matilda = Gallery.matilda.spot
 
 fn queue_up(edit line: Line, end: Spot, wagons: Int) {
   for id in 0..wagons { line.join(end, Wagon { id }) }
@@ -232,8 +228,8 @@ test "whatever is queueing or blocked, a wagon takes the model's way and passes 
     lines.push(line)
   }
 
-  for from in spots {
-    for goal in spots {
+  for from in five_ledges {
+    for goal in five_ledges {
       expect best_way(lines, from, goal) == model_way(lines, from, goal)
       var here = from, passed = Set.of([from])
       while first_line(lines, here, goal) is some(line) {

@@ -1,11 +1,9 @@
-import ../rules/survey { Spot }
+import ../rules/survey
+import ../testing/spots { landing, wellington }
 import ./blocks { play }
 import ./game { Game }
 import ./places { Hamlet, harbor }
 import ./traffic { at_minute }
-
-const landing = Spot { column: 21, level: 2 }
-const wellington = Gallery.wellington.spot
 
 fn rows(game: Game) -> List<(Route, Traffic)> { game.returns.thirstiest_first(game.railway.lines) }
 

@@ -1,13 +1,11 @@
 // Whole games in which a brakeman makes up sets of three.
 import ../rules/line { Line }
-import ../rules/survey { Spot }
+import ../testing/spots { landing }
 import ./blocks { play }
 import ./game { Game }
 import ./places { Gallery }
 import ./save { Position }
 import ./traffic { at_minute }
-
-const landing = Spot { column: 21, level: 2 }
 
 fn incline(game: Game) -> read Line { game.railway.lines[1] }
 

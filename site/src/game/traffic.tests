@@ -1,12 +1,11 @@
 // Whole games in which the traffic is managed.
 import ../rules/survey { Spot }
+import ../testing/spots { matilda }
 import ./blocks { play }
 import ./dispatcher { Errand }
 import ./game { Game }
 import ./places { Gallery, Hamlet, harbor }
 import ./standing_orders { Order }
-
-const matilda = Gallery.matilda.spot
 
 pub fn at_minute(minutes: Int) -> Game {
   var game = Game()

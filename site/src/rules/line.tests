@@ -1,5 +1,5 @@
-const quay = Spot { column: 13, level: 0 }
-const landing = Spot { column: 21, level: 2 }
+import ../testing/spots { landing, matilda, quay }
+
 const slate = Wagon { id: 9, cargo: :slate }
 
 // Its friction is 4, and a run takes 84 ticks.
@@ -168,8 +168,6 @@ test "water is drawn after 12 seconds at the foot, or 44 at the head" {
 }
 
 // ## Sets of three
-
-const matilda = Spot { column: 28, level: 4 }
 
 // It has been idle for a while, so that a wait isn't the same as the time on its clock.
 fn making_sets(head: Spot = matilda, foot: Spot = landing) -> Line {

@@ -1,11 +1,10 @@
-const quay = Spot { column: 13, level: 0 }
-const ledge = Spot { column: 21, level: 2 }
+import ../testing/spots { landing, quay }
 
 // Wagon 0 is loaded with slate at the head, and wagon 1 with timber at the foot.
 fn ready_to_run() -> Railway {
   var railway = Railway()
-  railway.build(survey.survey(quay, ledge))
-  for id, (spot, good) in [(ledge, Good.slate), (quay, Good.timber)] {
+  railway.build(survey.survey(quay, landing))
+  for id, (spot, good) in [(landing, Good.slate), (quay, Good.timber)] {
     railway.add_wagon(spot)
     railway.supply(spot, good)
     expect railway.load(spot, id, good)
@@ -29,11 +28,11 @@ fn yard(railway: Railway, spot: Spot) -> List<Int> {
 test "slate goes down, and timber comes up" {
   var railway = ready_to_run()
   run_for(edit railway, 84)
-  expect yard(railway, quay) == [0] and yard(railway, ledge) == [1]
+  expect yard(railway, quay) == [0] and yard(railway, landing) == [1]
 
   railway.unload(quay, 0)
-  railway.unload(ledge, 1)
-  expect railway.stock(quay, :slate) == 1 and railway.stock(ledge, :timber) == 1
+  railway.unload(landing, 1)
+  expect railway.stock(quay, :slate) == 1 and railway.stock(landing, :timber) == 1
   expect railway.use(quay, :slate) and not railway.use(quay, :slate)
   expect railway.books.used == Loads { slate: 1 }
 }
@@ -42,7 +41,7 @@ test "dismantling a line puts its wagons back where they began" (ticks: u8) {
   var railway = ready_to_run()
   run_for(edit railway, ticks % 84)
   railway.dismantle(0)
-  expect yard(railway, ledge) == [0] and yard(railway, quay) == [1]
+  expect yard(railway, landing) == [0] and yard(railway, quay) == [1]
 }
 
 test "a wagon takes one load, and only from a stock that has it" {
@@ -57,7 +56,7 @@ test "a wagon takes one load, and only from a stock that has it" {
 test "two stalled inclines share the last of the tarn, and neither gets more than there is" {
   var railway = Railway()
   railway.rain(20)
-  for id, head in [ledge, Spot { column: 20, level: 2 }] {
+  for id, head in [landing, Spot { column: 20, level: 2 }] {
     railway.build(survey.survey(quay, head))
     railway.set_sluice(id, true)
     railway.add_wagon(quay)
@@ -70,13 +69,13 @@ test "two stalled inclines share the last of the tarn, and neither gets more tha
   railway.rain(1000)
   run_for(edit railway, 100)
   expect railway.tarn == tarn_capacity - 6 and railway.spilled == 26
-  expect yard(railway, ledge) == [0]
+  expect yard(railway, landing) == [0]
 }
 
 test "a tank fills by five hundredweight a second" {
   var railway = Railway()
   railway.rain(100)
-  railway.build(survey.survey(quay, ledge))
+  railway.build(survey.survey(quay, landing))
   railway.set_sluice(0, true)
   railway.add_wagon(quay)
   railway.send(quay, 0, 0)
@@ -88,7 +87,7 @@ test "a tank fills by five hundredweight a second" {
 
 test "when the tarn is dry, what trickles in goes to the wagon that has waited longest" {
   var railway = Railway()
-  for line, head in [ledge, Spot { column: 20, level: 2 }] {
+  for line, head in [landing, Spot { column: 20, level: 2 }] {
     railway.build(survey.survey(quay, head))
     railway.set_sluice(line, true)
   }

@@ -1,19 +1,17 @@
 import json
+import ../testing/spots { landing, quay }
 import ./railway { Railway }
 import ./survey
-
-const quay = Spot { column: 13, level: 0 }
-const ledge = Spot { column: 21, level: 2 }
 
 // Wagon 0 is lowering slate and lifting wagon 1, wagon 2 is queueing, and wagon 3 is in the yard.
 fn at_work() -> Railway {
   var railway = Railway()
   railway.rain(50)
-  railway.build(survey.survey(quay, ledge))
-  for spot in [ledge, quay, quay, quay] { railway.add_wagon(spot) }
-  for _ in 0..2 { railway.supply(ledge, :slate) }
-  expect railway.load(ledge, 0, :slate)
-  railway.send(ledge, 0, 0)
+  railway.build(survey.survey(quay, landing))
+  for spot in [landing, quay, quay, quay] { railway.add_wagon(spot) }
+  for _ in 0..2 { railway.supply(landing, :slate) }
+  expect railway.load(landing, 0, :slate)
+  railway.send(landing, 0, 0)
   railway.send(quay, 1, 0)
   railway.start_runs()
   railway.advance()
@@ -41,7 +39,7 @@ test "a stocktake is refused if a wagon is in two places, in none, or was never 
 }
 
 test "a stocktake is refused if a load or some water has come or gone" {
-  expect is_refused_after((edit saved) => saved.stations[ledge].stock.slate = 0)
+  expect is_refused_after((edit saved) => saved.stations[landing].stock.slate = 0)
   expect is_refused_after((edit saved) => saved.stations[quay].yard[0].cargo = :bread)
   expect is_refused_after((edit saved) => saved.tarn += 1)
   expect is_refused_after((edit saved) => (saved.tarn, saved.rained) = (301, 301))

@@ -1,4 +1,4 @@
-fn at(column: Column, level: Level) -> Spot { Spot { column, level } }
+import ../testing/spots { at }
 
 test "spots on one level get a tramway" {
   route = survey(at(21, 2), at(31, 2))
