@@ -1,9 +1,10 @@
 import test_tabs { BrowserTab, TestColor, becomes_true, css, open_blank_tab, open_tab, wait }
-import ./game/blocks { four_minutes_in, play }
 import ./game/places { Gallery, harbor }
 import ./game/save { Position }
-import ./game/sets { all_switches, last_wagon_waiting }
-import ./game/traffic { at_minute }
+import ./testing/games {
+  all_switches, at_minute, at_second, dismantle_all, four_minutes_in, last_wagon_waiting, play,
+  position_in, save_of,
+}
 
 with test_tabs
 
@@ -511,9 +512,7 @@ fn figures(tab: BrowserTab) -> List<Text> { tab.texts(css(".ledger dd")) }
 
 fn is_paused(tab: BrowserTab) -> Bool { tab.attribute("Pause", "aria-pressed") == "true" }
 
-fn saved_position(tab: BrowserTab) -> Position {
-  save.read(tab.stored(:local, save_key) else "") else panic("there's no save that can be read")
-}
+fn saved_position(tab: BrowserTab) -> Position { position_in(tab.stored(:local, save_key) else "") }
 
 fn open_saved(text: Str) -> BrowserTab {
   tab = open_blank_tab()
@@ -571,7 +570,7 @@ test "a running game is saved within ten seconds, and when its tab is hidden or 
 test "a game comes back paused with its runs where they were, and plays on as it would have" {
   set_time_limit(8m)
   var game = four_minutes_in()
-  tab = open_world(saved: save.write(Position { game }))
+  tab = open_world(saved: save_of(game))
   tab.click("Play")
   wait(1s)
   expect not tab.is_visible(is_back)
@@ -603,7 +602,7 @@ test "a save that's cut off or breaks a rule isn't played, and the player is tol
   var game = Game()
   game.buy_wagon()
   play(edit game, 2)
-  text = save.write(Position { game })
+  text = save_of(game)
   whole = open_saved(text)
   expect figures(whole)[2] == "17" and not whole.is_visible(is_unusable)
   whole.close()
@@ -656,9 +655,7 @@ test "New game asks first, and then gives the opening position and replaces the 
 
 test "a new game is drawn afresh, with none of the old one's wagons or panels" {
   set_time_limit(8m)
-  var game = Game()
-  play(edit game, 240)
-  tab = open_world(saved: save.write(Position { game }))
+  tab = open_world(saved: save_of(at_second(240)))
   tab.press_in("Fachwen", "enter")
   tab.click("New game")
   tab.click("Start again")
@@ -672,9 +669,9 @@ test "a new game is drawn afresh, with none of the old one's wagons or panels" {
 
 test "the toolbar fits a narrow phone, even with its longest words" {
   var game = Game()
-  for line in copy game.railway.lines { game.dismantle(line.route) }
+  dismantle_all(edit game)
   for _ in 0..25 { game.buy_wagon() }
-  tab = open_saved(save.write(Position { game }))
+  tab = open_saved(save_of(game))
   tab.resize(320, 640)
   expect tab.is_disabled("Keeping £62 for lines")
   last = tab.bounding_box("How it works")
@@ -754,7 +751,7 @@ test "on a narrow phone, the panel tells of a set, and a finger on the switch le
   var game = last_wagon_waiting()
   play(edit game, 30)
   tab = open_blank_tab()
-  tab.store(:local, save_key, save.write(Position { game }))
+  tab.store(:local, save_key, save_of(game))
   tab.add_gpu()
   tab.add_touch_screen()
   tab.resize(320, 640)
@@ -779,11 +776,7 @@ test "on a narrow phone, the panel tells of a set, and a finger on the switch le
 
 const no_returns = "There are no returns until a whole minute has been played."
 
-fn open_at(seconds: Int) -> BrowserTab {
-  var game = Game()
-  play(edit game, seconds)
-  open_saved(save.write(Position { game }))
-}
+fn open_at(seconds: Int) -> BrowserTab { open_saved(save_of(at_second(seconds))) }
 
 fn rate(tab: BrowserTab) -> List<Text> { tab.texts(css(".rate p")) }
 
@@ -794,9 +787,7 @@ fn chart_figures(tab: BrowserTab) -> List<Text> {
 
 test "the returns give no figures until the first minute ends, and play goes on while they're open" {
   set_time_limit(8m)
-  var game = Game()
-  play(edit game, 59)
-  tab = open_world(saved: save.write(Position { game }))
+  tab = open_world(saved: save_of(at_second(59)))
   tab.click("Returns")
   expect rate(tab) == ["No returns yet"]
     and tab.texts(css("#returns > :not(header)")) == [no_returns]
@@ -883,7 +874,7 @@ test "each figure of a line is in its own column" {
   var game = at_minute(5)
   game.build(Gallery.matilda.spot, harbor)
   play(edit game, 180)
-  tab = open_saved(save.write(Position { game }))
+  tab = open_saved(save_of(game))
   tab.click("Returns")
   traffic = game.returns.traffic_on(game.railway.lines[0].route)
   expect Set.of([traffic.runs, traffic.down, traffic.up, traffic.water]).size == 4
@@ -904,7 +895,7 @@ test "a quarry's row picks it, and has its new order when the returns come back"
 
 test "a dismantled line's row goes, and a rebuilt one's is last and picks it by keyboard" {
   set_time_limit(8m)
-  tab = open_world(saved: save.write(Position { game: at_minute(10) }))
+  tab = open_world(saved: save_of(at_minute(10)))
   tab.click("Returns")
   others = line_rows(tab)[1..]
   tab.click("Wellington to Pentre")
@@ -921,8 +912,8 @@ test "a dismantled line's row goes, and a rebuilt one's is last and picks it by 
 
 test "with no lines, the returns say so" {
   var game = at_minute(1)
-  for line in copy game.railway.lines { game.dismantle(line.route) }
-  tab = open_saved(save.write(Position { game }))
+  dismantle_all(edit game)
+  tab = open_saved(save_of(game))
   tab.click("Returns")
   expect tab.has_text(css(".lines"), "There are no lines.") and tab.is_visible("In the last minute")
 }
@@ -935,7 +926,7 @@ test "a long list of lines is in pages" {
     }
   }
 
-  tab = open_saved(save.write(Position { game }))
+  tab = open_saved(save_of(game))
   tab.click("Returns")
   expect line_rows(tab).size == 25
   tab.click("Next page")
@@ -944,7 +935,7 @@ test "a long list of lines is in pages" {
 
 test "on a narrow phone the returns fit, and a row brings its quarry into view for an order" {
   set_time_limit(8m)
-  tab = open_world(saved: save.write(Position { game: at_minute(10) }))
+  tab = open_world(saved: save_of(at_minute(10)))
   tab.resize(320, 640)
   tab.reload()
   wait(400ms)
@@ -1015,7 +1006,7 @@ test "a tab that another has overtaken can't be played, and offers to carry on f
 }
 
 test "a tab that never heard of another's save finds it before it plays or saves" {
-  theirs = save.write(Position { game: four_minutes_in() })
+  theirs = save_of(four_minutes_in())
   tab = open_tab("/")
   tab.store(:local, save_key, theirs, is_heard: false)
   match each(0..5) {
@@ -1039,7 +1030,7 @@ test "a tab that never heard of another's save finds it before it plays or saves
 test "a running game stops when another tab saves, and its offer can't be dismissed" {
   set_time_limit(8m)
   tab = open_world()
-  tab.store(:local, save_key, save.write(Position { game: four_minutes_in() }))
+  tab.store(:local, save_key, save_of(four_minutes_in()))
   stopped = figures(tab)
   for _ in 0..3 { tab.press("escape") }
   wait(15s)

@@ -1,9 +1,9 @@
 import json
 import ../rules/survey
-import ./blocks { four_minutes_in, play }
+import ../testing/games { four_minutes_in, play, save_of }
 import ./game { Snapshot }
 import ./returns { Returns }
-import ./save { Position }
+import ./save
 
 // The damage has to get past the claims on the types, or it would say nothing about the audit.
 fn is_caught(damage: fn(edit Snapshot)) -> Bool {
@@ -107,7 +107,7 @@ test "lines can't be laid twice, crowd a ledge or run through one" {
 
 test "whichever number in a save is changed, it's either refused or can be played" {
   set_time_limit(120s)
-  text = save.write(Position { game: four_minutes_in() })
+  text = save_of(four_minutes_in())
   var refused = 0
   for start in 1..text.size {
     if not text[start].is_digit() or text[start - 1].is_digit() { continue }

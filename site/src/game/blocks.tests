@@ -1,43 +1,8 @@
 // Whole games in which an incline is left with its sluice shut.
-import ../rules/line { Line }
-import ../rules/survey { Spot }
+import ../testing/games { play, play_until, shut_line, with_way_round }
 import ../testing/spots { fachwen, nant_isaf, pentre, wellington }
 import ./game { Game, ticks_per_second }
 import ./places { Gallery }
-
-pub fn play(edit game: Game, seconds: Int) {
-  for _ in 0..seconds * ticks_per_second { game.step() }
-}
-
-// Plays until something is so, and returns false if it isn't within the time.
-pub fn play_until(edit game: Game, seconds: Int, is_so: fn(Game) -> Bool) -> Bool {
-  for _ in 0..seconds * ticks_per_second {
-    game.step()
-    if is_so(game) { return true }
-  }
-
-  false
-}
-
-// One line to a village is built at once and left shut, and after three minutes another is built
-// and opened.
-pub fn with_way_round(village: Spot, shut_from: Spot, open_from: Spot) -> Game {
-  var game = Game()
-  game.build(shut_from, village)
-  play(edit game, 180)
-  game.build(open_from, village)
-  game.set_sluice(game.railway.lines[5].route, true)
-  game
-}
-
-// One incline to Fachwen is blocked, and the other is at work.
-pub fn four_minutes_in() -> Game {
-  var game = with_way_round(fachwen, pentre, wellington)
-  play(edit game, 60)
-  game
-}
-
-pub fn shut_line(game: Game) -> read Line { game.railway.lines[4] }
 
 test "a village is fed by a new incline, and the bread at the shut one keeps its turn" {
   var game = with_way_round(fachwen, pentre, wellington)

@@ -1,41 +1,32 @@
 import ../rules/line { Run }
 import ../rules/station { Loads }
+import ../testing/games {
+  at_minute, at_second, brought_back, build_whole_mountain, buy_wagons_up_to, dismantle_all, play,
+  save_of,
+}
 import ../testing/spots { at }
 import ./audit
-import ./save { Position }
-
-fn after(minutes: Int) -> Game {
-  var game = Game()
-  for _ in 0..minutes * 600 { game.step() }
-  game
-}
 
 test "every line sets off as soon as the game opens" {
-  var game = Game()
-  play(edit game, 3)
-  expect game.railway.lines.all(line => line.run is not none)
+  expect at_second(3).railway.lines.all(line => line.run is not none)
 }
 
 test "left alone, the first lines go on shipping slate and feeding Pentre" {
-  (earlier, later) = (after(10), after(12))
+  (earlier, later) = (at_minute(10), at_minute(12))
   expect later.shipped() - earlier.shipped() >= 20
   expect later.funds == 100 + 3 * later.shipped()
   expect later.village(:pentre).is_fed() and later.village(:pentre).houses == 8
 }
 
 test "stone does nearly all the lifting, and water very little" {
-  game = after(10)
+  game = at_minute(10)
   expect 0 < game.railway.spilled < game.shipped() * 16 / 5
 }
 
 test "nothing reaches a place that has no line" {
-  game = after(3)
+  game = at_minute(3)
   expect not game.village(:fachwen).is_fed() and not game.is_joined_up(Hamlet.fachwen.spot)
   expect game.railway.stock(Gallery.california.spot, :slate) == 6
-}
-
-fn play(edit game: Game, seconds: Int) {
-  for _ in 0..seconds * ticks_per_second { game.step() }
 }
 
 test "a line costs money, which comes back when it's dismantled" {
@@ -80,7 +71,7 @@ test "the ledges have room for 60 wagons, however rich the company is" {
 
 test "a player who sells every line and spends all that he can on wagons can still start again" {
   var game = Game()
-  for line in copy game.railway.lines { game.dismantle(line.route) }
+  dismantle_all(edit game)
   for _ in 0..60 { game.buy_wagon() }
   expect game.build(harbor, Gallery.matilda.spot) succeeds
 
@@ -117,7 +108,7 @@ fn cargoes_at(game: Game, spot: Spot) -> List<Good> {
 
 test "slate that's cut off from the harbor stays on its wagons, and is shipped once there's a way" {
   var game = Game()
-  for line in copy game.railway.lines { game.dismantle(line.route) }
+  dismantle_all(edit game)
   play(edit game, 60)
   expect cargoes_at(game, landing) == [:slate, :slate, :slate] and game.shipped() == 0
 
@@ -131,7 +122,7 @@ test "supplies for a village that has been cut off go back on the quay" {
   play(edit game, 4)
   expect game.railway.lines[0].foot.filter_map(wagon => wagon.cargo) == [:bread, :timber]
   before = game.railway.books
-  for line in copy game.railway.lines { game.dismantle(line.route) }
+  dismantle_all(edit game)
   play(edit game, 5)
   expect cargoes_at(game, harbor) == [] and game.railway.books.used == before.used
 
@@ -157,18 +148,10 @@ test "a village is fed by a new way, though its bread is stuck on a piece of the
 }
 
 // Joins up every place, with all the sluices open and 45 wagons.
-fn whole_mountain() -> Game { joined_up(Game { ..Game(), funds: 1000 }) }
-
-fn joined_up(take game: Game) -> Game {
-  game.build(Gallery.matilda.spot, Gallery.california.spot)
-  game.build(Gallery.wellington.spot, Hamlet.fachwen.spot)
-  game.build(Hamlet.fachwen.spot, Gallery.australia.spot)
-  game.build(Gallery.australia.spot, Hamlet.bryn_oer.spot)
-  game.build(harbor, at(31, 0))
-  game.build(at(31, 0), Hamlet.nant_isaf.spot)
-  game.build(Hamlet.nant_isaf.spot, Gallery.abyssinia.spot)
-  for line in 0..game.railway.lines.size { game.railway.set_sluice(line, true) }
-  for _ in 16..45 { game.buy_wagon() }
+fn whole_mountain() -> Game {
+  var game = Game { ..Game(), funds: 1000 }
+  build_whole_mountain(edit game)
+  buy_wagons_up_to(edit game, 45)
   game
 }
 
@@ -395,16 +378,12 @@ test "whatever the player does, the returns agree with a diary and make no diffe
   }
 }
 
-fn brought_back(game: Game) -> Game {
-  save.read(save.write(Position { game }))?.game else panic("the save was refused")
-}
-
 // It earns its money, since a save with funds from nowhere would be refused.
 test "whatever the player does, a game that's saved and brought back plays on just the same" (
   moves: List<Move>,
 ) {
   set_time_limit(120s)
-  var game = after(5), reloaded = after(5)
+  var game = at_minute(5), reloaded = at_minute(5)
   for move in moves {
     make(edit game, move)
     make(edit reloaded, move)
@@ -412,7 +391,7 @@ test "whatever the player does, a game that's saved and brought back plays on ju
     expect reloaded == game
     play(edit game, 3)
     play(edit reloaded, 3)
-    expect save.write(Position { game: reloaded }) == save.write(Position { game })
+    expect save_of(reloaded) == save_of(game)
   }
 }
 
@@ -420,7 +399,11 @@ test "at no tick of a game that meets every goal would its save be refused" {
   set_time_limit(120s)
   var game = Game()
   for minute in 0..45 {
-    if minute == 15 { game = joined_up(game) }
+    if minute == 15 {
+      build_whole_mountain(edit game)
+      buy_wagons_up_to(edit game, 45)
+    }
+
     for _ in 0..600 {
       game.step()
       expect audit.passes(game)

@@ -1,8 +1,7 @@
 // Whole games in which a wagon is too light to roll down an incline whose sluice is shut.
+import ../testing/games { play_until, position_in, shut_line, with_way_round }
 import ../testing/spots { nant_isaf, pentre, wellington }
-import ./blocks { play_until, shut_line, with_way_round }
 import ./game { Game }
-import ./save
 
 fn is_fed(game: Game) -> Bool { game.village(:nant_isaf).is_fed() }
 
@@ -45,7 +44,7 @@ test "with no other way in, the bread at a jammed incline is waited for" {
 const save_before_jams: Str = embed "save_before_jams.json"
 
 test "a village that's starving in an old save is fed within two minutes" {
-  var game = save.read(save_before_jams)?.game else panic("the save was refused")
+  var game = position_in(save_before_jams).game
   expect game.tick == 6000 and not is_fed(game)
   expect play_until(edit game, 120, is_fed)
 }

@@ -1,9 +1,8 @@
 import ../rules/survey
+import ../testing/games { at_minute, play }
 import ../testing/spots { landing, wellington }
-import ./blocks { play }
 import ./game { Game }
 import ./places { Hamlet, harbor }
-import ./traffic { at_minute }
 
 fn rows(game: Game) -> List<(Route, Traffic)> { game.returns.thirstiest_first(game.railway.lines) }
 

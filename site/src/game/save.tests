@@ -1,15 +1,15 @@
-import ./blocks { four_minutes_in, play }
+import ../testing/games {
+  all_orders, all_switches, at_minute, brought_back, four_minutes_in, play, position_in, save_of,
+}
 import ./places { Gallery }
 import ./returns { Returns }
-import ./sets { all_switches }
-import ./traffic { all_orders, at_minute }
 
 test "a game that's brought back in the middle of a run is the same ten minutes later" {
   var game = four_minutes_in()
   expect game.railway.lines[4].is_blocked()
   expect game.railway.lines.any(line => line.run is some(run) and run.elapsed > 0)
 
-  var back = read(write(Position { game, spare_ticks: 0.3 })) else panic("the save was refused")
+  var back = position_in(write(Position { game, spare_ticks: 0.3 }))
   expect back == Position { game, spare_ticks: 0.3 }
   play(edit game, 600)
   play(edit back.game, 600)
@@ -17,7 +17,7 @@ test "a game that's brought back in the middle of a run is the same ten minutes 
 }
 
 test "a save that's cut off anywhere is refused" {
-  text = write(Position { game: four_minutes_in() })
+  text = save_of(four_minutes_in())
   for size in 0..text.size { expect read(text.first_bytes(size)) is none }
 }
 
@@ -48,16 +48,16 @@ test "a save is refused if it fails the audit, or has a whole tick to spare" {
 const old_save: Str = embed "save_before_orders.json"
 
 test "a save from before there were orders opens with every quarry Usual" {
-  game = read(old_save)?.game else panic("the save was refused")
+  game = position_in(old_save).game
   expect game.tick == 4500 and all_orders(game) == [:usual, :usual, :usual, :usual, :usual]
 }
 
 test "an old save's returns begin with the first minute that's played whole" {
-  var game = read(old_save)?.game else panic("the save was refused")
+  var game = position_in(old_save).game
   while game.tick < 9 * 600 {
     expect game.returns.rate_in_tenths() is none
     game.step()
-    if game.tick % 100 == 0 { expect read(write(Position { game }))?.game == game }
+    if game.tick % 100 == 0 { expect brought_back(game) == game }
   }
 
   expect game.returns.whole_minutes() == at_minute(9).returns.whole_minutes()[4..]
@@ -66,8 +66,7 @@ test "an old save's returns begin with the first minute that's played whole" {
 
 test "an old save from the very start of a minute has all of that minute" {
   snapshot = Snapshot { ..at_minute(7).snapshot(), returns: Returns() }
-  var game = read(json.encode(Save { game: snapshot, spare_ticks: 0.0 }))?.game
-    else panic("the save was refused")
+  var game = position_in(json.encode(Save { game: snapshot, spare_ticks: 0.0 })).game
   play(edit game, 60)
   expect game.returns.whole_minutes() == at_minute(8).returns.whole_minutes()[4..]
 }
@@ -77,7 +76,7 @@ test "orders and returns are brought back, and the game plays on just the same" 
   game.give_order(:wellington, :favor)
   game.give_order(:matilda, :rest)
   play(edit game, 150)
-  var back = read(write(Position { game }))?.game else panic("the save was refused")
+  var back = brought_back(game)
   expect all_orders(back) == [:rest, :favor, :usual, :usual, :usual]
   expect back.returns == game.returns and back.returns.this_minute().ticks == 300
   play(edit game, 750)
@@ -89,7 +88,7 @@ test "a save is refused if a quarry is both favored and resting" {
   var game = Game()
   game.give_order(:wellington, :favor)
   game.give_order(:matilda, :rest)
-  text = write(Position { game })
+  text = save_of(game)
   expect read(text) is not none
   expect read(text.replace(`"favored":"wellington"`, `"favored":"matilda"`)) is none
 }
@@ -99,7 +98,7 @@ test "a save is refused if a quarry is both favored and resting" {
 const save_before_sets: Str = embed "save_before_sets.json"
 
 test "a save from before there were sets has every switch off, and is just how the game still plays" {
-  back = read(save_before_sets)?.game else panic("the save was refused")
+  back = position_in(save_before_sets).game
   expect all_switches(back) == [false, false, false, false, false]
 
   var game = at_minute(5)
@@ -110,7 +109,7 @@ test "a save from before there were sets has every switch off, and is just how t
 }
 
 test "a save is refused if a tramway makes up sets" {
-  text = write(Position { game: Game() })
+  text = save_of(Game())
   expect read(text) is not none
   expect read(text.replace(`"makes_up_sets":false`, `"makes_up_sets":true`)) is none
 }

@@ -1,39 +1,17 @@
 // Whole games in which the traffic is managed.
 import ../rules/survey { Spot }
+import ../testing/games { all_orders, at_minute, build_whole_mountain, buy_wagons_up_to, play }
 import ../testing/spots { matilda }
-import ./blocks { play }
 import ./dispatcher { Errand }
 import ./game { Game }
-import ./places { Gallery, Hamlet, harbor }
+import ./places { Gallery, Hamlet }
 import ./standing_orders { Order }
-
-pub fn at_minute(minutes: Int) -> Game {
-  var game = Game()
-  play(edit game, minutes * 60)
-  game
-}
-
-// Joins up every place, builds a line from the harbor to each of `shortcuts`, and opens every
-// sluice.
-fn build_whole_mountain(edit game: Game, shortcuts: [Spot]) {
-  quayside = Spot { column: 31, level: 0 }
-  game.build(matilda, Gallery.california.spot)
-  game.build(Gallery.wellington.spot, Hamlet.fachwen.spot)
-  game.build(Hamlet.fachwen.spot, Gallery.australia.spot)
-  game.build(Gallery.australia.spot, Hamlet.bryn_oer.spot)
-  game.build(harbor, quayside)
-  game.build(quayside, Hamlet.nant_isaf.spot)
-  game.build(Hamlet.nant_isaf.spot, Gallery.abyssinia.spot)
-  for spot in shortcuts { game.build(spot, harbor) }
-  for line in copy game.railway.lines { game.set_sluice(line.route, true) }
-}
 
 // The loads that 60 wagons ship, from 40 to 60 minutes after the whole mountain is built.
 fn shipped_once_settled(built_at: Int, shortcuts: [Spot]) -> Int {
   var game = at_minute(built_at)
-  build_whole_mountain(edit game, shortcuts)
-  for _ in 16..60 { game.buy_wagon() }
-  expect game.railway.books.fleet == 60
+  build_whole_mountain(edit game, shortcuts: shortcuts)
+  buy_wagons_up_to(edit game, 60)
   play(edit game, 40 * 60)
   before = game.shipped()
   play(edit game, 20 * 60)
@@ -57,11 +35,9 @@ test "wagons share a second way down" {
 
 fn won(game: Game, gallery: Gallery) -> Int { game.quarries[Int(gallery)].won }
 
-pub fn all_orders(game: Game) -> List<Order> { Gallery.all.map(gallery => game.order_for(gallery)) }
-
 fn california_cuts(order: Order) -> Int {
   var game = at_minute(60)
-  build_whole_mountain(edit game, [])
+  build_whole_mountain(edit game)
   game.give_order(:california, order)
   before = won(game, :california)
   play(edit game, 30 * 60)
@@ -125,7 +101,7 @@ test "with every quarry resting, nothing more is shipped but Pentre is still fed
 
 test "wagons pass through a resting quarry" {
   var game = at_minute(60)
-  build_whole_mountain(edit game, [])
+  build_whole_mountain(edit game)
   game.give_order(:matilda, :rest)
   game.give_order(:california, :favor)
   play(edit game, 10 * 60)

@@ -1,13 +1,8 @@
 import ../rules/survey
-
-fn after(ticks: Int) -> Game {
-  var game = Game()
-  for _ in 0..ticks { game.step() }
-  game
-}
+import ../testing/games { at_second }
 
 test "a running incline tells what's on each end of its rope" {
-  line = after(20).railway.lines[0]
+  line = at_second(2).railway.lines[0]
   expect about_line(line, 100) == "Lowering 3 slate, lifting 3 empty."
   expect balance_of(line) == Balance { wagons: 72, water: 0, rising: 24 }
 }
@@ -97,12 +92,12 @@ expect listed([Wagon { id: 0, cargo: :slate }, Wagon { id: 1 }, Wagon { id: 2 }]
   == "1 slate, 2 empty and water"
 
 test "each kind of place tells how it's doing" {
-  game = after(20)
+  game = at_second(2)
   expect about_place(game, harbor) == "The ship has 0 of her 24 loads aboard. Slate on the quay: 0."
   expect about_place(game, Hamlet.fachwen.spot)
     == "2 houses, whose men work at California. They have no bread, so they work slowly."
   expect about_place(game, Gallery.matilda.spot)
     == "Men from Pentre cut a load every 12 s. Stacked: 2."
-  expect about_place(after(700), Gallery.australia.spot)
+  expect about_place(at_second(70), Gallery.australia.spot)
     == "Hungry men from Bryn Oer are waiting for wagons, with 6 loads stacked."
 }

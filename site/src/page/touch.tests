@@ -2,8 +2,8 @@
 import test_tabs { BoundingBox, BrowserTab, css, open_blank_tab, wait }
 import ../game/game { Game }
 import ../game/places { Gallery, name_of }
-import ../game/save { Position }
 import ../scene/lens { Lens, place_of }
+import ../testing/games { position_in, save_of }
 import ./keeping
 
 with test_tabs
@@ -11,7 +11,7 @@ with test_tabs
 // The game comes from a save, so it's paused.
 pub fn open_paused(width: Int, height: Int, game: Game, has_touch: Bool = true) -> BrowserTab {
   tab = open_blank_tab()
-  tab.store(:local, keeping.key, save.write(Position { game }))
+  tab.store(:local, keeping.key, save_of(game))
   tab.add_gpu()
   if has_touch { tab.add_touch_screen() }
   tab.resize(width, height)
@@ -29,7 +29,7 @@ fn load_page(tab: BrowserTab) {
 }
 
 pub fn saved_game(tab: BrowserTab) -> Game {
-  save.read(tab.stored(:local, keeping.key) else "")?.game else panic("there's no save")
+  position_in(tab.stored(:local, keeping.key) else "").game
 }
 
 pub fn panels(tab: BrowserTab) -> List<Text> { tab.texts(css(".inspector h2")) }
