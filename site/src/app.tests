@@ -1,30 +1,23 @@
-import test_tabs { BrowserTab, TestColor, becomes_true, css, open_blank_tab, open_tab, wait }
+import test_tabs { BrowserTab, TestColor, becomes_true, css, wait }
 import ./game/places { Gallery, harbor }
 import ./game/save { Position }
 import ./testing/games {
   all_switches, at_minute, at_second, dismantle_all, four_minutes_in, last_wagon_waiting, play,
   position_in, save_of,
 }
+import ./testing/tabs {
+  Screen, click_at, drag, figures, is_back, is_paused, marked_quarries, middle, open_page,
+  opening_figures, panels, pick_line, point_at, save_key, saved_game, saved_text, slide_finger,
+}
 
 with test_tabs
 
-const save_key = "quarry-game"
+// On this screen a pixel is two feet, so the tests can work out for themselves where a thing
+// belongs. The top left corner is at (-40, -850).
+const drawn = Screen { width: 820, height: 500, is_drawn: true }
 
-// In a window of this size a pixel is two feet, so the tests can work out for themselves where a
-// thing belongs. The top left corner is at (-40, -850).
-fn open_world(saved: Str? = none) -> BrowserTab {
-  tab = open_blank_tab()
-  tab.store(:local, save_key, saved)
-  tab.add_gpu()
-  tab.resize(820, 500)
-  tab.set_frame_rate(5)
-  tab.visit("/")
-
-  // The ground is only drawn on the first frame.
-  wait(400ms)
-  tab.set_gpu_drawing(false)
-  tab
-}
+// Where a place in the world, which is given in feet, is on that screen.
+fn pixel_of(x: F64, y: F64) -> (F64, F64) { ((x + 40.0) / 2.0, (y + 850.0) / 2.0) }
 
 // Drawing in software is slow, so it's only turned on for the last frame.
 fn look_after(tab: BrowserTab, time: Duration) {
@@ -42,7 +35,8 @@ fn skip(tab: BrowserTab, time: Duration) {
 }
 
 fn color(tab: BrowserTab, x: F64, y: F64) -> TestColor {
-  tab.color_at(css("canvas"), (x + 40.0) / 2.0, (y + 850.0) / 2.0)
+  (across, down) = pixel_of(x, y)
+  tab.color_at(css("canvas"), across, down)
 }
 
 fn is_blue(seen: TestColor) -> Bool { seen.b > seen.r + 40 and seen.b > seen.g }
@@ -53,7 +47,7 @@ fn brightness(seen: TestColor) -> Int { (seen.r + seen.g + seen.b) / 3 }
 
 test "a green mountain stands between the sky and the sea, and night falls on it" {
   set_time_limit(8m)
-  tab = open_world()
+  tab = open_page(screen: drawn)
   look_after(tab, 1s)
   expect is_blue(color(tab, 600.0, -800.0)) and is_blue(color(tab, 100.0, 140.0))
   by_day = color(tab, 1450.0, -130.0)
@@ -69,7 +63,7 @@ fn is_gravel(seen: TestColor) -> Bool {
 
 test "the first lines and their ledges are where they were surveyed" {
   set_time_limit(8m)
-  tab = open_world()
+  tab = open_page(screen: drawn)
   look_after(tab, 200ms)
 
   // These are between the two roads of the harbor's incline, the tramway and Nant Isaf's ledge.
@@ -100,7 +94,7 @@ fn is_pony(seen: TestColor) -> Bool {
 
 test "slate goes down an incline as empties go up it, and supplies wait at the foot" {
   set_time_limit(8m)
-  tab = open_world()
+  tab = open_page(screen: drawn)
 
   // The harbor's incline runs from (525, -168) down to (325, -24).
   look_after(tab, 1600ms)
@@ -115,7 +109,7 @@ test "slate goes down an incline as empties go up it, and supplies wait at the f
 
 test "a pony draws wagons along the tramway" {
   set_time_limit(8m)
-  tab = open_world()
+  tab = open_page(screen: drawn)
   expect not shows(tab, 690.0, -188.0, is_pony)
 
   // Halfway through its nine seconds, it's a wagon's length past the middle.
@@ -127,7 +121,7 @@ fn is_lit_window(seen: TestColor) -> Bool { seen.r > 240 and seen.g > 200 and se
 
 test "quarries stack their slate, and only a village that's fed grows and is lit at night" {
   set_time_limit(8m)
-  tab = open_world()
+  tab = open_page(screen: drawn)
 
   // California's stack has a second row once it's over three loads.
   look_after(tab, 1s)
@@ -150,7 +144,7 @@ fn is_hull_stripe(seen: TestColor) -> Bool { seen.r > 190 and seen.g > 140 and s
 
 test "the ship lies at the quay and then sails, and the rain fills the tarn" {
   set_time_limit(8m)
-  tab = open_world()
+  tab = open_page(screen: drawn)
   look_after(tab, 1s)
   expect shows(tab, 58.0, -16.0, is_hull_stripe)
   expect shows(tab, 404.0, -40.0, is_timber) and shows(tab, 450.0, -40.0, is_bread)
@@ -175,7 +169,7 @@ fn rows(top: F64) -> List<F64> { List.filled_by(16, k => top + F64(k) * 2.0) }
 
 test "there are sheep, firs and gulls, and a shower turns the sky gray and streaks the hill" {
   set_time_limit(8m)
-  tab = open_world()
+  tab = open_page(screen: drawn)
   look_after(tab, 1s)
   expect shows(tab, 924.0, -123.0, is_fleece) and not shows(tab, 950.0, -123.0, is_fleece)
   expect count_along(tab, 460.0, -222.0, is_fir) >= 6
@@ -194,7 +188,7 @@ fn is_rock(seen: TestColor) -> Bool {
 
 test "the quarries are cut in rock above their tips, and the sea mirrors the land" {
   set_time_limit(8m)
-  tab = open_world()
+  tab = open_page(screen: drawn)
   look_after(tab, 200ms)
   expect count_along(tab, 1340.0, -380.0, is_rock) > 50
     and count_along(tab, 1340.0, -282.0, is_rock) > 50
@@ -213,7 +207,7 @@ fn close_up(tab: BrowserTab, x: F64, y: F64) -> TestColor {
 
 test "close up, a rope runs down from Matilda's drum, and a rockman works above it" {
   set_time_limit(8m)
-  tab = open_world()
+  tab = open_page(screen: drawn)
   wait(4600ms)
   tab.set_gpu_drawing(true)
   tab.click("Zoom in")
@@ -226,7 +220,7 @@ test "close up, a rope runs down from Matilda's drum, and a rockman works above 
 
 test "the ledger follows the game, which can be paused" {
   set_time_limit(8m)
-  tab = open_world()
+  tab = open_page(screen: drawn)
   tab.click("Pause")
   tab.click("Buy a wagon, £8")
   wait(20s)
@@ -235,12 +229,12 @@ test "the ledger follows the game, which can be paused" {
   // The three wagons that start at the landing are the first to reach the ship.
   tab.click("Play")
   wait(15s)
-  expect tab.texts(css(".ledger dd")) == ["£101", "3", "17", "63%"]
+  expect figures(tab) == ["£101", "3", "17", "63%"]
 }
 
 test "zooming in doubles the picture about its middle, and a drag then pans it" {
   set_time_limit(8m)
-  tab = open_world()
+  tab = open_page(screen: drawn)
   tab.click("Pause")
   tab.set_gpu_drawing(true)
   tab.click("Zoom in")
@@ -248,7 +242,7 @@ test "zooming in doubles the picture about its middle, and a drag then pans it" 
 
   // The tramway's bed at (660, -172) was at pixel (350, 339), and the middle is (410, 250).
   expect is_gravel(tab.color_at(css("canvas"), 290.0, 428.0))
-  drag(tab, 700.0, 100.0, 760.0, 40.0)
+  drag(tab, (700.0, 100.0), (760.0, 40.0))
   wait(200ms)
   expect is_gravel(tab.color_at(css("canvas"), 350.0, 368.0))
   expect not is_gravel(tab.color_at(css("canvas"), 290.0, 428.0))
@@ -259,33 +253,14 @@ test "zooming in doubles the picture about its middle, and a drag then pans it" 
   expect tab.color_at(css("canvas"), 330.0, 60.0).b < 160
 }
 
-fn drag(tab: BrowserTab, x: F64, y: F64, to_x: F64, to_y: F64) {
-  tab.point_at(css("canvas"), x, y)
-  tab.pointer_down()
-  tab.point_at(css("canvas"), to_x, to_y)
-  tab.pointer_up()
-}
-
-// Moves the pointer to a place in the world.
-fn point(tab: BrowserTab, x: F64, y: F64) {
-  tab.point_at(css("canvas"), (x + 40.0) / 2.0, (y + 850.0) / 2.0)
-}
-
-fn draw_line(tab: BrowserTab, x: F64, y: F64, to_x: F64, to_y: F64) {
-  point(tab, x, y)
-  tab.pointer_down()
-  point(tab, to_x, to_y)
-  tab.pointer_up()
-}
-
 test "dragging from one ledge to another shows the price, and letting go builds an incline" {
   set_time_limit(8m)
-  tab = open_world()
+  tab = open_page(screen: drawn)
   expect tab.texts(css(".name.cut-off")).has("California")
   expect tab.texts(css(".goal h2")) == ["Open California"]
-  point(tab, 700.0, -312.0)
+  point_at(tab, pixel_of(700.0, -312.0))
   tab.pointer_down()
-  point(tab, 890.0, -450.0)
+  point_at(tab, pixel_of(890.0, -450.0))
   look_after(tab, 200ms)
   expect tab.texts(css(".verdict")) == ["Incline, £37 · friction 4 · rope 98 cwt"]
   expect shows(tab, 787.0, -389.0, seen => seen.g > 230 and seen.r < 160)
@@ -295,35 +270,29 @@ test "dragging from one ledge to another shows the price, and letting go builds 
   expect tab.has_text(css(".toasts"), "Open California: done. The directors send £20.")
   tab.click("Close")
   expect tab.texts(css(".goal h2")) == ["Lift a wagon to California"]
-  expect tab.texts(css(".ledger dd"))[0] == "£83" and shows(tab, 787.0, -389.0, is_gravel)
+  expect figures(tab)[0] == "£83" and shows(tab, 787.0, -389.0, is_gravel)
   expect tab.texts(css(".name:not(.cut-off)"))
     == ["Harbor", "Pentre", "Matilda", "Wellington", "California"]
 }
 
 test "a line to open ground ends at a new landing, and one that's too steep is refused" {
   set_time_limit(8m)
-  tab = open_world()
-  draw_line(tab, 1025.0, -240.0, 1325.0, -240.0)
-  draw_line(tab, 1325.0, -240.0, 1350.0, -24.0)
+  tab = open_page(screen: drawn)
+  drag(tab, pixel_of(1025.0, -240.0), pixel_of(1325.0, -240.0))
+  drag(tab, pixel_of(1325.0, -240.0), pixel_of(1350.0, -24.0))
   look_after(tab, 200ms)
   expect shows(tab, 1180.0, -244.0, is_gravel) and shows(tab, 1390.0, -244.0, is_gravel)
-  expect tab.has_text(css(".toasts"), "Too steep") and tab.texts(css(".ledger dd"))[0] == "£75"
-}
-
-fn tap_at(tab: BrowserTab, x: F64, y: F64) {
-  point(tab, x, y)
-  tab.pointer_down()
-  tab.pointer_up()
+  expect tab.has_text(css(".toasts"), "Too steep") and figures(tab)[0] == "£75"
 }
 
 test "a tap on an incline shows its balance, and it can be dismantled" {
   set_time_limit(8m)
-  tab = open_world()
+  tab = open_page(screen: drawn)
   wait(3s)
   tab.click("Pause")
   expect tab.texts(css(".weights")) == ["▼72 ▲24", "▼48 ▲8", "▼48 ▲16"]
-  tap_at(tab, 912.0, -204.0)
-  expect tab.texts(css(".inspector h2")) == ["Wellington to Pentre"]
+  click_at(tab, pixel_of(912.0, -204.0))
+  expect panels(tab) == ["Wellington to Pentre"]
   expect tab.texts(css(".scales p")) == ["Down: 48", "Up: 16 + 8 friction", "Rope: 97 cwt"]
   expect tab.is_checked("Draw water when stalled")
   tab.click("Draw water when stalled")
@@ -331,7 +300,7 @@ test "a tap on an incline shows its balance, and it can be dismantled" {
 
   tab.click("Dismantle, for £38 back")
   look_after(tab, 200ms)
-  expect tab.texts(css(".ledger dd")) == ["£138", "0", "16", "61%"]
+  expect figures(tab) == ["£138", "0", "16", "61%"]
   expect tab.count(css(".inspector")) == 0 and not shows(tab, 900.0, -204.0, is_gravel)
 }
 
@@ -339,7 +308,7 @@ fn is_ballast(seen: TestColor) -> Bool { seen.b > 220 and seen.r < 100 }
 
 test "an incline built from the keyboard stalls, and water gets it going" {
   set_time_limit(8m)
-  tab = open_world()
+  tab = open_page(screen: drawn)
   tab.press_in("California", "enter")
   tab.press_in("Build to Matilda, £37", "enter")
   tab.click("Fast")
@@ -375,7 +344,7 @@ fn steer_by(tab: BrowserTab, columns: Int, levels: Int) {
 
 test "the keyboard can pick a landing, and lay a line from it to open ground" {
   set_time_limit(8m)
-  tab = open_world()
+  tab = open_page(screen: drawn)
   tab.press_in("Landing 2/21", "enter")
   tab.press_in("Draw a line with the arrow keys", "enter")
   expect tab.texts(css(".verdict")) == ["Arrow keys to aim, Enter to build"]
@@ -383,13 +352,13 @@ test "the keyboard can pick a landing, and lay a line from it to open ground" {
   expect tab.texts(css(".verdict")) == ["Incline, £33 · friction 6 · rope 102 cwt"]
 
   tab.press("enter")
-  expect tab.texts(css(".inspector h2")) == ["Landing 2/21 to Landing 1/28"]
-  expect tab.texts(css(".ledger dd"))[0] == "£67"
+  expect panels(tab) == ["Landing 2/21 to Landing 1/28"]
+  expect figures(tab)[0] == "£67"
 }
 
 test "from each kind of ledge and in each direction, the keyboard is told what the pointer is" {
   set_time_limit(8m)
-  tab = open_world()
+  tab = open_page(screen: drawn)
   tab.click("Pause")
   for (name, x, y, columns, levels) in [
     ("Harbor", 325.0, -24.0, 12, 0),
@@ -398,9 +367,9 @@ test "from each kind of ledge and in each direction, the keyboard is told what t
     ("Australia", 1275.0, -528.0, -11, 1),
     ("Abyssinia", 1400.0, -312.0, 2, -2),
   ] {
-    point(tab, x, y)
+    point_at(tab, pixel_of(x, y))
     tab.pointer_down()
-    point(tab, x + F64(columns * 25), y - F64(levels * 72))
+    point_at(tab, pixel_of(x + F64(columns * 25), y - F64(levels * 72)))
     by_pointer = tab.texts(css(".verdict"))
     tab.press("escape")
     tab.pointer_up()
@@ -412,12 +381,12 @@ test "from each kind of ledge and in each direction, the keyboard is told what t
     tab.press("escape")
   }
 
-  expect tab.texts(css(".ledger dd"))[0] == "£100"
+  expect figures(tab)[0] == "£100"
 }
 
 test "a line that the keys are drawing is only built by Enter, and is dropped with the focus" {
   set_time_limit(8m)
-  tab = open_world()
+  tab = open_page(screen: drawn)
   tab.click("Pause")
   tab.press_in("Matilda", "enter")
   tab.press_in("Draw a line with the arrow keys", "enter")
@@ -427,15 +396,15 @@ test "a line that the keys are drawing is only built by Enter, and is dropped wi
   expect shows(tab, 787.0, -389.0, seen => seen.g > 230 and seen.r < 160)
 
   tab.press("tab")
-  expect tab.count(css(".verdict")) == 0 and tab.texts(css(".ledger dd"))[0] == "£100"
+  expect tab.count(css(".verdict")) == 0 and figures(tab)[0] == "£100"
 }
 
 test "the keys pause the game, buy a wagon and open the help" {
-  tab = open_tab("/")
+  tab = open_page()
   tab.press("p")
-  expect tab.attribute("Pause", "aria-pressed") == "true"
+  expect is_paused(tab)
   tab.press("w")
-  expect tab.texts(css(".ledger dd")) == ["£92", "0", "17", "60%"]
+  expect figures(tab) == ["£92", "0", "17", "60%"]
   tab.press("?")
   expect tab.has_text(
     css(".help"),
@@ -447,100 +416,76 @@ test "the keys pause the game, buy a wagon and open the help" {
 }
 
 test "holding down W buys one wagon" {
-  tab = open_tab("/")
+  tab = open_page()
   tab.key_down("w")
   for _ in 0..20 { tab.key_repeat("w") }
   tab.key_up("w")
-  expect tab.texts(css(".ledger dd")) == ["£92", "0", "17", "60%"]
+  expect figures(tab) == ["£92", "0", "17", "60%"]
 }
 
 test "the last of the company's money is kept for lines, and the button says so" {
   set_time_limit(8m)
-  tab = open_world()
+  tab = open_page(screen: drawn)
   tab.click("Pause")
   for (x, y) in [(425.0, -96.0), (612.0, -240.0), (660.0, -168.0), (912.0, -204.0)] {
-    tap_at(tab, x, y)
+    click_at(tab, pixel_of(x, y))
     tab.click(css(".inspector > button"))
   }
 
   for _ in 0..25 { tab.press("w") }
-  expect tab.texts(css(".ledger dd"))[..3] == ["£68", "0", "37"]
+  expect figures(tab)[..3] == ["£68", "0", "37"]
   expect tab.is_disabled("Keeping £62 for lines")
 }
 
 test "on a phone, the first goal's quarries are in view, and a finger can join them" {
   set_time_limit(8m)
-  tab = open_blank_tab()
-  tab.add_gpu()
-  tab.add_touch_screen()
-  tab.resize(390, 800)
-  tab.set_frame_rate(5)
-  tab.visit("/")
-  tab.set_gpu_drawing(false)
-  wait(400ms)
+  tab = open_page(screen: Screen { width: 390, height: 800, has_touch: true })
   (from, to) = (tab.bounding_box("Matilda"), tab.bounding_box("California"))
   expect from.x > 0.0 and to.x + to.width < 390.0
 
-  tab.finger_down(css("canvas"), from.x + from.width / 2.0, from.y - 6.0)
-  tab.finger_move(css("canvas"), to.x + to.width / 2.0, to.y - 6.0)
-  tab.finger_up()
-  expect tab.texts(css(".inspector h2")) == ["California to Matilda"]
+  slide_finger(tab, (middle(from).0, from.y - 6.0), (middle(to).0, to.y - 6.0))
+  expect panels(tab) == ["California to Matilda"]
 }
 
 test "the game carries on when the GPU is lost and comes back" {
   set_time_limit(8m)
-  tab = open_world()
+  tab = open_page(screen: drawn)
   tab.click("Buy a wagon, £8")
   tab.lose_gpu(missing_for: 1s)
   tab.set_gpu_drawing(true)
   wait(2600ms)
-  expect tab.texts(css(".ledger dd"))[2] == "17" and is_green(color(tab, 1450.0, -130.0))
+  expect figures(tab)[2] == "17" and is_green(color(tab, 1450.0, -130.0))
 }
 
 test "a browser that has no GPU is told so" {
-  expect open_tab("/").is_visible("This page needs a browser that has WebGPU.")
+  expect open_page().is_visible("This page needs a browser that has WebGPU.")
 }
 
 // ## Saving
 
-const is_back = "Your saved game is back, and is paused. Press Play to go on."
 const is_unusable = "The saved game couldn't be used, so this is a new one."
 const is_not_saving = "The game isn't being saved. The browser's storage is full, or turned off."
-const opening_figures: List<Text> = ["£100", "0", "16", "60%"]
-
-fn figures(tab: BrowserTab) -> List<Text> { tab.texts(css(".ledger dd")) }
-
-fn is_paused(tab: BrowserTab) -> Bool { tab.attribute("Pause", "aria-pressed") == "true" }
-
-fn saved_position(tab: BrowserTab) -> Position { position_in(tab.stored(:local, save_key) else "") }
-
-fn open_saved(text: Str) -> BrowserTab {
-  tab = open_blank_tab()
-  tab.store(:local, save_key, text)
-  tab.visit("/")
-  tab
-}
 
 test "with nothing saved, the page opens on a new game that's running" {
-  tab = open_tab("/")
+  tab = open_page()
   expect figures(tab) == opening_figures and not is_paused(tab)
   expect tab.count(css(".notice")) == 0 and not tab.is_visible(is_unusable)
 }
 
 test "each change that the player makes is saved at once, and the browser doesn't ask" {
   set_time_limit(8m)
-  tab = open_world()
+  tab = open_page(screen: drawn)
   tab.click("Pause")
-  expect saved_position(tab).game.tick > 0
+  expect saved_game(tab).tick > 0
   tab.click("Buy a wagon, £8")
-  expect saved_position(tab).game.railway.books.fleet == 17
+  expect saved_game(tab).railway.books.fleet == 17
   tab.press_in("California", "enter")
   tab.click("Build to Matilda, £37")
-  expect saved_position(tab).game.railway.lines.size == 5
+  expect saved_game(tab).railway.lines.size == 5
   tab.click("Draw water when stalled")
-  expect saved_position(tab).game.railway.lines[4].is_sluice_open
+  expect saved_game(tab).railway.lines[4].is_sluice_open
   tab.click("Dismantle, for £37 back")
-  expect saved_position(tab).game.railway.lines.size == 4
+  expect saved_game(tab).railway.lines.size == 4
 
   tab.reload()
   expect tab.browser_messages() == [] and figures(tab)[..3] == ["£92", "0", "17"]
@@ -548,34 +493,34 @@ test "each change that the player makes is saved at once, and the browser doesn'
 
 test "a running game is saved within ten seconds, and when its tab is hidden or reloaded" {
   set_time_limit(8m)
-  tab = open_world()
+  tab = open_page(screen: drawn)
   var tick = 0
   for _ in 0..2 {
     wait(10s)
-    expect saved_position(tab).game.tick > tick
-    tick = saved_position(tab).game.tick
+    expect saved_game(tab).tick > tick
+    tick = saved_game(tab).tick
   }
 
   wait(1s)
   tab.hide()
-  expect saved_position(tab).game.tick >= tick + 10
-  tick = saved_position(tab).game.tick
+  expect saved_game(tab).tick >= tick + 10
+  tick = saved_game(tab).tick
 
   tab.show()
   wait(1s)
   tab.reload()
-  expect saved_position(tab).game.tick >= tick + 8 and is_paused(tab)
+  expect saved_game(tab).tick >= tick + 8 and is_paused(tab)
 }
 
 test "a game comes back paused with its runs where they were, and plays on as it would have" {
   set_time_limit(8m)
   var game = four_minutes_in()
-  tab = open_world(saved: save_of(game))
+  tab = open_page(screen: drawn, saved: save_of(game))
   tab.click("Play")
   wait(1s)
   expect not tab.is_visible(is_back)
   tab.click("Pause")
-  (left, shown) = (saved_position(tab), tab.texts(css(".ledger dd, .goal h2, .weights")))
+  (left, shown) = (position_in(saved_text(tab)), tab.texts(css(".ledger dd, .goal h2, .weights")))
   expect tab.count(css(".weights")) > 0
 
   // No game time passes while the player is away, or until he presses Play.
@@ -584,7 +529,7 @@ test "a game comes back paused with its runs where they were, and plays on as it
   expect tab.is_visible(is_back) and is_paused(tab)
   expect tab.texts(css(".ledger dd, .goal h2, .weights")) == shown
   tab.click("Pause")
-  expect saved_position(tab) == left
+  expect position_in(saved_text(tab)) == left
 
   tab.press_in("Fachwen", "enter")
   tab.click("See the line to Pentre")
@@ -593,7 +538,7 @@ test "a game comes back paused with its runs where they were, and plays on as it
   tab.click("Fast")
   wait(150s)
   tab.click("Pause")
-  later = saved_position(tab).game
+  later = saved_game(tab)
   while game.tick < later.tick { game.step() }
   expect later == game and later.tick >= 8400
 }
@@ -603,7 +548,7 @@ test "a save that's cut off or breaks a rule isn't played, and the player is tol
   game.buy_wagon()
   play(edit game, 2)
   text = save_of(game)
-  whole = open_saved(text)
+  whole = open_page(saved: text)
   expect figures(whole)[2] == "17" and not whole.is_visible(is_unusable)
   whole.close()
 
@@ -612,14 +557,14 @@ test "a save that's cut off or breaks a rule isn't played, and the player is tol
   too_light = text.replace(`"down"`, `"was"`).replace(`"up"`, `"down"`).replace(`"was"`, `"up"`)
   in_two_places = text.replace(`"id":16,`, `"id":0,`)
   for damaged in [text.first_bytes(text.size / 2), in_two_places, too_light] {
-    tab = open_saved(damaged)
+    tab = open_page(saved: damaged)
     expect tab.is_visible(is_unusable) and figures(tab) == opening_figures and not is_paused(tab)
     tab.close()
   }
 }
 
 test "with the storage full, play goes on, and the page says so and has the browser ask" {
-  tab = open_tab("/")
+  tab = open_page()
   tab.set_storage_full(true)
   tab.click("Buy a wagon, £8")
   expect figures(tab)[2] == "17" and tab.is_visible(is_not_saving) and not is_paused(tab)
@@ -628,7 +573,7 @@ test "with the storage full, play goes on, and the page says so and has the brow
 }
 
 test "once saving works again, the warning goes and the browser doesn't ask" {
-  tab = open_tab("/")
+  tab = open_page()
   tab.set_storage_full(true)
   tab.click("Buy a wagon, £8")
   tab.set_storage_full(false)
@@ -639,23 +584,24 @@ test "once saving works again, the warning goes and the browser doesn't ask" {
 }
 
 test "New game asks first, and then gives the opening position and replaces the save" {
-  tab = open_tab("/")
+  tab = open_page()
   tab.click("Buy a wagon, £8")
   tab.click("New game")
   tab.click("Keep this game")
-  expect figures(tab)[2] == "17" and saved_position(tab).game.railway.books.fleet == 17
+  expect figures(tab)[2] == "17" and saved_game(tab).railway.books.fleet == 17
 
   tab.click("New game")
   tab.click("Start again")
-  expect figures(tab) == opening_figures and saved_position(tab) == Position { game: Game() }
-  expect saved_position(tab).game.railway.lines.size == 4
+  expect figures(tab) == opening_figures
+    and position_in(saved_text(tab)) == Position { game: Game() }
+  expect saved_game(tab).railway.lines.size == 4
   tab.reload()
   expect figures(tab) == opening_figures
 }
 
 test "a new game is drawn afresh, with none of the old one's wagons or panels" {
   set_time_limit(8m)
-  tab = open_world(saved: save_of(at_second(240)))
+  tab = open_page(screen: drawn, saved: save_of(at_second(240)))
   tab.press_in("Fachwen", "enter")
   tab.click("New game")
   tab.click("Start again")
@@ -671,7 +617,7 @@ test "the toolbar fits a narrow phone, even with its longest words" {
   var game = Game()
   dismantle_all(edit game)
   for _ in 0..25 { game.buy_wagon() }
-  tab = open_saved(save_of(game))
+  tab = open_page(saved: save_of(game))
   tab.resize(320, 640)
   expect tab.is_disabled("Keeping £62 for lines")
   last = tab.bounding_box("How it works")
@@ -682,11 +628,9 @@ test "the toolbar fits a narrow phone, even with its longest words" {
 
 fn pressed_order(tab: BrowserTab) -> List<Text> { tab.texts(css(".orders [aria-pressed=true]")) }
 
-fn marked_quarries(tab: BrowserTab) -> List<Text> { tab.texts(css(".name:has(.order)")) }
-
 test "the keyboard gives a quarry its order, which shows on its label and is saved" {
   set_time_limit(8m)
-  tab = open_world()
+  tab = open_page(screen: drawn)
   tab.click("Pause")
   tab.press_in("Pentre", "enter")
   expect tab.count(css(".orders")) == 0 and marked_quarries(tab) == []
@@ -702,7 +646,7 @@ test "the keyboard gives a quarry its order, which shows on its label and is sav
     expect marked_quarries(tab) == ["Matilda Resting", "{quarry} Favored"]
   }
 
-  expect saved_position(tab).game.order_for(:australia) == :favor and figures(tab)[0] == "£100"
+  expect saved_game(tab).order_for(:australia) == :favor and figures(tab)[0] == "£100"
   tab.reload()
   wait(400ms)
   expect marked_quarries(tab) == ["Matilda Resting", "Australia Favored"]
@@ -715,14 +659,9 @@ test "the keyboard gives a quarry its order, which shows on its label and is sav
 
 const sets_switch = "Make up sets of three"
 
-fn pick_line(tab: BrowserTab, from: Str, to: Str) {
-  tab.press_in(from, "enter")
-  tab.press_in("See the line to {to}", "enter")
-}
-
 test "the keyboard works an incline's switch, which is saved, and is off once it's rebuilt" {
   set_time_limit(8m)
-  tab = open_world()
+  tab = open_page(screen: drawn)
   tab.click("Pause")
   pick_line(tab, "Pentre", "Landing 2/21")
   expect tab.is_visible("The ponies are at work.") and not tab.is_visible(sets_switch)
@@ -732,7 +671,7 @@ test "the keyboard works an incline's switch, which is saved, and is off once it
   tab.press_in("Draw water when stalled", "tab")
   tab.press("space")
   expect tab.is_checked(sets_switch) and figures(tab)[0] == "£100"
-  expect all_switches(saved_position(tab).game) == [false, true, false, false]
+  expect all_switches(saved_game(tab)) == [false, true, false, false]
   pick_line(tab, "Harbor", "Landing 2/21")
   expect not tab.is_checked(sets_switch)
 
@@ -750,15 +689,7 @@ test "on a narrow phone, the panel tells of a set, and a finger on the switch le
   set_time_limit(8m)
   var game = last_wagon_waiting()
   play(edit game, 30)
-  tab = open_blank_tab()
-  tab.store(:local, save_key, save_of(game))
-  tab.add_gpu()
-  tab.add_touch_screen()
-  tab.resize(320, 640)
-  tab.set_frame_rate(5)
-  tab.visit("/")
-  tab.set_gpu_drawing(false)
-  wait(400ms)
+  tab = open_page(screen: Screen { width: 320, height: 640, has_touch: true }, saved: save_of(game))
   pick_line(tab, "Landing 2/21", "Matilda")
   expect tab.texts(css(".report")) == ["Making up a set: 1 of 3 wagons."]
   expect not tab.overflows_horizontally(css("#inspector"))
@@ -776,7 +707,7 @@ test "on a narrow phone, the panel tells of a set, and a finger on the switch le
 
 const no_returns = "There are no returns until a whole minute has been played."
 
-fn open_at(seconds: Int) -> BrowserTab { open_saved(save_of(at_second(seconds))) }
+fn open_at(seconds: Int) -> BrowserTab { open_page(saved: save_of(at_second(seconds))) }
 
 fn rate(tab: BrowserTab) -> List<Text> { tab.texts(css(".rate p")) }
 
@@ -787,7 +718,7 @@ fn chart_figures(tab: BrowserTab) -> List<Text> {
 
 test "the returns give no figures until the first minute ends, and play goes on while they're open" {
   set_time_limit(8m)
-  tab = open_world(saved: save_of(at_second(59)))
+  tab = open_page(screen: drawn, saved: save_of(at_second(59)))
   tab.click("Returns")
   expect rate(tab) == ["No returns yet"]
     and tab.texts(css("#returns > :not(header)")) == [no_returns]
@@ -874,7 +805,7 @@ test "each figure of a line is in its own column" {
   var game = at_minute(5)
   game.build(Gallery.matilda.spot, harbor)
   play(edit game, 180)
-  tab = open_saved(save_of(game))
+  tab = open_page(saved: save_of(game))
   tab.click("Returns")
   traffic = game.returns.traffic_on(game.railway.lines[0].route)
   expect Set.of([traffic.runs, traffic.down, traffic.up, traffic.water]).size == 4
@@ -887,7 +818,7 @@ test "a quarry's row picks it, and has its new order when the returns come back"
   tab.click("Returns")
   tab.press_in(css(".row-link", text: "Abyssinia"), "tab")
   tab.press("enter")
-  expect tab.texts(css(".inspector h2")) == ["Australia"] and tab.is_focused(css("#inspector"))
+  expect panels(tab) == ["Australia"] and tab.is_focused(css("#inspector"))
   tab.click("Rest")
   tab.press("escape")
   expect quarry_rows(tab)[4] == "Australia Resting 0" and tab.is_focused(css("#returns"))
@@ -895,7 +826,7 @@ test "a quarry's row picks it, and has its new order when the returns come back"
 
 test "a dismantled line's row goes, and a rebuilt one's is last and picks it by keyboard" {
   set_time_limit(8m)
-  tab = open_world(saved: save_of(at_minute(10)))
+  tab = open_page(screen: drawn, saved: save_of(at_minute(10)))
   tab.click("Returns")
   others = line_rows(tab)[1..]
   tab.click("Wellington to Pentre")
@@ -907,13 +838,13 @@ test "a dismantled line's row goes, and a rebuilt one's is last and picks it by 
   tab.click("Returns")
   expect line_rows(tab) == others + ["Wellington to Pentre 0 0 0 0"]
   tab.press_in("Wellington to Pentre", "enter")
-  expect tab.texts(css(".inspector h2")) == ["Wellington to Pentre"]
+  expect panels(tab) == ["Wellington to Pentre"]
 }
 
 test "with no lines, the returns say so" {
   var game = at_minute(1)
   dismantle_all(edit game)
-  tab = open_saved(save_of(game))
+  tab = open_page(saved: save_of(game))
   tab.click("Returns")
   expect tab.has_text(css(".lines"), "There are no lines.") and tab.is_visible("In the last minute")
 }
@@ -926,7 +857,7 @@ test "a long list of lines is in pages" {
     }
   }
 
-  tab = open_saved(save_of(game))
+  tab = open_page(saved: save_of(game))
   tab.click("Returns")
   expect line_rows(tab).size == 25
   tab.click("Next page")
@@ -935,7 +866,7 @@ test "a long list of lines is in pages" {
 
 test "on a narrow phone the returns fit, and a row brings its quarry into view for an order" {
   set_time_limit(8m)
-  tab = open_world(saved: save_of(at_minute(10)))
+  tab = open_page(screen: drawn, saved: save_of(at_minute(10)))
   tab.resize(320, 640)
   tab.reload()
   wait(400ms)
@@ -981,12 +912,12 @@ test "the keyboard opens and closes the returns, and a new game clears them" {
 const has_gone_on = "The game has gone on elsewhere"
 
 test "a tab that another has overtaken can't be played, and offers to carry on from that save" {
-  first = open_tab("/")
+  first = open_page()
   first.click("Pause")
-  second = open_tab("/")
+  second = open_page()
   expect second.is_visible(is_back) and not first.is_visible(has_gone_on)
   second.click("Buy a wagon, £8")
-  theirs = second.stored(:local, save_key)
+  theirs = saved_text(second)
   expect first.is_visible(has_gone_on) and not second.is_visible(has_gone_on)
 
   for key in ["w", "w", "p", "f", "escape", "escape"] { first.press(key) }
@@ -994,7 +925,7 @@ test "a tab that another has overtaken can't be played, and offers to carry on f
   first.show()
   wait(20s)
   expect first.is_visible(has_gone_on) and is_paused(first) and figures(first)[2] == "16"
-  expect first.stored(:local, save_key) == theirs
+  expect saved_text(first) == theirs
 
   first.click("Carry on from that save")
   expect figures(first)[2] == "17" and is_paused(first) and not first.is_visible(has_gone_on)
@@ -1002,12 +933,12 @@ test "a tab that another has overtaken can't be played, and offers to carry on f
   // Taking over is no change, so the second tab only has to give way at the next one.
   expect not second.is_visible(has_gone_on)
   first.click("Buy a wagon, £8")
-  expect second.is_visible(has_gone_on) and saved_position(first).game.railway.books.fleet == 18
+  expect second.is_visible(has_gone_on) and saved_game(first).railway.books.fleet == 18
 }
 
 test "a tab that never heard of another's save finds it before it plays or saves" {
   theirs = save_of(four_minutes_in())
-  tab = open_tab("/")
+  tab = open_page()
   tab.store(:local, save_key, theirs, is_heard: false)
   match each(0..5) {
     0 => tab.click("Buy a wagon, £8")
@@ -1024,12 +955,12 @@ test "a tab that never heard of another's save finds it before it plays or saves
   }
 
   expect tab.is_visible(has_gone_on) and is_paused(tab) and figures(tab) == opening_figures
-  expect tab.stored(:local, save_key) == theirs
+  expect saved_text(tab) == theirs
 }
 
 test "a running game stops when another tab saves, and its offer can't be dismissed" {
   set_time_limit(8m)
-  tab = open_world()
+  tab = open_page(screen: drawn)
   tab.store(:local, save_key, save_of(four_minutes_in()))
   stopped = figures(tab)
   for _ in 0..3 { tab.press("escape") }
@@ -1041,11 +972,11 @@ test "a running game stops when another tab saves, and its offer can't be dismis
 }
 
 test "emptying the browser's storage isn't taken for another tab's game" {
-  tab = open_tab("/")
+  tab = open_page()
   tab.click("Buy a wagon, £8")
   tab.store(:local, save_key, none)
   tab.click("Buy a wagon, £8")
-  expect saved_position(tab).game.railway.books.fleet == 18
+  expect saved_game(tab).railway.books.fleet == 18
 }
 
 type Turn = buy | take_offer | hide | reload
@@ -1053,7 +984,7 @@ type Turns = List<(Bool, Turn)> where it.size <= 12
 
 test "however two tabs take turns, every wagon that either buys is in the save" (turns: Turns) {
   set_time_limit(120s)
-  (first, second) = (open_tab("/"), open_tab("/"))
+  (first, second) = (open_page(), open_page())
   var fleet = 16
   for (is_first, turn) in turns {
     tab = if is_first { first } else { second }
@@ -1072,6 +1003,6 @@ test "however two tabs take turns, every wagon that either buys is in the save" 
     }
 
     expect tab.is_visible(has_gone_on) or figures(tab)[2] == "{fleet}"
-    expect fleet == 16 or saved_position(tab).game.railway.books.fleet == fleet
+    expect fleet == 16 or saved_game(tab).railway.books.fleet == fleet
   }
 }

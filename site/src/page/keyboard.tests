@@ -4,7 +4,10 @@ import ../game/game { Game }
 import ../game/places { harbor, name_of }
 import ../game/planning
 import ../rules/survey { Spot }
-import ./touch { dot, is_clear, is_inside, middle, name_box, open_paused, panels, saved_game, span }
+import ../testing/tabs {
+  Screen, desktop, dot, is_clear, is_inside, middle, name_box, open_paused, panels, saved_game,
+  span,
+}
 
 with test_tabs
 
@@ -17,7 +20,7 @@ fn point_of(tab: BrowserTab, spot: Spot) -> (F64, F64) {
 
 test "zoomed in, a line that the keys draw from the harbor stays in view with its price" {
   set_time_limit(8m)
-  tab = open_paused(1280, 800, Game(), has_touch: false)
+  tab = open_paused(desktop, Game())
   tab.click("Zoom in")
   zoomed = span(tab)
   tab.press_in(css("canvas"), "tab")
@@ -38,7 +41,7 @@ test "zoomed in, a line that the keys draw from the harbor stays in view with it
 
 test "the view doesn't move for a place that already shows" {
   set_time_limit(8m)
-  tab = open_paused(1280, 800, Game(), has_touch: false)
+  tab = open_paused(desktop, Game())
   for _ in 0..2 {
     was = name_box(tab, "Matilda")
     tab.focus("Matilda")
@@ -50,7 +53,7 @@ test "the view doesn't move for a place that already shows" {
 test "every place and landing that Tab reaches is clear of the panels, at the same zoom" {
   set_time_limit(8m)
   (width, height) = each((1280, 800), (390, 664))
-  tab = open_paused(width, height, Game(), has_touch: false)
+  tab = open_paused(Screen { width, height }, Game())
   for _ in 0..3 { tab.press_in(css("canvas"), "+") }
   zoomed = span(tab)
   for spot in planning.ledges(Game().railway) {
@@ -63,7 +66,7 @@ test "every place and landing that Tab reaches is clear of the panels, at the sa
 
 test "a place isn't hidden by the panel that Enter opens, nor a line's end by zooming" {
   set_time_limit(8m)
-  tab = open_paused(1280, 800, Game(), has_touch: false)
+  tab = open_paused(desktop, Game())
   tab.click("Zoom in")
   for _ in 0..3 { tab.press_in(css("canvas"), "right") }
   tab.focus("Matilda")
@@ -83,7 +86,7 @@ test "a place isn't hidden by the panel that Enter opens, nor a line's end by zo
 test "all round the grid, a line's end and its price are in the window" {
   set_time_limit(8m)
   (width, height) = each((1280, 800), (390, 664))
-  tab = open_paused(width, height, Game(), has_touch: false)
+  tab = open_paused(Screen { width, height }, Game())
   if width > height { tab.click("Zoom in") }
   zoomed = span(tab)
   tab.press_in("Harbor", "enter")

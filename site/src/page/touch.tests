@@ -1,61 +1,18 @@
 // The whole page, on a touch screen. Positions are pixels from the window's top left.
-import test_tabs { BoundingBox, BrowserTab, css, open_blank_tab, wait }
+import test_tabs { BoundingBox, BrowserTab, css, wait }
 import ../game/game { Game }
 import ../game/places { Gallery, name_of }
 import ../scene/lens { Lens, place_of }
-import ../testing/games { position_in, save_of }
-import ./keeping
+import ../testing/tabs {
+  Screen, clear_notice, click_at, dot, is_clear, middle, name_box, open_paused, panels, phone,
+  saved_game, slide_finger, span, tap_at,
+}
 
 with test_tabs
-
-// The game comes from a save, so it's paused.
-pub fn open_paused(width: Int, height: Int, game: Game, has_touch: Bool = true) -> BrowserTab {
-  tab = open_blank_tab()
-  tab.store(:local, keeping.key, save_of(game))
-  tab.add_gpu()
-  if has_touch { tab.add_touch_screen() }
-  tab.resize(width, height)
-  tab.set_frame_rate(5)
-  tab.set_gpu_drawing(false)
-  load_page(tab)
-  tab
-}
-
-// Play is pressed for no time, to clear the notice that the game is back.
-fn load_page(tab: BrowserTab) {
-  tab.visit("/")
-  wait(400ms)
-  for _ in 0..2 { tab.press("p") }
-}
-
-pub fn saved_game(tab: BrowserTab) -> Game {
-  position_in(tab.stored(:local, keeping.key) else "").game
-}
-
-pub fn panels(tab: BrowserTab) -> List<Text> { tab.texts(css(".inspector h2")) }
 
 fn close_panel(tab: BrowserTab) {
   tab.click("Close")
   expect panels(tab) == []
-}
-
-pub fn middle(box: BoundingBox) -> (F64, F64) {
-  (box.x + box.width / 2.0, box.y + box.height / 2.0)
-}
-
-pub fn name_box(tab: BrowserTab, name: Str) -> BoundingBox {
-  tab.bounding_box(css(".name, .landing", showing: name))
-}
-
-fn tap_at(tab: BrowserTab, at: (F64, F64)) {
-  tab.finger_down(css("main"), at.0, at.1)
-  tab.finger_up()
-}
-
-fn slide(tab: BrowserTab, from: (F64, F64), to: (F64, F64)) {
-  tab.finger_down(css("main"), from.0, from.1)
-  tab.finger_move(css("main"), to.0, to.1)
-  tab.finger_up()
 }
 
 // ## Taps
@@ -64,7 +21,7 @@ const sluice_switch = "Draw water when stalled"
 
 test "a tap on an incline leaves its sluice open, and the next tap shuts it" {
   set_time_limit(8m)
-  tab = open_paused(1024, 640, Game())
+  tab = open_paused(Screen { width: 1024, height: 640, has_touch: true }, Game())
   tap_at(tab, (290.0, 479.0))
   expect panels(tab) == ["Landing 2/21 to Harbor"] and tab.is_checked(sluice_switch)
   expect not tab.is_focused(sluice_switch)
@@ -74,7 +31,7 @@ test "a tap on an incline leaves its sluice open, and the next tap shuts it" {
 
 test "a tap on an incline leaves its sets off" {
   set_time_limit(8m)
-  tab = open_paused(1024, 690, Game())
+  tab = open_paused(Screen { width: 1024, height: 690, has_touch: true }, Game())
   tap_at(tab, (290.0, 504.0))
   expect panels(tab) == ["Landing 2/21 to Harbor"] and not tab.is_checked("Make up sets of three")
 }
@@ -87,13 +44,13 @@ fn tramway_at(tab: BrowserTab) -> (F64, F64) {
 
 test "a tap on a tramway, where its Dismantle button will be, leaves it standing" {
   set_time_limit(8m)
-  tab = open_paused(390, 664, Game())
+  tab = open_paused(phone, Game())
   tap_at(tab, tramway_at(tab))
   button = middle(tab.bounding_box("Dismantle, for £22 back"))
   tab.tap("Close")
   for _ in 0..2 { tab.press_in(css("canvas"), "+") }
   (x, y) = tramway_at(tab)
-  slide(tab, (200.0, 300.0), (200.0 + button.0 - x, 300.0 + button.1 - y))
+  slide_finger(tab, (200.0, 300.0), (200.0 + button.0 - x, 300.0 + button.1 - y))
 
   tap_at(tab, button)
   expect saved_game(tab).funds == 100 and saved_game(tab).railway.lines.size == 4
@@ -103,32 +60,12 @@ test "a tap on a tramway, where its Dismantle button will be, leaves it standing
   expect saved_game(tab).funds == 122
 }
 
-fn click_at(tab: BrowserTab, at: (F64, F64)) {
-  tab.point_at(css("main"), at.0, at.1)
-  tab.pointer_down()
-  tab.pointer_up()
-}
-
-// Whether something is all inside the window, with no panel or button over it.
-pub fn is_clear(tab: BrowserTab, box: BoundingBox) -> Bool {
-  is_inside(tab, box)
-    and not tab.bounding_boxes(css(".panel, .zoomable-buttons")).any(cover => cover.overlaps(box))
-}
-
-pub fn is_inside(tab: BrowserTab, box: BoundingBox) -> Bool {
-  window = tab.bounding_box(css("main"))
-  0.0 <= box.x <= window.width - box.width and 0.0 <= box.y <= window.height - box.height
-}
-
-pub fn dot(at: (F64, F64)) -> BoundingBox {
-  BoundingBox { x: at.0 - 1.0, y: at.1 - 1.0, width: 2.0, height: 2.0 }
-}
-
 test "anywhere along any line, a tap picks what a click does, and changes nothing" {
   set_time_limit(8m)
   (width, height) = each((390, 664), (320, 560), (1024, 640))
   game = Game()
-  (tab, opening) = (open_paused(width, height, game), Lens.opening((width, height)))
+  tab = open_paused(Screen { width, height, has_touch: true }, game)
+  opening = Lens.opening((width, height))
   var covered = 0
   for line in game.railway.lines {
     for step in 0..=4 {
@@ -167,7 +104,7 @@ const water_button = (285.0, 326.0)
 
 test "a button that appears under a finger isn't pressed when that lifts" {
   set_time_limit(8m)
-  tab = open_paused(390, 664, before_stall(1))
+  tab = open_paused(phone, before_stall(1))
   tab.tap("Play")
   expect not tab.is_visible("Send water")
   tab.finger_down(css("canvas"), water_button.0, water_button.1)
@@ -181,11 +118,6 @@ test "a button that appears under a finger isn't pressed when that lifts" {
 // ## Two fingers
 
 const pentre_ledge = (278.0, 422.0)
-
-// The pixels from the harbor to Pentre, which grow with the zoom.
-pub fn span(tab: BrowserTab) -> F64 {
-  (middle(name_box(tab, "Pentre")).0 - middle(name_box(tab, "Harbor")).0).round()
-}
 
 // Where a finger lands, and where it lifts.
 data Stroke { from: (F64, F64), to: (F64, F64) }
@@ -207,7 +139,7 @@ const from_pentre = Stroke { from: pentre_ledge, to: (228.0, 492.0) }
 test "a pinch from a ledge and Send water only zooms, and a tap then sends the water" {
   set_time_limit(8m)
   game = before_stall(0)
-  tab = open_paused(390, 664, game)
+  tab = open_paused(phone, game)
   (was, from_button) = (span(tab), Stroke { from: water_button, to: (315.0, 256.0) })
   pinch(tab, each([from_pentre, from_button], [from_button, from_pentre]))
   expect saved_game(tab).funds == game.funds and saved_game(tab) == game and panels(tab) == []
@@ -221,7 +153,7 @@ test "a pinch from a ledge and Send water only zooms, and a tap then sends the w
 test "a pinch from a ledge and the company's panel builds nothing" {
   set_time_limit(8m)
   game = before_stall(0)
-  tab = open_paused(390, 664, game)
+  tab = open_paused(phone, game)
   pinch(tab, [from_pentre, Stroke { from: (200.0, 190.0), to: (230.0, 120.0) }])
   expect saved_game(tab).funds == game.funds and saved_game(tab) == game and panels(tab) == []
   tab.tap("Send water")
@@ -240,7 +172,7 @@ fn landing_points(tab: BrowserTab) -> List<((F64, F64), Bool)> {
 test "wherever and whenever a second finger lands, the line is dropped and the game is untouched" {
   set_time_limit(8m)
   game = before_stall(0)
-  tab = open_paused(390, 664, game)
+  tab = open_paused(phone, game)
   lands_first = each(true, false)
   for ((x, y), is_on_mountain) in landing_points(tab) {
     was = span(tab)
@@ -260,14 +192,16 @@ test "wherever and whenever a second finger lands, the line is dropped and the g
     tab.finger_move(css("main"), 370.0, 494.0)
     tab.finger_up()
     expect saved_game(tab).funds == game.funds and saved_game(tab) == game and panels(tab) == []
-    load_page(tab)
+    tab.visit("/")
+    wait(400ms)
+    clear_notice(tab)
   }
 }
 
 test "two fingers that tap together press and pick nothing, whichever lifts first" {
   set_time_limit(8m)
   game = before_stall(0)
-  tab = open_paused(390, 664, game)
+  tab = open_paused(phone, game)
   points = landing_points(tab).map(point => point.0) + [pentre_ledge]
   for first in points {
     for second in points.filter(point => point != first) {
@@ -283,18 +217,18 @@ test "two fingers that tap together press and pick nothing, whichever lifts firs
 
 test "a finger whose button vanishes isn't taken for half of the next touch" {
   set_time_limit(8m)
-  tab = open_paused(390, 664, before_stall(0))
+  tab = open_paused(phone, before_stall(0))
   tab.finger_down(css("main"), water_button.0, water_button.1)
   tab.press_in("Send water", "enter")
   tab.finger_move(css("main"), water_button.0, 180.0)
   tab.finger_up()
-  slide(tab, from_pentre.from, from_pentre.to)
+  slide_finger(tab, from_pentre.from, from_pentre.to)
   expect panels(tab) == ["Pentre to Landing 0/28"]
 }
 
 test "a finger that lifts doesn't build the line that the keys are drawing" {
   set_time_limit(8m)
-  tab = open_paused(390, 664, Game())
+  tab = open_paused(phone, Game())
   tab.finger_down(css("canvas"), 60.0, 260.0)
   tab.press_in("Matilda", "enter")
   tab.press_in("Draw a line with the arrow keys", "enter")
@@ -308,7 +242,7 @@ test "a finger that lifts doesn't build the line that the keys are drawing" {
 
 test "a tap low on Matilda's name, or where her incline runs behind it, picks Matilda" {
   set_time_limit(8m)
-  tab = open_paused(390, 664, Game())
+  tab = open_paused(phone, Game())
   for at in [(229.0, 373.0), (210.0, 366.0)] {
     tap_at(tab, at)
     expect panels(tab) == ["Matilda"]
@@ -317,7 +251,7 @@ test "a tap low on Matilda's name, or where her incline runs behind it, picks Ma
 
   // The tops of the names are on their ledges.
   (from, to) = (name_box(tab, "Matilda"), name_box(tab, "California"))
-  slide(tab, (middle(from).0, from.y + 1.0), (middle(to).0, to.y + 1.0))
+  slide_finger(tab, (middle(from).0, from.y + 1.0), (middle(to).0, to.y + 1.0))
   expect panels(tab) == ["California to Matilda"] and saved_game(tab).funds == 100 - 37
 }
 
@@ -331,12 +265,12 @@ test "a tap or a click on any corner that shows of any name picks that place" {
   set_time_limit(8m)
   var game = Game()
   game.give_order(:matilda, :favor)
-  (width, height, has_touch) = each((390, 664, true), (844, 390, false))
-  tab = open_paused(width, height, game, has_touch: has_touch)
+  screen = each(phone, Screen { width: 844, height: 390 })
+  tab = open_paused(screen, game)
   var tried = 0
   for name in places.named.map(name_of) {
     for at in corners(name_box(tab, name)).filter(at => is_clear(tab, dot(at))) {
-      if has_touch { tap_at(tab, at) } else { click_at(tab, at) }
+      if screen.has_touch { tap_at(tab, at) } else { click_at(tab, at) }
       expect panels(tab) == [name]
       tab.press("escape")
       tried += 1
@@ -348,7 +282,7 @@ test "a tap or a click on any corner that shows of any name picks that place" {
 
 test "a landing's name picks it only while that shows" {
   set_time_limit(8m)
-  tab = open_paused(390, 664, Game())
+  tab = open_paused(phone, Game())
   corner = corners(name_box(tab, "Landing 2/21"))[3]
   tab.focus("Landing 2/21")
   click_at(tab, corner)
