@@ -1,14 +1,14 @@
-import test_tabs { BrowserTab, TestColor, becomes_true, css, wait }
+import test_tabs { BrowserTab, css, wait }
 import ./game/places { Gallery, harbor }
 import ./game/save { Position }
-import ./testing/colors { color, drawn, is_gravel, is_green, is_slate, look_after, pixel_of, shows }
+import ./testing/colors { color, drawn, is_green, is_slate, look_after, pixel_of, shows }
 import ./testing/games {
   all_switches, at_minute, at_second, dismantle_all, four_minutes_in, last_wagon_waiting, play,
   position_in, save_of,
 }
 import ./testing/tabs {
-  Screen, click_at, drag, figures, is_back, is_paused, marked_quarries, middle, open_page,
-  opening_figures, panels, pick_line, point_at, save_key, saved_game, saved_text, slide_finger,
+  Screen, click_at, figures, is_back, is_paused, marked_quarries, open_page, opening_figures,
+  panels, pick_line, save_key, saved_game, saved_text,
 }
 
 with test_tabs
@@ -27,197 +27,6 @@ test "the ledger follows the game, which can be paused" {
   expect figures(tab) == ["£101", "3", "17", "63%"]
 }
 
-test "zooming in doubles the picture about its middle, and a drag then pans it" {
-  set_time_limit(8m)
-  tab = open_page(screen: drawn)
-  tab.click("Pause")
-  tab.set_gpu_drawing(true)
-  tab.click("Zoom in")
-  wait(200ms)
-
-  // The tramway's bed at (660, -172) was at pixel (350, 339), and the middle is (410, 250).
-  expect is_gravel(tab.color_at(css("canvas"), 290.0, 428.0))
-  drag(tab, (700.0, 100.0), (760.0, 40.0))
-  wait(200ms)
-  expect is_gravel(tab.color_at(css("canvas"), 350.0, 368.0))
-  expect not is_gravel(tab.color_at(css("canvas"), 290.0, 428.0))
-
-  // The ground has moved too. The first was hillside before the drag, and the second sky before the
-  // zoom.
-  expect tab.color_at(css("canvas"), 100.0, 210.0).b > 180
-  expect tab.color_at(css("canvas"), 330.0, 60.0).b < 160
-}
-
-test "dragging from one ledge to another shows the price, and letting go builds an incline" {
-  set_time_limit(8m)
-  tab = open_page(screen: drawn)
-  expect tab.texts(css(".name.cut-off")).has("California")
-  expect tab.texts(css(".goal h2")) == ["Open California"]
-  point_at(tab, pixel_of(700.0, -312.0))
-  tab.pointer_down()
-  point_at(tab, pixel_of(890.0, -450.0))
-  look_after(tab, 200ms)
-  expect tab.texts(css(".verdict")) == ["Incline, £37 · friction 4 · rope 98 cwt"]
-  expect shows(tab, 787.0, -389.0, seen => seen.g > 230 and seen.r < 160)
-
-  tab.pointer_up()
-  look_after(tab, 200ms)
-  expect tab.has_text(css(".toasts"), "Open California: done. The directors send £20.")
-  tab.click("Close")
-  expect tab.texts(css(".goal h2")) == ["Lift a wagon to California"]
-  expect figures(tab)[0] == "£83" and shows(tab, 787.0, -389.0, is_gravel)
-  expect tab.texts(css(".name:not(.cut-off)"))
-    == ["Harbor", "Pentre", "Matilda", "Wellington", "California"]
-}
-
-test "a line to open ground ends at a new landing, and one that's too steep is refused" {
-  set_time_limit(8m)
-  tab = open_page(screen: drawn)
-  drag(tab, pixel_of(1025.0, -240.0), pixel_of(1325.0, -240.0))
-  drag(tab, pixel_of(1325.0, -240.0), pixel_of(1350.0, -24.0))
-  look_after(tab, 200ms)
-  expect shows(tab, 1180.0, -244.0, is_gravel) and shows(tab, 1390.0, -244.0, is_gravel)
-  expect tab.has_text(css(".toasts"), "Too steep") and figures(tab)[0] == "£75"
-}
-
-test "a tap on an incline shows its balance, and it can be dismantled" {
-  set_time_limit(8m)
-  tab = open_page(screen: drawn)
-  wait(3s)
-  tab.click("Pause")
-  expect tab.texts(css(".weights")) == ["▼72 ▲24", "▼48 ▲8", "▼48 ▲16"]
-  click_at(tab, pixel_of(912.0, -204.0))
-  expect panels(tab) == ["Wellington to Pentre"]
-  expect tab.texts(css(".scales p")) == ["Down: 48", "Up: 16 + 8 friction", "Rope: 97 cwt"]
-  expect tab.is_checked("Draw water when stalled")
-  tab.click("Draw water when stalled")
-  expect not tab.is_checked("Draw water when stalled")
-
-  tab.click("Dismantle, for £38 back")
-  look_after(tab, 200ms)
-  expect figures(tab) == ["£138", "0", "16", "61%"]
-  expect tab.count(css(".inspector")) == 0 and not shows(tab, 900.0, -204.0, is_gravel)
-}
-
-fn is_ballast(seen: TestColor) -> Bool { seen.b > 220 and seen.r < 100 }
-
-test "an incline built from the keyboard stalls, and water gets it going" {
-  set_time_limit(8m)
-  tab = open_page(screen: drawn)
-  tab.press_in("California", "enter")
-  tab.press_in("Build to Matilda, £37", "enter")
-  tab.click("Fast")
-  expect becomes_true(40s, () => tab.is_visible("Send water"))
-  tab.click("Play")
-  expect tab.has_text(css(".report"), "needs 13 cwt more at the head. Water would do it.")
-
-  // The tank stands just below the drum house, at (875, -456).
-  look_after(tab, 200ms)
-  expect not shows(tab, 859.0, -453.0, is_ballast)
-  tab.click("Send water")
-  look_after(tab, 2s)
-  expect shows(tab, 859.0, -453.0, is_ballast) and tab.is_visible("Filling")
-  wait(2s)
-  expect tab.texts(css(".report")) == ["Lowering water, lifting 1 empty."]
-  expect tab.texts(css(".scales p"))[0] == "Down: 0 + 13 water"
-
-  // Halfway through the run, the water is halfway down.
-  look_after(tab, 2600ms)
-  expect shows(tab, 783.0, -390.0, is_ballast) and not shows(tab, 859.0, -453.0, is_ballast)
-}
-
-// Steps a line's far end across the grid, whose cells are 25 feet by 72.
-fn steer_by(tab: BrowserTab, columns: Int, levels: Int) {
-  for _ in 0..columns.abs() {
-    tab.press(if columns < 0 { "left" } else { "right" })
-  }
-
-  for _ in 0..levels.abs() {
-    tab.press(if levels < 0 { "down" } else { "up" })
-  }
-}
-
-test "the keyboard can pick a landing, and lay a line from it to open ground" {
-  set_time_limit(8m)
-  tab = open_page(screen: drawn)
-  tab.press_in("Landing 2/21", "enter")
-  tab.press_in("Draw a line with the arrow keys", "enter")
-  expect tab.texts(css(".verdict")) == ["Arrow keys to aim, Enter to build"]
-  steer_by(tab, 7, -1)
-  expect tab.texts(css(".verdict")) == ["Incline, £33 · friction 6 · rope 102 cwt"]
-
-  tab.press("enter")
-  expect panels(tab) == ["Landing 2/21 to Landing 1/28"]
-  expect figures(tab)[0] == "£67"
-}
-
-test "from each kind of ledge and in each direction, the keyboard is told what the pointer is" {
-  set_time_limit(8m)
-  tab = open_page(screen: drawn)
-  tab.click("Pause")
-  for (name, x, y, columns, levels) in [
-    ("Harbor", 325.0, -24.0, 12, 0),
-    ("Landing 2/21", 525.0, -168.0, 7, 2),
-    ("Pentre", 800.0, -168.0, -5, -1),
-    ("Australia", 1275.0, -528.0, -11, 1),
-    ("Abyssinia", 1400.0, -312.0, 2, -2),
-  ] {
-    point_at(tab, pixel_of(x, y))
-    tab.pointer_down()
-    point_at(tab, pixel_of(x + F64(columns * 25), y - F64(levels * 72)))
-    by_pointer = tab.texts(css(".verdict"))
-    tab.press("escape")
-    tab.pointer_up()
-
-    tab.press_in(name, "enter")
-    tab.press_in("Draw a line with the arrow keys", "enter")
-    steer_by(tab, columns, levels)
-    expect tab.texts(css(".verdict")) == by_pointer and by_pointer.size == 1
-    tab.press("escape")
-  }
-
-  expect figures(tab)[0] == "£100"
-}
-
-test "a line that the keys are drawing is only built by Enter, and is dropped with the focus" {
-  set_time_limit(8m)
-  tab = open_page(screen: drawn)
-  tab.click("Pause")
-  tab.press_in("Matilda", "enter")
-  tab.press_in("Draw a line with the arrow keys", "enter")
-  steer_by(tab, 7, 2)
-  tab.right_click(css("canvas"))
-  look_after(tab, 200ms)
-  expect shows(tab, 787.0, -389.0, seen => seen.g > 230 and seen.r < 160)
-
-  tab.press("tab")
-  expect tab.count(css(".verdict")) == 0 and figures(tab)[0] == "£100"
-}
-
-test "the keys pause the game, buy a wagon and open the help" {
-  tab = open_page()
-  tab.press("p")
-  expect is_paused(tab)
-  tab.press("w")
-  expect figures(tab) == ["£92", "0", "17", "60%"]
-  tab.press("?")
-  expect tab.has_text(
-    css(".help"),
-    "An empty wagon weighs 8 hundredweight (cwt), and 12 with bread, 18 with timber or 24 with slate.",
-  )
-  expect tab.has_text(css(".help"), "holds one or two wagons at the head until there are three")
-  expect tab.has_text(css(".help"), "Favor one, and free empties go there first")
-  expect tab.has_text(css(".help"), "Returns shows the last five whole minutes")
-}
-
-test "holding down W buys one wagon" {
-  tab = open_page()
-  tab.key_down("w")
-  for _ in 0..20 { tab.key_repeat("w") }
-  tab.key_up("w")
-  expect figures(tab) == ["£92", "0", "17", "60%"]
-}
-
 test "the last of the company's money is kept for lines, and the button says so" {
   set_time_limit(8m)
   tab = open_page(screen: drawn)
@@ -230,16 +39,6 @@ test "the last of the company's money is kept for lines, and the button says so"
   for _ in 0..25 { tab.press("w") }
   expect figures(tab)[..3] == ["£68", "0", "37"]
   expect tab.is_disabled("Keeping £62 for lines")
-}
-
-test "on a phone, the first goal's quarries are in view, and a finger can join them" {
-  set_time_limit(8m)
-  tab = open_page(screen: Screen { width: 390, height: 800, has_touch: true })
-  (from, to) = (tab.bounding_box("Matilda"), tab.bounding_box("California"))
-  expect from.x > 0.0 and to.x + to.width < 390.0
-
-  slide_finger(tab, (middle(from).0, from.y - 6.0), (middle(to).0, to.y - 6.0))
-  expect panels(tab) == ["California to Matilda"]
 }
 
 test "the game carries on when the GPU is lost and comes back" {

@@ -1,15 +1,88 @@
-// The whole page, as its view follows the keyboard.
+// The whole page, as the keyboard draws lines and the view follows it.
 import test_tabs { BrowserTab, css }
 import ../game/game { Game }
 import ../game/places { harbor, name_of }
 import ../game/planning
 import ../rules/survey { Spot }
+import ../testing/colors { drawn, look_after, pixel_of, shows }
 import ../testing/tabs {
-  Screen, desktop, dot, is_clear, is_inside, middle, name_box, open_paused, panels, saved_game,
-  span,
+  Screen, desktop, dot, figures, is_clear, is_inside, middle, name_box, open_page, open_paused,
+  panels, point_at, saved_game, span,
 }
 
 with test_tabs
+
+// ## Drawing a line
+
+// Steps a line's far end across the grid, whose cells are 25 feet by 72.
+fn steer_by(tab: BrowserTab, columns: Int, levels: Int) {
+  for _ in 0..columns.abs() {
+    tab.press(if columns < 0 { "left" } else { "right" })
+  }
+
+  for _ in 0..levels.abs() {
+    tab.press(if levels < 0 { "down" } else { "up" })
+  }
+}
+
+test "the keyboard can pick a landing, and lay a line from it to open ground" {
+  set_time_limit(8m)
+  tab = open_page(screen: drawn)
+  tab.press_in("Landing 2/21", "enter")
+  tab.press_in("Draw a line with the arrow keys", "enter")
+  expect tab.texts(css(".verdict")) == ["Arrow keys to aim, Enter to build"]
+  steer_by(tab, 7, -1)
+  expect tab.texts(css(".verdict")) == ["Incline, £33 · friction 6 · rope 102 cwt"]
+
+  tab.press("enter")
+  expect panels(tab) == ["Landing 2/21 to Landing 1/28"]
+  expect figures(tab)[0] == "£67"
+}
+
+test "from each kind of ledge and in each direction, the keyboard is told what the pointer is" {
+  set_time_limit(8m)
+  tab = open_page(screen: drawn)
+  tab.click("Pause")
+  for (name, x, y, columns, levels) in [
+    ("Harbor", 325.0, -24.0, 12, 0),
+    ("Landing 2/21", 525.0, -168.0, 7, 2),
+    ("Pentre", 800.0, -168.0, -5, -1),
+    ("Australia", 1275.0, -528.0, -11, 1),
+    ("Abyssinia", 1400.0, -312.0, 2, -2),
+  ] {
+    point_at(tab, pixel_of(x, y))
+    tab.pointer_down()
+    point_at(tab, pixel_of(x + F64(columns * 25), y - F64(levels * 72)))
+    by_pointer = tab.texts(css(".verdict"))
+    tab.press("escape")
+    tab.pointer_up()
+
+    tab.press_in(name, "enter")
+    tab.press_in("Draw a line with the arrow keys", "enter")
+    steer_by(tab, columns, levels)
+    expect tab.texts(css(".verdict")) == by_pointer and by_pointer.size == 1
+    tab.press("escape")
+  }
+
+  expect figures(tab)[0] == "£100"
+}
+
+test "a line that the keys are drawing is only built by Enter, and is dropped with the focus" {
+  set_time_limit(8m)
+  tab = open_page(screen: drawn)
+  tab.click("Pause")
+  tab.press_in("Matilda", "enter")
+  tab.press_in("Draw a line with the arrow keys", "enter")
+  steer_by(tab, 7, 2)
+  tab.right_click(css("canvas"))
+  look_after(tab, 200ms)
+  expect shows(tab, 787.0, -389.0, seen => seen.g > 230 and seen.r < 160)
+
+  tab.press("tab")
+  expect tab.count(css(".verdict")) == 0 and figures(tab)[0] == "£100"
+}
+
+// ## The view
 
 // The harbor's name is 30 feet below its ledge, and 475 to the left of Pentre's.
 fn point_of(tab: BrowserTab, spot: Spot) -> (F64, F64) {

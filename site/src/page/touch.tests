@@ -4,8 +4,8 @@ import ../game/game { Game }
 import ../game/places { Gallery, name_of }
 import ../scene/lens { Lens, place_of }
 import ../testing/tabs {
-  Screen, clear_notice, click_at, dot, is_clear, middle, name_box, open_paused, panels, phone,
-  saved_game, slide_finger, span, tap_at,
+  Screen, clear_notice, click_at, dot, is_clear, middle, name_box, open_page, open_paused, panels,
+  phone, saved_game, slide_finger, span, tap_at,
 }
 
 with test_tabs
@@ -15,7 +15,17 @@ fn close_panel(tab: BrowserTab) {
   expect panels(tab) == []
 }
 
-// ## Taps
+// ## One finger
+
+test "on a phone, the first goal's quarries are in view, and a finger can join them" {
+  set_time_limit(8m)
+  tab = open_page(screen: Screen { width: 390, height: 800, has_touch: true })
+  (from, to) = (tab.bounding_box("Matilda"), tab.bounding_box("California"))
+  expect from.x > 0.0 and to.x + to.width < 390.0
+
+  slide_finger(tab, (middle(from).0, from.y - 6.0), (middle(to).0, to.y - 6.0))
+  expect panels(tab) == ["California to Matilda"]
+}
 
 const sluice_switch = "Draw water when stalled"
 
