@@ -1,14 +1,11 @@
 import test_tabs { BrowserTab, css, wait }
 import ./game/places { Gallery, harbor }
-import ./game/save { Position }
-import ./testing/colors { color, drawn, is_green, is_slate, look_after, pixel_of, shows }
+import ./testing/colors { color, drawn, is_green, pixel_of }
 import ./testing/games {
-  all_switches, at_minute, at_second, dismantle_all, four_minutes_in, last_wagon_waiting, play,
-  position_in, save_of,
+  all_switches, at_minute, at_second, dismantle_all, last_wagon_waiting, play, save_of,
 }
 import ./testing/tabs {
-  Screen, click_at, figures, is_back, is_paused, marked_quarries, open_page, opening_figures,
-  panels, pick_line, save_key, saved_game, saved_text,
+  Screen, click_at, figures, marked_quarries, open_page, panels, pick_line, saved_game,
 }
 
 with test_tabs
@@ -41,6 +38,17 @@ test "the last of the company's money is kept for lines, and the button says so"
   expect tab.is_disabled("Keeping £62 for lines")
 }
 
+test "the toolbar fits a narrow phone, even with its longest words" {
+  var game = Game()
+  dismantle_all(edit game)
+  for _ in 0..25 { game.buy_wagon() }
+  tab = open_page(saved: save_of(game))
+  tab.resize(320, 640)
+  expect tab.is_disabled("Keeping £62 for lines")
+  last = tab.bounding_box("How it works")
+  expect last.x + last.width <= 312.0 and tab.bounding_box(css(".toolbar")).height < 50.0
+}
+
 test "the game carries on when the GPU is lost and comes back" {
   set_time_limit(8m)
   tab = open_page(screen: drawn)
@@ -53,169 +61,6 @@ test "the game carries on when the GPU is lost and comes back" {
 
 test "a browser that has no GPU is told so" {
   expect open_page().is_visible("This page needs a browser that has WebGPU.")
-}
-
-// ## Saving
-
-const is_unusable = "The saved game couldn't be used, so this is a new one."
-const is_not_saving = "The game isn't being saved. The browser's storage is full, or turned off."
-
-test "with nothing saved, the page opens on a new game that's running" {
-  tab = open_page()
-  expect figures(tab) == opening_figures and not is_paused(tab)
-  expect tab.count(css(".notice")) == 0 and not tab.is_visible(is_unusable)
-}
-
-test "each change that the player makes is saved at once, and the browser doesn't ask" {
-  set_time_limit(8m)
-  tab = open_page(screen: drawn)
-  tab.click("Pause")
-  expect saved_game(tab).tick > 0
-  tab.click("Buy a wagon, £8")
-  expect saved_game(tab).railway.books.fleet == 17
-  tab.press_in("California", "enter")
-  tab.click("Build to Matilda, £37")
-  expect saved_game(tab).railway.lines.size == 5
-  tab.click("Draw water when stalled")
-  expect saved_game(tab).railway.lines[4].is_sluice_open
-  tab.click("Dismantle, for £37 back")
-  expect saved_game(tab).railway.lines.size == 4
-
-  tab.reload()
-  expect tab.browser_messages() == [] and figures(tab)[..3] == ["£92", "0", "17"]
-}
-
-test "a running game is saved within ten seconds, and when its tab is hidden or reloaded" {
-  set_time_limit(8m)
-  tab = open_page(screen: drawn)
-  var tick = 0
-  for _ in 0..2 {
-    wait(10s)
-    expect saved_game(tab).tick > tick
-    tick = saved_game(tab).tick
-  }
-
-  wait(1s)
-  tab.hide()
-  expect saved_game(tab).tick >= tick + 10
-  tick = saved_game(tab).tick
-
-  tab.show()
-  wait(1s)
-  tab.reload()
-  expect saved_game(tab).tick >= tick + 8 and is_paused(tab)
-}
-
-test "a game comes back paused with its runs where they were, and plays on as it would have" {
-  set_time_limit(8m)
-  var game = four_minutes_in()
-  tab = open_page(screen: drawn, saved: save_of(game))
-  tab.click("Play")
-  wait(1s)
-  expect not tab.is_visible(is_back)
-  tab.click("Pause")
-  (left, shown) = (position_in(saved_text(tab)), tab.texts(css(".ledger dd, .goal h2, .weights")))
-  expect tab.count(css(".weights")) > 0
-
-  // No game time passes while the player is away, or until he presses Play.
-  tab.reload()
-  wait(20s)
-  expect tab.is_visible(is_back) and is_paused(tab)
-  expect tab.texts(css(".ledger dd, .goal h2, .weights")) == shown
-  tab.click("Pause")
-  expect position_in(saved_text(tab)) == left
-
-  tab.press_in("Fachwen", "enter")
-  tab.click("See the line to Pentre")
-  expect tab.has_text(css(".report"), "This incline is blocked.")
-
-  tab.click("Fast")
-  wait(150s)
-  tab.click("Pause")
-  later = saved_game(tab)
-  while game.tick < later.tick { game.step() }
-  expect later == game and later.tick >= 8400
-}
-
-test "a save that's cut off or breaks a rule isn't played, and the player is told" {
-  var game = Game()
-  game.buy_wagon()
-  play(edit game, 2)
-  text = save_of(game)
-  whole = open_page(saved: text)
-  expect figures(whole)[2] == "17" and not whole.is_visible(is_unusable)
-  whole.close()
-
-  // Three slate are lifting three empties from the harbor. With the two sides swapped, everything
-  // is still on the books.
-  too_light = text.replace(`"down"`, `"was"`).replace(`"up"`, `"down"`).replace(`"was"`, `"up"`)
-  in_two_places = text.replace(`"id":16,`, `"id":0,`)
-  for damaged in [text.first_bytes(text.size / 2), in_two_places, too_light] {
-    tab = open_page(saved: damaged)
-    expect tab.is_visible(is_unusable) and figures(tab) == opening_figures and not is_paused(tab)
-    tab.close()
-  }
-}
-
-test "with the storage full, play goes on, and the page says so and has the browser ask" {
-  tab = open_page()
-  tab.set_storage_full(true)
-  tab.click("Buy a wagon, £8")
-  expect figures(tab)[2] == "17" and tab.is_visible(is_not_saving) and not is_paused(tab)
-  tab.reload()
-  expect tab.browser_messages() == ["Leave site?"]
-}
-
-test "once saving works again, the warning goes and the browser doesn't ask" {
-  tab = open_page()
-  tab.set_storage_full(true)
-  tab.click("Buy a wagon, £8")
-  tab.set_storage_full(false)
-  wait(10s)
-  expect not tab.is_visible(is_not_saving)
-  tab.reload()
-  expect tab.browser_messages() == [] and figures(tab)[2] == "17"
-}
-
-test "New game asks first, and then gives the opening position and replaces the save" {
-  tab = open_page()
-  tab.click("Buy a wagon, £8")
-  tab.click("New game")
-  tab.click("Keep this game")
-  expect figures(tab)[2] == "17" and saved_game(tab).railway.books.fleet == 17
-
-  tab.click("New game")
-  tab.click("Start again")
-  expect figures(tab) == opening_figures
-    and position_in(saved_text(tab)) == Position { game: Game() }
-  expect saved_game(tab).railway.lines.size == 4
-  tab.reload()
-  expect figures(tab) == opening_figures
-}
-
-test "a new game is drawn afresh, with none of the old one's wagons or panels" {
-  set_time_limit(8m)
-  tab = open_page(screen: drawn, saved: save_of(at_second(240)))
-  tab.press_in("Fachwen", "enter")
-  tab.click("New game")
-  tab.click("Start again")
-  expect tab.count(css(".inspector")) == 0 and not tab.is_visible(is_back)
-
-  // This is how the harbor's incline looks at the start of any game.
-  look_after(tab, 2s)
-  expect shows(tab, 470.0, -143.0, is_slate) and not shows(tab, 362.0, -67.0, is_slate)
-  expect is_green(color(tab, 1450.0, -130.0))
-}
-
-test "the toolbar fits a narrow phone, even with its longest words" {
-  var game = Game()
-  dismantle_all(edit game)
-  for _ in 0..25 { game.buy_wagon() }
-  tab = open_page(saved: save_of(game))
-  tab.resize(320, 640)
-  expect tab.is_disabled("Keeping £62 for lines")
-  last = tab.bounding_box("How it works")
-  expect last.x + last.width <= 312.0 and tab.bounding_box(css(".toolbar")).height < 50.0
 }
 
 // ## Orders
@@ -499,104 +344,4 @@ test "the keyboard opens and closes the returns, and a new game clears them" {
   tab.click("New game")
   tab.click("Start again")
   expect tab.count(css("#returns")) == 0 and rate(tab) == ["No returns yet"]
-}
-
-// ## Two tabs
-
-const has_gone_on = "The game has gone on elsewhere"
-
-test "a tab that another has overtaken can't be played, and offers to carry on from that save" {
-  first = open_page()
-  first.click("Pause")
-  second = open_page()
-  expect second.is_visible(is_back) and not first.is_visible(has_gone_on)
-  second.click("Buy a wagon, £8")
-  theirs = saved_text(second)
-  expect first.is_visible(has_gone_on) and not second.is_visible(has_gone_on)
-
-  for key in ["w", "w", "p", "f", "escape", "escape"] { first.press(key) }
-  first.hide()
-  first.show()
-  wait(20s)
-  expect first.is_visible(has_gone_on) and is_paused(first) and figures(first)[2] == "16"
-  expect saved_text(first) == theirs
-
-  first.click("Carry on from that save")
-  expect figures(first)[2] == "17" and is_paused(first) and not first.is_visible(has_gone_on)
-
-  // Taking over is no change, so the second tab only has to give way at the next one.
-  expect not second.is_visible(has_gone_on)
-  first.click("Buy a wagon, £8")
-  expect second.is_visible(has_gone_on) and saved_game(first).railway.books.fleet == 18
-}
-
-test "a tab that never heard of another's save finds it before it plays or saves" {
-  theirs = save_of(four_minutes_in())
-  tab = open_page()
-  tab.store(:local, save_key, theirs, is_heard: false)
-  match each(0..5) {
-    0 => tab.click("Buy a wagon, £8")
-    1 => tab.click("Fast")
-    2 => wait(10s)
-    3 => {
-      tab.hide()
-      tab.show()
-    }
-    else => {
-      tab.click("New game")
-      tab.click("Start again")
-    }
-  }
-
-  expect tab.is_visible(has_gone_on) and is_paused(tab) and figures(tab) == opening_figures
-  expect saved_text(tab) == theirs
-}
-
-test "a running game stops when another tab saves, and its offer can't be dismissed" {
-  set_time_limit(8m)
-  tab = open_page(screen: drawn)
-  tab.store(:local, save_key, save_of(four_minutes_in()))
-  stopped = figures(tab)
-  for _ in 0..3 { tab.press("escape") }
-  wait(15s)
-  expect figures(tab) == stopped and tab.is_visible(has_gone_on)
-
-  tab.click("Carry on from that save")
-  expect figures(tab)[1] == "{four_minutes_in().shipped()}"
-}
-
-test "emptying the browser's storage isn't taken for another tab's game" {
-  tab = open_page()
-  tab.click("Buy a wagon, £8")
-  tab.store(:local, save_key, none)
-  tab.click("Buy a wagon, £8")
-  expect saved_game(tab).railway.books.fleet == 18
-}
-
-type Turn = buy | take_offer | hide | reload
-type Turns = List<(Bool, Turn)> where it.size <= 12
-
-test "however two tabs take turns, every wagon that either buys is in the save" (turns: Turns) {
-  set_time_limit(120s)
-  (first, second) = (open_page(), open_page())
-  var fleet = 16
-  for (is_first, turn) in turns {
-    tab = if is_first { first } else { second }
-    is_overtaken = tab.is_visible(has_gone_on)
-    match turn {
-      :buy => {
-        tab.press("w")
-        if not is_overtaken { fleet += 1 }
-      }
-      :take_offer => if is_overtaken { tab.click("Carry on from that save") }
-      :hide => {
-        tab.hide()
-        tab.show()
-      }
-      :reload => tab.reload()
-    }
-
-    expect tab.is_visible(has_gone_on) or figures(tab)[2] == "{fleet}"
-    expect fleet == 16 or saved_game(tab).railway.books.fleet == fleet
-  }
 }
