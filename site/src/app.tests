@@ -2,7 +2,9 @@
 // page/, and its picture in scene/picture.tests.
 import test_tabs { css, wait }
 import ./testing/colors { color, drawn, is_green, pixel_of }
-import ./testing/games { dismantle_all, save_of }
+import ./testing/games {
+  at_minute, build_whole_mountain, buy_wagons_up_to, dismantle_all, play, save_of,
+}
 import ./testing/tabs { click_at, figures, open_page }
 
 with test_tabs
@@ -19,6 +21,18 @@ test "the ledger follows the game, which can be paused" {
   tab.click("Play")
   wait(15s)
   expect figures(tab) == ["£101", "3", "17", "63%"]
+}
+
+test "once every goal is met, the ledger says what's left to try" {
+  set_time_limit(8m)
+  var game = at_minute(15)
+  build_whole_mountain(edit game)
+  buy_wagons_up_to(edit game, 45)
+  play(edit game, 30 * 60)
+  tab = open_page(saved: save_of(game))
+  expect figures(tab) == ["£3,098", "979", "45", "92%"]
+  expect tab.texts(css(".goal > *"))
+    == ["The whole mountain is at work", "Now see how few of the sluices you can leave open."]
 }
 
 test "the last of the company's money is kept for lines, and the button says so" {

@@ -40,3 +40,20 @@ test "every shortcut does the same when it's held down as when it's tapped" {
     tab.close()
   }
 }
+
+test "F goes between Fast and Play, and P between Pause and Play" {
+  tab = open_page()
+  for (key, speed) in [
+    ("f", "Fast"),
+    ("f", "Play"),
+    ("f", "Fast"),
+    ("p", "Pause"),
+    ("p", "Play"),
+    ("p", "Pause"),
+    ("f", "Fast"),
+  ] {
+    tab.press(key)
+    expect ["Pause", "Play", "Fast"].filter(label => tab.attribute(label, "aria-pressed") == "true")
+      == [speed]
+  }
+}

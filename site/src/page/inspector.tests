@@ -1,10 +1,48 @@
-// The whole page, as the panels give a quarry its order and work an incline's switch.
+// The whole page, as a panel tells of its place or line, and takes the player's orders.
 import test_tabs { BrowserTab, css, wait }
+import ../game/game { Game }
 import ../testing/colors { drawn }
-import ../testing/games { all_switches, last_wagon_waiting, play, save_of }
-import ../testing/tabs { Screen, figures, marked_quarries, open_page, pick_line, saved_game }
+import ../testing/games { all_switches, at_second, last_wagon_waiting, play, save_of, shut_line }
+import ../testing/spots { nant_isaf, pentre }
+import ../testing/tabs {
+  Screen, desktop, figures, marked_quarries, open_page, open_paused, pick_line, saved_game,
+}
 
 with test_tabs
+
+test "a village's panel tells how it's doing, and so does the harbor's" {
+  set_time_limit(8m)
+  (seconds, place, report) = each(
+    (
+      1,
+      "Pentre",
+      "2 houses, whose men work at Matilda and Wellington. They have bread, and build with any timber that comes.",
+    ),
+    (42, "Harbor", "The ship is at sea. Slate on the quay: 2."),
+  )
+
+  tab = open_paused(desktop, at_second(seconds))
+  tab.press_in(place, "enter")
+  expect tab.texts(css(".report")) == [report]
+}
+
+test "a jammed incline calls for water, and its panel tells what it lacks" {
+  set_time_limit(8m)
+  var game = Game()
+  game.build(pentre, nant_isaf)
+  play(edit game, 180)
+  tab = open_paused(desktop, game)
+  expect shut_line(game).is_jammed() and tab.is_visible("Send water")
+
+  pick_line(tab, "Pentre", "Nant Isaf")
+  expect tab.texts(css("#inspector p")) == [
+    "What's at the head is 3 cwt too light to roll. Water would do it.",
+    "Down: 12",
+    "Up: 0 + 14 friction",
+    "Rope: 80 cwt",
+    "Waiting: 1 at the head, 0 at the foot",
+  ]
+}
 
 // ## Orders
 

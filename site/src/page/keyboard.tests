@@ -82,6 +82,44 @@ test "a line that the keys are drawing is only built by Enter, and is dropped wi
   expect tab.count(css(".verdict")) == 0 and figures(tab)[0] == "£100"
 }
 
+test "a line that the company can't afford isn't offered, and Enter refuses it" {
+  set_time_limit(8m)
+  tab = open_page(screen: desktop)
+  tab.click("Pause")
+  for _ in 0..8 { tab.click("Buy a wagon, £8") }
+  tab.press_in("Matilda", "enter")
+  expect tab.texts(css(".choices button:enabled")).filter(label => label.starts_with("Build to"))
+    == ["Build to Pentre, £32"]
+
+  tab.click("Draw a line with the arrow keys")
+  steer_by(tab, 7, 2)
+  expect tab.texts(css(".verdict")) == ["The company can't afford it yet"]
+  tab.press("enter")
+  expect tab.has_text(css(".toasts"), "The company can't afford it yet.")
+  expect figures(tab)[0] == "£36"
+}
+
+test "along the tramway's level, the label gives each reason for refusing a line" {
+  set_time_limit(8m)
+  tab = open_page(screen: desktop)
+  tab.press_in("Landing 2/21", "enter")
+  expect tab.texts(css(".report")) == ["Wagons change lines here."]
+  tab.click("Draw a line with the arrow keys")
+  for (presses, reason) in [
+    (3, "Too short to be worth laying"),
+    (7, "Too near another ledge"),
+    (1, "There's a line there already"),
+    (6, "Too near another ledge"),
+    (3, "Something is in the way on this level"),
+    (1, "Too long for one line. Break it at a landing"),
+  ] {
+    for _ in 0..presses {
+      tab.press("right")
+      expect tab.texts(css(".verdict")) == [reason]
+    }
+  }
+}
+
 // ## The view
 
 // The harbor's name is 30 feet below its ledge, and 475 to the left of Pentre's.
