@@ -5,7 +5,8 @@ import ../game/save { Position }
 import ../testing/colors { color, drawn, is_green, is_slate, look_after, shows }
 import ../testing/games { at_second, four_minutes_in, play, position_in, save_of }
 import ../testing/tabs {
-  figures, is_back, is_paused, open_page, opening_figures, saved_game, saved_text,
+  desktop, figures, is_back, is_paused, open_page, opening_figures, save_key, saved_game,
+  saved_text,
 }
 
 with test_tabs
@@ -36,6 +37,15 @@ test "each change that the player makes is saved at once, and the browser doesn'
 
   tab.reload()
   expect tab.browser_messages() == [] and figures(tab)[..3] == ["£92", "0", "17"]
+}
+
+test "a line that's refused is no change, and isn't a reason to save" {
+  set_time_limit(8m)
+  tab = open_page(screen: desktop)
+  tab.press_in("Matilda", "enter")
+  tab.click("Draw a line with the arrow keys")
+  for key in ["right", "enter"] { tab.press(key) }
+  expect tab.has_text(css(".toasts"), "Too short") and tab.stored(:local, save_key) is none
 }
 
 test "a running game is saved within ten seconds, and when its tab is hidden or reloaded" {

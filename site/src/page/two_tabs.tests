@@ -1,9 +1,9 @@
 // Two tabs that share one save.
-import test_tabs { wait }
+import test_tabs { css, wait }
 import ../testing/colors { drawn }
-import ../testing/games { four_minutes_in, save_of }
+import ../testing/games { at_minute, four_minutes_in, save_of }
 import ../testing/tabs {
-  figures, is_back, is_paused, open_page, opening_figures, save_key, saved_game, saved_text,
+  figures, is_back, is_paused, open_page, opening_figures, panels, save_key, saved_game, saved_text,
 }
 
 with test_tabs
@@ -55,6 +55,26 @@ test "a tab that never heard of another's save finds it before it plays or saves
 
   expect tab.is_visible(has_gone_on) and is_paused(tab) and figures(tab) == opening_figures
   expect saved_text(tab) == theirs
+}
+
+test "no move in a panel is made, once another tab has saved" {
+  (row, control) = each(
+    ("Matilda", "Rest"),
+    ("Matilda", "Build to California, £37"),
+    ("Wellington to Pentre", "Draw water when stalled"),
+    ("Wellington to Pentre", "Make up sets of three"),
+    ("Wellington to Pentre", "Dismantle, for £38 back"),
+  )
+
+  tab = open_page(saved: save_of(at_minute(1)))
+  tab.click("Returns")
+  tab.click(row)
+  was = (figures(tab), panels(tab), tab.texts(css(".orders [aria-pressed=true]")))
+  theirs = save_of(four_minutes_in())
+  tab.store(:local, save_key, theirs, is_heard: false)
+  tab.click(control)
+  expect tab.is_visible(has_gone_on) and saved_text(tab) == theirs
+  expect (figures(tab), panels(tab), tab.texts(css(".orders [aria-pressed=true]"))) == was
 }
 
 test "a running game stops when another tab saves, and its offer can't be dismissed" {
