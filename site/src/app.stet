@@ -16,6 +16,7 @@ import ./page/pointer
 import ./page/returns_panel
 import ./page/session
 import ./page/touch
+import ./page/viewport
 import ./rules/railway { Railway }
 import ./scene/lens { most_zoom }
 import ./scene/scene { Scene }
@@ -60,10 +61,10 @@ task play {
     session.let_pass(min((now - last_frame) / 1000.0, longest_frame_seconds))
     last_frame = now
     graphics.resize_to_display(canvas)
-    pointer.resize(F64(max(canvas.client_width, 1)), F64(max(canvas.client_height, 1)))
+    viewport.resize(F64(max(canvas.client_width, 1)), F64(max(canvas.client_height, 1)))
     if game_drawn != session.games_opened { scene.forget_wagons() }
     game_drawn = session.games_opened
-    scene.draw(canvas, session.game, pointer.lens, session.spare_ticks, pointer.marks())
+    scene.draw(canvas, session.game, viewport.lens, session.spare_ticks, pointer.marks())
   }
 }
 
@@ -96,9 +97,9 @@ view Page() {
     </div>
     <office.Toolbar on.help={help.open()}/>
     <buttons.Buttons
-      can_zoom_in={pointer.lens.zoom.scale < most_zoom}
-      can_zoom_out={pointer.lens.zoom.scale > 1.0}
-      on.zoom={pointer.zoom_by(value)}
+      can_zoom_in={viewport.lens.zoom.scale < most_zoom}
+      can_zoom_out={viewport.lens.zoom.scale > 1.0}
+      on.zoom={viewport.zoom_by(value)}
     />
     <help.Help/>
     <dialog.ConfirmDialog/>

@@ -11,13 +11,14 @@ import ../scene/track { Track }
 import ./pointer
 import ./reports
 import ./session
+import ./viewport
 
 // These handlers only hear from "Send water". A finger there can pinch, but picks nothing as it
 // lifts.
 pub view Labels() {
   <div
     class="labels"
-    class.distant={pointer.lens.feet_per_pixel() > 2.2}
+    class.distant={viewport.lens.feet_per_pixel() > 2.2}
     on.pointerdown={pointer.press_pinned(event)}
     on.pointermove={if event.touch { pointer.move(event) }}
     on.pointerup={pointer.cancel(event)}
@@ -49,7 +50,9 @@ view Name(spot: Spot) {
     places.hamlet_at(spot) is some(hamlet) and not session.game.village(hamlet).is_fed()
   live order = places.gallery_at(spot).map(gallery => session.game.order_for(gallery))
 
-  fn show() { pointer.show(spot, "#{pointer.name_id(spot)}") }
+  fn show() {
+    viewport.pan_clear_of_panels(spot, "#{pointer.name_id(spot)}")
+  }
 
   <Pin at={place_of(spot) + vec2(0, 30)}>
     <button
@@ -94,7 +97,7 @@ view Tag(line: Line) {
 
 // Centers what's in it on a place in the world.
 view Pin(at: Vec2, children: view()) {
-  live point = pointer.lens.to_window(at)
+  live point = viewport.lens.to_window(at)
 
   <div class="pin" style.--x="{@point.0}px" style.top="{@point.1}px">children()</div>
 }

@@ -1,20 +1,19 @@
 // What the pointer does on the mountain. A drag from a ledge draws a line, any other drag pans the
 // view, and a pinch or the wheel zooms it. A tap picks out a line or a ledge. The arrow keys
 // pan too, or move the end of a line that's being drawn, which the view then follows.
-import page { Rect }
+import page
 import shading { Vec2 }
-import extra/gestures { Motion, Pointers }
+import extra/gestures { Pointers }
 import ../game/planning
 import ../rules/survey { Spot }
 import ../scene/highlights
-import ../scene/lens { Lens, place_of }
+import ../scene/lens { place_of }
 import ../scene/shape { Sketch }
 import ../scene/track { Track }
 import ./drafting { Draft }
-import ./framing
 import ./session { Pick }
+import ./viewport
 
-pub var lens = Lens.opening(Window.size())
 pub var draft: Draft? = none
 pub var hovered: Spot? = none
 
@@ -29,11 +28,7 @@ var pressed_name: Spot? = none
 
 pub live is_down = @pointers.count() > 0
 
-pub fn resize(width: F64, height: F64) {
-  if (width, height) != (@lens.width, @lens.height) { @lens = Lens { ..@lens, width, height } }
-}
-
-fn place_under(event: PointerEvent) -> Vec2 { @lens.to_world(event.x, event.y) }
+fn place_under(event: PointerEvent) -> Vec2 { viewport.lens.to_world(event.x, event.y) }
 
 pub fn name_id(spot: Spot) -> HtmlName { "name-{spot.level}-{spot.column}" }
 
@@ -81,7 +76,7 @@ pub fn move(event: PointerEvent) {
   if edit @draft is some(drawn) {
     drawn.aim(session.game.railway, at)
   } else {
-    @lens.follow(motion)
+    viewport.follow(motion)
   }
 }
 
@@ -105,7 +100,7 @@ fn pick_at(at: Vec2) -> Pick? {
   nearest = session.game.railway.lines
     .map(line => line.route)
     .min_by(route => Track.of(route).distance_to(at))
-  reach = 12 + 6 * @lens.feet_per_pixel()
+  reach = 12 + 6 * viewport.lens.feet_per_pixel()
   if not is_at_junction and nearest is some(route) and Track.of(route).distance_to(at) < reach {
     return :line(route)
   }
@@ -142,7 +137,7 @@ pub fn marks() -> Sketch {
 
 pub fn turn_wheel(event: PointerEvent) {
   event.prevent_default()
-  @lens.follow(gestures.wheel(event, always_zooms: true))
+  viewport.follow(gestures.wheel(event, always_zooms: true))
 }
 
 // A pointer that's still down is forgotten, so that lifting it doesn't build this line.
@@ -150,7 +145,7 @@ pub fn draw_by_keys(from: Spot) {
   @pointers = Pointers()
   @draft = Draft(session.game, from)
   Window.focus("mountain")
-  show(from, ".verdict")
+  viewport.pan_clear_of_panels(from, ".verdict")
 }
 
 table nudge_for(key: Str) -> (Int, Int)? {
@@ -166,40 +161,11 @@ pub fn steer(event: KeyEvent) {
     drawn.nudge(columns, levels)
   } else if event.key == "Enter" and not event.repeat {
     build_draft()
-  } else if gestures.key(event, @lens.width, @lens.height) is some(motion) {
-    @lens.follow(motion)
+  } else if gestures.key(event, viewport.lens.width, viewport.lens.height) is some(motion) {
+    viewport.follow(motion)
   } else {
     return
   }
 
-  if @draft is some(drawn) { show(drawn.to, ".verdict") }
-}
-
-// All that can lie over the mountain.
-const covers: List<Text> = [".ledger", ".inspector", ".toolbar", ".zoomable-buttons", ".toasts"]
-
-// Pans to a spot that the keyboard has reached, and to the label that `selector` finds. It waits
-// until that's drawn, along with any panel that has just opened.
-pub action show(spot: Spot, selector: Text) {
-  restart if running
-
-  await next_draw()
-  label = page.rect(selector) else return
-  (x, y) = @lens.to_window(place_of(spot))
-  peg = framing.grown(Rect { x, y, width: 0.0, height: 0.0 }, 4.0)
-
-  // A price slides along to stay in the window, but it belongs right over its spot.
-  centered = Rect { ..label, x: x - label.width / 2.0 }
-  @lens = framing.showing(@lens, [peg, centered], covers.filter_map(cover => page.rect(cover)))
-}
-
-pub fn zoom_by(scale: F64) {
-  @lens.follow(Motion { x: @lens.width / 2.0, y: @lens.height / 2.0, scale })
-}
-
-// Pans to a place that's outside the window.
-pub fn bring_into_view(at: Vec2) {
-  (x, y) = @lens.to_window(at)
-  if 0.0 <= x <= @lens.width and 0.0 <= y <= @lens.height { return }
-  @lens = @lens.panned(@lens.width / 2.0 - x, @lens.height / 2.0 - y)
+  if @draft is some(drawn) { viewport.pan_clear_of_panels(drawn.to, ".verdict") }
 }

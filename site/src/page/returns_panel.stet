@@ -6,9 +6,9 @@ import ../game/places { Gallery }
 import ../game/returns { charted_minutes, minute_ticks }
 import ../scene/lens { place_of }
 import ./inspector { Card }
-import ./pointer
 import ./reports
 import ./session { Pick }
+import ./viewport
 
 pub view Panel() {
   live minutes = session.game.returns.whole_minutes().size
@@ -58,7 +58,7 @@ view Chart(loads: [Size], last_minute: Int) {
 // The panel that takes the place of the returns gets the focus too.
 fn choose(chosen: Pick, at: Vec2) {
   session.pick(chosen)
-  pointer.bring_into_view(at)
+  viewport.center_if_outside(at)
   Window.focus("inspector")
 }
 
