@@ -10,7 +10,9 @@ import ./game/dispatcher { Dispatcher }
 import ./game/game { Game }
 import ./page/help
 import ./page/inspector
+import ./page/keyboard
 import ./page/labels
+import ./page/new_line
 import ./page/office
 import ./page/pointer
 import ./page/returns_panel
@@ -83,8 +85,8 @@ view Page() {
       on.pointercancel={pointer.cancel(event)}
       on.pointerleave={pointer.leave()}
       on.wheel={pointer.turn_wheel(event)}
-      on.keydown={pointer.steer(event)}
-      on.blur={pointer.drop_draft()}
+      on.keydown={keyboard.steer(event)}
+      on.blur={new_line.drop()}
     ></canvas>
     if @has_gpu == true { <labels.Labels/> }
     <div class="desk">

@@ -1,4 +1,5 @@
-// A line that the player is drawing, and hasn't let go of yet.
+// Where a line that's being drawn would go, and what to say of it. new_line.stet holds the one in
+// hand.
 import shading { Vec2, vec2 }
 import ../game/game { Game }
 import ../game/planning

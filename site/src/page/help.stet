@@ -2,7 +2,7 @@
 import widgets/dialog
 import widgets/shortcuts { Command }
 import ../rules/wagon { Good, tare }
-import ./pointer
+import ./new_line
 import ./session
 
 type Order = pause | hurry | buy_wagon | let_go | show_help
@@ -28,7 +28,7 @@ pub fn press(event: KeyEvent) {
     :hurry => session.set_speed(if session.speed is :fast { :normal } else { :fast })
     :buy_wagon => session.buy_wagon()
     :let_go => {
-      pointer.drop_draft()
+      new_line.drop()
       session.close_panel()
     }
     :show_help => open()

@@ -6,7 +6,7 @@ import ../game/standing_orders { Order }
 import ../rules/brakeman { Rig }
 import ../rules/line { Line }
 import ../rules/survey { Spot }
-import ./pointer
+import ./keyboard
 import ./reports { Balance }
 import ./session
 
@@ -111,7 +111,7 @@ view AboutPlace(spot: Spot) {
         <Icon name={icons.plus}/>"Build to {name_of(other)}, £{route.cost}"
       </button>
     }
-    <button class="small ghost" on.click={pointer.draw_by_keys(spot)}>
+    <button class="small ghost" on.click={keyboard.begin_line(spot)}>
       <Icon name={icons.keyboard}/>"Draw a line with the arrow keys"
     </button>
   </div>

@@ -8,6 +8,7 @@ import ../rules/railway { dregs }
 import ../rules/survey { Spot }
 import ../scene/lens { place_of }
 import ../scene/track { Track }
+import ./new_line
 import ./pointer
 import ./reports
 import ./session
@@ -28,14 +29,14 @@ pub view Labels() {
     for line in session.game.railway.lines key reports.title_of(line.route) {
       if line.route.gear is :rope(_) { <Tag line={line}/> }
     }
-    if pointer.draft is some(draft) and draft.is_begun() {
+    if new_line.draft is some(draft) and draft.is_begun() {
       verdict = draft.verdict(session.game)
       <Pin at={place_of(draft.to) + vec2(0, -48)}>
         <span class="verdict" class.refused={not verdict.is_allowed} role="status">
           {verdict.words}
         </span>
       </Pin>
-    } else if pointer.draft is some(draft) and not pointer.is_down {
+    } else if new_line.draft is some(draft) and not pointer.is_down {
       <Pin at={place_of(draft.from) + vec2(0, -48)}>
         <span class="verdict" role="status">"Arrow keys to aim, Enter to build"</span>
       </Pin>

@@ -1,6 +1,5 @@
 // What the pointer does on the mountain. A drag from a ledge draws a line, any other drag pans the
-// view, and a pinch or the wheel zooms it. A tap picks out a line or a ledge. The arrow keys
-// pan too, or move the end of a line that's being drawn, which the view then follows.
+// view, and a pinch or the wheel zooms it. A tap picks out a line or a ledge.
 import page
 import shading { Vec2 }
 import extra/gestures { Pointers }
@@ -10,18 +9,16 @@ import ../scene/highlights
 import ../scene/lens { place_of }
 import ../scene/shape { Sketch }
 import ../scene/track { Track }
-import ./drafting { Draft }
+import ./drafting
+import ./new_line
 import ./session { Pick }
+import ./touch
 import ./viewport
 
-pub var draft: Draft? = none
 pub var hovered: Spot? = none
 
 // Those that are down on the mountain, or on something that's pinned to it.
 var pointers = Pointers()
-
-// Whether a second finger has landed anywhere on the page, since this touch began.
-pub var has_second_finger = false
 
 // The place whose name the latest press was on. A landing's is gone by the time that it lifts.
 var pressed_name: Spot? = none
@@ -40,12 +37,6 @@ fn name_under(event: PointerEvent) -> Spot? {
   })
 }
 
-// Call this first for every pointer that goes down, wherever on the page it is.
-pub fn land(is_second_finger: Bool) {
-  @has_second_finger = is_second_finger
-  if is_second_finger { drop_draft() }
-}
-
 // A finger on a pinned button can be half of a pinch, but draws no line from a ledge behind it.
 pub fn press_pinned(event: PointerEvent) {
   if event.touch { @pointers.press(event) }
@@ -55,13 +46,13 @@ pub fn press(event: PointerEvent) {
   if event.button != 0 { return }
   @pointers.press(event)
   @pressed_name = name_under(event)
-  ledge = if @pointers.count() == 1 and not @has_second_finger {
+  ledge = if @pointers.count() == 1 and not touch.has_second_finger {
     drafting.ledge_near(session.game.railway, place_under(event))
   } else {
     none
   }
 
-  @draft = ledge.map(from => Draft(session.game, from))
+  if ledge is some(from) { new_line.begin(from) } else { new_line.drop() }
 }
 
 pub fn move(event: PointerEvent) {
@@ -72,24 +63,15 @@ pub fn move(event: PointerEvent) {
   }
 
   motion = @pointers.move(event) else return
-  at = place_under(event)
-  if edit @draft is some(drawn) {
-    drawn.aim(session.game.railway, at)
-  } else {
-    viewport.follow(motion)
-  }
+  if new_line.draft is none { viewport.follow(motion) } else { new_line.aim(place_under(event)) }
 }
 
 pub fn lift(event: PointerEvent) {
   // A press that began elsewhere, or with another button, mustn't build what the keys are drawing.
   if not @is_down { return }
   is_tap = @pointers.lift(event)
-  if is_tap and not @has_second_finger { session.pick(pick_at(place_under(event))) }
-  if is_tap { drop_draft() } else { build_draft() }
-}
-
-fn build_draft() {
-  if @draft.take() is some(drawn) and drawn.is_begun() { session.build(drawn.from, drawn.to) }
+  if is_tap and not touch.has_second_finger { session.pick(pick_at(place_under(event))) }
+  if is_tap { new_line.drop() } else { new_line.build() }
 }
 
 // A name comes first, then a line, and then a ledge. A ledge's middle comes before a line, though.
@@ -110,12 +92,17 @@ fn pick_at(at: Vec2) -> Pick? {
 
 pub fn cancel(event: PointerEvent) {
   @pointers.cancel(event)
-  @draft = none
+  new_line.drop()
 }
 
-pub fn drop_draft() { @draft = none }
+pub fn forget_presses() { @pointers = Pointers() }
 
 pub fn leave() { @hovered = none }
+
+pub fn turn_wheel(event: PointerEvent) {
+  event.prevent_default()
+  viewport.follow(gestures.wheel(event, always_zooms: true))
+}
 
 // What to draw over the mountain, to show what's picked and what the pointer is doing.
 pub fn marks() -> Sketch {
@@ -126,46 +113,11 @@ pub fn marks() -> Sketch {
     none => {}
   }
 
-  if @draft is some(drawn) and drawn.is_begun() {
+  if new_line.draft is some(drawn) and drawn.is_begun() {
     drawn.mark(edit sketch, session.game)
   } else if @hovered is some(spot) {
     highlights.ledge(edit sketch, spot, highlights.chalk)
   }
 
   sketch
-}
-
-pub fn turn_wheel(event: PointerEvent) {
-  event.prevent_default()
-  viewport.follow(gestures.wheel(event, always_zooms: true))
-}
-
-// A pointer that's still down is forgotten, so that lifting it doesn't build this line.
-pub fn draw_by_keys(from: Spot) {
-  @pointers = Pointers()
-  @draft = Draft(session.game, from)
-  Window.focus("mountain")
-  viewport.pan_clear_of_panels(from, ".verdict")
-}
-
-table nudge_for(key: Str) -> (Int, Int)? {
-  "ArrowLeft"  => (-1, 0)
-  "ArrowRight" => (1, 0)
-  "ArrowUp"    => (0, 1)
-  "ArrowDown"  => (0, -1)
-  else         => none
-}
-
-pub fn steer(event: KeyEvent) {
-  if edit @draft is some(drawn) and nudge_for(event.key) is some((columns, levels)) {
-    drawn.nudge(columns, levels)
-  } else if event.key == "Enter" and not event.repeat {
-    build_draft()
-  } else if gestures.key(event, viewport.lens.width, viewport.lens.height) is some(motion) {
-    viewport.follow(motion)
-  } else {
-    return
-  }
-
-  if @draft is some(drawn) { viewport.pan_clear_of_panels(drawn.to, ".verdict") }
 }

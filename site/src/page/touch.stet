@@ -1,10 +1,13 @@
 // Watches the fingers all over the page, so that one only presses what it landed on, and two press
 // nothing.
 import browser
-import ./pointer
+import ./new_line
 
 // The control that the latest pointer landed on, or else the element. It's none for a mouse.
 var landed_on: browser.Element? = none
+
+// Whether a second finger has landed anywhere on the page, since this touch began.
+pub var has_second_finger = false
 
 // These listeners hear each event before any control does.
 pub fn watch(whole_page: HTMLElement) {
@@ -14,7 +17,9 @@ pub fn watch(whole_page: HTMLElement) {
 }
 
 fn land(event: browser.PointerEvent) {
-  pointer.land(event.pointer_type == "touch" and not event.is_primary)
+  @has_second_finger = event.pointer_type == "touch" and not event.is_primary
+  if @has_second_finger { new_line.drop() }
+
   @landed_on = none
   if event.pointer_type == "mouse" { return }
   target = event.target_element else return
@@ -26,7 +31,7 @@ fn land(event: browser.PointerEvent) {
 fn stop_if_stray(event: MouseEvent) {
   touched = @landed_on else return
   if event.detail == 0 { return }
-  if touched.contains(event.target_element) and not pointer.has_second_finger { return }
+  if touched.contains(event.target_element) and not @has_second_finger { return }
   event.prevent_default()
   event.stop_propagation()
 }
