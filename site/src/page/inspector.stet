@@ -7,6 +7,7 @@ import ../rules/brakeman { Rig }
 import ../rules/line { Line }
 import ../rules/survey { Spot }
 import ./keyboard
+import ./landmarks { Cover }
 import ./reports { Balance }
 import ./session
 
@@ -25,7 +26,7 @@ pub view Inspector() {
 }
 
 pub view Card(title: Str, children: view(), ...section) {
-  <section class="panel inspector" aria-label={title} tabindex="-1" ...>
+  <section class="panel {Cover.inspector.class}" aria-label={title} tabindex="-1" ...>
     <header>
       <h2>{title}</h2>
       <button class="ghost icon small" aria-label="Close" on.click={session.close_panel()}>

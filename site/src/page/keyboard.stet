@@ -2,6 +2,7 @@
 // line that's being drawn, which the view then follows. The shortcuts are in help.stet.
 import extra/gestures
 import ../rules/survey { Spot }
+import ./landmarks
 import ./new_line
 import ./pointer
 import ./viewport
@@ -11,7 +12,7 @@ pub fn begin_line(from: Spot) {
   pointer.forget_presses()
   new_line.begin(from)
   Window.focus("mountain")
-  viewport.pan_clear_of_panels(from, ".verdict")
+  show_end(from)
 }
 
 table nudge_for(key: Str) -> (Int, Int)? {
@@ -33,5 +34,7 @@ pub fn steer(event: KeyEvent) {
     return
   }
 
-  if new_line.draft is some(drawn) { viewport.pan_clear_of_panels(drawn.to, ".verdict") }
+  if new_line.draft is some(drawn) { show_end(drawn.to) }
 }
+
+fn show_end(end: Spot) { viewport.pan_clear_of_panels(end, ".{landmarks.verdict}") }

@@ -8,6 +8,7 @@ import ../rules/railway { dregs }
 import ../rules/survey { Spot }
 import ../scene/lens { place_of }
 import ../scene/track { Track }
+import ./landmarks { name_id }
 import ./new_line
 import ./pointer
 import ./reports
@@ -32,13 +33,13 @@ pub view Labels() {
     if new_line.draft is some(draft) and draft.is_begun() {
       verdict = draft.verdict(session.game)
       <Pin at={place_of(draft.to) + vec2(0, -48)}>
-        <span class="verdict" class.refused={not verdict.is_allowed} role="status">
+        <span class={landmarks.verdict} class.refused={not verdict.is_allowed} role="status">
           {verdict.words}
         </span>
       </Pin>
     } else if new_line.draft is some(draft) and not pointer.is_down {
       <Pin at={place_of(draft.from) + vec2(0, -48)}>
-        <span class="verdict" role="status">"Arrow keys to aim, Enter to build"</span>
+        <span class={landmarks.verdict} role="status">"Arrow keys to aim, Enter to build"</span>
       </Pin>
     }
   </div>
@@ -51,14 +52,12 @@ view Name(spot: Spot) {
     places.hamlet_at(spot) is some(hamlet) and not session.game.village(hamlet).is_fed()
   live order = places.gallery_at(spot).map(gallery => session.game.order_for(gallery))
 
-  fn show() {
-    viewport.pan_clear_of_panels(spot, "#{pointer.name_id(spot)}")
-  }
+  fn show() { viewport.pan_clear_of_panels(spot, "#{name_id(spot)}") }
 
   <Pin at={place_of(spot) + vec2(0, 30)}>
     <button
-      id={pointer.name_id(spot)}
-      class="plain {if places.named.has(spot) { "name" } else { "landing" }}"
+      id={name_id(spot)}
+      class="plain {if places.named.has(spot) { landmarks.place_name } else { "landing" }}"
       class.cut-off={not session.game.is_joined_up(spot)}
       on.focus={show()}
       on.click={

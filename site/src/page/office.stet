@@ -4,10 +4,11 @@ import widgets/dialog
 import ../game/game { reserve, wagon_price }
 import ../rules/railway { tarn_capacity }
 import ./keeping
+import ./landmarks { Cover }
 import ./session { Speed }
 
 pub view Ledger() {
-  <section class="panel ledger" aria-label="The company">
+  <section class="panel {Cover.ledger.class}" aria-label="The company">
     <h1>"Downhill Pays for Uphill"</h1>
     <dl>
       <div><dt>"Funds"</dt><dd>"£{session.game.funds.with_commas()}"</dd></div>
@@ -75,7 +76,7 @@ fn icon_for(speed: Speed) -> icons.Drawing {
 }
 
 pub view Toolbar(on.help) {
-  <div class="panel toolbar">
+  <div class="panel {Cover.toolbar.class}">
     <div class="segmented" role="group" aria-label="Speed">
       for speed in Speed.all {
         <button

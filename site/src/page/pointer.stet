@@ -10,6 +10,7 @@ import ../scene/lens { place_of }
 import ../scene/shape { Sketch }
 import ../scene/track { Track }
 import ./drafting
+import ./landmarks { name_id, place_name }
 import ./new_line
 import ./session { Pick }
 import ./touch
@@ -27,12 +28,10 @@ pub live is_down = @pointers.count() > 0
 
 fn place_under(event: PointerEvent) -> Vec2 { viewport.lens.to_world(event.x, event.y) }
 
-pub fn name_id(spot: Spot) -> HtmlName { "name-{spot.level}-{spot.column}" }
-
 // A name's size is in pixels, so it has to be measured. Where two overlap, the later is on top.
 fn name_under(event: PointerEvent) -> Spot? {
   planning.ledges(session.game.railway).last_where(spot => {
-    box = page.rect("#{name_id(spot)}:is(.name, :focus)") else return false
+    box = page.rect("#{name_id(spot)}:is(.{place_name}, :focus)") else return false
     0.0 <= event.client_x - box.x <= box.width and 0.0 <= event.client_y - box.y <= box.height
   })
 }

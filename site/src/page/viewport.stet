@@ -5,6 +5,7 @@ import extra/gestures { Motion }
 import ../rules/survey { Spot }
 import ../scene/lens { Lens, place_of }
 import ./framing
+import ./landmarks { Cover }
 
 pub var lens = Lens.opening(Window.size())
 
@@ -20,16 +21,12 @@ pub fn zoom_by(scale: F64) {
 
 // ## Panning to something
 
-// Brings a place to the middle of the window, unless it's in the window already, even under a
-// panel.
+// Brings a place that's outside the window to its middle. One that's under a panel is left there.
 pub fn center_if_outside(at: Vec2) {
   (x, y) = @lens.to_window(at)
   if 0.0 <= x <= @lens.width and 0.0 <= y <= @lens.height { return }
   @lens = @lens.panned(@lens.width / 2.0 - x, @lens.height / 2.0 - y)
 }
-
-// All that can lie over the mountain.
-const covers: List<Text> = [".ledger", ".inspector", ".toolbar", ".zoomable-buttons", ".toasts"]
 
 // Pans just far enough to show a spot, and the label that `selector` finds, with nothing over them.
 // It waits until that's drawn, along with any panel that has just opened.
@@ -43,5 +40,6 @@ pub action pan_clear_of_panels(spot: Spot, selector: Text) {
 
   // A price slides along to stay in the window, but it belongs right over its spot.
   centered = Rect { ..label, x: x - label.width / 2.0 }
-  @lens = framing.showing(@lens, [peg, centered], covers.filter_map(cover => page.rect(cover)))
+  covers = Cover.all.filter_map(cover => page.rect(".{cover.class}"))
+  @lens = framing.showing(@lens, [peg, centered], covers)
 }
