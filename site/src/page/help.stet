@@ -2,6 +2,7 @@
 import widgets/dialog
 import widgets/shortcuts { Command }
 import ../rules/wagon { Good, tare }
+import ./desk
 import ./new_line
 import ./session
 
@@ -29,7 +30,7 @@ pub fn press(event: KeyEvent) {
     :buy_wagon => session.buy_wagon()
     :let_go => {
       new_line.drop()
-      session.close_panel()
+      desk.close_panel()
     }
     :show_help => open()
   }

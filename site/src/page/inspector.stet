@@ -6,13 +6,14 @@ import ../game/standing_orders { Order }
 import ../rules/brakeman { Rig }
 import ../rules/line { Line }
 import ../rules/survey { Spot }
+import ./desk
 import ./keyboard
 import ./landmarks { Cover }
 import ./reports { Balance }
 import ./session
 
 pub view Inspector() {
-  picked = session.picked else return
+  picked = desk.picked else return
 
   match picked {
     :ledge(spot) => <Card title={name_of(spot)} id="inspector"><AboutPlace spot={spot}/></Card>
@@ -29,7 +30,7 @@ pub view Card(title: Str, children: view(), ...section) {
   <section class="panel {Cover.inspector.class}" aria-label={title} tabindex="-1" ...>
     <header>
       <h2>{title}</h2>
-      <button class="ghost icon small" aria-label="Close" on.click={session.close_panel()}>
+      <button class="ghost icon small" aria-label="Close" on.click={desk.close_panel()}>
         <Icon name={icons.x}/>
       </button>
     </header>
@@ -98,7 +99,7 @@ view AboutPlace(spot: Spot) {
   <div class="choices">
     for line in @railway.lines.filter(line => line.route.touches(spot))
         key reports.title_of(line.route) {
-      <button class="small" on.click={session.pick(:line(line.route))}>
+      <button class="small" on.click={desk.pick(:line(line.route))}>
         "See the line to {name_of(line.route.other_end(spot))}"
       </button>
     }

@@ -8,6 +8,7 @@ import ../rules/railway { dregs }
 import ../rules/survey { Spot }
 import ../scene/lens { place_of }
 import ../scene/track { Track }
+import ./desk
 import ./landmarks { name_id }
 import ./new_line
 import ./pointer
@@ -61,7 +62,7 @@ view Name(spot: Spot) {
       class.cut-off={not session.game.is_joined_up(spot)}
       on.focus={show()}
       on.click={
-        session.pick(:ledge(spot))
+        desk.pick(:ledge(spot))
         show()
       }
     >

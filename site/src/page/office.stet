@@ -3,6 +3,7 @@ import icons { Icon }
 import widgets/dialog
 import ../game/game { reserve, wagon_price }
 import ../rules/railway { tarn_capacity }
+import ./desk
 import ./keeping
 import ./landmarks { Cover }
 import ./session { Speed }
@@ -27,8 +28,8 @@ pub view Ledger() {
       <button
         id="returns-button"
         class="small"
-        aria-expanded={session.is_showing_returns}
-        on.click={session.toggle_returns()}
+        aria-expanded={desk.is_showing_returns}
+        on.click={desk.toggle_returns()}
       >
         "Returns"
       </button>

@@ -9,10 +9,11 @@ import ../scene/highlights
 import ../scene/lens { place_of }
 import ../scene/shape { Sketch }
 import ../scene/track { Track }
+import ./desk { Pick }
 import ./drafting
 import ./landmarks { name_id, place_name }
 import ./new_line
-import ./session { Pick }
+import ./session
 import ./touch
 import ./viewport
 
@@ -69,7 +70,7 @@ pub fn lift(event: PointerEvent) {
   // A press that began elsewhere, or with another button, mustn't build what the keys are drawing.
   if not @is_down { return }
   is_tap = @pointers.lift(event)
-  if is_tap and not touch.has_second_finger { session.pick(pick_at(place_under(event))) }
+  if is_tap and not touch.has_second_finger { desk.pick(pick_at(place_under(event))) }
   if is_tap { new_line.drop() } else { new_line.build() }
 }
 
@@ -106,7 +107,7 @@ pub fn turn_wheel(event: PointerEvent) {
 // What to draw over the mountain, to show what's picked and what the pointer is doing.
 pub fn marks() -> Sketch {
   var sketch = Sketch {}
-  match session.picked {
+  match desk.picked {
     some(:ledge(spot)) => highlights.ledge(edit sketch, spot, highlights.chalk)
     some(:line(route)) => highlights.outline(edit sketch, route)
     none => {}

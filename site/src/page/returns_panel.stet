@@ -5,15 +5,16 @@ import extra/data_table { column }
 import ../game/places { Gallery }
 import ../game/returns { charted_minutes, minute_ticks }
 import ../scene/lens { place_of }
+import ./desk { Pick }
 import ./inspector { Card }
 import ./reports
-import ./session { Pick }
+import ./session
 import ./viewport
 
 pub view Panel() {
   live minutes = session.game.returns.whole_minutes().size
 
-  if not session.is_showing_returns { return }
+  if not desk.is_showing_returns { return }
   <Card title="The returns" id="returns" autofocus>
     if @minutes == 0 {
       <p>"There are no returns until a whole minute has been played."</p>
@@ -57,7 +58,7 @@ view Chart(loads: [Size], last_minute: Int) {
 
 // The panel that takes the place of the returns gets the focus too.
 fn choose(chosen: Pick, at: Vec2) {
-  session.pick(chosen)
+  desk.pick(chosen)
   viewport.center_if_outside(at)
   Window.focus("inspector")
 }

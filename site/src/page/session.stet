@@ -1,4 +1,4 @@
-// The game that's being played, how fast it runs, and what the player has picked out in it.
+// The game that's being played, how fast it runs, and when it's saved.
 import storage
 import widgets/dialog
 import widgets/toasts
@@ -7,6 +7,7 @@ import ../game/places { Gallery }
 import ../game/save { Position }
 import ../game/standing_orders { Order }
 import ../rules/survey { Route, Spot }
+import ./desk { Pick }
 import ./keeping
 
 pub table Speed | label: Str | rate: F64 {
@@ -14,14 +15,6 @@ pub table Speed | label: Str | rate: F64 {
   normal        | "Play"     | 1.0
   fast          | "Fast"     | 4.0
 }
-
-pub type Pick = ledge(Spot) | line(Route)
-
-pub var picked: Pick? = none
-
-// The returns make way for the panel of whatever is picked, and come back when that's closed.
-var has_opened_returns = false
-pub live is_showing_returns = @has_opened_returns and @picked is none
 
 pub var game = Game()
 pub var speed = Speed.normal
@@ -91,7 +84,7 @@ fn open(position: Position, is_from_save: Bool) {
   (@game, @spare_ticks) = (position.game, position.spare_ticks)
   @speed = if is_from_save { :paused } else { :normal }
   @is_just_back = is_from_save
-  (@picked, @has_opened_returns) = (none, false)
+  desk.clear()
   @games_opened += 1
 }
 
@@ -141,22 +134,6 @@ pub fn buy_wagon() {
   keep()
 }
 
-pub fn pick(chosen: Pick?) { @picked = chosen }
-
-pub fn toggle_returns() {
-  @has_opened_returns = not @is_showing_returns
-  @picked = none
-}
-
-pub fn close_panel() {
-  if @is_showing_returns {
-    @has_opened_returns = false
-    Window.focus("returns-button")
-  }
-
-  @picked = none
-}
-
 // The new line is picked, so that its brakeman can be watched.
 pub fn build(from: Spot, to: Spot) {
   if yields_to_another_tab() { return }
@@ -165,14 +142,14 @@ pub fn build(from: Spot, to: Spot) {
     return
   }
 
-  @picked = @game.railway.lines.last().map(line => Pick.line(line.route))
+  desk.pick(@game.railway.lines.last().map(line => Pick.line(line.route)))
   keep()
 }
 
 pub fn dismantle(route: Route) {
   if yields_to_another_tab() { return }
   @game.dismantle(route)
-  @picked = none
+  desk.pick(none)
   keep()
 }
 
