@@ -3,6 +3,7 @@ import widgets/dialog
 import widgets/shortcuts { Command }
 import ../rules/wagon { Good, tare }
 import ./desk
+import ./moves
 import ./new_line
 import ./session
 
@@ -27,7 +28,7 @@ pub fn press(event: KeyEvent) {
   match order {
     :pause => session.set_speed(if session.speed is :paused { :normal } else { :paused })
     :hurry => session.set_speed(if session.speed is :fast { :normal } else { :fast })
-    :buy_wagon => session.buy_wagon()
+    :buy_wagon => moves.buy_wagon()
     :let_go => {
       new_line.drop()
       desk.close_panel()

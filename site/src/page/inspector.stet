@@ -9,6 +9,7 @@ import ../rules/survey { Spot }
 import ./desk
 import ./keyboard
 import ./landmarks { Cover }
+import ./moves
 import ./reports { Balance }
 import ./session
 
@@ -50,7 +51,7 @@ view AboutLine(line: Line) {
         type="checkbox"
         role="switch"
         checked={line.is_sluice_open}
-        on.change={session.set_sluice(line.route, checked)}
+        on.change={moves.set_sluice(line.route, checked)}
       />
       "Draw water when stalled"
     </label>
@@ -59,12 +60,12 @@ view AboutLine(line: Line) {
         type="checkbox"
         role="switch"
         checked={line.makes_up_sets}
-        on.change={session.switch_sets(line.route, checked)}
+        on.change={moves.switch_sets(line.route, checked)}
       />
       "Make up sets of three"
     </label>
   }
-  <button class="small" on.click={session.dismantle(line.route)}>
+  <button class="small" on.click={moves.dismantle(line.route)}>
     "Dismantle, for £{line.route.cost} back"
   </button>
 }
@@ -108,7 +109,7 @@ view AboutPlace(spot: Spot) {
       <button
         class="small ghost"
         disabled={route.cost > session.game.funds}
-        on.click={session.build(spot, other)}
+        on.click={moves.build(spot, other)}
       >
         <Icon name={icons.plus}/>"Build to {name_of(other)}, £{route.cost}"
       </button>
@@ -124,7 +125,7 @@ view OrderButtons(gallery: Gallery) {
     for order in Order.all {
       <button
         aria-pressed={session.game.order_for(gallery) == order}
-        on.click={session.give_order(gallery, order)}
+        on.click={moves.give_order(gallery, order)}
       >
         {order.label}
       </button>

@@ -10,6 +10,7 @@ import ../scene/lens { place_of }
 import ../scene/track { Track }
 import ./desk
 import ./landmarks { name_id }
+import ./moves
 import ./new_line
 import ./pointer
 import ./reports
@@ -89,7 +90,7 @@ view Tag(line: Line) {
         if session.game.railway.tarn <= dregs { "Tarn dry" } else { "Filling" }
       </span>
     } else if line.is_stalled() {
-      <button class="primary small stalled" on.click={session.set_sluice(line.route, true)}>
+      <button class="primary small stalled" on.click={moves.set_sluice(line.route, true)}>
         <Icon name={icons.droplet}/>"Send water"
       </button>
     }

@@ -2,6 +2,7 @@
 import shading { Vec2 }
 import ../rules/survey { Spot }
 import ./drafting { Draft }
+import ./moves
 import ./session
 
 pub var draft: Draft? = none
@@ -17,7 +18,7 @@ pub fn nudge(columns: Int, levels: Int) {
 }
 
 pub fn build() {
-  if @draft.take() is some(drawn) and drawn.is_begun() { session.build(drawn.from, drawn.to) }
+  if @draft.take() is some(drawn) and drawn.is_begun() { moves.build(drawn.from, drawn.to) }
 }
 
 pub fn drop() { @draft = none }

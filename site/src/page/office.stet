@@ -6,6 +6,7 @@ import ../rules/railway { tarn_capacity }
 import ./desk
 import ./keeping
 import ./landmarks { Cover }
+import ./moves
 import ./session { Speed }
 
 pub view Ledger() {
@@ -90,7 +91,7 @@ pub view Toolbar(on.help) {
         </button>
       }
     </div>
-    <button class="buy" disabled={not session.game.can_buy_wagon()} on.click={session.buy_wagon()}>
+    <button class="buy" disabled={not session.game.can_buy_wagon()} on.click={moves.buy_wagon()}>
       if session.game.is_down_to_reserve() {
         "Keeping £{reserve} for lines"
       } else {

@@ -3,11 +3,8 @@ import storage
 import widgets/dialog
 import widgets/toasts
 import ../game/game { Game, ticks_per_second }
-import ../game/places { Gallery }
 import ../game/save { Position }
-import ../game/standing_orders { Order }
-import ../rules/survey { Route, Spot }
-import ./desk { Pick }
+import ./desk
 import ./keeping
 
 pub table Speed | label: Str | rate: F64 {
@@ -65,6 +62,16 @@ fn keep() {
   keeping.store(save.write(Position { game: @game, spare_ticks: @spare_ticks }))
 }
 
+// Does something that the player asks for, and saves. Nothing is done if the game has gone on in
+// another tab, and nothing is saved if the move fails.
+fn as_move<E>(move: fn() fails E) {
+  if yields_to_another_tab() { return }
+  move()
+  keep()
+}
+
+pub fn change<E>(move: fn(edit Game) fails E) { as_move(() => move(edit @game)) }
+
 pub fn bring_back() {
   text = keeping.load() else return
   position = save.read(text) else {
@@ -103,16 +110,14 @@ pub action offer_new_game() {
 }
 
 fn start_again() {
-  if yields_to_another_tab() { return }
-  open(Position { game: Game() }, is_from_save: false)
-  keep()
+  as_move(() => open(Position { game: Game() }, is_from_save: false))
 }
 
 pub fn set_speed(chosen: Speed) {
-  if yields_to_another_tab() { return }
-  @speed = chosen
-  if chosen is not :paused { @is_just_back = false }
-  keep()
+  as_move(() => {
+    @speed = chosen
+    if chosen is not :paused { @is_just_back = false }
+  })
 }
 
 pub fn let_pass(seconds: F64) {
@@ -126,47 +131,4 @@ pub fn let_pass(seconds: F64) {
   for goal in @game.goals_met[goals_before..] {
     toasts.show("{goal.title}: done. The directors send £{goal.reward}.", kind: :success)
   }
-}
-
-pub fn buy_wagon() {
-  if yields_to_another_tab() { return }
-  @game.buy_wagon()
-  keep()
-}
-
-// The new line is picked, so that its brakeman can be watched.
-pub fn build(from: Spot, to: Spot) {
-  if yields_to_another_tab() { return }
-  @game.build(from, to) catch objection {
-    toasts.show("{objection.reason}.")
-    return
-  }
-
-  desk.pick(@game.railway.lines.last().map(line => Pick.line(line.route)))
-  keep()
-}
-
-pub fn dismantle(route: Route) {
-  if yields_to_another_tab() { return }
-  @game.dismantle(route)
-  desk.pick(none)
-  keep()
-}
-
-pub fn set_sluice(route: Route, is_open: Bool) {
-  if yields_to_another_tab() { return }
-  @game.set_sluice(route, is_open)
-  keep()
-}
-
-pub fn switch_sets(route: Route, is_on: Bool) {
-  if yields_to_another_tab() { return }
-  @game.switch_sets(route, is_on)
-  keep()
-}
-
-pub fn give_order(gallery: Gallery, order: Order) {
-  if yields_to_another_tab() { return }
-  @game.give_order(gallery, order)
-  keep()
 }
