@@ -8,6 +8,7 @@ import widgets/toasts
 import widgets/tooltips
 import ./game/dispatcher { Dispatcher }
 import ./game/game { Game }
+import ./page/clock
 import ./page/help
 import ./page/inspector
 import ./page/keyboard
@@ -16,6 +17,7 @@ import ./page/new_line
 import ./page/office
 import ./page/pointer
 import ./page/returns_panel
+import ./page/saving
 import ./page/session
 import ./page/touch
 import ./page/viewport
@@ -32,7 +34,7 @@ claim never uses Railway.send except [Dispatcher.work]
 
 // There's one way to save, which looks for another tab's game first, and one way to start again,
 // which asks.
-claim never uses Storage.set except [session.keep]
+claim never uses Storage.set except [saving.keep]
 claim never uses session.start_again except [session.offer_new_game]
 
 // A hidden tab gets no frames, and the game doesn't make up for the gap.
@@ -66,7 +68,7 @@ task play {
     viewport.resize(F64(max(canvas.client_width, 1)), F64(max(canvas.client_height, 1)))
     if game_drawn != session.games_opened { scene.forget_wagons() }
     game_drawn = session.games_opened
-    scene.draw(canvas, session.game, viewport.lens, session.spare_ticks, pointer.marks())
+    scene.draw(canvas, session.game, viewport.lens, clock.spare_ticks, pointer.marks())
   }
 }
 

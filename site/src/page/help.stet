@@ -2,10 +2,10 @@
 import widgets/dialog
 import widgets/shortcuts { Command }
 import ../rules/wagon { Good, tare }
+import ./clock
 import ./desk
 import ./moves
 import ./new_line
-import ./session
 
 type Order = pause | hurry | buy_wagon | let_go | show_help
 
@@ -26,8 +26,8 @@ pub fn press(event: KeyEvent) {
   if event.repeat { return }
   order = @listener.press(event, commands) else return
   match order {
-    :pause => session.set_speed(if session.speed is :paused { :normal } else { :paused })
-    :hurry => session.set_speed(if session.speed is :fast { :normal } else { :fast })
+    :pause => clock.set_speed(if clock.speed is :paused { :normal } else { :paused })
+    :hurry => clock.set_speed(if clock.speed is :fast { :normal } else { :fast })
     :buy_wagon => moves.buy_wagon()
     :let_go => {
       new_line.drop()

@@ -3,11 +3,12 @@ import icons { Icon }
 import widgets/dialog
 import ../game/game { reserve, wagon_price }
 import ../rules/railway { tarn_capacity }
+import ./clock { Speed }
 import ./desk
 import ./keeping
 import ./landmarks { Cover }
 import ./moves
-import ./session { Speed }
+import ./session
 
 pub view Ledger() {
   <section class="panel {Cover.ledger.class}" aria-label="The company">
@@ -44,7 +45,7 @@ pub view Ledger() {
         <p>"Now see how few of the sluices you can leave open."</p>
       }
     </div>
-    if session.is_just_back {
+    if clock.is_just_back {
       <p class="notice" role="status">
         "Your saved game is back, and is paused. Press Play to go on."
       </p>
@@ -84,8 +85,8 @@ pub view Toolbar(on.help) {
         <button
           aria-label={speed.label}
           data-tip={speed.label}
-          aria-pressed={session.speed == speed}
-          on.click={session.set_speed(speed)}
+          aria-pressed={clock.speed == speed}
+          on.click={clock.set_speed(speed)}
         >
           <Icon name={icon_for(speed)}/>
         </button>
