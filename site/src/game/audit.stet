@@ -9,7 +9,7 @@ import ./dispatcher { Orders, loading_ticks }
 import ./game { Game, most_wagons, slate_price, wagon_price }
 import ./places { Gallery, Hamlet, harbor }
 import ./planning
-import ./returns { Minute, Traffic, minute_ticks }
+import ./returns { Minute, minute_ticks }
 
 pub fn passes(game: Game) -> Bool {
   railway = game.railway
@@ -101,7 +101,7 @@ fn is_in_place(stock: Loads, spot: Spot) -> Bool {
 
 // Each errand is for a wagon that's where it was last seen, and is going where it's wanted.
 fn fit_the_wagons(orders: Orders, railway: Railway) -> Bool {
-  placed = whereabouts(railway)
+  placed = locate_wagons(railway)
   orders.pauses.all((id, ticks) => placed.has(id) and 0 <= ticks <= loading_ticks)
     and orders.errands.all((id, errand) => {
       (spot, wagon) = placed.get(id) else return false
@@ -113,7 +113,7 @@ fn fit_the_wagons(orders: Orders, railway: Railway) -> Bool {
 }
 
 // Each wagon by its number, with the spot where it stands or where its run set out.
-fn whereabouts(railway: Railway) -> Map<Int, (Spot, Wagon)> {
+fn locate_wagons(railway: Railway) -> Map<Int, (Spot, Wagon)> {
   var placed = Map<Int, (Spot, Wagon)>()
   for spot, station in railway.stations {
     for wagon in station.yard { placed[wagon.id] = (spot, wagon) }

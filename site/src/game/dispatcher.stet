@@ -179,7 +179,8 @@ fn Dispatcher.next_errand(
   if @paths.joins(spot, harbor) { Errand { goal: harbor, cargo: wagon.cargo } } else { none }
 }
 
-// A wagon that's cut off from its goal doesn't count, since it may never get to a yard again.
+// How many wagons are on their way with an errand. One that's cut off from its goal doesn't count,
+// since it may never get to a yard again. Nor does one that's held up at a block or a jam.
 fn Dispatcher.promised(self, errand: Errand, held_up: [Int]) -> Int {
   @errands.count(
     (id, other) => other == errand

@@ -44,8 +44,8 @@ test "a line that doesn't fit is refused" {
   expect game.build(harbor, at(18, 2)) fails Objection.crowded
   expect game.build(harbor, at(13, 3)) fails Objection.off_the_mountain
   game.build(at(32, 2), at(50, 2))
-  expect game.build(at(21, 2), at(40, 2)) fails Objection.blocked
-  expect game.build(at(35, 1), at(41, 2)) fails Objection.blocked
+  expect game.build(at(21, 2), at(40, 2)) fails Objection.in_the_way
+  expect game.build(at(35, 1), at(41, 2)) fails Objection.in_the_way
 }
 
 test "ledges on one level have to be seven columns apart" {

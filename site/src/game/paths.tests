@@ -7,7 +7,7 @@ fn first_line(lines: [Line], from: Spot, goal: Spot) -> Size? { best_way(lines, 
 
 test "a wagon takes the direct line, or else goes round" {
   (a, b, c) = (at(20, 1), at(30, 1), at(26, 3))
-  var lines = [Line(survey.survey(a, b)), Line(survey.survey(b, c))].map(line => line)
+  var lines: List<Line> = [Line(survey.survey(a, b)), Line(survey.survey(b, c))]
   expect first_line(lines, a, c) == 0 and first_line(lines, c, a) == 1
 
   lines.push(Line(survey.survey(a, c)))
@@ -43,7 +43,8 @@ fn search(
   times.min()
 }
 
-// Every way on which each line leads nearer the goal, with what it costs by the ticket's words.
+// Every way on which each line leads nearer the goal, with what it costs. That's each line's
+// running time, four seconds for the change, and a second for each wagon in its queue.
 fn all_ways(lines: [Line], from: Spot, goal: Spot, avoids_blocks: Bool) -> List<Way> {
   here = search(lines, from, goal, [], avoids_blocks: avoids_blocks) else return []
   var ways = List<Way>()

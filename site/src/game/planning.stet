@@ -12,7 +12,7 @@ pub table Objection | reason: Str {
   too_long          | "Too long for one line. Break it at a landing"
   too_steep         | "Too steep. Go further along for each level"
   crowded           | "Too near another ledge"
-  blocked           | "Something is in the way on this level"
+  in_the_way        | "Something is in the way on this level"
   already_built     | "There's a line there already"
   too_dear          | "The company can't afford it yet"
 }
@@ -40,7 +40,7 @@ pub fn plan(railway: Railway, a: Spot, b: Spot) -> Route {
   if others.any(other => crowds(other, a) or crowds(other, b)) { fail Objection.crowded }
   if others.any(other => runs_through(route, other))
       or railway.lines.any(line => runs_through(line.route, a) or runs_through(line.route, b)) {
-    fail Objection.blocked
+    fail Objection.in_the_way
   }
 
   route

@@ -7,9 +7,9 @@ import ./desk
 import ./moves
 import ./new_line
 
-type Order = pause | hurry | buy_wagon | let_go | show_help
+type Shortcut = pause | hurry | buy_wagon | let_go | show_help
 
-const commands: List<Command<Order>> = [
+const commands: List<Command<Shortcut>> = [
   Command { id: :pause, label: "Pause or play", keys: "p" },
   Command { id: :hurry, label: "Run fast, or at the usual speed", keys: "f" },
   Command { id: :buy_wagon, label: "Buy a wagon", keys: "w" },
@@ -24,8 +24,8 @@ pub fn open() { @is_open = true }
 
 pub fn press(event: KeyEvent) {
   if event.repeat { return }
-  order = @listener.press(event, commands) else return
-  match order {
+  shortcut = @listener.press(event, commands) else return
+  match shortcut {
     :pause => clock.set_speed(if clock.speed is :paused { :normal } else { :paused })
     :hurry => clock.set_speed(if clock.speed is :fast { :normal } else { :fast })
     :buy_wagon => moves.buy_wagon()

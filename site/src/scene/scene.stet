@@ -17,7 +17,7 @@ import ./shape { Sketch }
 import ./sky { Sky }
 import ./tarn { Tarn }
 import ./track { Track }
-import ./traffic { Traffic }
+import ./wagon_picture { WagonPicture }
 import ./villages
 import ./works
 
@@ -28,14 +28,14 @@ data Ground { picture: g.Texture, camera: Camera2d }
 pub type Scene {
   ground: Ground? = none,
   woods: Sketch = countryside.woods(),
-  traffic: Traffic = Traffic(),
+  wagons: WagonPicture = WagonPicture(),
   time: F64 = 0.0,
 }
 
 pub fn Scene.new() -> Scene { Scene {} }
 
 // Call this when one game takes another's place, or the wagons would roll from the old to the new.
-pub fn Scene.forget_wagons(edit self) { @traffic = Traffic() }
+pub fn Scene.forget_wagons(edit self) { @wagons = WagonPicture() }
 
 fn Scene.ground_picture(edit self, frame: g.Frame, camera: Camera2d, sky: Sky) -> g.Texture {
   fits = @ground?.picture.width == frame.width and @ground?.picture.height == frame.height
@@ -66,7 +66,7 @@ pub fn Scene.draw(
   marks: Sketch,
 ) {
   time = (F64(game.tick) + spare) / F64(ticks_per_second)
-  @traffic.follow(game.railway, F32(spare), F32(time - @time))
+  @wagons.follow(game.railway, F32(spare), F32(time - @time))
   @time = time
 
   var frame = g.Frame.new(canvas)
@@ -115,7 +115,7 @@ fn Scene.sketch(self, game: Game, sky: Sky, spare: F32) -> Sketch {
   }
 
   for line in game.railway.lines { works.draw_embankment(edit sketch, Track.of(line.route)) }
-  @traffic.draw(edit sketch, game.railway.lines, spare)
+  @wagons.draw(edit sketch, game.railway.lines, spare)
   countryside.draw_gulls(edit sketch, sky.time, sky.night)
   sketch
 }

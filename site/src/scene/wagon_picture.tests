@@ -2,14 +2,14 @@ import ../game/game { Game }
 import ../game/planning
 
 test "every wagon is drawn once, on a track or a ledge, and never jumps" {
-  var game = Game(), traffic = Traffic()
-  traffic.follow(game.railway, 0, 0)
+  var game = Game(), picture = WagonPicture()
+  picture.follow(game.railway, 0, 0)
   for _ in 0..1200 {
-    before = copy traffic.shown
+    before = copy picture.shown
     game.step()
-    traffic.follow(game.railway, 0, 0.1)
-    expect traffic.berths.map(berth => berth.wagon.id).sorted() == List.filled_by(16, id => Int(id))
-    for berth in traffic.berths {
+    picture.follow(game.railway, 0, 0.1)
+    expect picture.berths.map(berth => berth.wagon.id).sorted() == List.filled_by(16, id => Int(id))
+    for berth in picture.berths {
       expect (berth.pose.at - before[berth.wagon.id]).length() < 20
       expect is_on_rails(game.railway, berth.pose.at)
     }
@@ -27,15 +27,15 @@ fn is_on_rails(railway: Railway, at: Vec2) -> Bool {
 }
 
 test "dismantling an incline while the game is paused leaves no wagon hanging over the hill" {
-  var game = Game(), traffic = Traffic()
+  var game = Game(), picture = WagonPicture()
   for _ in 0..40 { game.step() }
-  traffic.follow(game.railway, 0, 0)
+  picture.follow(game.railway, 0, 0)
   route = game.railway.lines[0].route
   game.dismantle(route)
-  traffic.follow(game.railway, 0, 0)
+  picture.follow(game.railway, 0, 0)
 
   halfway = Track.of(route).point(Track.of(route).length() / 2)
-  expect traffic.berths.count(berth => (berth.pose.at - halfway).length() < 50) == 0
+  expect picture.berths.count(berth => (berth.pose.at - halfway).length() < 50) == 0
 }
 
 fn is_on_ledge(railway: Railway, at: Vec2) -> Bool {
@@ -51,13 +51,13 @@ type Frames = List<Frame> where it.size <= 16
 
 test "however the lines are changed, every wagon is drawn on rails or on a ledge" (frames: Frames) {
   set_time_limit(120s)
-  var game = Game(), traffic = Traffic()
+  var game = Game(), picture = WagonPicture()
   routes = game.railway.lines.map(line => line.route)
   for frame in frames {
     match frame {
       :play(ticks) => for _ in 0..ticks {
         game.step()
-        traffic.follow(game.railway, 0, 0.1)
+        picture.follow(game.railway, 0, 0.1)
       }
       :change(k) => {
         route = routes[k % 4]
@@ -70,8 +70,8 @@ test "however the lines are changed, every wagon is drawn on rails or on a ledge
     }
 
     // This is drawn as if the game were paused, so no wagon has had time to roll anywhere.
-    traffic.follow(game.railway, 0, 0)
-    for berth in traffic.berths {
+    picture.follow(game.railway, 0, 0)
+    for berth in picture.berths {
       expect is_on_rails(game.railway, berth.pose.at) or is_on_ledge(game.railway, berth.pose.at)
     }
   }

@@ -21,15 +21,15 @@ pub data Berth { wagon: Wagon, pose: Pose, is_far: Bool }
 
 // The game moves a wagon from a yard to a queue in an instant. So that it's seen to roll there,
 // `shown` has where each one was last drawn, and `routes` the lines that there were then.
-pub type Traffic {
+pub type WagonPicture {
   shown: Map<Int, Vec2> = Map(),
   routes: List<Route> = [],
   berths: List<Berth> = [],
 }
 
-pub fn Traffic.new() -> Traffic { Traffic {} }
+pub fn WagonPicture.new() -> WagonPicture { WagonPicture {} }
 
-pub fn Traffic.follow(edit self, railway: Railway, spare: F32, seconds: F32) {
+pub fn WagonPicture.follow(edit self, railway: Railway, spare: F32, seconds: F32) {
   // Once a line has gone there may be no rails to roll on, so the wagons go straight to their
   // places.
   routes = railway.lines.map(line => line.route)
@@ -72,7 +72,7 @@ fn moving(line: Line, spare: F32) -> List<Berth> {
 
 // A queue stands on the side of the ledge that's away from its line. Behind it stand the wagons in
 // the yard, which keep to whichever side they came in on.
-fn Traffic.standing(self, railway: Railway) -> List<Berth> {
+fn WagonPicture.standing(self, railway: Railway) -> List<Berth> {
   var sidings = Map<(Spot, Bool), List<Wagon>>()
   for line in railway.lines {
     heads_right = Track.of(line.route).heading() > 0
@@ -105,7 +105,7 @@ fn line_up(wagons: [Wagon], spot: Spot, is_right: Bool) -> List<Berth> {
   })
 }
 
-pub fn Traffic.draw(self, edit sketch: Sketch, lines: [Line], spare: F32) {
+pub fn WagonPicture.draw(self, edit sketch: Sketch, lines: [Line], spare: F32) {
   for line in lines {
     crossing = Crossing.of(line, spare)
     if crossing.is_roped {
