@@ -5,7 +5,7 @@ import ../rules/railway { Railway }
 import ../rules/station { Loads }
 import ../rules/survey { Spot }
 import ../rules/wagon { Good, Wagon }
-import ./dispatcher { Orders, loading_ticks }
+import ./dispatcher { Notebook, loading_ticks }
 import ./game { Game, most_wagons, slate_price, wagon_price }
 import ./places { Gallery, Hamlet, harbor }
 import ./planning
@@ -24,7 +24,7 @@ pub fn passes(game: Game) -> Bool {
     and game.quarries.map(quarry => quarry.gallery) == Gallery.all
     and game.quarries.all(quarry => quarry.is_possible(railway))
     and game.ship.is_possible()
-    and fit_the_wagons(game.dispatcher.orders(), railway)
+    and fit_the_wagons(game.dispatcher.notebook(), railway)
     and has_come_from(Game(), game)
     and returns_fit_the_clock(game)
     and returns_fit_the_books(game)
@@ -100,12 +100,12 @@ fn is_in_place(stock: Loads, spot: Spot) -> Bool {
 }
 
 // Each errand is for a wagon that's where it was last seen, and is going where it's wanted.
-fn fit_the_wagons(orders: Orders, railway: Railway) -> Bool {
+fn fit_the_wagons(notebook: Notebook, railway: Railway) -> Bool {
   placed = locate_wagons(railway)
-  orders.pauses.all((id, ticks) => placed.has(id) and 0 <= ticks <= loading_ticks)
-    and orders.errands.all((id, errand) => {
+  notebook.pauses.all((id, ticks) => placed.has(id) and 0 <= ticks <= loading_ticks)
+    and notebook.errands.all((id, errand) => {
       (spot, wagon) = placed.get(id) else return false
-      orders.last_yards.get(id) == spot
+      notebook.last_yards.get(id) == spot
         and errand.cargo == wagon.cargo
         and deals_in(errand.goal, errand.cargo else :slate)
         and (errand.cargo != :slate or errand.goal == harbor)

@@ -48,11 +48,11 @@ test "every village and quarry has to be there, and in a state that it can reach
 
 test "a wagon's errand has to be for its load, and to somewhere that can use it" {
   bread = four_minutes_in().railway.lines[4].foot[0].id
-  expect is_caught((edit saved) => saved.orders.errands[bread].goal = Gallery.matilda.spot)
-  expect is_caught((edit saved) => saved.orders.errands[bread].cargo = :timber)
-  expect is_caught((edit saved) => saved.orders.errands[16] = saved.orders.errands[bread])
-  expect is_caught((edit saved) => _ = saved.orders.last_yards.swap_remove(bread))
-  expect is_caught((edit saved) => saved.orders.pauses[bread] = 15)
+  expect is_caught((edit saved) => saved.notebook.errands[bread].goal = Gallery.matilda.spot)
+  expect is_caught((edit saved) => saved.notebook.errands[bread].cargo = :timber)
+  expect is_caught((edit saved) => saved.notebook.errands[16] = saved.notebook.errands[bread])
+  expect is_caught((edit saved) => _ = saved.notebook.last_yards.swap_remove(bread))
+  expect is_caught((edit saved) => saved.notebook.pauses[bread] = 15)
 }
 
 fn is_caught_in_returns(was: Str, now: Str) -> Bool {

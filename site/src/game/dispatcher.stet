@@ -225,15 +225,15 @@ fn Dispatcher.neediest_quarry(self, railway: Railway, held_up: [Int], from: Spot
 // ## Saving
 
 // All that a dispatcher knows, apart from its paths, which follow from the lines.
-pub data Orders {
+pub data Notebook {
   errands: Map<Int, Errand>,
   pauses: Map<Int, Int>,
   last_yards: Map<Int, Spot>,
   standing_orders: StandingOrders = StandingOrders(),
 }
 
-pub fn Dispatcher.orders(self) -> Orders {
-  Orders {
+pub fn Dispatcher.notebook(self) -> Notebook {
+  Notebook {
     errands: @errands,
     pauses: @pauses,
     last_yards: @last_yards,
@@ -241,13 +241,13 @@ pub fn Dispatcher.orders(self) -> Orders {
   }
 }
 
-pub fn Dispatcher.from_orders(take orders: Orders, lines: [Line]) -> Dispatcher {
+pub fn Dispatcher.from_notebook(take notebook: Notebook, lines: [Line]) -> Dispatcher {
   claim every was: Dispatcher {
-    if identical(was.orders(), orders) {
+    if identical(was.notebook(), notebook) {
       identical(result, Dispatcher { ..was, paths: result.paths })
     }
   }
 
-  Orders { errands, pauses, last_yards, standing_orders: standing } = take orders
+  Notebook { errands, pauses, last_yards, standing_orders: standing } = take notebook
   Dispatcher { paths: Paths(lines), standing_orders: standing, errands, pauses, last_yards }
 }

@@ -1,4 +1,5 @@
 // The quarry company: its railway, its people and its money. One step is a tenth of a second.
+import json { Json }
 import ../rules/line {
   Line, has_served_in_turn, holds_back_wagons, holds_too_long, neglects_a_wagon,
 }
@@ -7,7 +8,7 @@ import ../rules/stocktake { Stocktake }
 import ../rules/survey { Level, Route, Spot }
 import ../rules/wagon { Good }
 import ../rules/whereabouts { Area, has_gained, has_moved_nothing, lifted_past, unexplained }
-import ./dispatcher { Dispatcher, Orders, spares_the_resting }
+import ./dispatcher { Dispatcher, Notebook, spares_the_resting }
 import ./goals { Goal }
 import ./places { Gallery, Hamlet, harbor }
 import ./planning { Objection }
@@ -304,8 +305,8 @@ pub fn Game.give_order(edit self, gallery: Gallery, order: Order) {
 
   // It's free, and touches no wagon, queue or errand.
   claim identical(self, Game { ..old self, dispatcher: @dispatcher })
-  claim identical(@dispatcher.orders(), Orders {
-    ..old @dispatcher.orders(),
+  claim identical(@dispatcher.notebook(), Notebook {
+    ..old @dispatcher.notebook(),
     standing_orders: @dispatcher.standing_orders,
   })
 
@@ -355,7 +356,7 @@ pub fn Game.buy_wagon(edit self) {
 
 pub data Snapshot {
   railway: Stocktake,
-  orders: Orders,
+  notebook: Notebook,
   villages: List<Village>,
   quarries: List<Quarry>,
   ship: Ship,
@@ -365,10 +366,13 @@ pub data Snapshot {
   returns: Returns = Returns(),
 }
 
+// Saves have always called the notebook by this name.
+pub Snapshot is Json { notebook as "orders" }
+
 pub fn Game.snapshot(self) -> Snapshot {
   Snapshot {
     railway: @railway.take_stock(),
-    orders: @dispatcher.orders(),
+    notebook: @dispatcher.notebook(),
     villages: @villages,
     quarries: @quarries,
     ship: @ship,
@@ -382,7 +386,7 @@ pub fn Game.snapshot(self) -> Snapshot {
 // Whether two games are the same in every way, leaving aside the dispatcher's paths.
 pub spec fn is_same_game(was: Game, now: Game) -> Bool {
   identical(now, Game { ..was, dispatcher: now.dispatcher })
-    and identical(now.dispatcher.orders(), was.dispatcher.orders())
+    and identical(now.dispatcher.notebook(), was.dispatcher.notebook())
 }
 
 // Returns none if the snapshot breaks one of the claims on a Game, or on its Railway.
@@ -393,7 +397,7 @@ pub fn Game.from_snapshot(take saved: Snapshot) -> Game? {
 
   Snapshot {
     railway: stocktake,
-    orders,
+    notebook,
     villages,
     quarries,
     ship,
@@ -406,6 +410,6 @@ pub fn Game.from_snapshot(take saved: Snapshot) -> Game? {
   railway = try Railway.from_stocktake(stocktake)
   if funds + railway.lines.sum(line => line.route.cost) < reserve { return none }
   if not every at in 0..goals_met.size { not goals_met[..at].has(goals_met[at]) } { return none }
-  dispatcher = Dispatcher.from_orders(orders, railway.lines)
+  dispatcher = Dispatcher.from_notebook(notebook, railway.lines)
   Game { railway, dispatcher, villages, quarries, ship, funds, tick, goals_met, returns: recorded }
 }

@@ -34,7 +34,7 @@ test "with no other way in, the bread at a jammed incline is waited for" {
 
   while game.tick < 30 * 600 {
     game.step()
-    expect game.dispatcher.orders().errands.count((_, errand) => errand.goal == nant_isaf) == 1
+    expect game.dispatcher.notebook().errands.count((_, errand) => errand.goal == nant_isaf) == 1
   }
 
   expect shut_line(game).head == [first] and game.shipped() == 383

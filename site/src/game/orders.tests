@@ -38,7 +38,7 @@ test "only one quarry is favored, and no other order changes another quarry's" {
 }
 
 fn promised_to(game: Game, spot: Spot) -> List<Int> {
-  errands = game.dispatcher.orders().errands
+  errands = game.dispatcher.notebook().errands
   errands.keys().filter(id => errands[id] == Errand { goal: spot, cargo: none })
 }
 

@@ -37,7 +37,7 @@ pub fn read(text: Str) -> Position? {
   }
 
   prove every was: Save {
-    if json.spells(text, was) { identical(was.game.orders, saved.game.orders) }
+    if json.spells(text, was) { identical(was.game.notebook, saved.game.notebook) }
   }
 
   prove every was: Save {

@@ -108,6 +108,13 @@ test "a save from before there were sets has every switch off, and is just how t
   expect back == game
 }
 
+// Nothing has been added to saves since the game wrote this, so a renamed field would show here.
+const latest_save: Str = embed "save_before_jams.json"
+
+test "a save is written in the very same text as an earlier release wrote it" {
+  expect write(position_in(latest_save)) == latest_save
+}
+
 test "a save is refused if a tramway makes up sets" {
   text = save_of(Game())
   expect read(text) is not none
